@@ -1,0 +1,47 @@
+// What a visitor has learned to hold tightly. They have one hand free, so they have to choose.
+import ./kinds { Kind, Price }
+
+const max_worry = 20
+const worry_to_act = 3
+
+type Worry = Int where 0 <= it <= max_worry
+
+pub type Lesson = saw_theft | was_robbed | paid(Price)
+
+// A dear ransom is remembered longest, so the crowd comes to guard what the monkeys prize.
+fn Lesson.weight(self) -> Size {
+  match self {
+    :saw_theft => 1
+    :was_robbed => worry_to_act
+    :paid(price) => price
+  }
+}
+
+pub type Wariness { worries: Map<Kind, Worry> = Map() }
+
+pub fn Wariness.new() -> Wariness { Wariness {} }
+
+pub fn Wariness.worry(self, kind: Kind) -> Int { @worries.get(kind) else 0 }
+
+pub fn Wariness.learn(edit self, kind: Kind, lesson: Lesson) {
+  claim @worry(kind) >= (old self).worry(kind)
+  claim if lesson == :was_robbed { @tightest([kind]) == kind }
+  claim every other: Kind { other == kind or @worry(other) == (old self).worry(other) }
+
+  @worries[kind] = min(@worry(kind) + lesson.weight(), max_worry)
+}
+
+pub fn Wariness.fade(edit self) {
+  for _, edit worry in @worries { worry = max(worry - 1, 0) }
+}
+
+// Of the things that they carry, the one that they worry about most, if that's enough to act on.
+pub fn Wariness.tightest(self, carried: [Kind]) -> Kind? {
+  claim (result is none) == every kind in carried { @worry(kind) < worry_to_act }
+  claim if result is some(chosen) {
+    carried.has(chosen) and every kind in carried { @worry(kind) <= @worry(chosen) }
+  }
+
+  dearest = try carried.max_by(kind => @worry(kind))
+  if @worry(dearest) >= worry_to_act { dearest } else { none }
+}
