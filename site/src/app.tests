@@ -1,0 +1,17 @@
+import test_tabs { open_tab }
+import ./helpers { color_at, is_blue, is_green, is_sandy, open_terrace }
+import ./life/terrace
+
+with test_tabs
+
+test "the terrace has a lawn, a promenade and a pond, with the sea behind" {
+  tab = open_terrace()
+  expect is_green(color_at(tab, vec2(100, 66)))
+  expect is_sandy(color_at(tab, vec2(130, 7)))
+  expect is_blue(color_at(tab, terrace.pond.center + vec2(7, 2)))
+  expect is_blue(color_at(tab, vec2(40, -8)))
+}
+
+test "a browser without WebGPU is told so" {
+  expect open_tab("/").is_visible("This page needs WebGPU.")
+}

@@ -1,0 +1,31 @@
+// Helpers for the tests that open the page.
+import shading { Vec2, vec2 }
+import test_tabs { BrowserTab, TestColor, css, open_blank_tab, wait }
+import ./camera
+
+const window = vec2(1120, 700)
+
+pub fn open_terrace() -> BrowserTab {
+  tab = open_blank_tab()
+  tab.add_gpu()
+  tab.resize(1120, 700)
+  tab.visit("/")
+  wait(50ms)
+  tab
+}
+
+// The pixel of the canvas that shows a point of the world.
+fn pixel_of(at: Vec2) -> (F64, F64) {
+  view = camera.view_in(window)
+  pixel = (at - view.top_left) / view.size * window
+  (F64(pixel.x), F64(pixel.y))
+}
+
+pub fn color_at(tab: BrowserTab, at: Vec2) -> TestColor {
+  (x, y) = pixel_of(at)
+  tab.color_at(css("canvas"), x, y)
+}
+
+pub fn is_green(color: TestColor) -> Bool { color.g > color.r + 20 and color.g > color.b + 30 }
+pub fn is_blue(color: TestColor) -> Bool { color.b > color.r + 40 and color.b > color.g }
+pub fn is_sandy(color: TestColor) -> Bool { color.r > color.g > color.b and color.b > 70 }

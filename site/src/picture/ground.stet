@@ -1,0 +1,60 @@
+// The colors of the ground before any light falls on it: grass, paving and the pond.
+import shading { Rgb, Vec2, abs, floor, fract, noise, sin, smoothstep, srgb, vec2 }
+import ../life/terrace
+
+const grass = srgb(0x74b04c)
+const lush_grass = srgb(0x4f9848)
+const undergrowth = srgb(0x2c6a44)
+const daisy = srgb(0xfffbe6)
+const flagstone = srgb(0xe0c9a6)
+const pink_flagstone = srgb(0xd3ac8e)
+const mortar = srgb(0xa98f72)
+const water = srgb(0x3aa9b8)
+const deep_water = srgb(0x217f9e)
+
+pub fn color_at(at: Vec2, time: F32) -> Rgb {
+  from_pond = terrace.pond.reach(at)
+  if from_pond < 0.9 { return pond(at, from_pond, time) }
+
+  paved =
+    max(smoothstep(0.1, -0.1, at.y - terrace.promenade_depth), smoothstep(1.13, 1.11, from_pond))
+  lawn(at).mix(paving(at), paved)
+}
+
+fn lawn(at: Vec2) -> Rgb {
+  patches = noise(at * vec2(0.05, 0.09)) * 0.7 + noise(at * vec2(0.25, 0.45)) * 0.3
+  blades = noise(at * vec2(3.2, 1.3))
+  mown_stripe = smoothstep(-0.2, 0.2, sin((at.x + at.y * 0.6) * 0.42))
+  green = grass.mix(lush_grass, smoothstep(0.25, 0.8, patches))
+    * (0.9 + blades * 0.14 + mown_stripe * 0.07)
+
+  half_width = F32(terrace.width) / 2
+  outside = max(abs(at.x - half_width) - half_width, at.y - F32(terrace.depth))
+  green.mix(daisy, daisies(at)).mix(undergrowth, smoothstep(-3, 8, outside))
+}
+
+// They grow in drifts, with at most one in each square of a grid.
+fn daisies(at: Vec2) -> F32 {
+  cell = (at * 0.6).map(floor)
+  spot = vec2(noise(cell * 5), noise(cell * 11)) * 0.7 + 0.15
+  drift = smoothstep(0.62, 0.68, noise(cell * 0.13) * 0.7 + noise(cell * 17) * 0.3)
+  smoothstep(0.16, 0.09, ((at * 0.6).map(fract) - spot).length()) * drift
+}
+
+fn paving(at: Vec2) -> Rgb {
+  row = floor(at.y / 2)
+  on_slab = vec2(at.x / 4.4 + row * 0.37, at.y / 2)
+  from_joint = (on_slab.map(fract) - 0.5).abs()
+  joint = max(smoothstep(0.47, 0.5, from_joint.x), smoothstep(0.43, 0.5, from_joint.y))
+  slab = flagstone.mix(pink_flagstone, noise(on_slab.map(floor) * 7))
+  slab.mix(mortar, joint * 0.7) * (0.95 + noise(at * 1.5) * 0.08)
+}
+
+fn pond(at: Vec2, from_middle: F32, time: F32) -> Rgb {
+  ripple = sin(from_middle * 26 - time * 2.2 + noise(at * 0.5) * 4)
+  surface = deep_water.mix(water, from_middle) + smoothstep(0.8, 1, ripple) * 0.07
+
+  // The far wall of the basin shows above the water.
+  wall = smoothstep(0.88, 0.9, terrace.pond.reach(at - vec2(0, 0.8)))
+  surface.mix(mortar * 0.7, wall).mix(flagstone, smoothstep(0.88, 0.9, from_middle))
+}
