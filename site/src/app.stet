@@ -4,7 +4,7 @@ import gpu
 import graphics
 import shading { vec2 }
 import ./camera
-import ./picture/scene
+import ./picture/scene { Scene }
 
 var screen: HTMLCanvasElement? = none
 var has_gpu: Bool? = none
@@ -25,6 +25,7 @@ task find_gpu {
 task play {
   run while @has_gpu == true and @screen is some(canvas)
 
+  scene = Scene()
   loop {
     now = await Window.next_frame()
     graphics.resize_to_display(canvas)

@@ -12,6 +12,17 @@ test "the terrace has a lawn, a promenade and a pond, with the sea behind" {
   expect is_blue(color_at(tab, vec2(40, -8)))
 }
 
+test "each gang has a tree, which casts a shadow" {
+  tab = open_terrace()
+  for gang in terrace.Gang.all {
+    trunk = color_at(tab, gang.tree - vec2(0, 9))
+    expect trunk.r > trunk.g > trunk.b
+  }
+
+  (shaded, sunny) = (terrace.Gang.cassia.tree + vec2(6, 6), terrace.Gang.cassia.tree + vec2(6, 14))
+  expect color_at(tab, shaded).g < color_at(tab, sunny).g - 15
+}
+
 test "a browser without WebGPU is told so" {
   expect open_tab("/").is_visible("This page needs WebGPU.")
 }

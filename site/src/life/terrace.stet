@@ -9,9 +9,9 @@ pub const depth = 68
 pub const promenade_depth: F32 = 8
 
 pub table Gang | label: Str  | tree: Vec2 {
-  flame        | "Flame"     | vec2(42, 35)
-  jacaranda    | "Jacaranda" | vec2(88, 51)
-  cassia       | "Cassia"    | vec2(135, 33)
+  flame        | "Flame"     | vec2(37, 35)
+  jacaranda    | "Jacaranda" | vec2(80, 51)
+  cassia       | "Cassia"    | vec2(139, 35)
 }
 
 pub type Role = gate | sight | stall
@@ -22,9 +22,9 @@ pub table Place | role: Role | at: Vec2 {
   east_gate     | :gate      | vec2(175, 38)
   west_lookout  | :sight     | vec2(22, 5)
   east_lookout  | :sight     | vec2(156, 5)
-  shrine        | :sight     | vec2(108, 9)
-  pond          | :sight     | vec2(86, 30)
-  roses         | :sight     | vec2(56, 63)
+  shrine        | :sight     | vec2(82, 9)
+  pond          | :sight     | vec2(104, 32)
+  roses         | :sight     | vec2(52, 63)
   lilies        | :sight     | vec2(160, 62)
   west_stall    | :stall     | vec2(20, 60)
   north_stall   | :stall     | vec2(60, 15)
@@ -40,8 +40,8 @@ pub fn Place.counter(self) -> Vec2 { @at - vec2(0, 5) }
 // Something to walk around.
 pub data Obstacle { center: Vec2, radii: Vec2 }
 
-pub const pond = Obstacle { center: vec2(86, 20), radii: vec2(13, 6.5) }
-pub const shrine = Obstacle { center: vec2(108, 2), radii: vec2(6, 3) }
+pub const pond = Obstacle { center: vec2(104, 21), radii: vec2(13, 6.5) }
+pub const shrine = Obstacle { center: vec2(82, 2), radii: vec2(6, 3) }
 
 const obstacles: List<Obstacle> = [pond, shrine]
   + Gang.all.map(gang => Obstacle { center: gang.tree, radii: vec2(4, 2.5) })

@@ -43,7 +43,7 @@ pub fn Daylight.new(seconds: F64) -> Daylight {
     high_sky: srgb(0x8a7cc0).mix(srgb(0x58b2ea), noon).mix(srgb(0x111a40), night),
     low_sky: srgb(0xffb070).mix(srgb(0xd6f0f4), noon).mix(srgb(0x34427c), night),
     sun_at: vec2(88 - cos(angle) * 34, horizon + 4 - height * 17),
-    slant: vec2(cos(angle) * 0.8, 0.42 - height * 0.14),
+    slant: vec2(cos(angle) * 0.8, 0.45 - height * 0.1),
     shadow_strength: smoothstep(0, 0.2, height) * (1 - night * 0.5),
   }
 }

@@ -2,8 +2,8 @@
 import shading { Rgb, Vec2, abs, floor, fract, noise, sin, smoothstep, srgb, vec2 }
 import ../life/terrace
 
-const grass = srgb(0x74b04c)
-const lush_grass = srgb(0x4f9848)
+const grass = srgb(0x86bb58)
+const lush_grass = srgb(0x62a654)
 const undergrowth = srgb(0x2c6a44)
 const daisy = srgb(0xfffbe6)
 const flagstone = srgb(0xe0c9a6)
@@ -37,7 +37,7 @@ fn lawn(at: Vec2) -> Rgb {
 fn daisies(at: Vec2) -> F32 {
   cell = (at * 0.6).map(floor)
   spot = vec2(noise(cell * 5), noise(cell * 11)) * 0.7 + 0.15
-  drift = smoothstep(0.62, 0.68, noise(cell * 0.13) * 0.7 + noise(cell * 17) * 0.3)
+  drift = smoothstep(0.64, 0.72, noise(cell * 0.2) * 0.5 + noise(cell * 17) * 0.5)
   smoothstep(0.16, 0.09, ((at * 0.6).map(fract) - spot).length()) * drift
 }
 
