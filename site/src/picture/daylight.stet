@@ -8,13 +8,12 @@ const day_seconds = 300.0
 // The sun is up for this much of the day, so that the night is only a short change of scene.
 const sunny_share: F32 = 0.78
 
-pub const lamplight = rgb(1.0, 0.62, 0.26)
-
 // `time` is for things that sway and drift. At night, `sun_at` is where the moon is. `slant` is
 // where the shadow falls of a point that's one unit above the ground.
 pub data Daylight {
   time: F32,
   night: F32,
+  lamps: F32,
   light: Rgb,
   high_sky: Rgb,
   low_sky: Rgb,
@@ -39,6 +38,7 @@ pub fn Daylight.new(seconds: F64) -> Daylight {
     // An F32 would grow too coarse for smooth motion if this didn't start again now and then.
     time: F32(seconds.floor_mod(day_seconds * 20.0)),
     night,
+    lamps: smoothstep(0.1, 0.7, night),
     light: rgb(1.12, 0.78, 0.56).mix(rgb(1.03, 1.0, 0.94), noon).mix(rgb(0.15, 0.21, 0.42), night),
     high_sky: srgb(0x8a7cc0).mix(srgb(0x58b2ea), noon).mix(srgb(0x111a40), night),
     low_sky: srgb(0xffb070).mix(srgb(0xd6f0f4), noon).mix(srgb(0x34427c), night),
