@@ -64,4 +64,15 @@ pub fn open_ground(at: Vec2) -> Vec2 {
   spot
 }
 
+// The direction from one spot to another, turned along the edge of any obstacle that's just ahead.
+pub fn way_round(from: Vec2, to: Vec2) -> Vec2 {
+  ahead = (to - from).normalize_or_zero()
+  probe = from + ahead * min(distance(from, to) * 0.9, 1)
+  obstacle = obstacles.first_where(obstacle => obstacle.reach(probe) < 1) else return ahead
+  (here, there) =
+    ((from - obstacle.center) / obstacle.radii, (to - obstacle.center) / obstacle.radii)
+  along_edge = (here.perpendicular() * obstacle.radii).normalize_or_zero()
+  if here.cross(there) < 0 { along_edge * -1 } else { along_edge }
+}
+
 pub fn distance(a: Vec2, b: Vec2) -> F32 { (a - b).length() }

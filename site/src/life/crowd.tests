@@ -1,0 +1,20 @@
+test "every visitor comes, sees the sights and goes home, and nobody wades in the pond" {
+  var world = World(1), admirers = Set<Int>(), leavers = Set<Int>()
+  for _ in 0..300 {
+    world.run(1)
+    for id, visitor in world.visitors {
+      expect not terrace.is_blocked(visitor.body.at)
+      if visitor.errand == :admiring { _ = admirers.add(id) }
+      if visitor.errand == :at_home and admirers.has(id) { _ = leavers.add(id) }
+    }
+  }
+
+  expect leavers.size == world.visitors.size
+}
+
+test "the crowd wears paths, and leaves most of the grass alone" {
+  var world = World(2)
+  world.run(120)
+  wear = world.lawn.wear.values
+  expect wear.size / 20 < wear.count(worn => worn > 0.5) < wear.size / 3
+}

@@ -1,0 +1,41 @@
+// All that there is on the terrace, and the order in which it moves.
+import random { Rng }
+import ../rules/ledger { Ledger }
+import ./crowd
+import ./lawn { Lawn }
+import ./routes { Routes }
+import ./ticker { Ticker, ticks_per_second }
+import ./visitor { Visitor, first_belongings }
+
+pub const visitor_count = 58
+
+// The ledger knows each visitor by their place in the list.
+pub data World {
+  rng: Rng,
+  ticker: Ticker = Ticker {},
+  ledger: Ledger = Ledger(),
+  lawn: Lawn = Lawn(),
+  routes: Routes,
+  visitors: List<Visitor> = [],
+}
+
+pub fn World.new(seed: Int) -> World {
+  var world = World { rng: random.new(seed), routes: Routes(Lawn(), []) }
+  for id in 0..visitor_count {
+    world.visitors.push(Visitor(edit world.rng))
+    for kind in first_belongings(edit world.rng) { _ = world.ledger.hand_out(id, kind) }
+  }
+
+  world
+}
+
+pub fn World.step(edit self) {
+  @ticker.ticks += 1
+  for id in 0..@visitors.size { crowd.step(edit self, id) }
+  if @ticker.is_due(ticks_per_second / 2) { @lawn.regrow(0.5) }
+  if @ticker.is_due(ticks_per_second / 2, offset: 7) { @routes.reconsider(@lawn, []) }
+}
+
+pub fn World.run(edit self, seconds: Int) {
+  for _ in 0..seconds * ticks_per_second { @step() }
+}
