@@ -1,6 +1,8 @@
+import shading { srgb, vec2 }
 import test_tabs { open_tab }
-import ./helpers { color_at, is_blue, is_green, is_sandy, open_terrace }
+import ./helpers { color_at, is_blue, is_green, is_sandy, open_terrace, shows }
 import ./life/terrace
+import ./picture/people { Looks }
 
 with test_tabs
 
@@ -26,6 +28,26 @@ test "each gang has a tree, which casts a shadow" {
 test "the shrine has a golden door" {
   door = color_at(open_terrace(), terrace.shrine.center - vec2(0, 3.5))
   expect door.r > 220 and door.g > 160 and door.b < 90
+}
+
+// The page's world is the same on every visit, so a test can work out where everything should be.
+// Some figures are behind others, so these ask for most of them and not for all.
+test "the visitors are drawn where they stand, on paths that they've worn" {
+  (tab, world) = (open_terrace(), session.opening_world())
+  var present = 0, seen = 0
+  for id, visitor in world.visitors {
+    if visitor.presence < 1 { continue }
+    present += 1
+    looks = Looks(id)
+    if shows(tab, visitor.body.at - vec2(0, 2.5) * looks.height, looks.shirt) { seen += 1 }
+  }
+
+  expect present > 40 and seen > present / 2
+
+  wear = world.lawn.wear
+  on_lawn = List.filled_by(wear.values.size, index => wear.point(index)).filter(at => at.y > 12)
+  worn = on_lawn.filter(at => wear.sample(at) > 0.8).chunks(10).map(chunk => chunk[0])
+  expect worn.count(at => is_sandy(color_at(tab, at))) > worn.size / 2
 }
 
 test "a browser without WebGPU is told so" {

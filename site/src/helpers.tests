@@ -1,5 +1,5 @@
 // Helpers for the tests that open the page.
-import shading { Vec2, vec2 }
+import shading { Rgb, Vec2, vec2 }
 import test_tabs { BrowserTab, TestColor, css, open_blank_tab, wait }
 import ./camera
 
@@ -29,3 +29,11 @@ pub fn color_at(tab: BrowserTab, at: Vec2) -> TestColor {
 pub fn is_green(color: TestColor) -> Bool { color.g > color.r + 20 and color.g > color.b + 30 }
 pub fn is_blue(color: TestColor) -> Bool { color.b > color.r + 40 and color.b > color.g }
 pub fn is_sandy(color: TestColor) -> Bool { color.r > color.g > color.b and color.b > 70 }
+
+// Whether a pixel has this color, give or take the light and the shading of a shape.
+pub fn shows(tab: BrowserTab, at: Vec2, color: Rgb) -> Bool {
+  (seen, wanted) = (color_at(tab, at), color.to_srgb() * 255)
+  F32(seen.r).is_near(wanted.r, 22)
+    and F32(seen.g).is_near(wanted.g, 22)
+    and F32(seen.b).is_near(wanted.b, 22)
+}

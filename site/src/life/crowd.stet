@@ -5,7 +5,7 @@ import ./ticker { tick }
 import ./visitor { Errand }
 import ./world { World }
 
-const elbow_room: F32 = 3.2
+const elbow_room: F32 = 3.8
 
 // Within this distance of a place, a visitor makes straight for their own spot there.
 const last_stretch: F32 = 12

@@ -1,10 +1,15 @@
 // The colors of the ground before any light falls on it: grass, paving and the pond.
-import shading { Rgb, Vec2, abs, floor, fract, noise, sin, smoothstep, srgb, vec2 }
+import gpu
+import graphics { Grid }
+import shading { Rgb, Vec2, abs, clamp, floor, fract, mix, noise, sin, smoothstep, srgb, vec2 }
+import ../life/field { Field }
 import ../life/terrace
 
 const grass = srgb(0x86bb58)
 const lush_grass = srgb(0x62a654)
 const undergrowth = srgb(0x2c6a44)
+const dry_grass = srgb(0xb4c068)
+const earth = srgb(0xdfbd86)
 const daisy = srgb(0xfffbe6)
 const flagstone = srgb(0xe0c9a6)
 const pink_flagstone = srgb(0xd3ac8e)
@@ -12,16 +17,28 @@ const mortar = srgb(0xa98f72)
 const water = srgb(0x3aa9b8)
 const deep_water = srgb(0x217f9e)
 
-pub fn color_at(at: Vec2, time: F32) -> Rgb {
+pub fn wear_grid(wear: Field) -> Grid<F32> {
+  var grid = Grid.filled(wear.columns, wear.rows, F32(0))
+  grid.cells = gpu.Buffer.of(wear.values)
+  grid
+}
+
+pub fn color_at(at: Vec2, wear: Grid<F32>, time: F32) -> Rgb {
   from_pond = terrace.pond.reach(at)
   if from_pond < 0.9 { return pond(at, from_pond, time) }
 
   paved =
     max(smoothstep(0.1, -0.1, at.y - terrace.promenade_depth), smoothstep(1.13, 1.11, from_pond))
-  lawn(at).mix(paving(at), paved)
+  lawn(at, wear_at(at, wear)).mix(paving(at), paved)
 }
 
-fn lawn(at: Vec2) -> Rgb {
+// The grid has a cell for each unit. Beyond its sides, the paths at the gates run straight on.
+fn wear_at(at: Vec2, wear: Grid<F32>) -> F32 {
+  inside = vec2(clamp(at.x, 4, F32(terrace.width) - 4), at.y)
+  wear.sample((inside + 0.5) / vec2(F32(wear.width), F32(wear.height)), mix)
+}
+
+fn lawn(at: Vec2, wear: F32) -> Rgb {
   patches = noise(at * vec2(0.05, 0.09)) * 0.7 + noise(at * vec2(0.25, 0.45)) * 0.3
   blades = noise(at * vec2(3.2, 1.3))
   mown_stripe = smoothstep(-0.2, 0.2, sin((at.x + at.y * 0.6) * 0.42))
@@ -30,7 +47,14 @@ fn lawn(at: Vec2) -> Rgb {
 
   half_width = F32(terrace.width) / 2
   outside = max(abs(at.x - half_width) - half_width, at.y - F32(terrace.depth))
-  green.mix(daisy, daisies(at)).mix(undergrowth, smoothstep(-3, 8, outside))
+  green
+    .mix(daisy, daisies(at) * smoothstep(0.25, 0.1, wear))
+    .mix(undergrowth, smoothstep(-3, 8, outside))
+    .mix(dry_grass, smoothstep(0.08, 0.5, wear) * 0.75)
+    .mix(
+      earth * (0.92 + noise(at * 2.5) * 0.12),
+      smoothstep(0.42, 0.62, wear + (blades - 0.5) * 0.2),
+    )
 }
 
 // They grow in drifts, with at most one in each square of a grid.

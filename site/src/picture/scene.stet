@@ -3,7 +3,9 @@ import browser
 import gpu
 import graphics { Frame }
 import shading { Camera2d, black }
+import ../life/world { World }
 import ./daylight { Daylight }
+import ./figures
 import ./ground
 import ./lighting
 import ./plants
@@ -16,9 +18,11 @@ pub type Scene { scenery: List<Sketch> }
 
 pub fn Scene.new() -> Scene { Scene { scenery: plants.all() + stonework.all() } }
 
-pub fn Scene.draw(self, canvas: HTMLCanvasElement, view: Camera2d, seconds: F64) {
-  day = Daylight(seconds)
-  shapes = gpu.Buffer.of(sketch.far_to_near(@scenery + moving_scenery(day)))
+pub fn Scene.draw(self, canvas: HTMLCanvasElement, view: Camera2d, world: World) {
+  day = Daylight(world.ticker.seconds())
+  sketches = @scenery + moving_scenery(day) + figures.all(world, day.time)
+  shapes = gpu.Buffer.of(sketch.far_to_near(sketches))
+  wear = ground.wear_grid(world.lawn.wear)
   var frame = Frame.new(canvas)
   light_map = lighting.draw_map(edit frame, view, shapes, day)
   pixel_size = view.size.y / F32(frame.height)
@@ -28,7 +32,7 @@ pub fn Scene.draw(self, canvas: HTMLCanvasElement, view: Camera2d, seconds: F64)
     pass.fill(pixel => {
       at = pixel.position_2d()
       if at.y < 0 { return sky.color_at(at, day) }
-      ground.color_at(at, day.time) * lighting.on_ground(light_map.sample(pixel.uv), at, day)
+      ground.color_at(at, wear, day.time) * lighting.on_ground(light_map.sample(pixel.uv), at, day)
     })
 
     pass.draw_quads(

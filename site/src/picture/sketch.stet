@@ -29,6 +29,14 @@ pub fn Sketch.dot(edit self, center: Vec2, radius: F32, color: Rgb) {
   @add(:oval, center, vec2(radius, radius), color)
 }
 
+// An oval that's painted on another shape, so it has no edge or shadow of its own.
+pub fn Sketch.paint(edit self, center: Vec2, half: Vec2, color: Rgb) {
+  finish = @finish
+  if finish != :glowing { @finish = :flat }
+  @oval(center, half, color)
+  @finish = finish
+}
+
 pub fn Sketch.slab(edit self, center: Vec2, half: Vec2, color: Rgb, taper: F32 = 1) {
   @add(:slab(taper), center, half, color)
 }
