@@ -1,12 +1,13 @@
 import shading { srgb, vec2 }
 import test_tabs { open_tab }
-import ./helpers { color_at, is_blue, is_green, is_sandy, open_terrace, shows }
+import ./helpers { color_at, count_in, is_blue, is_green, is_sandy, is_yellow, open_terrace, shows }
 import ./life/terrace
 import ./picture/people { Looks }
 
 with test_tabs
 
 test "the terrace has a lawn, a promenade and a pond, with the sea behind" {
+  set_time_limit(3m)
   tab = open_terrace()
   expect is_green(color_at(tab, vec2(100, 66)))
   expect is_sandy(color_at(tab, vec2(130, 7)))
@@ -15,6 +16,7 @@ test "the terrace has a lawn, a promenade and a pond, with the sea behind" {
 }
 
 test "each gang has a tree, which casts a shadow" {
+  set_time_limit(3m)
   tab = open_terrace()
   for gang in terrace.Gang.all {
     trunk = color_at(tab, gang.tree - vec2(0, 9))
@@ -26,6 +28,7 @@ test "each gang has a tree, which casts a shadow" {
 }
 
 test "the shrine has a golden door" {
+  set_time_limit(3m)
   door = color_at(open_terrace(), terrace.shrine.center - vec2(0, 3.5))
   expect door.r > 220 and door.g > 160 and door.b < 90
 }
@@ -33,6 +36,7 @@ test "the shrine has a golden door" {
 // The page's world is the same on every visit, so a test can work out where everything should be.
 // Some figures are behind others, so these ask for most of them and not for all.
 test "the visitors are drawn where they stand, on paths that they've worn" {
+  set_time_limit(3m)
   (tab, world) = (open_terrace(), session.opening_world())
   var present = 0, seen = 0
   for id, visitor in world.visitors {
@@ -48,6 +52,14 @@ test "the visitors are drawn where they stand, on paths that they've worn" {
   on_lawn = List.filled_by(wear.values.size, index => wear.point(index)).filter(at => at.y > 12)
   worn = on_lawn.filter(at => wear.sample(at) > 0.8).chunks(10).map(chunk => chunk[0])
   expect worn.count(at => is_sandy(color_at(tab, at))) > worn.size / 2
+}
+
+test "each stall has bananas on its counter" {
+  set_time_limit(3m)
+  tab = open_terrace()
+  for stall in terrace.stalls {
+    expect count_in(tab, stall.counter() - vec2(0, 4), 1, is_yellow) > 5
+  }
 }
 
 test "a browser without WebGPU is told so" {

@@ -28,6 +28,7 @@ pub fn color_at(tab: BrowserTab, at: Vec2) -> TestColor {
 
 pub fn is_green(color: TestColor) -> Bool { color.g > color.r + 20 and color.g > color.b + 30 }
 pub fn is_blue(color: TestColor) -> Bool { color.b > color.r + 40 and color.b > color.g }
+pub fn is_yellow(color: TestColor) -> Bool { color.r > 190 and color.g > 160 and color.b < 80 }
 pub fn is_sandy(color: TestColor) -> Bool { color.r > color.g > color.b and color.b > 70 }
 
 // Whether a pixel has this color, give or take the light and the shading of a shape.
@@ -36,4 +37,15 @@ pub fn shows(tab: BrowserTab, at: Vec2, color: Rgb) -> Bool {
   F32(seen.r).is_near(wanted.r, 22)
     and F32(seen.g).is_near(wanted.g, 22)
     and F32(seen.b).is_near(wanted.b, 22)
+}
+
+// How many of 25 points, spread over a square about `center`, have a certain kind of color.
+pub fn count_in(tab: BrowserTab, center: Vec2, radius: F32, matches: fn(TestColor) -> Bool) -> Int {
+  var count = 0
+  for index in 0..25 {
+    offset = vec2(F32(index % 5 - 2), F32(index / 5 - 2)) * (radius / 2)
+    if matches(color_at(tab, center + offset)) { count += 1 }
+  }
+
+  count
 }

@@ -1,9 +1,13 @@
 // What each visitor does in one tick.
 import shading { Vec2, saturate }
+import ./market
 import ./terrace { Place, distance }
 import ./ticker { tick }
 import ./visitor { Errand }
 import ./world { World }
+
+// How much fruit a stroller picks up in passing.
+const pocketful = 2
 
 const elbow_room: F32 = 3.8
 
@@ -35,8 +39,15 @@ fn stroll(edit world: World, id: Size) {
   (goal, spot, pace) = (world.visitors[id].goal, world.visitors[id].spot, world.visitors[id].pace)
   if not travel(edit world, id, goal, spot, pace) { return }
 
+  if goal.role == :stall { buy(edit world, id, goal, pocketful) }
   errand = if goal.role == :gate { Errand.at_home } else { :admiring }
   world.visitors[id].begin(errand, 4 + F32(world.rng.float()) * 7)
+}
+
+// Tops up a visitor's pocket to `wanted`, as far as the stall's stock allows.
+fn buy(edit world: World, id: Size, stall: Place, wanted: Size) {
+  missing = max(wanted - world.ledger.fruit_in(:visitor(id)), 0)
+  _ = world.ledger.carry(market.purse_of(stall), :visitor(id), missing)
 }
 
 fn admire(edit world: World, id: Size) {

@@ -3,7 +3,9 @@ import random { Rng }
 import ../rules/ledger { Ledger }
 import ./crowd
 import ./lawn { Lawn }
+import ./market
 import ./routes { Routes }
+import ./terrace
 import ./ticker { Ticker, ticks_per_second }
 import ./visitor { Visitor, first_belongings }
 
@@ -26,11 +28,13 @@ pub fn World.new(seed: Int) -> World {
     for kind in first_belongings(edit world.rng) { _ = world.ledger.hand_out(id, kind) }
   }
 
+  for stall in terrace.stalls { market.stock(edit world.ledger, stall, market.opening_stock) }
   world
 }
 
 pub fn World.step(edit self) {
   @ticker.ticks += 1
+  market.step(edit @ledger, @ticker)
   for id in 0..@visitors.size { crowd.step(edit self, id) }
   if @ticker.is_due(ticks_per_second / 2) { @lawn.regrow(0.5) }
   if @ticker.is_due(ticks_per_second / 2, offset: 7) { @routes.reconsider(@lawn, []) }

@@ -1,7 +1,10 @@
 // Sketches all that moves, putting each belonging wherever the ledger says that it is.
+import ../life/market
+import ../life/terrace
 import ../life/world { World }
 import ../rules/ledger { Holder }
 import ./belongings { Thing }
+import ./fruit
 import ./people
 import ./sketch { Sketch }
 
@@ -11,6 +14,10 @@ pub fn all(world: World, time: F32) -> List<Sketch> {
   for id, visitor in world.visitors {
     if visitor.presence == 0 { continue }
     sketches.push(people.sketch_of(visitor, id, held.get(:visitor(id)) else [], time))
+  }
+
+  for stall in terrace.stalls {
+    sketches.push(fruit.stall(stall, world.ledger.fruit_in(market.purse_of(stall))))
   }
 
   sketches
