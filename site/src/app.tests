@@ -1,6 +1,8 @@
 import shading { srgb, vec2 }
 import test_tabs { open_tab }
-import ./helpers { color_at, count_in, is_blue, is_green, is_sandy, is_yellow, open_terrace, shows }
+import ./helpers {
+  color_at, count_in, is_blue, is_furry, is_green, is_sandy, is_yellow, open_terrace, shows,
+}
 import ./life/terrace
 import ./picture/people { Looks }
 
@@ -52,6 +54,14 @@ test "the visitors are drawn where they stand, on paths that they've worn" {
   on_lawn = List.filled_by(wear.values.size, index => wear.point(index)).filter(at => at.y > 12)
   worn = on_lawn.filter(at => wear.sample(at) > 0.8).chunks(10).map(chunk => chunk[0])
   expect worn.count(at => is_sandy(color_at(tab, at))) > worn.size / 2
+}
+
+test "the monkeys are drawn where they are" {
+  set_time_limit(3m)
+  (tab, world) = (open_terrace(), session.opening_world())
+  seen =
+    world.monkeys.count(monkey => count_in(tab, monkey.body.at - vec2(0, 1.6), 0.8, is_furry) > 4)
+  expect seen > world.monkeys.size * 2 / 3
 }
 
 test "each stall has bananas on its counter" {

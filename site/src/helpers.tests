@@ -29,6 +29,11 @@ pub fn color_at(tab: BrowserTab, at: Vec2) -> TestColor {
 pub fn is_green(color: TestColor) -> Bool { color.g > color.r + 20 and color.g > color.b + 30 }
 pub fn is_blue(color: TestColor) -> Bool { color.b > color.r + 40 and color.b > color.g }
 pub fn is_yellow(color: TestColor) -> Bool { color.r > 190 and color.g > 160 and color.b < 80 }
+
+pub fn is_furry(color: TestColor) -> Bool {
+  160 > color.r > color.g + 25 and color.g > color.b + 15
+}
+
 pub fn is_sandy(color: TestColor) -> Bool { color.r > color.g > color.b and color.b > 70 }
 
 // Whether a pixel has this color, give or take the light and the shading of a shape.

@@ -4,14 +4,17 @@ import ../rules/ledger { Ledger }
 import ./crowd
 import ./lawn { Lawn }
 import ./market
+import ./monkey { Monkey }
 import ./routes { Routes }
 import ./terrace
 import ./ticker { Ticker, ticks_per_second }
+import ./troop
 import ./visitor { Visitor, first_belongings }
 
-pub const visitor_count = 58
+const visitor_count = 58
+const monkeys_per_gang = 5
 
-// The ledger knows each visitor by their place in the list.
+// The ledger knows each visitor and monkey by their place in its list.
 pub data World {
   rng: Rng,
   ticker: Ticker = Ticker {},
@@ -19,6 +22,7 @@ pub data World {
   lawn: Lawn = Lawn(),
   routes: Routes,
   visitors: List<Visitor> = [],
+  monkeys: List<Monkey> = [],
 }
 
 pub fn World.new(seed: Int) -> World {
@@ -26,6 +30,12 @@ pub fn World.new(seed: Int) -> World {
   for id in 0..visitor_count {
     world.visitors.push(Visitor(edit world.rng))
     for kind in first_belongings(edit world.rng) { _ = world.ledger.hand_out(id, kind) }
+  }
+
+  for gang in terrace.Gang.all {
+    for _ in 0..monkeys_per_gang {
+      world.monkeys.push(Monkey(gang, troop.spot_under(gang, edit world.rng)))
+    }
   }
 
   for stall in terrace.stalls { market.stock(edit world.ledger, stall, market.opening_stock) }
@@ -36,6 +46,7 @@ pub fn World.step(edit self) {
   @ticker.ticks += 1
   market.step(edit @ledger, @ticker)
   for id in 0..@visitors.size { crowd.step(edit self, id) }
+  for id in 0..@monkeys.size { troop.step(edit self, id) }
   if @ticker.is_due(ticks_per_second / 2) { @lawn.regrow(0.5) }
   if @ticker.is_due(ticks_per_second / 2, offset: 7) { @routes.reconsider(@lawn, []) }
 }

@@ -1,10 +1,12 @@
 // Sketches all that moves, putting each belonging wherever the ledger says that it is.
 import ../life/market
 import ../life/terrace
+import ../life/troop
 import ../life/world { World }
 import ../rules/ledger { Holder }
 import ./belongings { Thing }
 import ./fruit
+import ./monkeys
 import ./people
 import ./sketch { Sketch }
 
@@ -14,6 +16,14 @@ pub fn all(world: World, time: F32) -> List<Sketch> {
   for id, visitor in world.visitors {
     if visitor.presence == 0 { continue }
     sketches.push(people.sketch_of(visitor, id, held.get(:visitor(id)) else [], time))
+  }
+
+  for id, monkey in world.monkeys {
+    sketches.push(monkeys.sketch_of(monkey, id, held.get(:monkey(id)) else [], time))
+  }
+
+  for gang in terrace.Gang.all {
+    sketches.push(fruit.hoard(gang, world.ledger.fruit_in(troop.hoard_of(gang))))
   }
 
   for stall in terrace.stalls {

@@ -1,6 +1,6 @@
-// Bananas, and the stalls that they're piled on.
+// Bananas, on the stalls and in the gangs' hoards.
 import shading { Vec2, random, srgb, vec2 }
-import ../life/terrace { Place }
+import ../life/terrace { Gang, Place }
 import ./sketch { Sketch }
 
 pub const banana_yellow = srgb(0xffdf3a)
@@ -51,5 +51,11 @@ pub fn stall(place: Place, stock: Int) -> Sketch {
     )
   }
 
+  sketch
+}
+
+pub fn hoard(gang: Gang, count: Int) -> Sketch {
+  var sketch = Sketch { at: gang.tree + vec2(0, 2) }
+  add_heap(edit sketch, vec2(0, 0.4), count, (F32(count) * 2).sqrt().to_int_clamped() + 1)
   sketch
 }

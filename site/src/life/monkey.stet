@@ -1,0 +1,52 @@
+// One monkey.
+import shading { Vec2, saturate }
+import ../rules/prices { Hunger, Memory }
+import ./terrace { Gang }
+import ./ticker { tick }
+import ./walker { Walker }
+
+pub type Task = resting | eating
+
+// A monkey that has just eaten its fill is starving after this long.
+const seconds_to_starve: F32 = 80
+const meal: F32 = 0.25
+
+// `appetite` runs from 0 to 1. `spot` is where its task takes it, and `wait` counts down the
+// seconds of any task that takes time.
+pub data Monkey {
+  gang: Gang,
+  body: Walker,
+  spot: Vec2,
+  appetite: F32 = 0.4,
+  memory: Memory = Memory(),
+  task: Task = :resting,
+  wait: F32 = 0,
+}
+
+pub fn Monkey.new(gang: Gang, at: Vec2) -> Monkey { Monkey { gang, body: Walker { at }, spot: at } }
+
+pub fn Monkey.begin(edit self, task: Task, seconds: F32 = 0) { (@task, @wait) = (task, seconds) }
+
+pub fn Monkey.pass_time(edit self) {
+  @wait -= tick
+  @appetite = saturate(@appetite + tick / seconds_to_starve)
+}
+
+pub fn Monkey.has_room_for_a_fruit(self) -> Bool { @appetite >= meal }
+
+pub fn Monkey.eat(edit self) {
+  @appetite = saturate(@appetite - meal)
+  @begin(:eating, 1.6)
+}
+
+pub fn Monkey.hunger(self) -> Hunger {
+  if @appetite < 0.4 {
+    :full
+  } else if @appetite < 0.7 {
+    :peckish
+  } else if @appetite < 0.95 {
+    :hungry
+  } else {
+    :starving
+  }
+}
