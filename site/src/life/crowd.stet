@@ -1,8 +1,11 @@
 // What each visitor does in one tick.
 import shading { Vec2, saturate }
+import ../rules/kinds { Kind }
 import ./market
+import ./ransom
+import ./strays
 import ./terrace { Place, distance }
-import ./ticker { tick }
+import ./ticker { tick, ticks_per_second }
 import ./visitor { Errand }
 import ./world { World }
 
@@ -10,23 +13,59 @@ import ./world { World }
 const pocketful = 2
 
 const elbow_room: F32 = 3.8
+pub const hurry: F32 = 11
+const forgetting_ticks = 30 * ticks_per_second
 
 // Within this distance of a place, a visitor makes straight for their own spot there.
 const last_stretch: F32 = 12
 
 pub fn step(edit world: World, id: Size) {
   world.visitors[id].wait -= tick
+  if world.ticker.is_due(forgetting_ticks, offset: id * 31) { world.visitors[id].wariness.fade() }
+  if world.ticker.is_due(ticks_per_second / 2, offset: id) { mind_belongings(edit world, id) }
   match world.visitors[id].errand {
     :at_home => stay_home(edit world, id)
     :strolling => stroll(edit world, id)
     :admiring => admire(edit world, id)
+    :startled(item) => if stand_a_while(edit world, id) { ransom.set_out(edit world, id, item) }
+    :fetching_fruit(item, stall) => ransom.fetch_fruit(edit world, id, item, stall)
+    :pleading(item) => ransom.plead(edit world, id, item)
+    :relieved => if stand_a_while(edit world, id) { world.visitors[id].begin(:strolling) }
+    :retrieving(item) => retrieve(edit world, id, item)
   }
 
   edit visitor = world.visitors[id]
-  is_here = visitor.errand != :at_home
-  visitor.presence = saturate(visitor.presence + tick * (if is_here { 3 } else { -3 }))
-  if is_here {
+  visitor.presence =
+    saturate(visitor.presence + tick * (if visitor.errand == :at_home { -3 } else { 3 }))
+  if visitor.is_at_leisure() {
     world.lawn.tread(visitor.body.at, visitor.body.speed() * tick)
+  }
+}
+
+// Chooses what to hold tightly, and goes after anything of theirs that's lying on the grass.
+fn mind_belongings(edit world: World, id: Size) {
+  edit visitor = world.visitors[id]
+  var carried = List<Kind>()
+  for item, belonging in world.ledger.belongings {
+    if belonging.owner != id { continue }
+    if belonging.holder == :visitor(id) { carried.push(belonging.kind) }
+    if belonging.holder == :ground and visitor.is_at_leisure() { visitor.begin(:retrieving(item)) }
+  }
+
+  visitor.clutching = visitor.wariness.tightest(carried)
+}
+
+// Returns true once the errand's time is up.
+fn stand_a_while(edit world: World, id: Size) -> Bool {
+  world.visitors[id].body.stand()
+  world.visitors[id].wait <= 0
+}
+
+fn retrieve(edit world: World, id: Size, item: Size) {
+  stray = world.strays.get(item) else panic("only its owner takes a thing from the ground")
+  if world.visitors[id].body.approach(stray.at, hurry) and stray.height == 0 {
+    strays.pick_up(edit world, item, id)
+    world.visitors[id].begin(:strolling)
   }
 }
 
@@ -45,7 +84,7 @@ fn stroll(edit world: World, id: Size) {
 }
 
 // Tops up a visitor's pocket to `wanted`, as far as the stall's stock allows.
-fn buy(edit world: World, id: Size, stall: Place, wanted: Size) {
+pub fn buy(edit world: World, id: Size, stall: Place, wanted: Size) {
   missing = max(wanted - world.ledger.fruit_in(:visitor(id)), 0)
   _ = world.ledger.carry(market.purse_of(stall), :visitor(id), missing)
 }
@@ -58,7 +97,7 @@ fn admire(edit world: World, id: Size) {
 }
 
 // Takes a step along the crowd's route to a place, and returns true on reaching `spot` there.
-fn travel(edit world: World, id: Size, place: Place, spot: Vec2, speed: F32) -> Bool {
+pub fn travel(edit world: World, id: Size, place: Place, spot: Vec2, speed: F32) -> Bool {
   push = jostling(world, id)
   edit body = world.visitors[id].body
   heading = if distance(body.at, place.at) > last_stretch {

@@ -1,6 +1,6 @@
 test "every visitor comes, sees the sights and goes home, and nobody wades in the pond" {
   var world = World(1), admirers = Set<Int>(), leavers = Set<Int>()
-  for _ in 0..300 {
+  for _ in 0..420 {
     world.run(1)
     for id, visitor in world.visitors {
       expect not terrace.is_blocked(visitor.body.at)

@@ -1,18 +1,31 @@
 // One monkey.
 import shading { Vec2, saturate }
 import ../rules/prices { Hunger, Memory }
+import ./ransom { Talks }
 import ./terrace { Gang }
 import ./ticker { tick }
 import ./walker { Walker }
 
-pub type Task = resting | eating
+// Each number is that of a belonging in the ledger.
+pub type Task =
+  | resting
+  | eating
+  | stalking(Size)
+  | pouncing(Size)
+  | fleeing(Size)
+  | waiting(Size)
+  | haggling(Talks)
+  | bringing_fruit
+  | hanging_up(Size)
+
+pub const leap_seconds: F32 = 0.7
 
 // A monkey that has just eaten its fill is starving after this long.
 const seconds_to_starve: F32 = 80
 const meal: F32 = 0.25
 
 // `appetite` runs from 0 to 1. `spot` is where its task takes it, and `wait` counts down the
-// seconds of any task that takes time.
+// seconds of any task that takes time. `airborne` counts down those of a leap.
 pub data Monkey {
   gang: Gang,
   body: Walker,
@@ -21,6 +34,7 @@ pub data Monkey {
   memory: Memory = Memory(),
   task: Task = :resting,
   wait: F32 = 0,
+  airborne: F32 = 0,
 }
 
 pub fn Monkey.new(gang: Gang, at: Vec2) -> Monkey { Monkey { gang, body: Walker { at }, spot: at } }
@@ -29,7 +43,12 @@ pub fn Monkey.begin(edit self, task: Task, seconds: F32 = 0) { (@task, @wait) = 
 
 pub fn Monkey.pass_time(edit self) {
   @wait -= tick
+  @airborne = max(@airborne - tick, 0)
   @appetite = saturate(@appetite + tick / seconds_to_starve)
+}
+
+pub fn Monkey.quarry(self) -> Size? {
+  if @task is :stalking(item) | :pouncing(item) { item } else { none }
 }
 
 pub fn Monkey.has_room_for_a_fruit(self) -> Bool { @appetite >= meal }

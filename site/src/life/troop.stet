@@ -1,12 +1,17 @@
 // What each monkey does in one tick, and its life at home under the gang's tree.
 import math { pi }
 import random { Rng }
-import shading { Vec2, direction, vec2 }
+import shading { Vec2, direction, mix, vec2 }
 import ../rules/ledger { Purse }
-import ./terrace { Gang }
+import ./monkey { leap_seconds }
+import ./ransom
+import ./strays
+import ./terrace { Gang, distance }
+import ./thieving
 import ./world { World }
 
-pub const amble: F32 = 6
+pub const amble: F32 = 8
+pub const sprint: F32 = 17
 
 // The fruit that a gang has won and not yet eaten.
 pub fn hoard_of(gang: Gang) -> Purse { :hoard(Int(gang)) }
@@ -15,6 +20,13 @@ pub fn step(edit world: World, id: Size) {
   world.monkeys[id].pass_time()
   match world.monkeys[id].task {
     :resting | :eating => rest(edit world, id)
+    :stalking(item) => thieving.stalk(edit world, id, item)
+    :pouncing(item) => thieving.pounce(edit world, id, item)
+    :fleeing(item) => thieving.flee(edit world, id, item)
+    :waiting(item) => ransom.wait_for_owner(edit world, id, item)
+    :haggling(talks) => ransom.bargain(edit world, id, talks)
+    :bringing_fruit => ransom.bring_fruit(edit world, id)
+    :hanging_up(item) => hang_up(edit world, id, item)
   }
 }
 
@@ -24,14 +36,35 @@ fn rest(edit world: World, id: Size) {
 
   if monkey.has_room_for_a_fruit() and world.ledger.eat(hoard_of(monkey.gang)) {
     monkey.eat()
-  } else {
-    monkey.spot = spot_under(monkey.gang, edit world.rng)
-    monkey.begin(:resting, 3 + F32(world.rng.float()) * 6)
+  } else if not thieving.pick_target(edit world, id) {
+    go_home(edit world, id)
   }
+}
+
+pub fn go_home(edit world: World, id: Size) {
+  edit monkey = world.monkeys[id]
+  monkey.spot = spot_under(monkey.gang, edit world.rng)
+  monkey.begin(:resting, 3 + F32(world.rng.float()) * 5)
+}
+
+fn hang_up(edit world: World, id: Size, item: Size) {
+  gang = world.monkeys[id].gang
+  if not world.monkeys[id].body.approach(gang.tree + vec2(0, 3), amble) { return }
+  world.monkeys[id].airborne = leap_seconds
+  strays.hang(edit world, item, gang)
+  go_home(edit world, id)
+}
+
+// Of a few spots near its tree, the one that's farthest from where the other monkeys mean to be.
+pub fn quiet_spot(edit world: World, id: Size) -> Vec2 {
+  gang = world.monkeys[id].gang
+  spots = List.filled_by(10, _ => spot_under(gang, edit world.rng, nearest: 11, farthest: 18))
+  spots.max_by(spot => world.monkeys.map(other => distance(other.spot, spot)).min() else 0)
+    else gang.tree
 }
 
 // A spot on the viewer's side of a gang's tree, where the leaves won't hide what goes on.
 pub fn spot_under(gang: Gang, edit rng: Rng, nearest: F32 = 5.5, farthest: F32 = 10) -> Vec2 {
   outward = direction((F32(rng.float()) * 1.2 - 0.1) * pi) * vec2(1, 0.7)
-  terrace.open_ground(gang.tree + outward * shading.mix(nearest, farthest, F32(rng.float())))
+  terrace.open_ground(gang.tree + outward * mix(nearest, farthest, F32(rng.float())))
 }

@@ -1,5 +1,5 @@
 test "a gang eats from its own hoard, and one that has none starves" {
-  var world = World(1)
+  var world = World(1)  // The visitors are never stepped, so they stay at home.
   world.ledger.deliver(0, 100)
   _ = world.ledger.carry(:stall(0), hoard_of(:flame), 100)
   for _ in 0..60 * 60 {

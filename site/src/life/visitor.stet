@@ -1,29 +1,46 @@
 // One of the townspeople. They all come back day after day, so what they learn is kept.
 import random { Rng }
 import shading { Vec2, direction, vec2 }
-import ../rules/kinds { Kind }
+import ../rules/haggle { Patience }
+import ../rules/kinds { Kind, Price, max_price }
+import ../rules/wariness { Wariness }
 import ./terrace { Place }
 import ./walker { Walker }
 
-pub type Errand = at_home | strolling | admiring
+// Each number is that of a belonging in the ledger.
+pub type Errand =
+  | at_home
+  | strolling
+  | admiring
+  | startled(Size)
+  | fetching_fruit(Size, Place)
+  | pleading(Size)
+  | relieved
+  | retrieving(Size)
 
 // `goal` is the next stop of their stroll, where they mean to stand at `spot`. `wait` counts down
 // the seconds of any errand that takes time, and `presence` fades them in and out at the gates.
 pub data Visitor {
   body: Walker,
   pace: F32,
+  attachment: Int,
+  patience: Patience,
   errand: Errand = :at_home,
   wait: F32 = 0,
   goal: Place = :west_gate,
   spot: Vec2 = Vec2.zero(),
   stops_left: Int = 0,
   presence: F32 = 0,
+  wariness: Wariness = Wariness(),
+  clutching: Kind? = none,
 }
 
 pub fn Visitor.new(edit rng: Rng) -> Visitor {
   Visitor {
     body: Walker { at: Place.west_gate.at },
     pace: 3.6 + F32(rng.float()) * 1.8,
+    attachment: rng.between(-1, 1),
+    patience: rng.between(1, 4),
     wait: F32(rng.float()) * 35,
   }
 }
@@ -31,6 +48,15 @@ pub fn Visitor.new(edit rng: Rng) -> Visitor {
 pub fn Visitor.begin(edit self, errand: Errand, seconds: F32 = 0) {
   (@errand, @wait) = (errand, seconds)
 }
+
+pub fn Visitor.is_at_leisure(self) -> Bool { @errand is :strolling | :admiring }
+
+pub fn Visitor.is_after(self, item: Size) -> Bool {
+  @errand is :startled(lost) | :fetching_fruit(lost, _) | :pleading(lost) and lost == item
+}
+
+// The most that they'd pay. Some people are more attached to their things than others.
+pub fn Visitor.worth_of(self, kind: Kind) -> Price { (kind.worth + @attachment).clamp(1, max_price) }
 
 pub fn Visitor.arrive(edit self, edit rng: Rng) {
   @goal = any_of(terrace.gates, edit rng)

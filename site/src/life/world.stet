@@ -1,13 +1,17 @@
 // All that there is on the terrace, and the order in which it moves.
 import random { Rng }
+import shading { Vec2 }
+import ../rules/kinds { Kind }
 import ../rules/ledger { Ledger }
 import ./crowd
+import ./events { Event, Happening }
 import ./lawn { Lawn }
 import ./market
 import ./monkey { Monkey }
 import ./routes { Routes }
+import ./strays { Stray }
 import ./terrace
-import ./ticker { Ticker, ticks_per_second }
+import ./ticker { Ticker, tick, ticks_per_second }
 import ./troop
 import ./visitor { Visitor, first_belongings }
 
@@ -23,6 +27,8 @@ pub data World {
   routes: Routes,
   visitors: List<Visitor> = [],
   monkeys: List<Monkey> = [],
+  strays: Map<Size, Stray> = Map(),
+  happenings: List<Happening> = [],
 }
 
 pub fn World.new(seed: Int) -> World {
@@ -44,6 +50,10 @@ pub fn World.new(seed: Int) -> World {
 
 pub fn World.step(edit self) {
   @ticker.ticks += 1
+  for edit happening in @happenings { happening.age += tick }
+  @happenings.retain(happening => happening.age < events.lifetime)
+
+  strays.step(edit self)
   market.step(edit @ledger, @ticker)
   for id in 0..@visitors.size { crowd.step(edit self, id) }
   for id in 0..@monkeys.size { troop.step(edit self, id) }
@@ -54,3 +64,8 @@ pub fn World.step(edit self) {
 pub fn World.run(edit self, seconds: Int) {
   for _ in 0..seconds * ticks_per_second { @step() }
 }
+
+pub fn World.announce(edit self, event: Event, at: Vec2) { @happenings.push(Happening { event, at }) }
+
+pub fn World.owner_of(self, item: Size) -> Size { @ledger.belongings[item].owner }
+pub fn World.kind_of(self, item: Size) -> Kind { @ledger.belongings[item].kind }

@@ -1,0 +1,13 @@
+// What has just happened, for the picture and the news to tell.
+import shading { Vec2 }
+
+pub type Event =
+  | snatched(monkey: Size, item: Size)
+  | foiled(monkey: Size, item: Size)
+  | ransomed(monkey: Size, item: Size, price: Int)
+  | refused(monkey: Size, item: Size, offer: Int)
+
+// `age` is in seconds.
+pub data Happening { event: Event, at: Vec2, age: F32 = 0 }
+
+pub const lifetime: F32 = 2.5

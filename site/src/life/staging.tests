@@ -1,0 +1,52 @@
+// Helpers that set a small scene.
+import shading { Vec2, vec2 }
+import ../rules/kinds { Kind }
+import ../rules/ledger { Ledger }
+import ./world { World }
+
+// Every visitor stays at home and owns nothing, and every monkey dozes, until a test says
+// otherwise.
+pub fn empty_terrace() -> World {
+  var world = World(1)
+  world.ledger = Ledger()
+  for edit visitor in world.visitors { visitor.begin(:at_home, 9999) }
+  for edit monkey in world.monkeys { monkey.begin(:resting, 9999) }
+  world
+}
+
+// Stands a visitor at a spot with a new belonging, and returns its number.
+pub fn stand(edit world: World, id: Size, at: Vec2, kind: Kind) -> ignorable Size {
+  world.visitors[id].body.at = at
+  world.visitors[id].begin(:admiring, 9999)
+  expect world.ledger.hand_out(id, kind)
+  world.ledger.belongings.size - 1
+}
+
+// Steps until something is so, and fails the test if it isn't within `seconds`.
+pub fn run_until(edit world: World, seconds: Int, is_done: fn(World) -> Bool) {
+  for _ in 0..seconds * 60 {
+    if is_done(world) { return }
+    world.step()
+  }
+
+  expect is_done(world)
+}
+
+// Monkey 0 has just taken item 0 from visitor 0.
+pub fn after_theft_of(kind: Kind) -> World {
+  var world = empty_terrace()
+  item = stand(edit world, 0, vec2(56, 40), kind)
+  steal(edit world, 0, item)
+  world
+}
+
+// A snatch can miss, so the monkey tries until it has the thing.
+pub fn steal(edit world: World, monkey: Size, item: Size) {
+  for _ in 0..60 * 60 {
+    if world.ledger.belongings[item].holder == :monkey(monkey) { return }
+    if world.monkeys[monkey].quarry() is none { world.monkeys[monkey].begin(:stalking(item), 10) }
+    world.step()
+  }
+
+  panic("it never got it")
+}
