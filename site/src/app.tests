@@ -2,8 +2,13 @@ import shading { srgb, vec2 }
 import test_tabs { open_tab }
 import ./helpers {
   color_at, count_in, is_blue, is_furry, is_green, is_sandy, is_yellow, open_terrace, shows,
+  skip_until,
 }
+import ./life/market
+import ./life/monkey { Monkey }
 import ./life/terrace
+import ./picture/bubbles
+import ./picture/fruit
 import ./picture/people { Looks }
 
 with test_tabs
@@ -64,11 +69,32 @@ test "the monkeys are drawn where they are" {
   expect seen > world.monkeys.size * 2 / 3
 }
 
-test "each stall has bananas on its counter" {
+fn is_mid_offer(monkey: Monkey) -> Bool {
+  monkey.task is :haggling(talks)
+    and talks.offer() < talks.demand.asking
+    and 0.5 < monkey.wait < 0.8
+}
+
+test "a price tag has a banana for each fruit that's asked, and lights those that are offered" {
   set_time_limit(3m)
   tab = open_terrace()
+  var world = session.opening_world()
+  skip_until(tab, edit world, now => now.monkeys.any(is_mid_offer))
+  thief = world.monkeys.first_where(is_mid_offer) else panic("it was waited for")
+  :haggling(talks) = thief.task else panic("it was waited for")
+  for index in 0..talks.demand.asking {
+    banana = (bubbles.slot_at(index, talks.demand.asking) + vec2(0.15, -0.1)) * vec2(1, -1)
+    color = if index < talks.offer() { fruit.yellow } else { bubbles.not_offered }
+    expect shows(tab, thief.body.at + banana, color)
+  }
+}
+
+test "a stall shows bananas when it has any" {
+  set_time_limit(3m)
+  (tab, world) = (open_terrace(), session.opening_world())
   for stall in terrace.stalls {
-    expect count_in(tab, stall.counter() - vec2(0, 4), 1, is_yellow) > 5
+    has_any = world.ledger.fruit_in(market.purse_of(stall)) > 0
+    expect (count_in(tab, stall.counter() - vec2(0, 3.8), 0.8, is_yellow) > 0) == has_any
   }
 }
 

@@ -2,6 +2,8 @@
 import shading { Rgb, Vec2, vec2 }
 import test_tabs { BrowserTab, TestColor, css, open_blank_tab, wait }
 import ./camera
+import ./life/staging { run_until }
+import ./life/world { World }
 
 const window = vec2(1120, 700)
 
@@ -10,7 +12,7 @@ pub fn open_terrace() -> BrowserTab {
   tab.add_gpu()
   tab.resize(1120, 700)
   tab.visit("/")
-  wait(50ms)
+  wait(35ms)
   tab
 }
 
@@ -53,4 +55,18 @@ pub fn count_in(tab: BrowserTab, center: Vec2, radius: F32, matches: fn(TestColo
   }
 
   count
+}
+
+// Runs a copy of the page's world until something is so, and brings the page to the same moment.
+pub fn skip_until(tab: BrowserTab, edit world: World, is_ready: fn(World) -> Bool) {
+  start = world.ticker.ticks
+  run_until(edit world, 300, is_ready)
+  skip(tab, Duration.from_ms((world.ticker.ticks - start) * 1000 / 60))
+}
+
+pub fn skip(tab: BrowserTab, time: Duration) {
+  tab.set_gpu_drawing(false)
+  wait(time)
+  tab.set_gpu_drawing(true)
+  wait(35ms)
 }

@@ -51,6 +51,14 @@ pub fn Monkey.quarry(self) -> Size? {
   if @task is :stalking(item) | :pouncing(item) { item } else { none }
 }
 
+pub fn Monkey.loot(self) -> Size? {
+  match @task {
+    :fleeing(item) | :waiting(item) | :hanging_up(item) => item
+    :haggling(talks) => talks.item
+    else => none
+  }
+}
+
 pub fn Monkey.has_room_for_a_fruit(self) -> Bool { @appetite >= meal }
 
 pub fn Monkey.eat(edit self) {

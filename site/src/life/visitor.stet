@@ -56,7 +56,9 @@ pub fn Visitor.is_after(self, item: Size) -> Bool {
 }
 
 // The most that they'd pay. Some people are more attached to their things than others.
-pub fn Visitor.worth_of(self, kind: Kind) -> Price { (kind.worth + @attachment).clamp(1, max_price) }
+pub fn Visitor.worth_of(self, kind: Kind) -> Price {
+  (kind.worth + @attachment).clamp(1, max_price)
+}
 
 pub fn Visitor.arrive(edit self, edit rng: Rng) {
   @goal = any_of(terrace.gates, edit rng)

@@ -65,7 +65,9 @@ pub fn World.run(edit self, seconds: Int) {
   for _ in 0..seconds * ticks_per_second { @step() }
 }
 
-pub fn World.announce(edit self, event: Event, at: Vec2) { @happenings.push(Happening { event, at }) }
+pub fn World.announce(edit self, event: Event, at: Vec2) {
+  @happenings.push(Happening { event, at })
+}
 
 pub fn World.owner_of(self, item: Size) -> Size { @ledger.belongings[item].owner }
 pub fn World.kind_of(self, item: Size) -> Kind { @ledger.belongings[item].kind }

@@ -13,6 +13,9 @@ const gold = srgb(0xffc820)
 // `item` is its number in the ledger.
 pub data Thing { item: Size, kind: Kind }
 
+// All that a visitor or a monkey is carrying.
+pub data Load { things: List<Thing>, fruit: Int }
+
 // Where things go on a visitor or a monkey, in its sketch.
 pub data Wearer { head: Vec2, chest: Vec2, hand: Vec2, other_hand: Vec2 }
 

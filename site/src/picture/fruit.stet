@@ -1,15 +1,23 @@
 // Bananas, on the stalls and in the gangs' hoards.
-import shading { Vec2, random, srgb, vec2 }
+import shading { Rgb, Vec2, random, srgb, vec2 }
 import ../life/terrace { Gang, Place }
 import ./sketch { Sketch }
 
-pub const banana_yellow = srgb(0xffdf3a)
+pub const yellow = srgb(0xffdf3a)
 const planks = srgb(0xa8713f)
 const canvas = srgb(0xfff6e6)
 const awning = srgb(0x1f9e96)
 
-pub fn add_banana(edit sketch: Sketch, at: Vec2, tilt: F32) {
-  sketch.add(:crescent, at, vec2(1.05, 0.55), banana_yellow, tilt: tilt)
+pub fn add_banana(edit sketch: Sketch, at: Vec2, tilt: F32, color: Rgb = yellow) {
+  sketch.add(:crescent, at, vec2(1.1, 0.48), color, tilt: tilt)
+}
+
+// A bunch fans out from the hand that holds it.
+pub fn add_bunch(edit sketch: Sketch, hand: Vec2, count: Int) {
+  for index in 0..count {
+    offset = vec2(0.5 + F32(index % 4) * 0.22, F32(index % 4) * -0.3 + F32(index / 4) * 0.8 + 0.4)
+    add_banana(edit sketch, hand + offset, 0.3 - F32(index % 4) * 0.3)
+  }
 }
 
 // Every banana in a heap is drawn, in rows that narrow toward the top.

@@ -1,7 +1,8 @@
 // The monkeys. Each wears a scarf in its gang's color, and whatever it has stolen.
+import math { pi }
 import shading { Rgb, Vec2, abs, cos, direction, mix, saturate, sin, srgb, vec2 }
-import ../life/monkey { Monkey }
-import ./belongings { Thing, Wearer }
+import ../life/monkey { Monkey, leap_seconds }
+import ./belongings { Load, Wearer }
 import ./fruit
 import ./plants
 import ./sketch { Sketch }
@@ -13,12 +14,13 @@ const ink = srgb(0x2c1c18)
 // The joints of a monkey that's sitting, running, or somewhere between the two.
 data Pose { hip: Vec2, shoulder: Vec2, head: Vec2, hands: [Vec2; 2], feet: [Vec2; 2], run: F32 }
 
-pub fn sketch_of(monkey: Monkey, id: Int, things: [Thing], time: F32) -> Sketch {
+pub fn sketch_of(monkey: Monkey, id: Int, load: Load, time: F32) -> Sketch {
   var sketch = Sketch { at: monkey.body.at, facing: monkey.body.facing }
   own_time = time + F32(id) * 1.7
   pose = pose_of(monkey, own_time)
   fur = brown_fur
   sketch.origin.y = abs(sin(monkey.body.walked * 0.55)) * pose.run * 0.7
+    + sin(monkey.airborne / leap_seconds * pi) * 4.5
 
   add_tail(edit sketch, pose, fur, own_time)
   add_limbs(edit sketch, pose, 0, fur * 0.7)
@@ -42,28 +44,36 @@ pub fn sketch_of(monkey: Monkey, id: Int, things: [Thing], time: F32) -> Sketch 
     other_hand: pose.hands[1],
   }
 
-  wearer.put_on(edit sketch, things, time)
+  wearer.put_on(edit sketch, load.things, time)
+  fruit.add_bunch(edit sketch, pose.hands[1], load.fruit)
   sketch
 }
 
 fn pose_of(monkey: Monkey, time: F32) -> Pose {
-  run = saturate(monkey.body.speed() / 3)
+  run = saturate(monkey.body.speed() / 3 + monkey.airborne * 6)
   gallop = direction(monkey.body.walked * 1.1)
+  is_carrying = monkey.loot() is not none or monkey.task == :bringing_fruit
+  running_hand = if is_carrying { vec2(2.4, 1.2) } else { vec2(1 + gallop.x, 0.3) }
   sitting_hand = match monkey.task {
     :eating => vec2(1.5, 2.2 + sin(time * 9) * 0.25)
+    :waiting(_) | :haggling(_) | :bringing_fruit => vec2(1.7, 1.9)
     // Now and then it scratches its head.
     else =>
       vec2(1.2, 0.5).mix(vec2(-0.9, 3.4 + sin(time * 16) * 0.2), saturate(sin(time * 0.7) * 9 - 8))
   }
 
+  // It shakes its head at each offer.
+  shake = if monkey.task is :haggling(_) {
+    sin(time * 18) * saturate(0.6 - monkey.wait) * 0.5
+  } else {
+    0
+  }
+
   Pose {
     hip: vec2(-0.3, 1).mix(vec2(-1.1, 1.7), run),
     shoulder: vec2(0, 2).mix(vec2(0.7, 1.8), run),
-    head: vec2(0.25, 3.4 + sin(time * 2.2) * 0.06).mix(vec2(1.7, 2.8), run),
-    hands: [
-      vec2(0.9, 0.4).mix(vec2(1 + gallop.y, 0.3), run),
-      sitting_hand.mix(vec2(1 + gallop.x, 0.3), run),
-    ],
+    head: vec2(0.25 + shake, 3.4 + sin(time * 2.2) * 0.06).mix(vec2(1.7, 2.8), run),
+    hands: [vec2(0.9, 0.4).mix(vec2(1 + gallop.y, 0.3), run), sitting_hand.mix(running_hand, run)],
     feet: [
       vec2(1.1, 0.35).mix(vec2(-1.2 - gallop.y, 0.3), run),
       vec2(0.6, 0.2).mix(vec2(-1.2 - gallop.x, 0.3), run),

@@ -1,7 +1,9 @@
 // The visitors. Each one's looks follow from their number, and their pose from their errand.
 import shading { Rgb, Vec2, abs, cos, random, saturate, sin, srgb, vec2 }
 import ../life/visitor { Visitor }
-import ./belongings { Thing, Wearer }
+import ../rules/kinds { Kind }
+import ./belongings { Load, Thing, Wearer }
+import ./fruit
 import ./sketch { Sketch, pick }
 
 const skins = [srgb(0xffd8b8), srgb(0xf0b890), srgb(0xcf9264), srgb(0x9c643e), srgb(0x7a4a30)]
@@ -39,7 +41,7 @@ pub fn Looks.new(id: Int) -> Looks {
   }
 }
 
-pub fn sketch_of(visitor: Visitor, id: Int, things: [Thing], time: F32) -> Sketch {
+pub fn sketch_of(visitor: Visitor, id: Int, load: Load, time: F32) -> Sketch {
   (looks, body) = (Looks(id), visitor.body)
   (stride, briskness) = (body.walked * 1.5 / looks.height, saturate(body.speed() / 4))
   swing = sin(stride) * briskness
@@ -54,22 +56,71 @@ pub fn sketch_of(visitor: Visitor, id: Int, things: [Thing], time: F32) -> Sketc
   add_leg(edit sketch, looks, 0.3, swing, max(cos(stride), 0) * briskness)
   sketch.origin.y = abs(cos(stride)) * briskness * 0.18 + sin(time * 2 + F32(id)) * 0.04
 
-  wearer = pose(things, swing)
-  add_arm(edit sketch, looks, shoulder + vec2(0.6, 0), wearer.hand)
+  if visitor.errand is :startled(_) | :relieved {
+    sketch.origin.y = abs(sin(visitor.wait * 8)) * 0.8
+  }
+
+  wearer = pose(visitor, load.things, swing, time)
+  add_far_arm(edit sketch, looks, wearer.hand)
   add_torso(edit sketch, looks)
   add_head(edit sketch, looks, id)
-  add_arm(edit sketch, looks, shoulder - vec2(0.6, 0), wearer.other_hand)
-  wearer.put_on(edit sketch, things, time)
+  if not visitor.is_at_leisure() { add_mouth(edit sketch, visitor.errand == :relieved) }
+  wearer.put_on(edit sketch, load.things, time)
+  if visitor.errand is :pleading(_) { fruit.add_bunch(edit sketch, wearer.hand, load.fruit) }
+  add_near_arm(edit sketch, looks, wearer.other_hand)
   sketch
 }
 
-fn pose(things: [Thing], swing: F32) -> Wearer {
-  has_parasol = things.any(thing => thing.kind == :parasol)
-  Wearer {
+fn pose(visitor: Visitor, things: [Thing], swing: F32, time: F32) -> Wearer {
+  var wearer = Wearer {
     head,
     chest: vec2(0, 3.5),
-    hand: if has_parasol { vec2(1.5, 3.6) } else { vec2(1 - swing * 0.7, 2.5) },
+    hand: vec2(1 - swing * 0.7, 2.5),
     other_hand: vec2(swing * 0.9 - 0.9, 2.4),
+  }
+
+  if things.any(thing => thing.kind == :parasol) { wearer.hand = vec2(1.5, 3.6) }
+  if visitor.clutching is some(kind) { wearer.other_hand = grip_on(wearer, kind) }
+  if visitor.errand is :pleading(_) { wearer.hand = vec2(2.2, 3.7 + sin(time * 5) * 0.2) }
+  if visitor.errand is :startled(_) | :relieved {
+    (wearer.hand, wearer.other_hand) = (vec2(2, 6.2), vec2(-2, 6.2))
+  }
+
+  wearer
+}
+
+// Where the free hand goes to hold something tightly.
+fn grip_on(wearer: Wearer, kind: Kind) -> Vec2 {
+  match kind {
+    :hat | :crown => head + vec2(-0.6, 1.5)
+    :spectacles => head + vec2(-0.8, 0.1)
+    :camera => wearer.chest + vec2(0, 0.2)
+    :parasol => wearer.hand + vec2(-0.2, 0.7)
+    :balloon => wearer.chest + vec2(-0.2, 0.5)
+  }
+}
+
+// A raised arm sticks its elbow out, so that a hand on a hat can be seen from far away.
+fn add_near_arm(edit sketch: Sketch, looks: Looks, hand: Vec2) {
+  from = shoulder - vec2(0.6, 0)
+  elbow = if hand.y > head.y {
+    vec2(-2.1, 5.4)
+  } else if hand.y > 3 {
+    vec2(-1.5, 3.1)
+  } else {
+    from.mix(hand, 0.5)
+  }
+
+  sketch.limb(elbow, hand, 0.33, looks.skin)
+  sketch.limb(from, elbow, 0.42, looks.shirt, taper: 0.9)
+  sketch.dot(hand, 0.4, looks.skin)
+}
+
+fn add_mouth(edit sketch: Sketch, is_smiling: Bool) {
+  if is_smiling {
+    sketch.add(:crescent, head + vec2(0.45, -0.6), vec2(0.45, 0.2), ink)
+  } else {
+    sketch.paint(head + vec2(0.45, -0.68), vec2(0.24, 0.28), ink)
   }
 }
 
@@ -79,7 +130,8 @@ fn add_leg(edit sketch: Sketch, looks: Looks, hip_x: F32, swing: F32, lift: F32)
   sketch.oval(foot + vec2(0.2, -0.1), vec2(0.52, 0.28), ink)
 }
 
-fn add_arm(edit sketch: Sketch, looks: Looks, from: Vec2, hand: Vec2) {
+fn add_far_arm(edit sketch: Sketch, looks: Looks, hand: Vec2) {
+  from = shoulder + vec2(0.6, 0)
   sketch.limb(from, hand, 0.33, looks.skin)
   sketch.limb(from, from.mix(hand, 0.35), 0.42, looks.shirt)
 }

@@ -4,6 +4,7 @@ import gpu
 import graphics { Frame }
 import shading { Camera2d, black }
 import ../life/world { World }
+import ./bubbles
 import ./daylight { Daylight }
 import ./figures
 import ./ground
@@ -21,7 +22,8 @@ pub fn Scene.new() -> Scene { Scene { scenery: plants.all() + stonework.all() } 
 pub fn Scene.draw(self, canvas: HTMLCanvasElement, view: Camera2d, world: World) {
   day = Daylight(world.ticker.seconds())
   sketches = @scenery + moving_scenery(day) + figures.all(world, day.time)
-  shapes = gpu.Buffer.of(sketch.far_to_near(sketches))
+  signs = bubbles.all(world, day.time)
+  shapes = gpu.Buffer.of(sketch.far_to_near(sketches) + sketch.far_to_near(signs))
   wear = ground.wear_grid(world.lawn.wear)
   var frame = Frame.new(canvas)
   light_map = lighting.draw_map(edit frame, view, shapes, day)

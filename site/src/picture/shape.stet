@@ -14,8 +14,9 @@ pub type Form =
   | ring(thickness: F32)
 
 // Solid shapes cast shadows, and outlined ones are solid with a dark edge. Flat ones lie on the
-// ground or on another shape, and glowing ones look the same by night as by day.
-pub type Finish = outlined | solid | flat | glowing
+// ground or on another shape, and glowing ones look the same by night as by day. Inked ones
+// glow and have an edge.
+pub type Finish = outlined | solid | flat | glowing | inked
 
 // `along` and `up` are the shape's own axes, and `half` is how far it reaches on each. `foot` is
 // the y of the ground beneath it, and `sway` is how far the wind moves it.
@@ -67,12 +68,18 @@ pub fn Shape.color_at(self, pixel: Fragment, light: Rgb, pixel_size: F32) -> Rgb
   outside = @distance(point)
   blur = min(pixel_size * 0.7, margin)
   alpha = smoothstep(blur, -blur, outside) * @color.a
-  if @finish == :glowing { return @color.rgb().with_alpha(alpha) }
+  edge = if @finish is :outlined | :inked {
+    smoothstep(-0.12 - blur, -0.12 + blur, outside)
+  } else {
+    0
+  }
+
+  color = @color.rgb() * (1 - edge * 0.55)
+  if @finish is :glowing | :inked { return color.with_alpha(alpha) }
 
   lowness = (@along.y * point.x + @up.y * point.y) / (max(@half.x, @half.y) + margin)
   roundness = if @finish == :flat { 1 } else { 1 - lowness * 0.2 }
-  edge = if @finish == :outlined { smoothstep(-0.12 - blur, -0.12 + blur, outside) } else { 0 }
-  (@color.rgb() * light * (roundness * (1 - edge * 0.5))).with_alpha(alpha)
+  (color * light * roundness).with_alpha(alpha)
 }
 
 // About how far a point is outside the shape. It's negative inside.
@@ -98,7 +105,7 @@ fn from_oval(point: Vec2, radii: Vec2) -> F32 {
 // The horns point up, like a banana's.
 fn from_crescent(point: Vec2, half: Vec2) -> F32 {
   bowl = from_oval(point - vec2(0, half.y), half * vec2(1, 2))
-  hollow = from_oval(point - vec2(0, half.y * 1.3), half * vec2(0.92, 1.15))
+  hollow = from_oval(point - vec2(0, half.y * 1.3), half * vec2(0.85, 0.95))
   max(max(bowl, -hollow), point.y - half.y)
 }
 

@@ -32,7 +32,7 @@ pub fn Sketch.dot(edit self, center: Vec2, radius: F32, color: Rgb) {
 // An oval that's painted on another shape, so it has no edge or shadow of its own.
 pub fn Sketch.paint(edit self, center: Vec2, half: Vec2, color: Rgb) {
   finish = @finish
-  if finish != :glowing { @finish = :flat }
+  @finish = if finish is :glowing | :inked { :glowing } else { :flat }
   @oval(center, half, color)
   @finish = finish
 }

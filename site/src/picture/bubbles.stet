@@ -1,0 +1,115 @@
+// The signs that show what's being asked, offered and missed. They're drawn over everything else.
+import shading { Rgb, Vec2, abs, fract, saturate, sin, srgb, vec2, white }
+import ../life/monkey { Monkey }
+import ../life/terrace { distance }
+import ../life/world { World }
+import ./fruit
+import ./plants
+import ./sketch { Sketch }
+
+pub const paper = srgb(0xfffaf0)
+const slate = srgb(0x30384c)
+pub const not_offered = srgb(0xd4d0cc)
+pub const alarm = srgb(0xf03c3c)
+
+const slot = vec2(1.5, 2.2)
+const slots_in_a_row = 6
+
+pub fn all(world: World, time: F32) -> List<Sketch> {
+  var sketches = List<Sketch>()
+  for monkey in world.monkeys {
+    item = monkey.loot() else continue
+    owner = world.visitors[world.owner_of(item)]
+    if not owner.is_after(item) { continue }
+
+    if monkey.task is :haggling(talks) {
+      refusals_left = talks.demand.refusals - talks.turn
+      sketches.push(price_tag(monkey, talks.demand.asking, talks.offer(), refusals_left))
+    } else {
+      sketches.push(thread(owner.body.at, monkey.body.at, time))
+      sketches.push(exclamation(owner.body.at, time))
+    }
+
+    if monkey.task is :waiting(_) {
+      asking = monkey.memory.asking_price(world.kind_of(item), monkey.hunger())
+      sketches.push(price_tag(monkey, asking, 0, 0))
+    }
+  }
+
+  sketches
+}
+
+// Where a banana goes on a price tag that has `slots` of them.
+pub fn slot_at(index: Int, slots: Int) -> Vec2 {
+  (columns, rows) = (min(slots, slots_in_a_row), slots.ceil_div(slots_in_a_row))
+  (column, row) = (index % slots_in_a_row, index / slots_in_a_row)
+  vec2(F32(column) - F32(columns - 1) / 2, F32(rows - row) - 0.5) * slot + vec2(0, 8.7)
+}
+
+// It has a banana for each fruit that's asked, and those that are on offer are lit. The dots under
+// them count the offers that the monkey will still refuse.
+fn price_tag(monkey: Monkey, asking: Int, offered: Int, refusals_left: Int) -> Sketch {
+  slots = max(asking, offered)
+  grid = vec2(F32(min(slots, slots_in_a_row)), F32(slots.ceil_div(slots_in_a_row))) * slot
+  (center, half) = (vec2(0, 8.7 + grid.y / 2), grid / 2 + vec2(0.8, 0.7))
+  color = plants.color_of(monkey.gang)
+
+  var sketch = Sketch { at: monkey.body.at, finish: :glowing }
+  sketch.slab(vec2(0, 7.2), vec2(0.9, 0.9), color, taper: 6)
+  sketch.slab(center, half + 0.25, color)
+  sketch.slab(center, half, paper)
+  for index in 0..slots {
+    add_slot(edit sketch, slot_at(index, slots), index < offered)
+  }
+
+  sketch.finish = :glowing
+  for index in 0..refusals_left {
+    at = vec2((F32(index) - F32(refusals_left - 1) / 2) * 1.1, 7.9)
+    sketch.dot(at, 0.5, paper)
+    sketch.dot(at, 0.36, alarm)
+  }
+
+  sketch
+}
+
+fn add_slot(edit sketch: Sketch, at: Vec2, is_offered: Bool) {
+  sketch.finish = :glowing
+  sketch.limb(
+    at + vec2(0.25, 0.8),
+    at + vec2(0.2, 1.2),
+    0.15,
+    if is_offered { slate } else { not_offered },
+  )
+  if is_offered { sketch.finish = :inked }
+  fruit.add_banana(
+    edit sketch,
+    at,
+    1.05,
+    color: if is_offered { fruit.yellow } else { not_offered },
+  )
+}
+
+// A line of dots from an owner to what's still theirs.
+fn thread(owner: Vec2, thief: Vec2, time: F32) -> Sketch {
+  var sketch = Sketch { at: owner, finish: :glowing, opacity: 0.75 }
+  length = distance(owner, thief)
+  dots = (length / 1.8).to_int_clamped(0, 100)
+  for index in 0..dots {
+    along = (F32(index) + fract(time * 2)) / F32(dots)
+    sketch.dot(
+      (thief - owner) * vec2(along, -along) + vec2(0, 3.5 + along * (1 - along) * length * 0.3),
+      0.17,
+      white,
+    )
+  }
+
+  sketch
+}
+
+fn exclamation(at: Vec2, time: F32) -> Sketch {
+  var sketch = Sketch { at, origin: vec2(0, 9.6 + abs(sin(time * 6)) * 0.4), finish: :glowing }
+  sketch.dot(Vec2.zero(), 1.25, alarm)
+  sketch.limb(vec2(0, 0.6), vec2(0, -0.05), 0.24, paper, taper: 0.7)
+  sketch.dot(vec2(0, -0.65), 0.22, paper)
+  sketch
+}
