@@ -6,6 +6,8 @@ pub type Event =
   | foiled(monkey: Size, item: Size)
   | ransomed(monkey: Size, item: Size, price: Int)
   | refused(monkey: Size, item: Size, offer: Int)
+  | watched(youngster: Size, price: Int)
+  | born(monkey: Size)
 
 // `age` is in seconds.
 pub data Happening { event: Event, at: Vec2, age: F32 = 0 }

@@ -6,7 +6,7 @@ import ./terrace { Gang }
 import ./ticker { tick }
 import ./walker { Walker }
 
-// Each number is that of a belonging in the ledger.
+// Each unnamed number is that of a belonging in the ledger.
 pub type Task =
   | resting
   | eating
@@ -17,6 +17,12 @@ pub type Task =
   | haggling(Talks)
   | bringing_fruit
   | hanging_up(Size)
+  | watching(elder: Size)
+  | retiring
+
+// A monkey's life is measured in seconds.
+pub const childhood: F32 = 220
+pub const lifespan: F32 = 550
 
 pub const leap_seconds: F32 = 0.7
 
@@ -24,10 +30,13 @@ pub const leap_seconds: F32 = 0.7
 const seconds_to_starve: F32 = 80
 const meal: F32 = 0.25
 
-// `appetite` runs from 0 to 1. `spot` is where its task takes it, and `wait` counts down the
-// seconds of any task that takes time. `airborne` counts down those of a leap.
+// `number` counts the births up to its own. `appetite` runs from 0 to 1. `spot` is where its task
+// takes it, and `wait` counts down the seconds of any task that takes time. `airborne` counts down
+// those of a leap.
 pub data Monkey {
+  number: Int,
   gang: Gang,
+  age: F32,
   body: Walker,
   spot: Vec2,
   appetite: F32 = 0.4,
@@ -37,15 +46,21 @@ pub data Monkey {
   airborne: F32 = 0,
 }
 
-pub fn Monkey.new(gang: Gang, at: Vec2) -> Monkey { Monkey { gang, body: Walker { at }, spot: at } }
+pub fn Monkey.new(number: Int, gang: Gang, at: Vec2, age: F32) -> Monkey {
+  Monkey { number, gang, age, body: Walker { at }, spot: at }
+}
 
 pub fn Monkey.begin(edit self, task: Task, seconds: F32 = 0) { (@task, @wait) = (task, seconds) }
 
 pub fn Monkey.pass_time(edit self) {
+  @age += tick
   @wait -= tick
   @airborne = max(@airborne - tick, 0)
   @appetite = saturate(@appetite + tick / seconds_to_starve)
 }
+
+pub fn Monkey.is_young(self) -> Bool { @age < childhood }
+pub fn Monkey.is_trading(self) -> Bool { @task is :fleeing(_) | :waiting(_) | :haggling(_) }
 
 pub fn Monkey.quarry(self) -> Size? {
   if @task is :stalking(item) | :pouncing(item) { item } else { none }

@@ -6,9 +6,11 @@ import ../rules/kinds { Price }
 import ../rules/prices
 import ./crowd
 import ./market
+import ./monkey { Monkey }
 import ./terrace { Place, distance }
 import ./troop
 import ./world { World }
+import ./youth
 
 pub const seconds_to_wait: F32 = 40
 const seconds_per_offer: F32 = 1.1
@@ -50,15 +52,21 @@ pub fn fetch_fruit(edit world: World, id: Size, item: Size, stall: Place) {
 pub fn plead(edit world: World, id: Size, item: Size) {
   thief = ransomer_of(world, item) else return world.visitors[id].begin(:strolling)
   monkey = world.monkeys[thief]
-  outward: F32 = if monkey.spot.x < monkey.gang.tree.x { -1 } else { 1 }
   edit body = world.visitors[id].body
-  if body.approach(monkey.spot + vec2(outward * gap, 0), crowd.hurry) { body.face(monkey.spot) }
+  if body.approach(monkey.spot + vec2(owners_side(monkey) * gap, 0), crowd.hurry) {
+    body.face(monkey.spot)
+  }
+}
+
+// An owner stands on the side of the thief that's away from its tree.
+pub fn owners_side(thief: Monkey) -> F32 {
+  if thief.spot.x < thief.gang.tree.x { -1 } else { 1 }
 }
 
 // The monkey that has this belonging and is still willing to trade it.
 fn ransomer_of(world: World, item: Size) -> Size? {
   :monkey(id) = world.ledger.belongings[item].holder else return none
-  if world.monkeys[id].task is :hanging_up(_) { none } else { id }
+  if world.monkeys[id].is_trading() { id } else { none }
 }
 
 // ## The monkey's side
@@ -109,6 +117,7 @@ fn settle(edit world: World, id: Size, item: Size, price: Price) {
   world.monkeys[id].memory.remember(trade)
   world.monkeys[id].begin(:bringing_fruit, 1)
   world.announce(:ransomed(id, item, price), world.monkeys[id].body.at)
+  youth.show_trade(edit world, id, trade)
 
   edit owner = world.visitors[world.owner_of(item)]
   owner.wariness.learn(trade.kind, :paid(price))

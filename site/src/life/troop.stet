@@ -3,12 +3,13 @@ import math { pi }
 import random { Rng }
 import shading { Vec2, direction, mix, vec2 }
 import ../rules/ledger { Purse }
-import ./monkey { leap_seconds }
+import ./monkey { leap_seconds, lifespan }
 import ./ransom
 import ./strays
 import ./terrace { Gang, distance }
 import ./thieving
 import ./world { World }
+import ./youth
 
 pub const amble: F32 = 8
 pub const sprint: F32 = 17
@@ -27,6 +28,8 @@ pub fn step(edit world: World, id: Size) {
     :haggling(talks) => ransom.bargain(edit world, id, talks)
     :bringing_fruit => ransom.bring_fruit(edit world, id)
     :hanging_up(item) => hang_up(edit world, id, item)
+    :watching(elder) => youth.watch(edit world, id, elder)
+    :retiring => youth.retire(edit world, id)
   }
 }
 
@@ -36,15 +39,19 @@ fn rest(edit world: World, id: Size) {
 
   if monkey.has_room_for_a_fruit() and world.ledger.eat(hoard_of(monkey.gang)) {
     monkey.eat()
+  } else if monkey.age > lifespan {
+    monkey.begin(:retiring)
+  } else if monkey.is_young() {
+    if not youth.find_a_lesson(edit world, id) { go_home(edit world, id, rest: 1) }
   } else if not thieving.pick_target(edit world, id) {
     go_home(edit world, id)
   }
 }
 
-pub fn go_home(edit world: World, id: Size) {
+pub fn go_home(edit world: World, id: Size, rest: F32 = 3) {
   edit monkey = world.monkeys[id]
   monkey.spot = spot_under(monkey.gang, edit world.rng)
-  monkey.begin(:resting, 3 + F32(world.rng.float()) * 5)
+  monkey.begin(:resting, rest * (0.5 + F32(world.rng.float())))
 }
 
 fn hang_up(edit world: World, id: Size, item: Size) {

@@ -7,7 +7,7 @@ import ./crowd
 import ./events { Event, Happening }
 import ./lawn { Lawn }
 import ./market
-import ./monkey { Monkey }
+import ./monkey { Monkey, lifespan }
 import ./routes { Routes }
 import ./strays { Stray }
 import ./terrace
@@ -27,6 +27,7 @@ pub data World {
   routes: Routes,
   visitors: List<Visitor> = [],
   monkeys: List<Monkey> = [],
+  births: Int = 0,
   strays: Map<Size, Stray> = Map(),
   happenings: List<Happening> = [],
 }
@@ -38,14 +39,19 @@ pub fn World.new(seed: Int) -> World {
     for kind in first_belongings(edit world.rng) { _ = world.ledger.hand_out(id, kind) }
   }
 
-  for gang in terrace.Gang.all {
-    for _ in 0..monkeys_per_gang {
-      world.monkeys.push(Monkey(gang, troop.spot_under(gang, edit world.rng)))
-    }
-  }
+  for gang in terrace.Gang.all { world.settle(gang) }
 
   for stall in terrace.stalls { market.stock(edit world.ledger, stall, market.opening_stock) }
   world
+}
+
+// Their ages are evenly spread, from the eldest down, so a gang always has both thieves and pupils.
+fn World.settle(edit self, gang: terrace.Gang) {
+  for rank in reverse 0..monkeys_per_gang {
+    age = (F32(rank) + F32(Int(gang)) * 0.3) * lifespan / F32(monkeys_per_gang)
+    @births += 1
+    @monkeys.push(Monkey(@births, gang, troop.spot_under(gang, edit @rng), age))
+  }
 }
 
 pub fn World.step(edit self) {

@@ -1,13 +1,15 @@
 // The monkeys. Each wears a scarf in its gang's color, and whatever it has stolen.
 import math { pi }
-import shading { Rgb, Vec2, abs, cos, direction, mix, saturate, sin, srgb, vec2 }
-import ../life/monkey { Monkey, leap_seconds }
+import shading { Rgb, Vec2, abs, cos, direction, mix, saturate, sin, smoothstep, srgb, vec2 }
+import ../life/monkey { Monkey, childhood, leap_seconds, lifespan }
 import ./belongings { Load, Wearer }
 import ./fruit
 import ./plants
 import ./sketch { Sketch }
 
 const brown_fur = srgb(0x86502c)
+const baby_fur = srgb(0xd08838)
+const gray_fur = srgb(0x8c8078)
 const bare_skin = srgb(0xf8cfa4)
 const ink = srgb(0x2c1c18)
 
@@ -15,10 +17,19 @@ const ink = srgb(0x2c1c18)
 data Pose { hip: Vec2, shoulder: Vec2, head: Vec2, hands: [Vec2; 2], feet: [Vec2; 2], run: F32 }
 
 pub fn sketch_of(monkey: Monkey, id: Int, load: Load, time: F32) -> Sketch {
-  var sketch = Sketch { at: monkey.body.at, facing: monkey.body.facing }
+  grown = saturate(monkey.age / childhood)
+  scale = if monkey.is_young() {
+    mix(0.6, 0.85, grown)
+  } else {
+    mix(0.85, 1.12, saturate((monkey.age - childhood) / 10))
+  }
+
+  var sketch = Sketch { at: monkey.body.at, scale, facing: monkey.body.facing }
   own_time = time + F32(id) * 1.7
   pose = pose_of(monkey, own_time)
-  fur = brown_fur
+  fur = baby_fur
+    .mix(brown_fur, grown)
+    .mix(gray_fur, smoothstep(lifespan - 80, lifespan, monkey.age))
   sketch.origin.y = abs(sin(monkey.body.walked * 0.55)) * pose.run * 0.7
     + sin(monkey.airborne / leap_seconds * pi) * 4.5
 
