@@ -1,8 +1,8 @@
-import shading { srgb, vec2 }
+import shading { direction, vec2 }
 import test_tabs { open_tab }
 import ./helpers {
-  color_at, count_in, is_blue, is_furry, is_green, is_sandy, is_yellow, open_terrace, shows,
-  skip_until,
+  color_at, count_in, is_blue, is_furry, is_green, is_in_plain_view, is_sandy, is_yellow,
+  open_terrace, shows, skip_until,
 }
 import ./life/market
 import ./life/monkey { Monkey }
@@ -10,6 +10,7 @@ import ./life/terrace
 import ./picture/bubbles
 import ./picture/fruit
 import ./picture/people { Looks }
+import ./picture/plants
 
 with test_tabs
 
@@ -65,8 +66,18 @@ test "the monkeys are drawn where they are" {
   set_time_limit(3m)
   (tab, world) = (open_terrace(), session.opening_world())
   seen =
-    world.monkeys.count(monkey => count_in(tab, monkey.body.at - vec2(0, 1.6), 0.8, is_furry) > 4)
+    world.monkeys.count(monkey => count_in(tab, monkey.body.at - vec2(0, 1.2), 0.6, is_furry) > 4)
   expect seen > world.monkeys.size * 2 / 3
+}
+
+test "each gang's territory is ringed in its color" {
+  set_time_limit(3m)
+  (tab, world) = (open_terrace(), session.opening_world())
+  for gang in terrace.Gang.all {
+    area = world.territories()[Int(gang)]
+    ring = List.filled_by(20, step => area.center + direction(F32(step) * 0.157) * area.radii)
+    expect ring.count(at => shows(tab, at, plants.color_of(gang), slack: 45)) >= 3
+  }
 }
 
 fn is_mid_offer(monkey: Monkey) -> Bool {
@@ -89,13 +100,24 @@ test "a price tag has a banana for each fruit that's asked, and lights those tha
   }
 }
 
-test "a stall shows bananas when it has any" {
+test "a stall's counter shows whether it has bananas" {
   set_time_limit(3m)
-  (tab, world) = (open_terrace(), session.opening_world())
-  for stall in terrace.stalls {
-    has_any = world.ledger.fruit_in(market.purse_of(stall)) > 0
-    expect (count_in(tab, stall.counter() - vec2(0, 3.8), 0.8, is_yellow) > 0) == has_any
-  }
+  tab = open_terrace()
+  var world = session.opening_world()
+  stall = terrace.Place.north_stall
+  (purse, counter) = (market.purse_of(stall), stall.counter() - vec2(0, 3.8))
+  skip_until(
+    tab,
+    edit world,
+    now => now.ledger.fruit_in(purse) == 0 and is_in_plain_view(now, counter),
+  )
+  expect count_in(tab, counter, 0.8, is_yellow) == 0
+  skip_until(
+    tab,
+    edit world,
+    now => now.ledger.fruit_in(purse) > 8 and is_in_plain_view(now, counter),
+  )
+  expect count_in(tab, counter, 0.8, is_yellow) > 5
 }
 
 test "a browser without WebGPU is told so" {

@@ -33,17 +33,17 @@ pub fn is_blue(color: TestColor) -> Bool { color.b > color.r + 40 and color.b > 
 pub fn is_yellow(color: TestColor) -> Bool { color.r > 190 and color.g > 160 and color.b < 80 }
 
 pub fn is_furry(color: TestColor) -> Bool {
-  160 > color.r > color.g + 25 and color.g > color.b + 15
+  205 > color.r > color.g + 25 and color.g > color.b + 15
 }
 
 pub fn is_sandy(color: TestColor) -> Bool { color.r > color.g > color.b and color.b > 70 }
 
 // Whether a pixel has this color, give or take the light and the shading of a shape.
-pub fn shows(tab: BrowserTab, at: Vec2, color: Rgb) -> Bool {
+pub fn shows(tab: BrowserTab, at: Vec2, color: Rgb, slack: F32 = 22) -> Bool {
   (seen, wanted) = (color_at(tab, at), color.to_srgb() * 255)
-  F32(seen.r).is_near(wanted.r, 22)
-    and F32(seen.g).is_near(wanted.g, 22)
-    and F32(seen.b).is_near(wanted.b, 22)
+  F32(seen.r).is_near(wanted.r, slack)
+    and F32(seen.g).is_near(wanted.g, slack)
+    and F32(seen.b).is_near(wanted.b, slack)
 }
 
 // How many of 25 points, spread over a square about `center`, have a certain kind of color.
@@ -68,5 +68,10 @@ pub fn skip(tab: BrowserTab, time: Duration) {
   tab.set_gpu_drawing(false)
   wait(time)
   tab.set_gpu_drawing(true)
-  wait(35ms)
+  wait(20ms)
+}
+
+// Whether no visitor, or anything that one carries, could be covering a point of the picture.
+pub fn is_in_plain_view(world: World, at: Vec2) -> Bool {
+  world.visitors.all(visitor => (visitor.body.at.x - at.x).abs() > 5 or not -1 < visitor.body.at.y - at.y < 13)
 }

@@ -1,5 +1,5 @@
 // What each visitor does in one tick.
-import shading { Vec2, saturate }
+import shading { Vec2, clamp, saturate }
 import ../rules/kinds { Kind }
 import ./market
 import ./ransom
@@ -10,7 +10,7 @@ import ./visitor { Errand }
 import ./world { World }
 
 // How much fruit a stroller picks up in passing.
-const pocketful = 2
+const pocketful = 1
 
 const elbow_room: F32 = 3.8
 pub const hurry: F32 = 11
@@ -106,9 +106,12 @@ pub fn travel(edit world: World, id: Size, place: Place, spot: Vec2, speed: F32)
     terrace.way_round(body.at, spot)
   }
 
-  // A push from ahead also turns them aside, so that two who meet head on can pass.
-  sidestep = heading.perpendicular() * max(-push.dot(heading), 0) * 0.6
-  body.steer(heading * speed + push * 0.6 + sidestep)
+  // A push from ahead turns them aside, but can only slow them by half, so a crush never locks.
+  (along, aside) = (push.dot(heading), push.dot(heading.perpendicular()))
+  sidestep = clamp(aside + max(-along, 0) * 0.6, -speed, speed) * 0.7
+  body.steer(
+    heading * (speed + clamp(along, -speed, speed) / 2) + heading.perpendicular() * sidestep
+  )
   distance(body.at, spot) < 2.5
 }
 

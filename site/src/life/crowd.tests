@@ -18,3 +18,13 @@ test "the crowd wears paths, and leaves most of the grass alone" {
   wear = world.lawn.wear.values
   expect wear.size / 20 < wear.count(worn => worn > 0.5) < wear.size / 3
 }
+
+// Two streams once locked against the hedge, where a gang's territory squeezed them.
+test "nobody is ever stuck on the way somewhere" {
+  set_time_limit(2m)
+  var world = World(each(1, 2, 3))
+  for _ in 0..420 {
+    world.run(1)
+    expect world.visitors.all(visitor => visitor.wait > -80)
+  }
+}

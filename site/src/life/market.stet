@@ -4,8 +4,8 @@ import ./terrace { Place }
 import ./ticker { Ticker, ticks_per_second }
 
 pub const stall_capacity = 36
-pub const opening_stock = 24
-const delivery = 6
+pub const opening_stock = 36
+const delivery = 10
 const delivery_ticks = 24 * ticks_per_second
 
 pub fn purse_of(stall: Place) -> Purse { :stall(Int(stall)) }

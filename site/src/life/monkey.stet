@@ -27,8 +27,8 @@ pub const lifespan: F32 = 550
 pub const leap_seconds: F32 = 0.7
 
 // A monkey that has just eaten its fill is starving after this long.
-const seconds_to_starve: F32 = 80
-const meal: F32 = 0.25
+const seconds_to_starve: F32 = 90
+const meal: F32 = 0.2
 
 // `number` counts the births up to its own. `appetite` runs from 0 to 1. `spot` is where its task
 // takes it, and `wait` counts down the seconds of any task that takes time. `airborne` counts down
@@ -78,15 +78,15 @@ pub fn Monkey.has_room_for_a_fruit(self) -> Bool { @appetite >= meal }
 
 pub fn Monkey.eat(edit self) {
   @appetite = saturate(@appetite - meal)
-  @begin(:eating, 1.6)
+  @begin(:eating, 1.3)
 }
 
 pub fn Monkey.hunger(self) -> Hunger {
-  if @appetite < 0.4 {
+  if @appetite < 0.3 {
     :full
-  } else if @appetite < 0.7 {
+  } else if @appetite < 0.6 {
     :peckish
-  } else if @appetite < 0.95 {
+  } else if @appetite < 0.9 {
     :hungry
   } else {
     :starving

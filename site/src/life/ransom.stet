@@ -116,6 +116,7 @@ fn settle(edit world: World, id: Size, item: Size, price: Price) {
   trade = world.ledger.exchange(item, id, price) else panic("the owner offered what they had")
   world.monkeys[id].memory.remember(trade)
   world.monkeys[id].begin(:bringing_fruit, 1)
+  world.renown[Int(world.monkeys[id].gang)].add(price)
   world.announce(:ransomed(id, item, price), world.monkeys[id].body.at)
   youth.show_trade(edit world, id, trade)
 

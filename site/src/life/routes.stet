@@ -11,6 +11,7 @@ const unreached: F32 = 1e6
 // What a step costs, where one on fresh grass costs 1.
 const blocked_cost: F32 = 12
 const feared_cost: F32 = 7
+const hedge_cost: F32 = 5
 const worn_saving: F32 = 0.3
 
 // For each Place, a field of how much it costs to walk there.
@@ -34,6 +35,7 @@ fn step_costs(lawn: Lawn, feared: [Obstacle]) -> Field {
   for index in 0..costs.values.size {
     at = costs.point(index)
     var cost = 1 - min(lawn.wear.sample(at), 1) * worn_saving
+    cost += smoothstep(F32(terrace.depth) - 5, F32(terrace.depth), at.y) * hedge_cost
     for area in feared { cost += smoothstep(1.1, 0.7, area.reach(at)) * feared_cost }
     costs.values[index] = if terrace.is_blocked(at) { cost + blocked_cost } else { cost }
   }

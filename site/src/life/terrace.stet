@@ -10,7 +10,7 @@ pub const promenade_depth: F32 = 8
 
 pub table Gang | label: Str  | tree: Vec2 {
   flame        | "Flame"     | vec2(37, 35)
-  jacaranda    | "Jacaranda" | vec2(80, 51)
+  jacaranda    | "Jacaranda" | vec2(79, 47)
   cassia       | "Cassia"    | vec2(139, 35)
 }
 
@@ -24,7 +24,7 @@ pub table Place | role: Role | at: Vec2 {
   east_lookout  | :sight     | vec2(156, 5)
   shrine        | :sight     | vec2(82, 9)
   pond          | :sight     | vec2(104, 32)
-  roses         | :sight     | vec2(52, 63)
+  roses         | :sight     | vec2(48, 63)
   lilies        | :sight     | vec2(160, 62)
   west_stall    | :stall     | vec2(20, 60)
   north_stall   | :stall     | vec2(60, 15)

@@ -14,6 +14,9 @@ import ./youth
 pub const amble: F32 = 8
 pub const sprint: F32 = 17
 
+// A gang that has more fruit than this stays at home and feasts.
+const plenty = 30
+
 // The fruit that a gang has won and not yet eaten.
 pub fn hoard_of(gang: Gang) -> Purse { :hoard(Int(gang)) }
 
@@ -37,7 +40,8 @@ fn rest(edit world: World, id: Size) {
   edit monkey = world.monkeys[id]
   if not monkey.body.approach(monkey.spot, amble) or monkey.wait > 0 { return }
 
-  if monkey.has_room_for_a_fruit() and world.ledger.eat(hoard_of(monkey.gang)) {
+  is_feast = world.ledger.fruit_in(hoard_of(monkey.gang)) > plenty
+  if (is_feast or monkey.has_room_for_a_fruit()) and world.ledger.eat(hoard_of(monkey.gang)) {
     monkey.eat()
   } else if monkey.age > lifespan {
     monkey.begin(:retiring)

@@ -40,7 +40,7 @@ pub fn Visitor.new(edit rng: Rng) -> Visitor {
     body: Walker { at: Place.west_gate.at },
     pace: 3.6 + F32(rng.float()) * 1.8,
     attachment: rng.between(-1, 1),
-    patience: rng.between(1, 4),
+    patience: rng.between(2, 4),
     wait: F32(rng.float()) * 35,
   }
 }
@@ -63,7 +63,7 @@ pub fn Visitor.worth_of(self, kind: Kind) -> Price {
 pub fn Visitor.arrive(edit self, edit rng: Rng) {
   @goal = any_of(terrace.gates, edit rng)
   @body = Walker { at: @goal.at + vec2(0, F32(rng.float()) * 6 - 3) }
-  @stops_left = rng.between(3, 6)
+  @stops_left = rng.between(2, 4)
   @choose_next_stop(edit rng)
 }
 

@@ -8,9 +8,10 @@ import ./events { Event, Happening }
 import ./lawn { Lawn }
 import ./market
 import ./monkey { Monkey, lifespan }
+import ./renown { Renown }
 import ./routes { Routes }
 import ./strays { Stray }
-import ./terrace
+import ./terrace { Gang, Obstacle }
 import ./ticker { Ticker, tick, ticks_per_second }
 import ./troop
 import ./visitor { Visitor, first_belongings }
@@ -27,6 +28,7 @@ pub data World {
   routes: Routes,
   visitors: List<Visitor> = [],
   monkeys: List<Monkey> = [],
+  renown: List<Renown> = Gang.all.map(_ => Renown()),
   births: Int = 0,
   strays: Map<Size, Stray> = Map(),
   happenings: List<Happening> = [],
@@ -39,14 +41,14 @@ pub fn World.new(seed: Int) -> World {
     for kind in first_belongings(edit world.rng) { _ = world.ledger.hand_out(id, kind) }
   }
 
-  for gang in terrace.Gang.all { world.settle(gang) }
+  for gang in Gang.all { world.settle(gang) }
 
   for stall in terrace.stalls { market.stock(edit world.ledger, stall, market.opening_stock) }
   world
 }
 
 // Their ages are evenly spread, from the eldest down, so a gang always has both thieves and pupils.
-fn World.settle(edit self, gang: terrace.Gang) {
+fn World.settle(edit self, gang: Gang) {
   for rank in reverse 0..monkeys_per_gang {
     age = (F32(rank) + F32(Int(gang)) * 0.3) * lifespan / F32(monkeys_per_gang)
     @births += 1
@@ -59,12 +61,14 @@ pub fn World.step(edit self) {
   for edit happening in @happenings { happening.age += tick }
   @happenings.retain(happening => happening.age < events.lifetime)
 
+  leaders_takings = @renown.map(gang => gang.takings).max() else 0
+  for edit gang in @renown { gang.pass_time(tick, leaders_takings) }
   strays.step(edit self)
   market.step(edit @ledger, @ticker)
   for id in 0..@visitors.size { crowd.step(edit self, id) }
   for id in 0..@monkeys.size { troop.step(edit self, id) }
   if @ticker.is_due(ticks_per_second / 2) { @lawn.regrow(0.5) }
-  if @ticker.is_due(ticks_per_second / 2, offset: 7) { @routes.reconsider(@lawn, []) }
+  if @ticker.is_due(ticks_per_second / 2, offset: 7) { @routes.reconsider(@lawn, @territories()) }
 }
 
 pub fn World.run(edit self, seconds: Int) {
@@ -77,3 +81,8 @@ pub fn World.announce(edit self, event: Event, at: Vec2) {
 
 pub fn World.owner_of(self, item: Size) -> Size { @ledger.belongings[item].owner }
 pub fn World.kind_of(self, item: Size) -> Kind { @ledger.belongings[item].kind }
+
+// The ground that the crowd keeps away from, for each gang in turn.
+pub fn World.territories(self) -> List<Obstacle> {
+  Gang.all.map(gang => @renown[Int(gang)].territory(gang))
+}

@@ -36,6 +36,7 @@ pub fn color_at(at: Vec2, wear: Grid<F32>, time: F32) -> Rgb {
 fn wear_at(at: Vec2, wear: Grid<F32>) -> F32 {
   inside = vec2(clamp(at.x, 4, F32(terrace.width) - 4), at.y)
   wear.sample((inside + 0.5) / vec2(F32(wear.width), F32(wear.height)), mix)
+    * smoothstep(2, 0, at.y - F32(terrace.depth))
 }
 
 fn lawn(at: Vec2, wear: F32) -> Rgb {

@@ -13,6 +13,7 @@ import ./plants
 import ./sketch { Sketch }
 import ./sky
 import ./stonework
+import ./territories
 
 // The scenery never changes, so it's sketched once.
 pub type Scene { scenery: List<Sketch> }
@@ -25,6 +26,7 @@ pub fn Scene.draw(self, canvas: HTMLCanvasElement, view: Camera2d, world: World)
   signs = bubbles.all(world, day.time)
   shapes = gpu.Buffer.of(sketch.far_to_near(sketches) + sketch.far_to_near(signs))
   wear = ground.wear_grid(world.lawn.wear)
+  gangs = territories.of(world)
   var frame = Frame.new(canvas)
   light_map = lighting.draw_map(edit frame, view, shapes, day)
   pixel_size = view.size.y / F32(frame.height)
@@ -34,7 +36,9 @@ pub fn Scene.draw(self, canvas: HTMLCanvasElement, view: Camera2d, world: World)
     pass.fill(pixel => {
       at = pixel.position_2d()
       if at.y < 0 { return sky.color_at(at, day) }
-      ground.color_at(at, wear, day.time) * lighting.on_ground(light_map.sample(pixel.uv), at, day)
+      var color = ground.color_at(at, wear, day.time)
+      for territory in gangs { color = territory.paint_over(color, at, day.time) }
+      color * lighting.on_ground(light_map.sample(pixel.uv), at, day)
     })
 
     pass.draw_quads(

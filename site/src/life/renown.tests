@@ -1,0 +1,36 @@
+import ./staging { after_theft_of, run_until }
+import ./world { World }
+
+test "a ransom widens the territory of the gang that won it, until it's forgotten" {
+  var world = after_theft_of(:crown)
+  world.ledger.deliver(Int(terrace.Place.north_stall), 12)
+  run_until(edit world, 60, now => now.ledger.belongings[0].holder == :visitor(0))
+  world.run(5)
+  radii = world.territories().map(area => area.radii.x)
+  expect radii[0] > 6.5 and radii[1] == 5 and radii[2] == 5
+
+  world.renown[0].pass_time(900, 0)
+  expect world.territories()[0].radii.x < 5.1
+}
+
+// How many points of the grass are worn bare near the trees, while the gangs' takings are
+// held at one level. The monkeys doze, so that nothing else differs.
+fn wear_near_trees(takings: F32) -> Int {
+  var world = World(3)
+  for edit monkey in world.monkeys { monkey.begin(:resting, 9999) }
+  for _ in 0..200 {
+    for edit gang in world.renown { gang.takings = takings }
+    world.run(1)
+  }
+
+  near = Gang.all.map(gang => Renown { radius: 17 }.territory(gang))
+  wear = world.lawn.wear
+  List
+    .filled_by(wear.values.size, index => wear.point(index))
+    .count(at => near.any(area => area.reach(at) < 1) and wear.sample(at) > 0.5)
+}
+
+test "the worn paths run past an unknown gang's tree, and keep away from a successful one's" {
+  expect wear_near_trees(0) > 50
+  expect wear_near_trees(47) == 0
+}
