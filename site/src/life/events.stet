@@ -8,6 +8,10 @@ pub type Event =
   | refused(monkey: Size, item: Size, offer: Int)
   | watched(youngster: Size, price: Int)
   | born(monkey: Size)
+  | dropped(monkey: Size, item: Size)
+  | clapped
+  | stocked(count: Int)
+  | given(item: Size)
 
 // `age` is in seconds.
 pub data Happening { event: Event, at: Vec2, age: F32 = 0 }

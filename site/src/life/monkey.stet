@@ -18,6 +18,7 @@ pub type Task =
   | bringing_fruit
   | hanging_up(Size)
   | watching(elder: Size)
+  | scattering
   | retiring
 
 // A monkey's life is measured in seconds.

@@ -32,6 +32,7 @@ pub fn step(edit world: World, id: Size) {
     :bringing_fruit => ransom.bring_fruit(edit world, id)
     :hanging_up(item) => hang_up(edit world, id, item)
     :watching(elder) => youth.watch(edit world, id, elder)
+    :scattering => scatter(edit world, id)
     :retiring => youth.retire(edit world, id)
   }
 }
@@ -56,6 +57,13 @@ pub fn go_home(edit world: World, id: Size, rest: F32 = 3) {
   edit monkey = world.monkeys[id]
   monkey.spot = spot_under(monkey.gang, edit world.rng)
   monkey.begin(:resting, rest * (0.5 + F32(world.rng.float())))
+}
+
+// Once it has got over the fright, it goes home with any fruit that it was carrying.
+fn scatter(edit world: World, id: Size) {
+  edit monkey = world.monkeys[id]
+  monkey.body.approach(monkey.spot, sprint)
+  if monkey.wait <= 0 { monkey.begin(:bringing_fruit) }
 }
 
 fn hang_up(edit world: World, id: Size, item: Size) {

@@ -49,6 +49,9 @@ pub fn Visitor.begin(edit self, errand: Errand, seconds: F32 = 0) {
   (@errand, @wait) = (errand, seconds)
 }
 
+// Where their chest is in the picture.
+pub fn Visitor.middle(self) -> Vec2 { @body.at - vec2(0, 3.5) }
+
 pub fn Visitor.is_at_leisure(self) -> Bool { @errand is :strolling | :admiring }
 
 pub fn Visitor.is_after(self, item: Size) -> Bool {

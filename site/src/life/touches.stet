@@ -1,0 +1,64 @@
+// What the viewer can do. Each touch is at a point of the picture, where things stand above the
+// ground that they're on.
+import shading { Vec2, vec2 }
+import ../rules/kinds { Kind }
+import ./market
+import ./monkey { leap_seconds }
+import ./strays
+import ./terrace { distance }
+import ./world { World }
+
+pub const earshot: F32 = 19
+const flight: F32 = 16
+const crate = 12
+const giving_reach: F32 = 24
+
+// Scatters the monkeys in earshot, who drop their loot, and shakes trophies out of the trees.
+pub fn clap(edit world: World, at: Vec2) {
+  world.announce(:clapped, at)
+  for id in 0..world.monkeys.size {
+    if distance(world.monkeys[id].body.at, at) < earshot { startle(edit world, id, at) }
+  }
+
+  for item, stray in copy world.strays {
+    if distance(stray.at - vec2(0, stray.height), at) < earshot {
+      strays.drop(edit world, item, stray.at, stray.height)
+    }
+  }
+}
+
+fn startle(edit world: World, id: Size, noise: Vec2) {
+  at = world.monkeys[id].body.at
+  if world.monkeys[id].loot() is some(item) {
+    strays.drop(edit world, item, at, 5)
+    world.announce(:dropped(id, item), at)
+  }
+
+  edit monkey = world.monkeys[id]
+  monkey.spot = at + ((at - noise).normalize() else vec2(1, 0)) * flight
+  if monkey.airborne == 0 { monkey.airborne = leap_seconds }
+  monkey.begin(:scattering, 2.5)
+}
+
+// Brings a crate to the nearest stall. Returns false if that one is full.
+pub fn stock(edit world: World, at: Vec2) -> Bool {
+  stall = terrace.stalls.min_by(stall => distance(stall.counter(), at)) else return false
+  count = market.stock(edit world.ledger, stall, crate)
+  if count > 0 { world.announce(:stocked(count), stall.counter()) }
+  count > 0
+}
+
+// Gives something to the nearest visitor who doesn't own one. Returns false if none is in reach.
+pub fn give(edit world: World, at: Vec2, kind: Kind) -> Bool {
+  var nearest: Size? = none, least_gap = giving_reach
+  for id, visitor in world.visitors {
+    gap = distance(visitor.middle(), at)
+    if gap < least_gap and visitor.errand != :at_home and not world.ledger.owns(id, kind) {
+      (nearest, least_gap) = (id, gap)
+    }
+  }
+
+  owner = nearest else return false
+  world.announce(:given(world.ledger.belongings.size), at)
+  world.ledger.hand_out(owner, kind)
+}
