@@ -7,7 +7,9 @@ import ./helpers {
 import ./life/market
 import ./life/monkey { Monkey }
 import ./life/terrace
+import ./life/world { World }
 import ./picture/bubbles
+import ./picture/effects
 import ./picture/fruit
 import ./picture/people { Looks }
 import ./picture/plants
@@ -98,6 +100,27 @@ test "a price tag has a banana for each fruit that's asked, and lights those tha
     color = if index < talks.offer() { fruit.yellow } else { bubbles.not_offered }
     expect shows(tab, thief.body.at + banana, color)
   }
+}
+
+// A youngster who learned a price a second ago.
+fn pupil_in(world: World) -> Size? {
+  lesson = try world.happenings.first_where(
+    happening => happening.event is :watched(_, _) and 1 < happening.age < 1.5
+  )
+  if lesson.event is :watched(youngster, _) { youngster } else { none }
+}
+
+test "a bulb lights over a youngster who has watched a trade" {
+  set_time_limit(3m)
+  tab = open_terrace()
+  var world = session.opening_world()
+  skip_until(
+    tab,
+    edit world,
+    now => pupil_in(now) is some(id) and now.monkeys[id].body.speed() < 0.5,
+  )
+  pupil = world.monkeys[pupil_in(world) else panic("it was waited for")]
+  expect shows(tab, pupil.body.at - vec2(0, 5.5), effects.idea)
 }
 
 test "a stall's counter shows whether it has bananas" {

@@ -1,12 +1,14 @@
 // Sketches all that moves, putting each belonging wherever the ledger says that it is.
 import shading { sin, vec2 }
+import ../life/events { Event }
 import ../life/market
 import ../life/strays { Stray }
 import ../life/terrace
 import ../life/troop
 import ../life/world { World }
-import ../rules/ledger { Holder, Purse }
+import ../rules/ledger { Holder }
 import ./belongings { Load, Thing }
+import ./effects
 import ./fruit
 import ./monkeys
 import ./people
@@ -17,12 +19,14 @@ pub fn all(world: World, time: F32) -> List<Sketch> {
   var sketches = heaps(world)
   for id, visitor in world.visitors {
     if visitor.presence == 0 { continue }
-    load = load_of(world, held, :visitor(id), :visitor(id))
+    load = Load { things: held.get(:visitor(id)) else [], fruit: world.ledger.fruit_in(:visitor(id)) }
     sketches.push(people.sketch_of(visitor, id, load, time))
   }
 
   for id, monkey in world.monkeys {
-    load = load_of(world, held, :monkey(id), :monkey(id))
+    is_catching = tosses(world).any(event => event is :ransomed(seller, _, _) and seller == id)
+    caught = if is_catching { 0 } else { world.ledger.fruit_in(:monkey(id)) }
+    load = Load { things: held.get(:monkey(id)) else [], fruit: caught }
     sketches.push(monkeys.sketch_of(monkey, id, load, time))
   }
 
@@ -38,17 +42,20 @@ fn heaps(world: World) -> List<Sketch> {
     + terrace.stalls.map(stall => fruit.stall(stall, world.ledger.fruit_in(market.purse_of(stall))))
 }
 
+// What's still being tossed is drawn by its effect, and not yet in anyone's hands.
+fn tosses(world: World) -> List<Event> {
+  world.happenings.filter(happening => happening.age < effects.toss_seconds).map(happening => happening.event)
+}
+
 fn things_by_holder(world: World) -> Map<Holder, List<Thing>> {
+  in_the_air = tosses(world).filter_map(event => if event is :ransomed(_, item, _) | :given(item) { item } else { none })
   var held = Map<Holder, List<Thing>>()
   for item, belonging in world.ledger.belongings {
+    if in_the_air.has(item) { continue }
     held.get_or_insert(belonging.holder, []).push(Thing { item, kind: belonging.kind })
   }
 
   held
-}
-
-fn load_of(world: World, held: Map<Holder, List<Thing>>, holder: Holder, purse: Purse) -> Load {
-  Load { things: held.get(holder) else [], fruit: world.ledger.fruit_in(purse) }
 }
 
 fn stray_sketch(stray: Stray, thing: Thing, time: F32) -> Sketch {

@@ -6,6 +6,7 @@ import shading { Camera2d, black }
 import ../life/world { World }
 import ./bubbles
 import ./daylight { Daylight }
+import ./effects
 import ./figures
 import ./ground
 import ./lighting
@@ -23,7 +24,7 @@ pub fn Scene.new() -> Scene { Scene { scenery: plants.all() + stonework.all() } 
 pub fn Scene.draw(self, canvas: HTMLCanvasElement, view: Camera2d, world: World) {
   day = Daylight(world.ticker.seconds())
   sketches = @scenery + moving_scenery(day) + figures.all(world, day.time)
-  signs = bubbles.all(world, day.time)
+  signs = bubbles.all(world, day.time) + effects.all(world, day.time)
   shapes = gpu.Buffer.of(sketch.far_to_near(sketches) + sketch.far_to_near(signs))
   wear = ground.wear_grid(world.lawn.wear)
   gangs = territories.of(world)
