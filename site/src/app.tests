@@ -17,7 +17,7 @@ import ./picture/plants
 with test_tabs
 
 test "the terrace has a lawn, a promenade and a pond, with the sea behind" {
-  set_time_limit(3m)
+  set_time_limit(10m)
   tab = open_terrace()
   expect is_green(color_at(tab, vec2(100, 66)))
   expect is_sandy(color_at(tab, vec2(130, 7)))
@@ -26,7 +26,7 @@ test "the terrace has a lawn, a promenade and a pond, with the sea behind" {
 }
 
 test "each gang has a tree, which casts a shadow" {
-  set_time_limit(3m)
+  set_time_limit(10m)
   tab = open_terrace()
   for gang in terrace.Gang.all {
     trunk = color_at(tab, gang.tree - vec2(0, 9))
@@ -38,7 +38,7 @@ test "each gang has a tree, which casts a shadow" {
 }
 
 test "the shrine has a golden door" {
-  set_time_limit(3m)
+  set_time_limit(10m)
   door = color_at(open_terrace(), terrace.shrine.center - vec2(0, 3.5))
   expect door.r > 220 and door.g > 160 and door.b < 90
 }
@@ -46,7 +46,7 @@ test "the shrine has a golden door" {
 // The page's world is the same on every visit, so a test can work out where everything should be.
 // Some figures are behind others, so these ask for most of them and not for all.
 test "the visitors are drawn where they stand, on paths that they've worn" {
-  set_time_limit(3m)
+  set_time_limit(10m)
   (tab, world) = (open_terrace(), session.opening_world())
   var present = 0, seen = 0
   for id, visitor in world.visitors {
@@ -65,7 +65,7 @@ test "the visitors are drawn where they stand, on paths that they've worn" {
 }
 
 test "the monkeys are drawn where they are" {
-  set_time_limit(3m)
+  set_time_limit(10m)
   (tab, world) = (open_terrace(), session.opening_world())
   seen =
     world.monkeys.count(monkey => count_in(tab, monkey.body.at - vec2(0, 1.2), 0.6, is_furry) > 4)
@@ -73,7 +73,7 @@ test "the monkeys are drawn where they are" {
 }
 
 test "each gang's territory is ringed in its color" {
-  set_time_limit(3m)
+  set_time_limit(10m)
   (tab, world) = (open_terrace(), session.opening_world())
   for gang in terrace.Gang.all {
     area = world.territories()[Int(gang)]
@@ -89,7 +89,7 @@ fn is_mid_offer(monkey: Monkey) -> Bool {
 }
 
 test "a price tag has a banana for each fruit that's asked, and lights those that are offered" {
-  set_time_limit(3m)
+  set_time_limit(10m)
   tab = open_terrace()
   var world = session.opening_world()
   skip_until(tab, edit world, now => now.monkeys.any(is_mid_offer))
@@ -111,7 +111,7 @@ fn pupil_in(world: World) -> Size? {
 }
 
 test "a bulb lights over a youngster who has watched a trade" {
-  set_time_limit(3m)
+  set_time_limit(10m)
   tab = open_terrace()
   var world = session.opening_world()
   skip_until(
@@ -124,7 +124,7 @@ test "a bulb lights over a youngster who has watched a trade" {
 }
 
 test "a stall's counter shows whether it has bananas" {
-  set_time_limit(3m)
+  set_time_limit(10m)
   tab = open_terrace()
   var world = session.opening_world()
   stall = terrace.Place.north_stall

@@ -28,6 +28,13 @@ pub fn color_at(tab: BrowserTab, at: Vec2) -> TestColor {
   tab.color_at(css("canvas"), x, y)
 }
 
+pub fn tap_at(tab: BrowserTab, at: Vec2) {
+  (x, y) = pixel_of(at)
+  tab.point_at(css("canvas"), x, y)
+  tab.pointer_down()
+  tab.pointer_up()
+}
+
 pub fn is_green(color: TestColor) -> Bool { color.g > color.r + 20 and color.g > color.b + 30 }
 pub fn is_blue(color: TestColor) -> Bool { color.b > color.r + 40 and color.b > color.g }
 pub fn is_yellow(color: TestColor) -> Bool { color.r > 190 and color.g > 160 and color.b < 80 }
@@ -66,12 +73,17 @@ pub fn skip_until(tab: BrowserTab, edit world: World, is_ready: fn(World) -> Boo
 
 pub fn skip(tab: BrowserTab, time: Duration) {
   tab.set_gpu_drawing(false)
-  wait(time)
+  tab.set_frame_rate(12)
+  wait(max(time - 100ms, 0ms))
+  tab.set_frame_rate(60)
+  wait(min(time, 100ms))
   tab.set_gpu_drawing(true)
   wait(20ms)
 }
 
 // Whether no visitor, or anything that one carries, could be covering a point of the picture.
 pub fn is_in_plain_view(world: World, at: Vec2) -> Bool {
-  world.visitors.all(visitor => (visitor.body.at.x - at.x).abs() > 5 or not -1 < visitor.body.at.y - at.y < 13)
+  world.visitors.all(
+    visitor => (visitor.body.at.x - at.x).abs() > 5 or not -1 < visitor.body.at.y - at.y < 13
+  )
 }

@@ -2,16 +2,30 @@
 import browser
 import gpu
 import graphics
-import shading { vec2 }
+import shading { Vec2, vec2 }
+import widgets/toasts
 import ./camera
+import ./controls { Tool }
 import ./life/ticker { ticks_per_second }
+import ./life/touches
 import ./life/world { World }
 import ./picture/scene { Scene }
+import ./sound
 
 // A hidden tab gets no frames, and the world doesn't try to make up for them.
 const longest_frame_ms = 100.0
 
+// `at` runs from (0, 0) to (1, 1) across the window.
+data Tap { tool: Tool, at: Vec2 }
+
 pub var has_gpu: Bool? = none
+var taps: List<Tap> = []
+
+// The tap takes effect on the next frame, but a sound has to start in the viewer's own event.
+pub fn tap(at: Vec2) {
+  @taps.push(Tap { tool: controls.tool, at })
+  if controls.tool == :clap { sound.clap() }
+}
 
 // The page opens on a morning that's under way, so that there's something to see at once.
 pub fn opening_world() -> World {
@@ -40,16 +54,32 @@ pub fn play(canvas: HTMLCanvasElement) {
   var last_frame = await Window.next_frame(), ticks_owed = 0.25
   loop {
     now = await Window.next_frame()
-    ticks_owed += min(now - last_frame, longest_frame_ms) / 1000.0 * F64(ticks_per_second)
+    ticks_owed += min(now - last_frame, longest_frame_ms) / 1000.0
+      * F64(ticks_per_second * controls.speed)
     last_frame = now
+    graphics.resize_to_display(canvas)
+    view = camera.view_in(vec2(F32(canvas.width), F32(canvas.height)))
+    for Tap { tool, at } in replace(edit @taps, []) {
+      apply(edit world, tool, view.top_left + at * view.size)
+    }
+
     while ticks_owed >= 1.0 {
       world.step()
       ticks_owed -= 1.0
     }
 
-    if @has_gpu == true {
-      graphics.resize_to_display(canvas)
-      scene.draw(canvas, camera.view_in(vec2(F32(canvas.width), F32(canvas.height))), world)
+    if @has_gpu == true { scene.draw(canvas, view, world) }
+  }
+}
+
+fn apply(edit world: World, tool: Tool, at: Vec2) {
+  match tool {
+    :clap => touches.clap(edit world, at)
+    :stock => if not touches.stock(edit world, at) {
+      toasts.show("That stall is full.", duration: 2s)
+    }
+    :give(kind) => if not touches.give(edit world, at, kind) {
+      toasts.show("Nobody near there needs {kind.with_article()}.", duration: 2s)
     }
   }
 }

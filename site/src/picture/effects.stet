@@ -52,11 +52,18 @@ fn owners_head(world: World, item: Size, at: Vec2) -> Vec2 {
 // The belonging and the fruit cross in the air.
 fn add_exchange(edit sketch: Sketch, world: World, item: Size, price: Int, age: F32, time: F32) {
   owner = owners_head(world, item, sketch.at)
-  if age >= toss_seconds { return add_burst(edit sketch, owner, safe, age - toss_seconds) }
+  if age >= toss_seconds {
+    return add_burst(edit sketch, owner, safe, age - toss_seconds)
+  }
 
   (flown, paws) = (age / toss_seconds, vec2(0, 2.5))
   sketch.finish = :inked
-  belongings.add(edit sketch, Thing { item, kind: world.kind_of(item) }, arc(paws, owner, 6, flown), time)
+  belongings.add(
+    edit sketch,
+    Thing { item, kind: world.kind_of(item) },
+    arc(paws, owner, 6, flown),
+    time,
+  )
   for index in 0..price {
     at = arc(owner - vec2(0, 2), paws, 1 + F32(index) * 0.5, flown)
     fruit.add_banana(edit sketch, at, flown * 6 + F32(index))
@@ -65,7 +72,9 @@ fn add_exchange(edit sketch: Sketch, world: World, item: Size, price: Int, age: 
 
 fn add_gift(edit sketch: Sketch, world: World, item: Size, age: F32, time: F32) {
   owner = owners_head(world, item, sketch.at)
-  if age >= toss_seconds { return add_burst(edit sketch, owner, idea, age - toss_seconds) }
+  if age >= toss_seconds {
+    return add_burst(edit sketch, owner, idea, age - toss_seconds)
+  }
 
   sketch.finish = :inked
   at = arc(Vec2.zero(), owner, 7, age / toss_seconds)
@@ -84,7 +93,9 @@ fn add_crateful(edit sketch: Sketch, count: Int, age: F32) {
 
 fn add_clap(edit sketch: Sketch, age: F32) {
   add_burst(edit sketch, Vec2.zero(), white, age)
-  for echo in 0..2 { add_ripple(edit sketch, Vec2.zero(), touches.earshot, white, age - F32(echo) * 0.12) }
+  for echo in 0..2 {
+    add_ripple(edit sketch, Vec2.zero(), touches.earshot, white, age - F32(echo) * 0.12)
+  }
 }
 
 fn add_ripple(edit sketch: Sketch, center: Vec2, radius: F32, color: Rgb, age: F32) {
@@ -99,7 +110,13 @@ fn add_burst(edit sketch: Sketch, center: Vec2, color: Rgb, age: F32) {
   sketch.opacity = smoothstep(0.5, 0.3, age)
   for ray in 0..9 {
     outward = direction(F32(ray) * tau / 9)
-    sketch.limb(center + outward * (2.6 + age * 4), center + outward * (1.3 + age * 6), 0.24, color, taper: 0.4)
+    sketch.limb(
+      center + outward * (2.6 + age * 4),
+      center + outward * (1.3 + age * 6),
+      0.24,
+      color,
+      taper: 0.4,
+    )
   }
 }
 
@@ -114,7 +131,8 @@ fn add_cross(edit sketch: Sketch, age: F32) {
 fn add_bulb(edit sketch: Sketch, youngster: Vec2, age: F32) {
   (sketch.at, sketch.origin) = (youngster, vec2(0, 4 + saturate(age * 4) * 1.5))
   add_burst(edit sketch, Vec2.zero(), idea, age)
-  (sketch.finish, sketch.opacity) = (:inked, smoothstep(events.lifetime, events.lifetime - 0.4, age))
+  (sketch.finish, sketch.opacity) =
+    (:inked, smoothstep(events.lifetime, events.lifetime - 0.4, age))
   sketch.slab(vec2(0, -1), vec2(0.42, 0.45), bubbles.not_offered)
   sketch.dot(Vec2.zero(), 0.95, idea)
 }

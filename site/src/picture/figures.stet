@@ -19,7 +19,11 @@ pub fn all(world: World, time: F32) -> List<Sketch> {
   var sketches = heaps(world)
   for id, visitor in world.visitors {
     if visitor.presence == 0 { continue }
-    load = Load { things: held.get(:visitor(id)) else [], fruit: world.ledger.fruit_in(:visitor(id)) }
+    load = Load {
+      things: held.get(:visitor(id)) else [],
+      fruit: world.ledger.fruit_in(:visitor(id)),
+    }
+
     sketches.push(people.sketch_of(visitor, id, load, time))
   }
 
@@ -44,11 +48,14 @@ fn heaps(world: World) -> List<Sketch> {
 
 // What's still being tossed is drawn by its effect, and not yet in anyone's hands.
 fn tosses(world: World) -> List<Event> {
-  world.happenings.filter(happening => happening.age < effects.toss_seconds).map(happening => happening.event)
+  world.happenings
+    .filter(happening => happening.age < effects.toss_seconds)
+    .map(happening => happening.event)
 }
 
 fn things_by_holder(world: World) -> Map<Holder, List<Thing>> {
-  in_the_air = tosses(world).filter_map(event => if event is :ransomed(_, item, _) | :given(item) { item } else { none })
+  in_the_air = tosses(world)
+    .filter_map(event => if event is :ransomed(_, item, _) | :given(item) { item } else { none })
   var held = Map<Holder, List<Thing>>()
   for item, belonging in world.ledger.belongings {
     if in_the_air.has(item) { continue }

@@ -14,3 +14,7 @@ pub table Kind | label: Str   | worth: Price {
   camera       | "Camera"     | 8
   crown        | "Crown"      | 11
 }
+
+pub fn Kind.with_article(self) -> Text {
+  if self == :spectacles { @name } else { "a {@name}" }
+}

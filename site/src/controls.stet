@@ -1,0 +1,36 @@
+// What the viewer has chosen in the toolbar.
+import ./rules/kinds { Kind }
+
+pub type Tool = clap | stock | give(Kind)
+
+pub const fast_forward = 4
+
+pub var tool = Tool.clap
+pub var is_paused = false
+pub var is_fast = false
+
+// How many seconds pass in the world for each real one.
+pub live speed = if @is_paused { 0 } else if @is_fast { fast_forward } else { 1 }
+
+pub fn choose(chosen: Tool) { @tool = chosen }
+pub fn toggle_pause() { @is_paused = not @is_paused }
+pub fn toggle_fast() { @is_fast = not @is_fast }
+
+pub const tools = [Tool.clap, :stock] + Kind.all.map(kind => Tool.give(kind))
+
+pub fn Tool.label(self) -> Text {
+  match self {
+    :clap => "Clap"
+    :stock => "Stock"
+    :give(kind) => kind.label
+  }
+}
+
+pub fn Tool.hint(self) -> Text {
+  match self {
+    :clap => "Tap near a thief to make it drop its loot, or tap a tree to shake it."
+    :stock => "Tap a stall to bring it a crate of bananas."
+    :give(:crown) => "Tap a visitor to crown them, and see what the monkeys make of it."
+    :give(kind) => "Tap a visitor to give them {kind.with_article()}."
+  }
+}

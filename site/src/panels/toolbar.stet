@@ -1,0 +1,64 @@
+// The row of tools along the bottom of the window.
+import icons { Icon }
+import ../controls { Tool }
+import ../rules/kinds { Kind }
+
+pub view Toolbar() {
+  <footer class="toolbar">
+    <p class="hint">{controls.tool.hint()}</p>
+    <div class="panel buttons" role="group" aria-label="Tools">
+      for index, tool in controls.tools key index {
+        <button class="plain" aria-pressed={controls.tool == tool} on.click={controls.choose(tool)}>
+          <ToolIcon tool={tool}/>
+          <span>{tool.label()}</span>
+        </button>
+      }
+      <button
+        class="plain apart"
+        aria-pressed={controls.is_paused}
+        on.click={controls.toggle_pause()}
+      >
+        <Icon name={icons.pause}/>
+        <span>"Pause"</span>
+      </button>
+      <button class="plain" aria-pressed={controls.is_fast} on.click={controls.toggle_fast()}>
+        <Icon name={icons.fast_forward}/>
+        <span>"Faster"</span>
+      </button>
+    </div>
+  </footer>
+}
+
+view ToolIcon(tool: Tool) {
+  match tool {
+    :clap => <Icon name={icons.hand}/>
+    :stock => <Icon name={icons.banana}/>
+    :give(kind) => <KindIcon kind={kind}/>
+  }
+}
+
+pub view KindIcon(kind: Kind) {
+  match kind {
+    :balloon => <Icon name={icons.balloon}/>
+    :parasol => <Icon name={icons.umbrella}/>
+    :spectacles => <Icon name={icons.glasses}/>
+    :camera => <Icon name={icons.camera}/>
+    :crown => <Icon name={icons.crown}/>
+    :hat => <SunHat/>
+  }
+}
+
+// The set of icons has no sun hat, so this one is drawn in the same style.
+view SunHat() {
+  <svg
+    viewBox="0 0 24 24"
+    fill="none"
+    stroke="currentColor"
+    stroke-width="2"
+    stroke-linecap="round"
+    aria-hidden="true"
+  >
+    <path d="M7 13v-2a5 5 0 0 1 10 0v2c-3 1.3-7 1.3-10 0z"/>
+    <path d="M7 12c-3 .6-5 1.7-5 3 0 2 4.5 3.5 10 3.5S22 17 22 15c0-1.3-2-2.4-5-3"/>
+  </svg>
+}
