@@ -1,11 +1,10 @@
 // The page: the terrace fills the window, with a few panels over it.
-import browser
-import shading { vec2 }
 import widgets/shortcuts { Command }
 import widgets/toasts
 import ./controls { Tool }
 import ./panels/toolbar { Toolbar }
 import ./session
+import ./stage { Stage }
 
 type Shortcut = choose(Tool) | pause | faster
 
@@ -34,12 +33,7 @@ view Page() {
     class="light"
     on.keydown={if @listener.press(event, commands) is some(shortcut) { run(shortcut) }}
   >
-    <canvas
-      role="img"
-      aria-label="A garden terrace above the sea, where monkeys steal from a crowd and trade for fruit."
-      on.mount={await session.play(element)}
-      on.pointerdown={session.tap(vec2(F32(event.x / event.width), F32(event.y / event.height)))}
-    ></canvas>
+    <Stage/>
     if session.has_gpu == false {
       <p class="panel no-gpu" role="alert">"This page needs WebGPU."</p>
     }

@@ -1,14 +1,44 @@
-// Which part of the world the window shows.
+// Which part of the world the window shows. A window's size and the points in it are in pixels.
 import shading { Camera2d, Vec2, clamp, vec2 }
+import extra/gestures { Motion }
 import ./life/terrace
 
-// The lowest row of the picture, which is in the hedge in front of the terrace.
-const bottom: F32 = 79
+const max_zoom: F32 = 4
 
-// The whole terrace fits a wide window. A tall one shows the middle of it.
-pub fn view_in(window: Vec2) -> Camera2d {
+// The lowest row of the picture, which is in the hedge in front of the terrace.
+const bottom: F32 = 80
+
+// The camera can always reach the whole terrace, and this much of the thicket on each side.
+const margin: F32 = 4
+const middle = F32(terrace.width) / 2
+
+pub type Camera { center: Vec2 = vec2(middle, 30), zoom: F32 = 1 }
+
+pub fn Camera.new() -> Camera { Camera {} }
+
+// The whole terrace fits a wide window. A tall one shows a part of it, and can be dragged along.
+fn widest_view(window: Vec2) -> Vec2 {
   aspect = window.x / window.y
-  height = clamp((F32(terrace.width) + 8) / aspect, 102, 125)
-  size = vec2(height * aspect, height)
-  Camera2d { top_left: vec2((F32(terrace.width) - size.x) / 2, bottom - size.y), size }
+  vec2(aspect, 1) * clamp((middle + margin) * 2 / aspect, 104, 135)
+}
+
+pub fn Camera.view_in(self, window: Vec2) -> Camera2d {
+  widest = widest_view(window)
+  size = widest / @zoom
+  reach = max(widest.x / 2, middle + margin)
+  (least, most) = (vec2(middle - reach, bottom - widest.y), vec2(middle + reach, bottom) - size)
+  Camera2d { top_left: (@center - size / 2).min(most).max(least), size }
+}
+
+pub fn Camera.point_under(self, pixel: Vec2, window: Vec2) -> Vec2 {
+  view = @view_in(window)
+  view.top_left + pixel / window * view.size
+}
+
+// Pans and zooms so that what was under a gesture stays under it, until an edge is reached.
+pub fn Camera.follow(edit self, motion: Motion, window: Vec2) {
+  pixel = vec2(F32(motion.x), F32(motion.y))
+  held = @point_under(pixel - vec2(F32(motion.dx), F32(motion.dy)), window)
+  @zoom = clamp(@zoom * F32(motion.scale), 1, max_zoom)
+  @center = held + (vec2(0.5, 0.5) - pixel / window) * widest_view(window) / @zoom
 }

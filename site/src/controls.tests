@@ -1,7 +1,8 @@
 import shading { vec2, white }
 import test_tabs { css, open_tab, wait }
 import ./helpers {
-  count_in, is_in_plain_view, is_yellow, open_terrace, shows, skip, skip_until, tap_at,
+  color_at, count_in, is_blue, is_in_plain_view, is_yellow, open_terrace, shows, skip, skip_until,
+  tap_at,
 }
 import ./life/market
 import ./life/terrace
@@ -45,4 +46,13 @@ test "crates fill a bare stall until it has no more room" {
   wait(20ms)
   expect count_in(tab, heap, 1, is_yellow) > 8
   expect tab.is_visible("That stall is full.")
+}
+
+test "the wheel zooms in, which pushes the sea out of the picture" {
+  set_time_limit(10m)
+  (tab, sea) = (open_terrace(), vec2(40, -8))
+  expect is_blue(color_at(tab, sea))
+  for _ in 0..4 { tab.scroll_by(css("canvas"), 0.0, -500.0) }
+  wait(20ms)
+  expect not is_blue(color_at(tab, sea))
 }

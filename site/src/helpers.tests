@@ -1,7 +1,7 @@
 // Helpers for the tests that open the page.
 import shading { Rgb, Vec2, vec2 }
 import test_tabs { BrowserTab, TestColor, css, open_blank_tab, wait }
-import ./camera
+import ./camera { Camera }
 import ./life/staging { run_until }
 import ./life/world { World }
 
@@ -18,7 +18,7 @@ pub fn open_terrace() -> BrowserTab {
 
 // The pixel of the canvas that shows a point of the world.
 fn pixel_of(at: Vec2) -> (F64, F64) {
-  view = camera.view_in(window)
+  view = Camera().view_in(window)
   pixel = (at - view.top_left) / view.size * window
   (F64(pixel.x), F64(pixel.y))
 }

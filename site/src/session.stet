@@ -1,10 +1,11 @@
 // The one world that the page shows, and the loop that moves and draws it.
 import browser
+import extra/gestures { Motion }
 import gpu
 import graphics
 import shading { Vec2, vec2 }
 import widgets/toasts
-import ./camera
+import ./camera { Camera }
 import ./controls { Tool }
 import ./life/ticker { ticks_per_second }
 import ./life/touches
@@ -15,15 +16,17 @@ import ./sound
 // A hidden tab gets no frames, and the world doesn't try to make up for them.
 const longest_frame_ms = 100.0
 
-// `at` runs from (0, 0) to (1, 1) across the window.
 data Tap { tool: Tool, at: Vec2 }
 
 pub var has_gpu: Bool? = none
 var taps: List<Tap> = []
+var lens = Camera()
+
+pub fn move_camera(motion: Motion, size: Vec2) { @lens.follow(motion, size) }
 
 // The tap takes effect on the next frame, but a sound has to start in the viewer's own event.
-pub fn tap(at: Vec2) {
-  @taps.push(Tap { tool: controls.tool, at })
+pub fn tap(pixel: Vec2, size: Vec2) {
+  @taps.push(Tap { tool: controls.tool, at: @lens.point_under(pixel, size) })
   if controls.tool == :clap { sound.clap() }
 }
 
@@ -57,10 +60,8 @@ pub fn play(canvas: HTMLCanvasElement) {
     ticks_owed += min(now - last_frame, longest_frame_ms) / 1000.0
       * F64(ticks_per_second * controls.speed)
     last_frame = now
-    graphics.resize_to_display(canvas)
-    view = camera.view_in(vec2(F32(canvas.width), F32(canvas.height)))
     for Tap { tool, at } in replace(edit @taps, []) {
-      apply(edit world, tool, view.top_left + at * view.size)
+      apply(edit world, tool, at)
     }
 
     while ticks_owed >= 1.0 {
@@ -68,7 +69,10 @@ pub fn play(canvas: HTMLCanvasElement) {
       ticks_owed -= 1.0
     }
 
-    if @has_gpu == true { scene.draw(canvas, view, world) }
+    if @has_gpu == true {
+      graphics.resize_to_display(canvas)
+      scene.draw(canvas, @lens.view_in(vec2(F32(canvas.width), F32(canvas.height))), world)
+    }
   }
 }
 

@@ -1,0 +1,23 @@
+test "a common window shows the whole terrace" {
+  view = Camera().view_in(each(vec2(1280, 800), vec2(1920, 950), vec2(1024, 740)))
+  corner = view.top_left + view.size
+  expect view.top_left.x < 0 and view.top_left.y < -20 and corner.x > 176 and corner.y > 68
+}
+
+test "zooming keeps the point under the pointer where it is" {
+  (window, pixel) = (vec2(1280, 800), vec2(300, 500))
+  var camera = Camera()
+  before = camera.point_under(pixel, window)
+  camera.follow(Motion { x: 300.0, y: 500.0, scale: 2.0 }, window)
+  expect terrace.distance(camera.point_under(pixel, window), before) < 0.01
+  expect camera.view_in(window).size.x.is_near(92, 0.01)
+}
+
+test "a phone can be dragged to either gate, and no farther" {
+  window = vec2(390, 800)
+  var camera = Camera()
+  camera.follow(Motion { x: 0.0, y: 0.0, dx: 5000.0, dy: 5000.0 }, window)
+  expect camera.point_under(vec2(0, 0), window) == vec2(-4, -55)
+  camera.follow(Motion { x: 0.0, y: 0.0, dx: -5000.0 }, window)
+  expect camera.point_under(window, window).x.is_near(180, 0.01)
+}
