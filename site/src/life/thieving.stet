@@ -13,6 +13,9 @@ const range: F32 = 52
 const sneak: F32 = 11
 const witness_range: F32 = 12
 
+// Long enough to pay the ransom and get clear, or one visitor could be robbed for ever.
+const jumpy_seconds: F32 = 50
+
 // A monkey has high hopes of anything that it has never seen traded, so novelties soon get tried.
 const curiosity = 8
 
@@ -28,7 +31,9 @@ fn promise(monkey: Monkey, belonging: Belonging, owner: Visitor) -> F64 {
 }
 
 fn is_up_for_grabs(world: World, item: Size) -> Bool {
-  world.ledger.belongings[item].holder is :visitor(owner) and world.visitors[owner].is_at_leisure()
+  world.ledger.belongings[item].holder is :visitor(owner)
+    and world.visitors[owner].is_at_leisure()
+    and world.visitors[owner].jumpy_for <= 0
 }
 
 // Sets out after the most promising belonging in range. Returns false if there's none.
@@ -90,6 +95,7 @@ fn alarm_the_crowd(edit world: World, item: Size) {
     if id == owner {
       visitor.wariness.learn(kind, :was_robbed)
       visitor.clutching = none
+      visitor.jumpy_for = jumpy_seconds
       visitor.begin(:startled(item), 1.4)
     } else if visitor.errand != :at_home and distance(visitor.body.at, scene) < witness_range {
       visitor.wariness.learn(kind, :saw_theft)

@@ -65,3 +65,11 @@ test "a hat that isn't ransomed hangs in the tree, falls, and is fetched by its 
   run_until(edit world, 60, now => now.ledger.belongings[0].holder == :visitor(0))
   expect world.strays.size == 0
 }
+
+test "someone who has just been robbed is left alone for a while" {
+  var world = after_theft_of(:hat)
+  stand(edit world, 0, vec2(56, 40), :camera)
+  expect not pick_target(edit world, 1)
+  world.run(51)
+  expect pick_target(edit world, 1)
+}

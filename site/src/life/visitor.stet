@@ -20,6 +20,7 @@ pub type Errand =
 
 // `goal` is the next stop of their stroll, where they mean to stand at `spot`. `wait` counts down
 // the seconds of any errand that takes time, and `presence` fades them in and out at the gates.
+// For some seconds after a theft, they're too jumpy for any monkey to get near.
 pub data Visitor {
   body: Walker,
   pace: F32,
@@ -31,6 +32,7 @@ pub data Visitor {
   spot: Vec2 = Vec2.zero(),
   stops_left: Int = 0,
   presence: F32 = 0,
+  jumpy_for: F32 = 0,
   wariness: Wariness = Wariness(),
   clutching: Kind? = none,
 }
@@ -96,9 +98,9 @@ pub fn first_belongings(edit rng: Rng) -> List<Kind> {
   odds = [
     (Kind.hat, 0.5),
     (Kind.spectacles, 0.33),
-    (Kind.camera, 0.22),
+    (Kind.camera, 0.3),
     (Kind.parasol, 0.14),
-    (Kind.balloon, 0.12),
+    (Kind.balloon, 0.18),
   ]
   var owned = List<Kind>()
   for (kind, chance) in odds {
