@@ -21,7 +21,7 @@ canvas { position: fixed; inset: 0; width: 100%; height: 100%; touch-action: non
   position: fixed; inset: auto 0 6px; display: grid; gap: 3px; justify-items: center;
   pointer-events: none;
 }
-.hint { margin: 0 8px; color: white; text-align: center; text-shadow: 0 1px 3px #000, 0 0 8px #0008; }
+.hint { margin: 0 8px; padding: 1px 10px; border-radius: 10px; background: rgb(16 44 32 / 0.7); color: white; text-align: center; }
 .buttons { display: flex; flex-wrap: wrap; justify-content: center; padding: 3px; margin: 0 6px; pointer-events: auto; }
 .buttons button {
   display: grid; justify-items: center; gap: 1px; width: 62px; padding: 4px 0 2px;
@@ -31,3 +31,31 @@ canvas { position: fixed; inset: 0; width: 100%; height: 100%; touch-action: non
 .buttons button[aria-pressed="true"] { background: var(--banana); }
 .buttons svg { width: 20px; height: 20px; }
 @media (min-width: 760px) { .buttons .apart { margin-left: 16px; } }
+
+.flame { --gang: #f2573a; }
+.jacaranda { --gang: #a882f0; }
+.cassia { --gang: #f0bc14; }
+.dot { display: inline-block; width: 8px; height: 8px; margin-right: 6px; border-radius: 50%; background: var(--gang); }
+
+.news { position: fixed; top: 10px; left: 10px; width: 330px; padding: 8px 12px; }
+.news h1 { margin: 0 0 3px; font-size: 21px; font-weight: 700; }
+.news p { margin: 0 0 5px; font-style: italic; }
+.news ul { margin: 0; padding: 0; list-style: none; }
+.news li { overflow: hidden; white-space: nowrap; text-overflow: ellipsis; animation: arrive 1.2s; }
+@keyframes arrive { from { background: var(--banana); } }
+
+.rates { position: fixed; top: 10px; right: 10px; margin: 0; padding: 5px 8px; border: 0; }
+.rates summary { padding: 0 4px; font: 700 15px var(--font-heading); }
+.rates div, .rates table, .rates tr { margin: 0; border: 0; background: none; }
+.rates th, .rates td { height: 18px; padding: 0 5px; border: 0; background: none; color: inherit; font-size: 12px; }
+.rates th { font-size: 11px; }
+.rates :is(th, td):is(.flame, .jacaranda, .cassia) {
+  text-align: center; font-weight: 700; background: color-mix(in srgb, var(--gang) 28%, transparent);
+}
+.rates td svg { display: inline; width: 14px; height: 14px; margin-right: 5px; vertical-align: -2px; }
+
+@media (max-width: 720px) {
+  .news { right: 10px; width: auto; }
+  .news p, .news li:nth-child(n + 3) { display: none; }
+  .rates { top: 94px; max-width: calc(100vw - 20px); }
+}

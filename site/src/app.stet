@@ -2,6 +2,7 @@
 import widgets/shortcuts { Command }
 import widgets/toasts
 import ./controls { Tool }
+import ./panels/board { News, Rates }
 import ./panels/toolbar { Toolbar }
 import ./session
 import ./stage { Stage }
@@ -37,6 +38,8 @@ view Page() {
     if session.has_gpu == false {
       <p class="panel no-gpu" role="alert">"This page needs WebGPU."</p>
     }
+    <News/>
+    <Rates/>
     <Toolbar/>
     <toasts.ToastList/>
   </main>

@@ -43,11 +43,10 @@ test "the shrine has a golden door" {
   expect door.r > 220 and door.g > 160 and door.b < 90
 }
 
-// The page's world is the same on every visit, so a test can work out where everything should be.
 // Some figures are behind others, so these ask for most of them and not for all.
 test "the visitors are drawn where they stand, on paths that they've worn" {
   set_time_limit(10m)
-  (tab, world) = (open_terrace(), session.opening_world())
+  (tab, world) = (open_terrace(), helpers.opening_world())
   var present = 0, seen = 0
   for id, visitor in world.visitors {
     if visitor.presence < 1 { continue }
@@ -66,7 +65,7 @@ test "the visitors are drawn where they stand, on paths that they've worn" {
 
 test "the monkeys are drawn where they are" {
   set_time_limit(10m)
-  (tab, world) = (open_terrace(), session.opening_world())
+  (tab, world) = (open_terrace(), helpers.opening_world())
   seen =
     world.monkeys.count(monkey => count_in(tab, monkey.body.at - vec2(0, 1.2), 0.6, is_furry) > 4)
   expect seen > world.monkeys.size * 2 / 3
@@ -74,7 +73,7 @@ test "the monkeys are drawn where they are" {
 
 test "each gang's territory is ringed in its color" {
   set_time_limit(10m)
-  (tab, world) = (open_terrace(), session.opening_world())
+  (tab, world) = (open_terrace(), helpers.opening_world())
   for gang in terrace.Gang.all {
     area = world.territories()[Int(gang)]
     ring = List.filled_by(20, step => area.center + direction(F32(step) * 0.157) * area.radii)
@@ -91,7 +90,7 @@ fn is_mid_offer(monkey: Monkey) -> Bool {
 test "a price tag has a banana for each fruit that's asked, and lights those that are offered" {
   set_time_limit(10m)
   tab = open_terrace()
-  var world = session.opening_world()
+  var world = helpers.opening_world()
   skip_until(tab, edit world, now => now.monkeys.any(is_mid_offer))
   thief = world.monkeys.first_where(is_mid_offer) else panic("it was waited for")
   :haggling(talks) = thief.task else panic("it was waited for")
@@ -113,7 +112,7 @@ fn pupil_in(world: World) -> Size? {
 test "a bulb lights over a youngster who has watched a trade" {
   set_time_limit(10m)
   tab = open_terrace()
-  var world = session.opening_world()
+  var world = helpers.opening_world()
   skip_until(
     tab,
     edit world,
@@ -126,7 +125,7 @@ test "a bulb lights over a youngster who has watched a trade" {
 test "a stall's counter shows whether it has bananas" {
   set_time_limit(10m)
   tab = open_terrace()
-  var world = session.opening_world()
+  var world = helpers.opening_world()
   stall = terrace.Place.north_stall
   (purse, counter) = (market.purse_of(stall), stall.counter() - vec2(0, 3.8))
   skip_until(

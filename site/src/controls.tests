@@ -6,7 +6,6 @@ import ./helpers {
 }
 import ./life/market
 import ./life/terrace
-import ./session
 
 with test_tabs
 
@@ -30,7 +29,7 @@ test "a clap sends out a ring from where the viewer taps" {
 test "crates fill a bare stall until it has no more room" {
   set_time_limit(10m)
   tab = open_terrace()
-  var world = session.opening_world()
+  var world = helpers.opening_world()
   stall = terrace.Place.north_stall
   (purse, heap) = (market.purse_of(stall), stall.counter() - vec2(0, 4.5))
   skip_until(

@@ -4,6 +4,7 @@ import test_tabs { BrowserTab, TestColor, css, open_blank_tab, wait }
 import ./camera { Camera }
 import ./life/staging { run_until }
 import ./life/world { World }
+import ./session
 
 const window = vec2(1120, 700)
 
@@ -86,4 +87,11 @@ pub fn is_in_plain_view(world: World, at: Vec2) -> Bool {
   world.visitors.all(
     visitor => (visitor.body.at.x - at.x).abs() > 5 or not -1 < visitor.body.at.y - at.y < 13
   )
+}
+
+// The page's world is the same on every visit, so a test can work out where everything should be.
+pub fn opening_world() -> World {
+  var world = World(session.seed)
+  world.run(session.warm_up_seconds)
+  world
 }

@@ -1,24 +1,30 @@
 // The one world that the page shows, and the loop that moves and draws it.
 import browser
-import extra/gestures { Motion }
 import gpu
 import graphics
 import shading { Vec2, vec2 }
+import extra/gestures { Motion }
 import widgets/toasts
 import ./camera { Camera }
 import ./controls { Tool }
 import ./life/ticker { ticks_per_second }
 import ./life/touches
 import ./life/world { World }
+import ./panels/report { Headline, Rate }
 import ./picture/scene { Scene }
 import ./sound
 
 // A hidden tab gets no frames, and the world doesn't try to make up for them.
 const longest_frame_ms = 100.0
+const headlines_shown = 4
+pub const seed = 1
+pub const warm_up_seconds = 75
 
 data Tap { tool: Tool, at: Vec2 }
 
 pub var has_gpu: Bool? = none
+pub var rates: List<Rate> = []
+pub var news: List<Headline> = []
 var taps: List<Tap> = []
 var lens = Camera()
 
@@ -31,9 +37,9 @@ pub fn tap(pixel: Vec2, size: Vec2) {
 }
 
 // The page opens on a morning that's under way, so that there's something to see at once.
-pub fn opening_world() -> World {
-  var world = World(1)
-  world.run(50)
+fn opening_world() -> World {
+  var world = World(seed)
+  for _ in 0..warm_up_seconds * ticks_per_second { step(edit world) }
   world
 }
 
@@ -60,14 +66,15 @@ pub fn play(canvas: HTMLCanvasElement) {
     ticks_owed += min(now - last_frame, longest_frame_ms) / 1000.0
       * F64(ticks_per_second * controls.speed)
     last_frame = now
-    for Tap { tool, at } in replace(edit @taps, []) {
-      apply(edit world, tool, at)
-    }
+    for Tap { tool, at } in replace(edit @taps, []) { apply(edit world, tool, at) }
 
     while ticks_owed >= 1.0 {
-      world.step()
+      step(edit world)
       ticks_owed -= 1.0
     }
+
+    rates_now = report.rates(world)
+    if rates_now != @rates { @rates = rates_now }
 
     if @has_gpu == true {
       graphics.resize_to_display(canvas)
@@ -85,5 +92,13 @@ fn apply(edit world: World, tool: Tool, at: Vec2) {
     :give(kind) => if not touches.give(edit world, at, kind) {
       toasts.show("Nobody near there needs {kind.with_article()}.", duration: 2s)
     }
+  }
+}
+
+fn step(edit world: World) {
+  world.step()
+  for headline in report.headlines(world) {
+    @news.insert(0, headline)
+    @news.truncate(headlines_shown)
   }
 }

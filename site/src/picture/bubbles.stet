@@ -9,7 +9,7 @@ import ./sketch { Sketch }
 
 pub const paper = srgb(0xfffaf0)
 const slate = srgb(0x30384c)
-pub const not_offered = srgb(0xd4d0cc)
+pub const not_offered = srgb(0xdccfae)
 pub const alarm = srgb(0xf03c3c)
 
 const slot = vec2(1.5, 2.2)

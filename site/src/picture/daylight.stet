@@ -23,7 +23,7 @@ pub data Daylight {
 }
 
 pub fn Daylight.new(seconds: F64) -> Daylight {
-  hour = F32((seconds / day_seconds + 0.05).floor_mod(1.0))
+  hour = F32((seconds / day_seconds - 0.035).floor_mod(1.0))
   is_day = hour < sunny_share
   angle = pi * (if is_day { hour / sunny_share } else { (hour - sunny_share) / (1 - sunny_share) })
   height = sin(angle)

@@ -1,5 +1,5 @@
 test "the lamps are out at noon and lit at midnight" {
-  (noon, midnight) = (Daylight(102.0), Daylight(252.0))
+  (noon, midnight) = (Daylight(127.0), Daylight(277.0))
   expect (noon.night, noon.lamps, midnight.night, midnight.lamps) == (0, 0, 1, 1)
 }
 

@@ -1,0 +1,42 @@
+// The two panels in the sky: the title with the latest news, and the going rates.
+import extra/data_table { column }
+import ../session
+import ./toolbar { KindIcon }
+
+pub view News() {
+  <section class="panel news">
+    <h1>"Bananas for Your Hat"</h1>
+    <p>"The monkeys are learning what things are worth, and the crowd what to hold on to."</p>
+    <ul aria-label="News">
+      for headline in session.news {
+        <li><span class="dot {headline.gang.name}"></span>{headline.text}</li>
+      }
+    </ul>
+  </section>
+}
+
+pub view Rates() {
+  live columns = [
+    column("kind", "In bananas", sortable: false),
+    column("flame", "Flame", sortable: false, cell_class: "flame"),
+    column("jacaranda", "Jacaranda", sortable: false, cell_class: "jacaranda"),
+    column("cassia", "Cassia", sortable: false, cell_class: "cassia"),
+    column("held", "Held tightly", sortable: false, numeric: true),
+  ]
+  live table = data_table.table(session.rates, rate => rate.kind.name, @columns)
+
+  <details class="panel rates" open>
+    <summary>"Going rates"</summary>
+    <data_table.Table table={@table} label="Going rates" cards={false}>
+      view cell(rate, field) {
+        figure = @table.cell_text(rate, field)
+        if field == "kind" {
+          <KindIcon kind={rate.kind}/>
+          {rate.kind.label}
+        } else {
+          {if figure.is_empty() { "?" } else { figure }}
+        }
+      }
+    </data_table.Table>
+  </details>
+}

@@ -1,0 +1,35 @@
+import test_tabs { css, open_tab, wait }
+import ../helpers { opening_world }
+import ./report
+
+with test_tabs
+
+test "the board shows each gang's rates, and a question mark for what nobody has traded" {
+  tab = open_tab("/")
+  wait(20ms)
+  rows = report.rates(opening_world()).map(rate => {
+    figures = [rate.flame, rate.jacaranda, rate.cassia].map(
+      figure => figure.map(price => "{price}") else "?"
+    )
+    "{rate.kind.label} {figures.join(" ")} {rate.held}"
+  })
+
+  expect tab.texts(css("tbody tr")) == rows
+  expect rows[5] == "Crown ? ? ? 0 of 0"
+}
+
+test "the news goes on coming, unless the world is paused" {
+  set_time_limit(2m)
+  tab = open_tab("/")
+  tab.click("Pause")
+  wait(20ms)
+  opening_news = tab.texts(css(".news li"))
+  expect opening_news.size == 4
+  wait(15s)
+  expect tab.texts(css(".news li")) == opening_news
+
+  tab.click("Pause")
+  tab.click("Faster")
+  wait(10s)
+  expect tab.texts(css(".news li")).all(headline => not opening_news.has(headline))
+}

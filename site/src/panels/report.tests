@@ -1,0 +1,25 @@
+import shading { vec2 }
+import ../life/market
+import ../life/staging { after_theft_of, empty_terrace, run_until, stand }
+import ../rules/helpers { trade_of }
+
+test "a gang's rate is the mean of those of its monkeys who know one" {
+  var world = empty_terrace()
+  for (monkey, price) in [(0, 2), (1, 5), (12, 9)] {
+    world.monkeys[monkey].memory.remember(trade_of(:hat, price))
+  }
+
+  for id in 0..3 { stand(edit world, id, vec2(100, 50), :hat) }
+  world.visitors[1].clutching = :hat
+  expect rates(world)[1]
+    == Rate { kind: :hat, flame: 4, jacaranda: none, cassia: 9, held: "1 of 3" }
+}
+
+test "a ransom makes the news, once" {
+  var world = after_theft_of(:hat)
+  market.stock(edit world.ledger, :north_stall, 1)
+  run_until(edit world, 40, now => now.ledger.belongings[0].holder == :visitor(0))
+  expect headlines(world).map(headline => headline.text) == ["Pip got 1 banana for Ada's hat."]
+  world.step()
+  expect headlines(world) == []
+}
