@@ -44,6 +44,14 @@ canvas { position: fixed; inset: 0; width: 100%; height: 100%; touch-action: non
 .news li { overflow: hidden; white-space: nowrap; text-overflow: ellipsis; animation: arrive 1.2s; }
 @keyframes arrive { from { background: var(--banana); } }
 
+.portrait { position: fixed; top: 10px; left: 10px; width: 330px; padding: 8px 12px; }
+.portrait h2 { margin: 0; font-size: 19px; }
+.portrait small { font: italic 13px var(--font-sans); }
+.portrait button { position: absolute; top: 6px; right: 6px; padding: 4px; cursor: pointer; }
+.portrait p { margin: 2px 0 4px; font-weight: 600; }
+.portrait ul { margin: 0; padding: 0; list-style: none; }
+.portrait li svg { display: inline; width: 14px; height: 14px; margin-right: 5px; vertical-align: -2px; }
+
 .rates { position: fixed; top: 10px; right: 10px; margin: 0; padding: 5px 8px; border: 0; }
 .rates summary { padding: 0 4px; font: 700 15px var(--font-heading); }
 .rates div, .rates table, .rates tr { margin: 0; border: 0; background: none; }
@@ -55,7 +63,7 @@ canvas { position: fixed; inset: 0; width: 100%; height: 100%; touch-action: non
 .rates td svg { display: inline; width: 14px; height: 14px; margin-right: 5px; vertical-align: -2px; }
 
 @media (max-width: 720px) {
-  .news { right: 10px; width: auto; }
+  .news, .portrait { right: 10px; width: auto; z-index: 1; }
   .news p, .news li:nth-child(n + 3) { display: none; }
   .rates { top: 94px; max-width: calc(100vw - 20px); }
 }

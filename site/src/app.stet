@@ -3,6 +3,7 @@ import widgets/shortcuts { Command }
 import widgets/toasts
 import ./controls { Tool }
 import ./panels/board { News, Rates }
+import ./panels/card { Card }
 import ./panels/toolbar { Toolbar }
 import ./session
 import ./stage { Stage }
@@ -38,7 +39,7 @@ view Page() {
     if session.has_gpu == false {
       <p class="panel no-gpu" role="alert">"This page needs WebGPU."</p>
     }
-    <News/>
+    if session.portrait is some(shown) { <Card shown={shown} on.close={session.look_away()}/> } else { <News/> }
     <Rates/>
     <Toolbar/>
     <toasts.ToastList/>

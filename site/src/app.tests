@@ -122,26 +122,6 @@ test "a bulb lights over a youngster who has watched a trade" {
   expect shows(tab, pupil.body.at - vec2(0, 5.5), effects.idea)
 }
 
-test "a stall's counter shows whether it has bananas" {
-  set_time_limit(10m)
-  tab = open_terrace()
-  var world = helpers.opening_world()
-  stall = terrace.Place.north_stall
-  (purse, counter) = (market.purse_of(stall), stall.counter() - vec2(0, 3.8))
-  skip_until(
-    tab,
-    edit world,
-    now => now.ledger.fruit_in(purse) == 0 and is_in_plain_view(now, counter),
-  )
-  expect count_in(tab, counter, 0.8, is_yellow) == 0
-  skip_until(
-    tab,
-    edit world,
-    now => now.ledger.fruit_in(purse) > 8 and is_in_plain_view(now, counter),
-  )
-  expect count_in(tab, counter, 0.8, is_yellow) > 5
-}
-
 test "a browser without WebGPU is told so" {
   expect open_tab("/").is_visible("This page needs WebGPU.")
 }

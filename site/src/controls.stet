@@ -1,7 +1,7 @@
 // What the viewer has chosen in the toolbar.
 import ./rules/kinds { Kind }
 
-pub type Tool = clap | stock | give(Kind)
+pub type Tool = look | clap | stock | give(Kind)
 
 pub const fast_forward = 4
 
@@ -16,10 +16,11 @@ pub fn choose(chosen: Tool) { @tool = chosen }
 pub fn toggle_pause() { @is_paused = not @is_paused }
 pub fn toggle_fast() { @is_fast = not @is_fast }
 
-pub const tools = [Tool.clap, :stock] + Kind.all.map(kind => Tool.give(kind))
+pub const tools = [Tool.look, :clap, :stock] + Kind.all.map(kind => Tool.give(kind))
 
 pub fn Tool.label(self) -> Text {
   match self {
+    :look => "Look"
     :clap => "Clap"
     :stock => "Stock"
     :give(kind) => kind.label
@@ -28,6 +29,7 @@ pub fn Tool.label(self) -> Text {
 
 pub fn Tool.hint(self) -> Text {
   match self {
+    :look => "Tap a monkey or a visitor to see what they know. Scroll or pinch to zoom."
     :clap => "Tap near a thief to make it drop its loot, or tap a tree to shake it."
     :stock => "Tap a stall to bring it a crate of bananas."
     :give(:crown) => "Tap a visitor to crown them, and see what the monkeys make of it."

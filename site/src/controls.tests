@@ -1,11 +1,15 @@
-import shading { vec2, white }
+import shading { Vec2, vec2, white }
 import test_tabs { css, open_tab, wait }
 import ./helpers {
   color_at, count_in, is_blue, is_in_plain_view, is_yellow, open_terrace, shows, skip, skip_until,
   tap_at,
 }
 import ./life/market
+import ./life/names
 import ./life/terrace
+import ./life/touches
+import ./life/world { World }
+import ./picture/people { Looks }
 
 with test_tabs
 
@@ -13,7 +17,7 @@ test "a button or a key chooses a tool, and the hint says what it does" {
   tab = open_tab("/")
   tab.click("Hat")
   expect tab.texts(css(".hint")) == ["Tap a visitor to give them a hat."]
-  tab.press("2")
+  tab.press("3")
   expect tab.texts(css("button[aria-pressed=true]")) == ["Stock"]
 }
 
@@ -26,17 +30,20 @@ test "a clap sends out a ring from where the viewer taps" {
   expect ray.any(point => shows(tab, point, white, slack: 3))
 }
 
+// Where the heap would be on a stall that has sold out, if nobody is standing in front of it.
+fn bare_counter(world: World) -> Vec2? {
+  terrace.stalls
+    .filter(stall => world.ledger.fruit_in(market.purse_of(stall)) == 0)
+    .map(stall => stall.counter() - vec2(0, 4.5))
+    .first_where(heap => is_in_plain_view(world, heap))
+}
+
 test "crates fill a bare stall until it has no more room" {
   set_time_limit(10m)
   tab = open_terrace()
   var world = helpers.opening_world()
-  stall = terrace.Place.north_stall
-  (purse, heap) = (market.purse_of(stall), stall.counter() - vec2(0, 4.5))
-  skip_until(
-    tab,
-    edit world,
-    now => now.ledger.fruit_in(purse) == 0 and is_in_plain_view(now, heap),
-  )
+  skip_until(tab, edit world, now => bare_counter(now) is not none)
+  heap = bare_counter(world) else panic("it was waited for")
   tab.click("Pause")
   expect count_in(tab, heap, 1, is_yellow) == 0
 
@@ -54,4 +61,40 @@ test "the wheel zooms in, which pushes the sea out of the picture" {
   for _ in 0..4 { tab.scroll_by(css("canvas"), 0.0, -500.0) }
   wait(20ms)
   expect not is_blue(color_at(tab, sea))
+}
+
+test "looking at a monkey rings it and opens its card" {
+  set_time_limit(10m)
+  (tab, world) = (open_terrace(), helpers.opening_world())
+  sitter = world.monkeys.first_where(monkey => monkey.task is :haggling(_) | :waiting(_))
+    else panic("a trade is on")
+  tab.click("Pause")
+  tab.click("Look")
+  tap_at(tab, sitter.body.at - vec2(0, 2.5))
+  wait(20ms)
+  expect tab.has_text(
+    css(".portrait h2"),
+    "{names.of_monkey(sitter.number)} {sitter.gang.label} elder",
+  )
+  expect count_in(tab, sitter.body.at + vec2(0, 1.8), 0.4, color => min(color.r, color.b) > 250) > 0
+
+  tab.click("Close")
+  wait(20ms)
+  expect tab.is_visible("Bananas for Your Hat")
+}
+
+test "a crown that's handed out lands on a visitor's head" {
+  set_time_limit(10m)
+  (tab, at) = (open_terrace(), vec2(82, 8))
+  var world = helpers.opening_world()
+  tab.click("Crown")
+  tap_at(tab, at)
+  expect touches.give(edit world, at, :crown)
+  world.run(2)
+  skip(tab, 2s)
+
+  owner = world.owner_of(world.ledger.belongings.size - 1)
+  crown = world.visitors[owner].body.at - vec2(0, 7.4) * Looks(owner).height
+  expect count_in(tab, crown, 0.8, is_yellow) > 5
+  expect tab.texts(css("tbody tr")).has("Crown ? ? ? 0 of 1")
 }

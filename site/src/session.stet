@@ -1,15 +1,16 @@
 // The one world that the page shows, and the loop that moves and draws it.
 import browser
+import extra/gestures { Motion }
 import gpu
 import graphics
 import shading { Vec2, vec2 }
-import extra/gestures { Motion }
 import widgets/toasts
 import ./camera { Camera }
 import ./controls { Tool }
 import ./life/ticker { ticks_per_second }
 import ./life/touches
 import ./life/world { World }
+import ./panels/portrait as portraits { Portrait, Subject }
 import ./panels/report { Headline, Rate }
 import ./picture/scene { Scene }
 import ./sound
@@ -25,8 +26,12 @@ data Tap { tool: Tool, at: Vec2 }
 pub var has_gpu: Bool? = none
 pub var rates: List<Rate> = []
 pub var news: List<Headline> = []
+pub var portrait: Portrait? = none
+var subject: Subject? = none
 var taps: List<Tap> = []
 var lens = Camera()
+
+pub fn look_away() { @subject = none }
 
 pub fn move_camera(motion: Motion, size: Vec2) { @lens.follow(motion, size) }
 
@@ -73,18 +78,19 @@ pub fn play(canvas: HTMLCanvasElement) {
       ticks_owed -= 1.0
     }
 
-    rates_now = report.rates(world)
-    if rates_now != @rates { @rates = rates_now }
+    update_panels(world)
 
     if @has_gpu == true {
       graphics.resize_to_display(canvas)
-      scene.draw(canvas, @lens.view_in(vec2(F32(canvas.width), F32(canvas.height))), world)
+      view = @lens.view_in(vec2(F32(canvas.width), F32(canvas.height)))
+      scene.draw(canvas, view, world, @subject?.feet(world))
     }
   }
 }
 
 fn apply(edit world: World, tool: Tool, at: Vec2) {
   match tool {
+    :look => @subject = portraits.subject_at(world, at)
     :clap => touches.clap(edit world, at)
     :stock => if not touches.stock(edit world, at) {
       toasts.show("That stall is full.", duration: 2s)
@@ -101,4 +107,11 @@ fn step(edit world: World) {
     @news.insert(0, headline)
     @news.truncate(headlines_shown)
   }
+}
+
+// A var is only written when it has changed, so that the page isn't laid out on every frame.
+fn update_panels(world: World) {
+  (rates_now, portrait_now) = (report.rates(world), @subject?.portrait(world))
+  if rates_now != @rates { @rates = rates_now }
+  if portrait_now != @portrait { @portrait = portrait_now }
 }

@@ -31,6 +31,7 @@ pub view Toolbar() {
 
 view ToolIcon(tool: Tool) {
   match tool {
+    :look => <Icon name={icons.search}/>
     :clap => <Icon name={icons.hand}/>
     :stock => <Icon name={icons.banana}/>
     :give(kind) => <KindIcon kind={kind}/>

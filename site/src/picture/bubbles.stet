@@ -113,3 +113,10 @@ fn exclamation(at: Vec2, time: F32) -> Sketch {
   sketch.dot(vec2(0, -0.65), 0.22, paper)
   sketch
 }
+
+// A ring around someone whom the viewer is looking at.
+pub fn marker(at: Vec2, time: F32) -> Sketch {
+  var sketch = Sketch { at, finish: :glowing }
+  sketch.add(:ring(0.55), vec2(0, 3), vec2(5, 5) + sin(time * 4) * 0.1, white)
+  sketch
+}

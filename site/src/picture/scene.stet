@@ -2,7 +2,7 @@
 import browser
 import gpu
 import graphics { Frame }
-import shading { Camera2d, black }
+import shading { Camera2d, Vec2, black }
 import ../life/world { World }
 import ./bubbles
 import ./daylight { Daylight }
@@ -21,10 +21,12 @@ pub type Scene { scenery: List<Sketch> }
 
 pub fn Scene.new() -> Scene { Scene { scenery: plants.all() + stonework.all() } }
 
-pub fn Scene.draw(self, canvas: HTMLCanvasElement, view: Camera2d, world: World) {
+// `marked` is where the one stands whom the viewer is looking at.
+pub fn Scene.draw(self, canvas: HTMLCanvasElement, view: Camera2d, world: World, marked: Vec2?) {
   day = Daylight(world.ticker.seconds())
   sketches = @scenery + moving_scenery(day) + figures.all(world, day.time)
-  signs = bubbles.all(world, day.time) + effects.all(world, day.time)
+  var signs = bubbles.all(world, day.time) + effects.all(world, day.time)
+  if marked is some(at) { signs.push(bubbles.marker(at, day.time)) }
   shapes = gpu.Buffer.of(sketch.far_to_near(sketches) + sketch.far_to_near(signs))
   wear = ground.wear_grid(world.lawn.wear)
   gangs = territories.of(world)

@@ -1,0 +1,122 @@
+// What the Look tool says about one monkey or one visitor.
+import shading { Vec2, vec2 }
+import ../life/monkey { Task }
+import ../life/names
+import ../life/terrace { Gang, distance }
+import ../life/visitor { Errand }
+import ../life/world { World }
+import ../rules/kinds { Kind }
+import ./report { describe, name_of }
+
+const reach: F32 = 8
+
+// A monkey is known by its birth number, so that a baby doesn't inherit the viewer's attention.
+pub type Subject = monkey(birth_number: Int) | visitor(Size)
+
+pub data Fact { key kind: Kind, text: Text }
+pub data Portrait { name: Text, about: Text, doing: Text, facts: List<Fact> }
+
+// Whoever is nearest to a point of the picture, if anyone is near.
+pub fn subject_at(world: World, at: Vec2) -> Subject? {
+  everyone = world.monkeys.map(monkey => Subject.monkey(monkey.number))
+    + List.filled_by(world.visitors.size, id => Subject.visitor(id))
+  gaps = everyone.filter_map(
+    subject => (subject, distance((try subject.feet(world)) - vec2(0, 2.5), at))
+  )
+  (nearest, gap) = try gaps.min_by(((_, gap)) => gap)
+  if gap < reach { nearest } else { none }
+}
+
+// None if they aren't on the terrace.
+pub fn Subject.feet(self, world: World) -> Vec2? {
+  match self {
+    :monkey(number) => world.monkeys[try find_monkey(world, number)].body.at
+    :visitor(id) => if world.visitors[id].errand == :at_home {
+      none
+    } else {
+      world.visitors[id].body.at
+    }
+  }
+}
+
+fn find_monkey(world: World, birth_number: Int) -> Size? {
+  world.monkeys.find_where(monkey => monkey.number == birth_number)
+}
+
+// None for a monkey that has retired.
+pub fn Subject.portrait(self, world: World) -> Portrait? {
+  match self {
+    :monkey(number) => of_monkey(world, try find_monkey(world, number))
+    :visitor(id) => of_visitor(world, id)
+  }
+}
+
+fn of_monkey(world: World, id: Size) -> Portrait {
+  monkey = world.monkeys[id]
+  known = Kind.all.filter(kind => monkey.memory.going_rate(kind) is not none)
+  Portrait {
+    name: name_of(world, id),
+    about: "{monkey.gang.label} {if monkey.is_young() { "youngster" } else { "elder" }}, {monkey.hunger().name}",
+    doing: task_text(monkey.task, world),
+    facts: known.map(kind => {
+      seen = monkey.memory.recall(kind).map(price => "{price}").join(", ")
+      Fact {
+        kind,
+        text: "remembers {seen}, so would ask {monkey.memory.asking_price(kind, monkey.hunger())}",
+      }
+    }),
+  }
+}
+
+fn task_text(task: Task, world: World) -> Text {
+  match task {
+    :resting => "Resting."
+    :eating => "Eating a banana."
+    :stalking(item) | :pouncing(item) => "Going after {describe(world, item)}."
+    :fleeing(item) => "Running off with {describe(world, item)}."
+    :waiting(item) => "Waiting for an offer for {describe(world, item)}."
+    :haggling(talks) => "Asks {talks.demand.asking}, is offered {talks.offer()}, and will refuse {talks.demand.refusals - talks.turn} more."
+    :bringing_fruit => "Going home."
+    :hanging_up(item) => "Hanging up {describe(world, item)}."
+    :watching(elder) => "Watching {name_of(world, elder)} trade."
+    :scattering => "Running from the noise."
+    :retiring => "Retiring to the treetop."
+  }
+}
+
+fn of_visitor(world: World, id: Size) -> Portrait {
+  visitor = world.visitors[id]
+  owned = world.ledger.belongings.filter(belonging => belonging.owner == id)
+  Portrait {
+    name: names.of_visitor(id),
+    about: "Visitor, with {world.ledger.fruit_in(:visitor(id)).with_noun("banana", "bananas")}",
+    doing: errand_text(visitor.errand, world),
+    facts: owned.map(belonging => {
+      whereabouts = match belonging.holder {
+        :visitor(_) => if visitor.clutching == belonging.kind {
+          "held tightly"
+        } else {
+          "held loosely"
+        }
+        :monkey(thief) => "taken by {name_of(world, thief)}"
+        :tree(gang) => "up the {Gang.all[gang].label} tree"
+        :ground => "on the grass"
+      }
+
+      Fact { kind: belonging.kind, text: "worth {visitor.worth_of(belonging.kind)}, {whereabouts}" }
+    }),
+  }
+}
+
+fn errand_text(errand: Errand, world: World) -> Text {
+  match errand {
+    :at_home => "At home, and back soon."
+    :strolling => "Strolling."
+    :admiring => "Enjoying the garden."
+    :startled(_) => "Robbed!"
+    :fetching_fruit(_, _) => "Running for fruit."
+    :pleading(item) => "Pleading for the {world.kind_of(item).name}."
+    :relieved => "Relieved."
+    :retrieving(item) => "Fetching the {world.kind_of(item).name}."
+  }
+}
