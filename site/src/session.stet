@@ -103,7 +103,7 @@ fn apply(edit world: World, tool: Tool, at: Vec2) {
 
 fn step(edit world: World) {
   world.step()
-  for headline in report.headlines(world) {
+  for headline in report.headlines(world, @news.first()?.id else 0) {
     @news.insert(0, headline)
     @news.truncate(headlines_shown)
   }

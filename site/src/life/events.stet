@@ -13,7 +13,7 @@ pub type Event =
   | stocked(count: Int)
   | given(item: Size)
 
-// `age` is in seconds.
-pub data Happening { event: Event, at: Vec2, age: F32 = 0 }
+// Each has a higher `id` than the one before. `age` is in seconds.
+pub data Happening { id: Int, event: Event, at: Vec2, age: F32 = 0 }
 
 pub const lifetime: F32 = 2.5

@@ -30,6 +30,7 @@ pub data World {
   monkeys: List<Monkey> = [],
   renown: List<Renown> = Gang.all.map(_ => Renown()),
   births: Int = 0,
+  announced: Int = 0,
   strays: Map<Size, Stray> = Map(),
   happenings: List<Happening> = [],
 }
@@ -76,7 +77,8 @@ pub fn World.run(edit self, seconds: Int) {
 }
 
 pub fn World.announce(edit self, event: Event, at: Vec2) {
-  @happenings.push(Happening { event, at })
+  @announced += 1
+  @happenings.push(Happening { id: @announced, event, at })
 }
 
 pub fn World.owner_of(self, item: Size) -> Size { @ledger.belongings[item].owner }

@@ -1,5 +1,5 @@
 import test_tabs { css, open_tab, wait }
-import ../helpers { opening_world }
+import ../helpers { opening_world, tap_at }
 import ./report
 
 with test_tabs
@@ -32,4 +32,17 @@ test "the news goes on coming, unless the world is paused" {
   tab.click("Faster")
   wait(10s)
   expect tab.texts(css(".news li")).all(headline => not opening_news.has(headline))
+}
+
+test "a thief who's clapped at makes the news" {
+  (tab, world) = (open_tab("/"), opening_world())
+  tab.resize(1120, 700)
+  thief =
+    world.monkeys.find_where(monkey => monkey.task is :waiting(_)) else panic("one is waiting")
+  loot =
+    report.describe(world, world.monkeys[thief].loot() else panic("it's waiting with something"))
+  tap_at(tab, world.monkeys[thief].body.at)
+  wait(50ms)
+  expect tab.texts(css(".news li"))
+    .has("{report.name_of(world, thief)} took fright and dropped {loot}.")
 }

@@ -38,17 +38,13 @@ fn held_tightly(world: World, kind: Kind) -> Text {
 
 pub data Headline { key id: Int, gang: Gang, text: Text }
 
-// The news of the tick that has just ended.
-pub fn headlines(world: World) -> List<Headline> {
+// The news that has come since the headline whose id is `latest`, oldest first.
+pub fn headlines(world: World, latest: Int) -> List<Headline> {
   var news = List<Headline>()
-  for index, happening in world.happenings {
-    if happening.age > 0 { continue }
+  for happening in world.happenings {
+    if happening.id <= latest { continue }
     (monkey, text) = story_of(happening.event, world) else continue
-    news.push(Headline {
-      id: world.ticker.ticks * 1000 + index,
-      gang: world.monkeys[monkey].gang,
-      text,
-    })
+    news.push(Headline { id: happening.id, gang: world.monkeys[monkey].gang, text })
   }
 
   news

@@ -19,7 +19,8 @@ test "a ransom makes the news, once" {
   var world = after_theft_of(:hat)
   market.stock(edit world.ledger, :north_stall, 1)
   run_until(edit world, 40, now => now.ledger.belongings[0].holder == :visitor(0))
-  expect headlines(world).map(headline => headline.text) == ["Pip got 1 banana for Ada's hat."]
+  news = headlines(world, 0)
+  expect news.map(headline => headline.text) == ["Pip got 1 banana for Ada's hat."]
   world.step()
-  expect headlines(world) == []
+  expect headlines(world, news[0].id) == []
 }
