@@ -39,7 +39,11 @@ view Page() {
     if session.has_gpu == false {
       <p class="panel no-gpu" role="alert">"This page needs WebGPU."</p>
     }
-    if session.portrait is some(shown) { <Card shown={shown} on.close={session.look_away()}/> } else { <News/> }
+    if session.portrait is some(shown) {
+      <Card shown={shown} on.close={session.look_away()}/>
+    } else {
+      <News/>
+    }
     <Rates/>
     <Toolbar/>
     <toasts.ToastList/>

@@ -1,10 +1,9 @@
 import shading { direction, vec2 }
 import test_tabs { open_tab }
 import ./helpers {
-  color_at, count_in, is_blue, is_furry, is_green, is_in_plain_view, is_sandy, is_yellow,
+  color_at, count_in, is_blue, is_furry, is_green, is_in_plain_view, is_sandy, is_shaded_grass,
   open_terrace, shows, skip_until,
 }
-import ./life/market
 import ./life/monkey { Monkey }
 import ./life/terrace
 import ./life/world { World }
@@ -33,8 +32,10 @@ test "each gang has a tree, which casts a shadow" {
     expect trunk.r > trunk.g > trunk.b
   }
 
-  (shaded, sunny) = (terrace.Gang.cassia.tree + vec2(6, 6), terrace.Gang.cassia.tree + vec2(6, 14))
-  expect color_at(tab, shaded).g < color_at(tab, sunny).g - 15
+  // The morning sun is behind the trees and to the west.
+  shaded = terrace.Gang.all.sum(gang => count_in(tab, gang.tree + vec2(9, 6), 1, is_shaded_grass))
+  sunny = terrace.Gang.all.sum(gang => count_in(tab, gang.tree + vec2(-17, 6), 1, is_shaded_grass))
+  expect shaded > 30 and sunny < 10
 }
 
 test "the shrine has a golden door" {

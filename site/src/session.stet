@@ -1,9 +1,9 @@
 // The one world that the page shows, and the loop that moves and draws it.
 import browser
-import extra/gestures { Motion }
 import gpu
 import graphics
 import shading { Vec2, vec2 }
+import extra/gestures { Motion }
 import widgets/toasts
 import ./camera { Camera }
 import ./controls { Tool }

@@ -1,5 +1,5 @@
 // What each visitor does in one tick.
-import shading { Vec2, clamp, saturate }
+import shading { Vec2, clamp, saturate, vec2 }
 import ../rules/kinds { Kind }
 import ./market
 import ./ransom
@@ -13,6 +13,7 @@ import ./world { World }
 const pocketful = 1
 
 const elbow_room: F32 = 3.8
+const berth: F32 = 9
 pub const hurry: F32 = 11
 const forgetting_ticks = 30 * ticks_per_second
 
@@ -116,15 +117,25 @@ pub fn travel(edit world: World, id: Size, place: Place, spot: Vec2, speed: F32)
   distance(body.at, spot) < 2.5
 }
 
-// How hard the neighbors push a visitor away.
+// How hard the neighbors push a visitor away. People give a thief and its loot a wide berth, which
+// also keeps them from hiding its trade.
 fn jostling(world: World, id: Size) -> Vec2 {
   at = world.visitors[id].body.at
   var push = Vec2.zero()
   for other in world.visitors {
-    away = at - other.body.at
-    if away.length_squared() >= elbow_room * elbow_room or other.errand == :at_home { continue }
-    push += away.normalize_or_zero() * (elbow_room - away.length()) * 2
+    if other.errand != :at_home { push += shove(at - other.body.at, elbow_room) }
+  }
+
+  for monkey in world.monkeys {
+    if monkey.task is :waiting(_) | :haggling(_) {
+      push += shove(at - monkey.body.at - vec2(0, 1.5), berth)
+    }
   }
 
   push
+}
+
+fn shove(away: Vec2, room: F32) -> Vec2 {
+  if away.length_squared() >= room * room { return Vec2.zero() }
+  away.normalize_or_zero() * (room - away.length()) * 2
 }

@@ -1,3 +1,5 @@
+import ./staging { after_theft_of, run_until, stand }
+
 test "every visitor comes, sees the sights and goes home, and nobody wades in the pond" {
   var world = World(1), admirers = Set<Int>(), leavers = Set<Int>()
   for _ in 0..420 {
@@ -27,4 +29,13 @@ test "nobody is ever stuck on the way somewhere" {
     world.run(1)
     expect world.visitors.all(visitor => visitor.wait > -80)
   }
+}
+
+test "a bystander steps back from a thief who's waiting for a ransom" {
+  var world = after_theft_of(:hat)
+  market.stock(edit world.ledger, :east_stall, 3)
+  run_until(edit world, 10, now => now.monkeys[0].task is :waiting(_))
+  stand(edit world, 1, world.monkeys[0].body.at + vec2(1, 3), :camera)
+  world.run(3)
+  expect distance(world.visitors[1].body.at, world.monkeys[0].body.at) > 7
 }

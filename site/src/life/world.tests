@@ -79,6 +79,8 @@ test "the rules hold for ten minutes while the viewer meddles" {
   for _ in 0..200 {
     for _ in 0..180 { referee.step(edit world) }
     meddle(edit world, edit rng)
+    expect world.visitors.all(visitor => visitor.wait > -80)  // Nobody is stuck on an errand.
+    expect world.monkeys.all(monkey => monkey.wait > -80)
   }
 
   expect referee.trades > 80 and world.births > 25
