@@ -6,6 +6,7 @@ import shading { Camera2d, Vec2, black }
 import ../life/world { World }
 import ./bubbles
 import ./daylight { Daylight }
+import ./drifters
 import ./effects
 import ./figures
 import ./ground
@@ -58,4 +59,5 @@ pub fn Scene.draw(self, canvas: HTMLCanvasElement, view: Camera2d, world: World,
 
 fn moving_scenery(day: Daylight) -> List<Sketch> {
   stonework.lanterns.map(at => stonework.lantern(at, day.lamps)) + [stonework.fountain(day.time)]
+    + drifters.all(day)
 }
