@@ -1,6 +1,7 @@
 // The page: the terrace fills the window, with a few panels over it.
 import widgets/shortcuts { Command }
 import widgets/toasts
+import widgets/tooltips
 import ./controls { Tool }
 import ./panels/board { News, Rates }
 import ./panels/card { Card }
@@ -47,5 +48,6 @@ view Page() {
     <Rates/>
     <Toolbar/>
     <toasts.ToastList/>
+    <tooltips.Tooltips/>
   </main>
 }

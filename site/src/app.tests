@@ -1,8 +1,8 @@
 import shading { direction, vec2 }
-import test_tabs { open_tab }
+import test_tabs { css, open_tab }
 import ./helpers {
   color_at, count_in, is_blue, is_furry, is_green, is_in_plain_view, is_sandy, is_shaded_grass,
-  open_terrace, shows, skip_until,
+  open_terrace, shows, skip, skip_until,
 }
 import ./life/monkey { Monkey }
 import ./life/terrace
@@ -125,4 +125,22 @@ test "a bulb lights over a youngster who has watched a trade" {
 
 test "a browser without WebGPU is told so" {
   expect open_tab("/").is_visible("This page needs WebGPU.")
+}
+
+test "on a phone, the panels fit the screen and leave each other alone" {
+  tab = open_tab("/")
+  tab.resize(390, 800)
+  boxes = [".news", ".rates", ".buttons"].map(panel => tab.bounding_box(css(panel)))
+  expect boxes.all(
+    box => box.x >= 0.0 and box.x + box.width <= 390.0 and box.y + box.height <= 800.0
+  )
+  expect not boxes[0].overlaps(boxes[1]) and not boxes[1].overlaps(boxes[2])
+}
+
+test "the picture comes back after the GPU has been lost" {
+  set_time_limit(10m)
+  tab = open_terrace()
+  tab.lose_gpu(missing_for: 1s)
+  skip(tab, 5s)
+  expect is_blue(color_at(tab, vec2(40, -8)))
 }

@@ -5,9 +5,6 @@ import ./life/terrace
 
 const max_zoom: F32 = 4
 
-// The lowest row of the picture, which is in the hedge in front of the terrace.
-const bottom: F32 = 80
-
 // The camera can always reach the whole terrace, and this much of the thicket on each side.
 const margin: F32 = 4
 const middle = F32(terrace.width) / 2
@@ -19,12 +16,17 @@ pub fn Camera.new() -> Camera { Camera {} }
 // The whole terrace fits a wide window. A tall one shows a part of it, and can be dragged along.
 fn widest_view(window: Vec2) -> Vec2 {
   aspect = window.x / window.y
-  vec2(aspect, 1) * clamp((middle + margin) * 2 / aspect, 104, 135)
+  vec2(aspect, 1) * clamp((middle + margin) * 2 / aspect, 104, 145)
+}
+
+// The lowest row of the picture. The toolbar lies over the hedge, and is taller on a phone.
+fn bottom_of(widest: Vec2) -> F32 {
+  if widest.x < widest.y * 0.7 { 92 } else { 80 }
 }
 
 pub fn Camera.view_in(self, window: Vec2) -> Camera2d {
   widest = widest_view(window)
-  size = widest / @zoom
+  (size, bottom) = (widest / @zoom, bottom_of(widest))
   reach = max(widest.x / 2, middle + margin)
   (least, most) = (vec2(middle - reach, bottom - widest.y), vec2(middle + reach, bottom) - size)
   Camera2d { top_left: (@center - size / 2).min(most).max(least), size }

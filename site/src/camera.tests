@@ -17,7 +17,7 @@ test "a phone can be dragged to either gate, and no farther" {
   window = vec2(390, 800)
   var camera = Camera()
   camera.follow(Motion { x: 0.0, y: 0.0, dx: 5000.0, dy: 5000.0 }, window)
-  expect camera.point_under(vec2(0, 0), window) == vec2(-4, -55)
+  expect camera.point_under(vec2(0, 0), window) == vec2(-4, -53)
   camera.follow(Motion { x: 0.0, y: 0.0, dx: -5000.0 }, window)
   expect camera.point_under(window, window).x.is_near(180, 0.01)
 }

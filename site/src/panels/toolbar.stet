@@ -8,20 +8,34 @@ pub view Toolbar() {
     <p class="hint">{controls.tool.hint()}</p>
     <div class="panel buttons" role="group" aria-label="Tools">
       for index, tool in controls.tools key index {
-        <button class="plain" aria-pressed={controls.tool == tool} on.click={controls.choose(tool)}>
+        <button
+          class="plain"
+          data-tip={tool.label()}
+          data-tip-keys="{index + 1}"
+          aria-pressed={controls.tool == tool}
+          on.click={controls.choose(tool)}
+        >
           <ToolIcon tool={tool}/>
           <span>{tool.label()}</span>
         </button>
       }
       <button
         class="plain apart"
+        data-tip="Pause"
+        data-tip-keys="P"
         aria-pressed={controls.is_paused}
         on.click={controls.toggle_pause()}
       >
         <Icon name={icons.pause}/>
         <span>"Pause"</span>
       </button>
-      <button class="plain" aria-pressed={controls.is_fast} on.click={controls.toggle_fast()}>
+      <button
+        class="plain"
+        data-tip="Four times as fast"
+        data-tip-keys="F"
+        aria-pressed={controls.is_fast}
+        on.click={controls.toggle_fast()}
+      >
         <Icon name={icons.fast_forward}/>
         <span>"Faster"</span>
       </button>

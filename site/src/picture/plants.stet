@@ -69,7 +69,7 @@ fn flower_bed(center: Vec2, seed: Int) -> List<Sketch> {
 fn thicket() -> List<Sketch> {
   var shrubs = List<Sketch>()
   for column in -10..40 {
-    for row in 0..14 {
+    for row in 0..16 {
       seed = (column + 10) * 100 + row * 7
       at = vec2(F32(column) * 6.2 - 2, F32(row) * 6.3 + 1) + scatter(seed) * 1.5
       is_beside = (at.x < -3 or at.x > F32(terrace.width) + 3) and not 33 < at.y < 46

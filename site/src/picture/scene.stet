@@ -58,6 +58,7 @@ pub fn Scene.draw(self, canvas: HTMLCanvasElement, view: Camera2d, world: World,
 }
 
 fn moving_scenery(day: Daylight) -> List<Sketch> {
-  stonework.lanterns.map(at => stonework.lantern(at, day.lamps)) + [stonework.fountain(day.time)]
+  stonework.lanterns.map(at => stonework.lantern(at, day.lamps))
+    + [stonework.fountain(day.time)]
     + drifters.all(day)
 }
