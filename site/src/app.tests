@@ -1,11 +1,12 @@
-import shading { direction, vec2 }
+import shading { Vec2, direction, vec2 }
 import test_tabs { css, open_tab }
 import ./helpers {
-  color_at, count_in, is_blue, is_furry, is_green, is_in_plain_view, is_sandy, is_shaded_grass,
-  open_terrace, shows, skip, skip_until,
+  color_at, count_in, is_blue, is_furry, is_green, is_inky, is_yellow, is_in_plain_view, is_sandy,
+  is_shaded_grass, open_terrace, shows, skip, skip_until,
 }
 import ./life/monkey { Monkey }
 import ./life/terrace
+import ./life/troop
 import ./life/world { World }
 import ./picture/bubbles
 import ./picture/effects
@@ -82,6 +83,43 @@ test "each gang's territory is ringed in its color" {
   }
 }
 
+fn sits_with_a_camera(monkey: Monkey, world: World) -> Bool {
+  monkey.task is :waiting(item)
+    and world.kind_of(item) == :camera
+    and monkey.body.speed() < 0.1
+    and is_in_plain_view(world, monkey.body.at - vec2(0, 2))
+}
+
+test "a thief is seen with what it has taken" {
+  set_time_limit(10m)
+  tab = open_terrace()
+  var world = helpers.opening_world()
+  skip_until(tab, edit world, now => now.monkeys.any(monkey => sits_with_a_camera(monkey, now)))
+  thief = world.monkeys.first_where(monkey => sits_with_a_camera(monkey, world))
+    else panic("it was waited for")
+  paws = thief.body.at + vec2(thief.body.facing * 2.4, -2.1)
+  expect count_in(tab, paws, 0.7, is_inky) > 2  // Most of the points fall on its silver lens.
+}
+
+// A gang's heap of bananas, once it's large and no monkey is sitting on it.
+fn clear_hoard(world: World) -> Vec2? {
+  terrace.Gang.all
+    .filter(gang => world.ledger.fruit_in(troop.hoard_of(gang)) > 6)
+    .map(gang => gang.tree + vec2(0, 1.2))
+    .first_where(
+      heap => is_in_plain_view(world, heap)
+        and world.monkeys.all(monkey => terrace.distance(monkey.body.at, heap) > 5)
+    )
+}
+
+test "a gang's winnings are heaped under its tree" {
+  set_time_limit(10m)
+  tab = open_terrace()
+  var world = helpers.opening_world()
+  skip_until(tab, edit world, now => clear_hoard(now) is not none)
+  expect count_in(tab, clear_hoard(world) else panic("it was waited for"), 0.8, is_yellow) > 5
+}
+
 fn is_mid_offer(monkey: Monkey) -> Bool {
   monkey.task is :haggling(talks)
     and talks.offer() < talks.demand.asking
@@ -98,7 +136,7 @@ test "a price tag has a banana for each fruit that's asked, and lights those tha
   for index in 0..talks.demand.asking {
     banana = (bubbles.slot_at(index, talks.demand.asking) + vec2(0.15, -0.1)) * vec2(1, -1)
     color = if index < talks.offer() { fruit.yellow } else { bubbles.not_offered }
-    expect shows(tab, thief.body.at + banana, color)
+    expect shows(tab, bubbles.anchor_of(thief, world.kind_of(talks.item)) + banana, color)
   }
 }
 

@@ -38,6 +38,7 @@ pub fn tap_at(tab: BrowserTab, at: Vec2) {
 
 pub fn is_green(color: TestColor) -> Bool { color.g > color.r + 20 and color.g > color.b + 30 }
 pub fn is_shaded_grass(color: TestColor) -> Bool { color.r < color.g < 145 and color.b < color.g }
+pub fn is_inky(color: TestColor) -> Bool { color.r < 50 and color.g < 50 and color.b < 60 }
 pub fn is_blue(color: TestColor) -> Bool { color.b > color.r + 40 and color.b > color.g }
 pub fn is_yellow(color: TestColor) -> Bool { color.r > 190 and color.g > 160 and color.b < 80 }
 

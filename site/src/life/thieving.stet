@@ -80,7 +80,7 @@ pub fn pounce(edit world: World, id: Size, item: Size) {
   if world.rng.chance(chance) and world.ledger.pass(item, :monkey(id)) {
     alarm_the_crowd(edit world, item)
     world.announce(:snatched(id, item), world.visitors[owner].body.at)
-    world.monkeys[id].spot = troop.quiet_spot(edit world, id)
+    world.monkeys[id].spot = troop.quiet_spot(edit world, id, 11, 18)
     world.monkeys[id].begin(:fleeing(item))
   } else {
     world.announce(:foiled(id, item), world.visitors[owner].body.at)

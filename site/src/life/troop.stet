@@ -54,9 +54,8 @@ fn rest(edit world: World, id: Size) {
 }
 
 pub fn go_home(edit world: World, id: Size, rest: F32 = 3) {
-  edit monkey = world.monkeys[id]
-  monkey.spot = spot_under(monkey.gang, edit world.rng)
-  monkey.begin(:resting, rest * (0.5 + F32(world.rng.float())))
+  world.monkeys[id].spot = quiet_spot(edit world, id, 5, 10)
+  world.monkeys[id].begin(:resting, rest * (0.5 + F32(world.rng.float())))
 }
 
 // Once it has got over the fright, it goes home with any fruit that it was carrying.
@@ -75,9 +74,10 @@ fn hang_up(edit world: World, id: Size, item: Size) {
 }
 
 // Of a few spots near its tree, the one that's farthest from where the other monkeys mean to be.
-pub fn quiet_spot(edit world: World, id: Size) -> Vec2 {
+pub fn quiet_spot(edit world: World, id: Size, nearest: F32, farthest: F32) -> Vec2 {
   gang = world.monkeys[id].gang
-  spots = List.filled_by(10, _ => spot_under(gang, edit world.rng, nearest: 11, farthest: 18))
+  spots =
+    List.filled_by(10, _ => spot_under(gang, edit world.rng, nearest: nearest, farthest: farthest))
   spots.max_by(spot => world.monkeys.map(other => distance(other.spot, spot)).min() else 0)
     else gang.tree
 }

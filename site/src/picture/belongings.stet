@@ -7,7 +7,7 @@ const straws = [srgb(0xf6dc94), srgb(0xfff6e4), srgb(0xe8574c), srgb(0x3f5fa8), 
 const silks = [srgb(0xf0506e), srgb(0x40b8e0), srgb(0xff9a3c), srgb(0xb078e8), srgb(0xff8cc0)]
 const ink = srgb(0x26222e)
 const lens = srgb(0xc8f0ff)
-const silver = srgb(0xc8ccd4)
+pub const silver = srgb(0xc8ccd4)
 const gold = srgb(0xffc820)
 
 // `item` is its number in the ledger.

@@ -1,8 +1,9 @@
 // The signs that show what's being asked, offered and missed. They're drawn over everything else.
-import shading { Rgb, Vec2, abs, fract, saturate, sin, srgb, vec2, white }
+import shading { Vec2, abs, fract, sin, srgb, vec2, white }
 import ../life/monkey { Monkey }
 import ../life/terrace { distance }
 import ../life/world { World }
+import ../rules/kinds { Kind }
 import ./fruit
 import ./plants
 import ./sketch { Sketch }
@@ -22,9 +23,10 @@ pub fn all(world: World, time: F32) -> List<Sketch> {
     owner = world.visitors[world.owner_of(item)]
     if not owner.is_after(item) { continue }
 
+    anchor = anchor_of(monkey, world.kind_of(item))
     if monkey.task is :haggling(talks) {
       refusals_left = talks.demand.refusals - talks.turn
-      sketches.push(price_tag(monkey, talks.demand.asking, talks.offer(), refusals_left))
+      sketches.push(price_tag(monkey, anchor, talks.demand.asking, talks.offer(), refusals_left))
     } else {
       sketches.push(thread(owner.body.at, monkey.body.at, time))
       sketches.push(exclamation(owner.body.at, time))
@@ -32,11 +34,16 @@ pub fn all(world: World, time: F32) -> List<Sketch> {
 
     if monkey.task is :waiting(_) {
       asking = monkey.memory.asking_price(world.kind_of(item), monkey.hunger())
-      sketches.push(price_tag(monkey, asking, 0, 0))
+      sketches.push(price_tag(monkey, anchor, asking, 0, 0))
     }
   }
 
   sketches
+}
+
+// Where a price tag's sketch stands. It's raised to clear loot that's held aloft.
+pub fn anchor_of(monkey: Monkey, loot: Kind) -> Vec2 {
+  monkey.body.at - vec2(0, if loot is :balloon | :parasol { 3.5 } else { 0 })
 }
 
 // Where a banana goes on a price tag that has `slots` of them.
@@ -48,13 +55,19 @@ pub fn slot_at(index: Int, slots: Int) -> Vec2 {
 
 // It has a banana for each fruit that's asked, and those that are on offer are lit. The dots under
 // them count the offers that the monkey will still refuse.
-fn price_tag(monkey: Monkey, asking: Int, offered: Int, refusals_left: Int) -> Sketch {
+fn price_tag(
+  monkey: Monkey,
+  anchor: Vec2,
+  asking: Int,
+  offered: Int,
+  refusals_left: Int,
+) -> Sketch {
   slots = max(asking, offered)
   grid = vec2(F32(min(slots, slots_in_a_row)), F32(slots.ceil_div(slots_in_a_row))) * slot
   (center, half) = (vec2(0, 8.7 + grid.y / 2), grid / 2 + vec2(0.8, 0.7))
   color = plants.color_of(monkey.gang)
 
-  var sketch = Sketch { at: monkey.body.at, finish: :glowing }
+  var sketch = Sketch { at: anchor, finish: :glowing }
   sketch.slab(vec2(0, 7.2), vec2(0.9, 0.9), color, taper: 6)
   sketch.slab(center, half + 0.25, color)
   sketch.slab(center, half, paper)

@@ -1,7 +1,7 @@
 // The colors of the ground before any light falls on it: grass, paving and the pond.
 import gpu
 import graphics { Grid }
-import shading { Rgb, Vec2, abs, clamp, floor, fract, mix, noise, sin, smoothstep, srgb, vec2 }
+import shading { Rgb, Vec2, abs, floor, fract, mix, noise, sin, smoothstep, srgb, vec2 }
 import ../life/field { Field }
 import ../life/terrace
 
@@ -29,14 +29,28 @@ pub fn color_at(at: Vec2, wear: Grid<F32>, time: F32) -> Rgb {
 
   paved =
     max(smoothstep(0.1, -0.1, at.y - terrace.promenade_depth), smoothstep(1.13, 1.11, from_pond))
-  lawn(at, wear_at(at, wear)).mix(paving(at), paved)
+  lawn(at, wear_at(at, wear)).mix(paving(at), smoothstep(0.1, -0.1, from_paving(at)))
 }
 
-// The grid has a cell for each unit. Beyond its sides, the paths at the gates run straight on.
+// The grid has a cell for each unit.
 fn wear_at(at: Vec2, wear: Grid<F32>) -> F32 {
-  inside = vec2(clamp(at.x, 4, F32(terrace.width) - 4), at.y)
-  wear.sample((inside + 0.5) / vec2(F32(wear.width), F32(wear.height)), mix)
-    * smoothstep(2, 0, at.y - F32(terrace.depth))
+  wear.sample((at + 0.5) / vec2(F32(wear.width), F32(wear.height)), mix)
+    * smoothstep(2, 0, beyond_terrace(at))
+}
+
+fn beyond_terrace(at: Vec2) -> F32 {
+  half_width = F32(terrace.width) / 2
+  max(abs(at.x - half_width) - half_width, at.y - F32(terrace.depth))
+}
+
+// About how far a point is from the promenade, the pond's rim, or the road to either gate.
+fn from_paving(at: Vec2) -> F32 {
+  (west, east) = (terrace.Place.west_gate.at, terrace.Place.east_gate.at)
+  roads = min(
+    max(at.x - west.x - 3, abs(at.y - west.y) - 4),
+    max(east.x - at.x - 3, abs(at.y - east.y) - 4),
+  )
+  min(min(at.y - terrace.promenade_depth, (terrace.pond.reach(at) - 1.12) * 10), roads)
 }
 
 fn lawn(at: Vec2, wear: F32) -> Rgb {
@@ -46,11 +60,9 @@ fn lawn(at: Vec2, wear: F32) -> Rgb {
   green = grass.mix(lush_grass, smoothstep(0.25, 0.8, patches))
     * (0.9 + blades * 0.14 + mown_stripe * 0.07)
 
-  half_width = F32(terrace.width) / 2
-  outside = max(abs(at.x - half_width) - half_width, at.y - F32(terrace.depth))
   green
     .mix(daisy, daisies(at) * smoothstep(0.25, 0.1, wear))
-    .mix(undergrowth, smoothstep(-3, 8, outside))
+    .mix(undergrowth, smoothstep(-3, 8, beyond_terrace(at)))
     .mix(dry_grass, smoothstep(0.08, 0.5, wear) * 0.75)
     .mix(
       earth * (0.92 + noise(at * 2.5) * 0.12),
