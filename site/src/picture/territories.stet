@@ -1,5 +1,4 @@
 // The ground that the crowd avoids is strewn with the gang's petals, and ringed in its color.
-import arrays
 import shading { Rgb, Vec2, abs, floor, fract, noise, sin, smoothstep, vec2 }
 import ../life/terrace { Gang, Obstacle }
 import ../life/world { World }
@@ -7,12 +6,13 @@ import ./plants
 
 pub data Territory { area: Obstacle, color: Rgb }
 
+// They're in an array, which a shader can capture.
 pub fn of(world: World) -> [Territory; 3] {
-  areas = world.territories()
-  arrays.map([Gang.flame, :jacaranda, :cassia], gang => Territory {
-    area: areas[Int(gang)],
-    color: plants.color_of(gang),
-  })
+  [territory(world, :flame), territory(world, :jacaranda), territory(world, :cassia)]
+}
+
+fn territory(world: World, gang: Gang) -> Territory {
+  Territory { area: world.territories()[Int(gang)], color: plants.color_of(gang) }
 }
 
 pub fn Territory.paint_over(self, ground: Rgb, at: Vec2, time: F32) -> Rgb {
