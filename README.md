@@ -54,9 +54,9 @@ These are **only tested**.
 - That prices settle near what things are worth, that monkeys pick promising targets, that paths
   bend around a successful gang, and that nobody gets stuck.
 - The tools, the panels and the picture. The page's tests run the shaders on a software GPU, and
-  look in the picture for visitors, monkeys, loot, tags, fruit, paths and territories. The look of
-  the night and of the shorter animations was only checked by eye. Nobody has listened to the clap,
-  or tried the page on a real GPU.
+  look in the picture for visitors, monkeys, loot, tags, fruit, paths, territories and lamplight.
+  Poses and animations are only partly checked, by where their shapes are. Nobody has listened to
+  the clap, or tried the page on a real GPU.
 
 ## The code
 

@@ -13,6 +13,7 @@ import ./picture/effects
 import ./picture/fruit
 import ./picture/people { Looks }
 import ./picture/plants
+import ./picture/stonework
 
 with test_tabs
 
@@ -181,4 +182,14 @@ test "the picture comes back after the GPU has been lost" {
   tab.lose_gpu(missing_for: 1s)
   skip(tab, 5s)
   expect is_blue(color_at(tab, vec2(40, -8)))
+}
+
+test "night falls, and the lanterns light the ground around them" {
+  set_time_limit(10m)
+  tab = open_terrace()
+  tab.click("Faster")
+  skip(tab, 50s)
+  expect color_at(tab, vec2(40, -8)).g < 110
+  lit = stonework.lanterns.sum(post => color_at(tab, post + vec2(3, -1.5)).r)
+  expect lit / stonework.lanterns.size > 125
 }
