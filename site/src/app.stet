@@ -11,15 +11,16 @@ import ./stage { Stage }
 
 type Shortcut = choose(Tool) | pause | faster
 
-const commands = List.filled_by(controls.tools.size, index => Command {
+const tool_commands = List.filled_by(controls.tools.size, index => Command {
   id: Shortcut.choose(controls.tools[index]),
   label: controls.tools[index].label(),
   keys: "{index + 1}",
 })
-  + [
-    Command { id: :pause, label: "Pause", keys: "p" },
-    Command { id: :faster, label: "Faster", keys: "f" },
-  ]
+
+const commands = tool_commands + [
+  Command { id: :pause, label: "Pause", keys: "p" },
+  Command { id: :faster, label: "Faster", keys: "f" },
+]
 
 fn run(shortcut: Shortcut) {
   match shortcut {

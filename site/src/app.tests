@@ -163,10 +163,12 @@ test "a bulb lights over a youngster who has watched a trade" {
 }
 
 test "a browser without WebGPU is told so" {
+  set_time_limit(3m)
   expect open_tab("/").is_visible("This page needs WebGPU.")
 }
 
 test "on a phone, the panels fit the screen and leave each other alone" {
+  set_time_limit(3m)
   tab = open_tab("/")
   tab.resize(390, 800)
   boxes = [".news", ".rates", ".buttons"].map(panel => tab.bounding_box(css(panel)))

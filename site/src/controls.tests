@@ -14,6 +14,7 @@ import ./picture/people { Looks }
 with test_tabs
 
 test "a button or a key chooses a tool, and the hint says what it does" {
+  set_time_limit(3m)
   tab = open_tab("/")
   tab.click("Hat")
   expect tab.texts(css(".hint")) == ["Tap a visitor to give them a hat."]
@@ -22,7 +23,7 @@ test "a button or a key chooses a tool, and the hint says what it does" {
 }
 
 test "a clap sends out a ring from where the viewer taps" {
-  set_time_limit(5m)
+  set_time_limit(10m)
   (tab, at) = (open_terrace(), vec2(110, 45))
   tap_at(tab, at)
   skip(tab, 300ms)

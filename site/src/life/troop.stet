@@ -76,14 +76,13 @@ fn hang_up(edit world: World, id: Size, item: Size) {
 // Of a few spots near its tree, the one that's farthest from where the other monkeys mean to be.
 pub fn quiet_spot(edit world: World, id: Size, nearest: F32, farthest: F32) -> Vec2 {
   gang = world.monkeys[id].gang
-  spots =
-    List.filled_by(10, _ => spot_under(gang, edit world.rng, nearest: nearest, farthest: farthest))
+  spots = List.filled_by(10, _ => spot_under(gang, edit world.rng, nearest, farthest))
   spots.max_by(spot => world.monkeys.map(other => distance(other.spot, spot)).min() else 0)
     else gang.tree
 }
 
 // A spot on the viewer's side of a gang's tree, where the leaves won't hide what goes on.
-pub fn spot_under(gang: Gang, edit rng: Rng, nearest: F32 = 5.5, farthest: F32 = 10) -> Vec2 {
+pub fn spot_under(gang: Gang, edit rng: Rng, nearest: F32, farthest: F32) -> Vec2 {
   outward = direction((F32(rng.float()) * 1.2 - 0.1) * pi) * vec2(1, 0.7)
   terrace.open_ground(gang.tree + outward * mix(nearest, farthest, F32(rng.float())))
 }

@@ -53,7 +53,7 @@ fn World.settle(edit self, gang: Gang) {
   for rank in reverse 0..monkeys_per_gang {
     age = (F32(rank) + F32(Int(gang)) * 0.3) * lifespan / F32(monkeys_per_gang)
     @births += 1
-    @monkeys.push(Monkey(@births, gang, troop.spot_under(gang, edit @rng), age))
+    @monkeys.push(Monkey(@births, gang, troop.spot_under(gang, edit @rng, 5.5, 10), age))
   }
 }
 

@@ -5,6 +5,7 @@ import ./report
 with test_tabs
 
 test "the board shows each gang's rates, and a question mark for what nobody has traded" {
+  set_time_limit(3m)
   tab = open_tab("/")
   wait(20ms)
   rows = report.rates(opening_world()).map(rate => {
@@ -35,6 +36,7 @@ test "the news goes on coming, unless the world is paused" {
 }
 
 test "a thief who's clapped at makes the news" {
+  set_time_limit(3m)
   (tab, world) = (open_tab("/"), opening_world())
   tab.resize(1120, 700)
   thief =

@@ -27,8 +27,6 @@ pub fn color_at(at: Vec2, wear: Grid<F32>, time: F32) -> Rgb {
   from_pond = terrace.pond.reach(at)
   if from_pond < 0.9 { return pond(at, from_pond, time) }
 
-  paved =
-    max(smoothstep(0.1, -0.1, at.y - terrace.promenade_depth), smoothstep(1.13, 1.11, from_pond))
   lawn(at, wear_at(at, wear)).mix(paving(at), smoothstep(0.1, -0.1, from_paving(at)))
 }
 

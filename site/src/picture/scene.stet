@@ -22,7 +22,7 @@ pub type Scene { scenery: List<Sketch> }
 
 pub fn Scene.new() -> Scene { Scene { scenery: plants.all() + stonework.all() } }
 
-// `marked` is where the one stands whom the viewer is looking at.
+// `marked` is the spot to ring, if the viewer is looking at someone.
 pub fn Scene.draw(self, canvas: HTMLCanvasElement, view: Camera2d, world: World, marked: Vec2?) {
   day = Daylight(world.ticker.seconds())
   sketches = @scenery + moving_scenery(day) + figures.all(world, day.time)

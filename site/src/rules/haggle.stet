@@ -46,5 +46,3 @@ pub fn Haggle.new(demand: Demand, budget: Budget) -> Haggle {
     }
   }
 }
-
-pub fn Haggle.last_offer(self) -> Price { @offers[@offers.size - 1] }
