@@ -24,6 +24,11 @@ pub type Ledger {
   claim every thing in @belongings {
     if thing.holder is :visitor(id) { id == thing.owner }
   }
+  // These compare a ledger before and after each method, including any that's added later.
+  claim every method { keeps_owners(old self, self) }
+  claim every method except [exchange] { returns_no_loot(old self, self) }
+  claim every method except [deliver] { @delivered == old @delivered }
+  claim every method except [eat] { @eaten == old @eaten }
 
 pub fn Ledger.new() -> Ledger { Ledger {} }
 
@@ -32,6 +37,15 @@ spec fn keeps_owners(before: Ledger, after: Ledger) -> Bool {
   before.belongings.size <= after.belongings.size and every item in 0..before.belongings.size {
     after.belongings[item].owner == before.belongings[item].owner
       and after.belongings[item].kind == before.belongings[item].kind
+  }
+}
+
+// Nothing went to a visitor from a monkey or from a gang's tree.
+spec fn returns_no_loot(before: Ledger, after: Ledger) -> Bool {
+  before.belongings.size <= after.belongings.size and every item in 0..before.belongings.size {
+    if before.belongings[item].holder is :monkey(_) | :tree(_) {
+      after.belongings[item].holder is not :visitor(_)
+    }
   }
 }
 
@@ -45,6 +59,8 @@ spec fn moves_only(before: Ledger, after: Ledger, item: Size) -> Bool {
 // ## Belongings
 
 pub fn Ledger.owns(self, owner: Size, kind: Kind) -> Bool {
+  claim result == any thing in @belongings { thing.owner == owner and thing.kind == kind }
+
   @belongings.any(thing => thing.owner == owner and thing.kind == kind)
 }
 
@@ -55,7 +71,6 @@ pub fn Ledger.hand_out(edit self, owner: Size, kind: Kind) -> Bool {
   claim result == not (old self).owns(owner, kind)
   claim @belongings == if result { old @belongings + [gift] } else { old @belongings }
   claim identical(self, Ledger { ..old self, belongings: @belongings })
-  claim keeps_owners(old self, self)
 
   if @owns(owner, kind) { return false }
   @belongings.push(Belonging { kind, owner, holder: :visitor(owner) })
@@ -76,15 +91,24 @@ table can_pass(from: Holder, to: Holder) -> Bool {
 pub fn Ledger.pass(edit self, item: Size, to: Holder) -> Bool {
   require item < @belongings.size
   spec thing = (old @belongings)[item]
-  spec is_stranger = to is :visitor(id) and id != thing.owner
 
-  claim result == (can_pass(thing.holder, to) and not is_stranger)
+  // This says where each holder may get a thing from, and mustn't call the table that it checks.
+  claim result == match to {
+    :monkey(_) => thing.holder == :visitor(thing.owner)
+    :tree(_) => thing.holder is :monkey(_)
+    :ground => thing.holder is :monkey(_) | :tree(_)
+    :visitor(finder) => thing.holder == :ground and finder == thing.owner
+  }
+
   claim @belongings[item].holder == if result { to } else { thing.holder }
-  claim keeps_owners(old self, self) and moves_only(old self, self, item)
+  claim moves_only(old self, self, item)
   claim identical(self, Ledger { ..old self, belongings: @belongings })
 
-  // A monkey is never made to hand something back for nothing.
+  // A monkey is never made to hand something back for nothing, or to give it to another monkey.
   claim if thing.holder is :monkey(_) { @belongings[item].holder is not :visitor(_) }
+  claim if thing.holder is :monkey(thief) and @belongings[item].holder is :monkey(id) {
+    id == thief
+  }
 
   if to is :visitor(finder) and finder != @belongings[item].owner { return false }
   if not can_pass(@belongings[item].holder, to) { return false }
@@ -162,7 +186,7 @@ pub fn Ledger.exchange(edit self, item: Size, monkey: Size, price: Price) -> Tra
       and pays(old self, self, :visitor(thing.owner), :monkey(monkey), price)
   }
 
-  claim keeps_owners(old self, self) and moves_only(old self, self, item)
+  claim moves_only(old self, self, item)
 
   (kind, owner) = (@belongings[item].kind, @belongings[item].owner)
   if @belongings[item].holder != :monkey(monkey) { return none }

@@ -38,3 +38,20 @@ test "a purse gives no more fruit than it has" {
   expect ledger.eat(:visitor(1))
   expect (ledger.delivered, ledger.eaten, ledger.fruit_in(:visitor(1))) == (8, 1, 2)
 }
+
+test "a belonging goes round from owner to monkey to tree to ground, and takes no short cut" {
+  var ledger = Ledger()
+  expect ledger.hand_out(7, :hat)
+  holders = [Holder.visitor(7), :visitor(8), :monkey(1), :monkey(2), :tree(0), :tree(1), :ground]
+  round: List<(Holder, List<Holder>)> = [
+    (:monkey(2), [:monkey(1), :monkey(2)]),
+    (:tree(1), [:tree(0), :tree(1), :ground]),
+    (:ground, [:ground]),
+    (:visitor(7), [:visitor(7)]),
+  ]
+
+  for (next, open) in round {
+    expect holders.filter(to => (copy ledger).pass(0, to)) == open
+    expect ledger.pass(0, next)
+  }
+}
