@@ -29,9 +29,19 @@ pub fn Haggle.new(demand: Demand, budget: Budget) -> Haggle {
   claim every offer in offers { offer <= budget.limit }
   claim if demand.asking <= budget.limit { result.is_deal }
 
+  // The offers climb from half of the limit, and the visitor only leaves when out of patience.
+  claim every turn in 0..offers.size {
+    offers[turn] == min((budget.limit + 1) / 2 + turn, budget.limit)
+  }
+
+  spec most_offers = budget.limit / 2 + 1 + budget.patience
+  claim offers.size <= most_offers and (result.is_deal or offers.size == most_offers)
+
   var offers_made = List<Price>(), offer: Price = budget.limit.ceil_div(2)
   var patience = budget.patience
   loop {
+    invariant patience == budget.patience - max(offers_made.size - budget.limit / 2, 0)
+
     offers_made.push(offer)
     if offer >= demand.asking or offers_made.size > demand.refusals {
       return Haggle { offers: offers_made, is_deal: true }

@@ -3,6 +3,7 @@
 import ./kinds { Kind, Price, max_price }
 import ./ledger { Trade }
 
+// The claims below spell out their numbers, so that a slip here or in the table can't pass.
 const trades_remembered = 3
 
 // A full monkey can afford to try its luck, and a starving one sells cheap and soon. `markup` is
@@ -15,7 +16,7 @@ pub table Hunger | markup: Int | stubbornness: Int {
 }
 
 pub type Memory { ransoms: Map<Kind, List<Price>> = Map() }
-  claim every _, prices in @ransoms { prices.size <= trades_remembered }
+  claim every _, prices in @ransoms { prices.size <= 3 }
 
 pub fn Memory.new() -> Memory {
   claim every kind: Kind { result.recall(kind).is_empty() }
@@ -28,7 +29,7 @@ pub fn Memory.recall(self, kind: Kind) -> List<Price> { @ransoms.get(kind) else 
 
 pub fn Memory.remember(edit self, trade: Trade) {
   spec before = (old self).recall(trade.kind)
-  spec kept = if before.size == trades_remembered { before[1..] } else { before[..] }
+  spec kept = if before.size == 3 { before[1..] } else { before[..] }
 
   claim @recall(trade.kind) == kept + [trade.price]
   claim every kind: Kind {
@@ -55,13 +56,26 @@ pub fn Memory.going_rate(self, kind: Kind) -> Price? {
 
 // A monkey that has never seen such a thing traded guesses that it's worth one fruit.
 pub fn Memory.asking_price(self, kind: Kind, hunger: Hunger) -> Price {
-  claim result == min(max((@going_rate(kind) else 1) + hunger.markup, 1), max_price)
+  spec markup = match hunger {
+    :full => 2
+    :peckish => 1
+    :hungry => 0
+    :starving => -1
+  }
+
+  claim result == min(max((@going_rate(kind) else 1) + markup, 1), 12)
 
   ((@going_rate(kind) else 1) + hunger.markup).clamp(1, max_price)
 }
 
 // How many offers below its price a monkey turns down before it takes what it can get.
 pub fn offers_to_refuse(asking: Price, hunger: Hunger) -> Size {
+  claim result == match hunger {
+    :full | :peckish => asking / 2 + 1
+    :hungry => asking / 2
+    :starving => max(asking / 2 - 1, 0)
+  }
+
   max(asking / 2 + hunger.stubbornness, 0)
 }
 

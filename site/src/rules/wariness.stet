@@ -19,11 +19,22 @@ fn Lesson.weight(self) -> Size {
 
 pub type Wariness { worries: Map<Kind, Worry> = Map() }
 
-pub fn Wariness.new() -> Wariness { Wariness {} }
+pub fn Wariness.new() -> Wariness {
+  claim every kind: Kind { result.worry(kind) == 0 }
+
+  Wariness {}
+}
 
 pub fn Wariness.worry(self, kind: Kind) -> Int { @worries.get(kind) else 0 }
 
 pub fn Wariness.learn(edit self, kind: Kind, lesson: Lesson) {
+  spec added = match lesson {
+    :saw_theft => 1
+    :was_robbed => 3
+    :paid(price) => price
+  }
+
+  claim @worry(kind) == min((old self).worry(kind) + added, 20)
   claim @worry(kind) >= (old self).worry(kind)
   claim if lesson == :was_robbed { @tightest([kind]) == kind }
   claim every other: Kind { other == kind or @worry(other) == (old self).worry(other) }
@@ -32,12 +43,14 @@ pub fn Wariness.learn(edit self, kind: Kind, lesson: Lesson) {
 }
 
 pub fn Wariness.fade(edit self) {
+  claim every kind: Kind { @worry(kind) == max((old self).worry(kind) - 1, 0) }
+
   for _, edit worry in @worries { worry = max(worry - 1, 0) }
 }
 
 // Of the things that they carry, the one that they worry about most, if that's enough to act on.
 pub fn Wariness.tightest(self, carried: [Kind]) -> Kind? {
-  claim (result is none) == every kind in carried { @worry(kind) < worry_to_act }
+  claim (result is none) == every kind in carried { @worry(kind) < 3 }
   claim if result is some(chosen) {
     carried.has(chosen) and every kind in carried { @worry(kind) <= @worry(chosen) }
   }
