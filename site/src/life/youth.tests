@@ -18,6 +18,23 @@ test "a youngster goes to watch an elder's trade and borrows the price, but an e
   expect world.monkeys[onlooker].memory.recall(:camera) == []
 }
 
+test "a youngster of any gang learns from up to 13 away, until it's 220 seconds old" {
+  (gap, age, learns) = each((12.9, 219, true), (13.1, 219, false), (12.9, 220, false))
+  var world = empty_terrace()
+  (kin, stranger) = (4, 14)
+  expect world.monkeys[stranger].gang != world.monkeys[0].gang
+  for id in 1..world.monkeys.size { world.monkeys[id].age = 300 }
+  for id in [kin, stranger] {
+    world.monkeys[id].body.at = world.monkeys[0].body.at + vec2(0.6, 0.8) * F32(gap)
+    world.monkeys[id].age = F32(age)
+  }
+
+  show_trade(edit world, 0, trade_of(:hat, 5))
+  for id, monkey in world.monkeys {
+    expect monkey.memory.recall(:hat) == if learns and [kin, stranger].has(id) { [5] } else { [] }
+  }
+}
+
 test "an old monkey gives way to a baby of the same gang, who knows no prices" {
   var world = empty_terrace()
   world.monkeys[7].memory.remember(trade_of(:hat, 3))
