@@ -1,4 +1,5 @@
 import ./staging { after_theft_of, empty_terrace, run_until, stand }
+import ./troop
 
 test "a clap in mid-haggle gets the camera back for nothing, and the monkey learns no price" {
   var world = after_theft_of(:camera)
@@ -13,6 +14,16 @@ test "a clap in mid-haggle gets the camera back for nothing, and the monkey lear
   run_until(edit world, 5, now => now.ledger.belongings[0].holder == :visitor(0))
   expect world.ledger.fruit_in(:visitor(0)) == pocket
   expect world.monkeys[0].memory.recall(:camera) == []
+}
+
+test "a monkey that's clapped at on its way home still gets there with all its fruit" {
+  var world = after_theft_of(:camera)
+  market.stock(edit world.ledger, :north_stall, 12)
+  run_until(edit world, 40, now => now.monkeys[0].task == :bringing_fruit)
+  won = world.ledger.fruit_in(:monkey(0))
+  clap(edit world, world.monkeys[0].body.at)
+  expect won > 0 and world.ledger.fruit_in(:monkey(0)) == won
+  run_until(edit world, 15, now => now.ledger.fruit_in(troop.hoard_of(:flame)) == won)
 }
 
 test "a clap that's out of earshot changes nothing" {

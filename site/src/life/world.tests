@@ -1,15 +1,16 @@
-// These play the whole world, and check the brief's rules from outside after every tick.
+// These play the whole world, and check the brief's rules from outside after every tick and touch.
 import shading { vec2 }
+import ./monkey { Task }
+import ./referee/meddling { Touch }
 import ./referee/referee { Referee }
-import ./touches
 
 // Touches any point of the picture, even one in the sky or beyond the gates.
-fn meddle(edit world: World, edit rng: Rng) {
+fn any_touch(edit rng: Rng) -> Touch {
   at = vec2(F32(rng.between(-20, 196)), F32(rng.between(-20, 80)))
   match rng.below(3) {
-    0 => touches.clap(edit world, at)
-    1 => _ = touches.stock(edit world, at)
-    else => _ = touches.give(edit world, at, Kind.all[rng.below(Kind.all.size)])
+    0 => :clap(at)
+    1 => :stock(at)
+    else => :give(at, Kind.all[rng.below(Kind.all.size)])
   }
 }
 
@@ -18,7 +19,7 @@ test "the rules hold for ten minutes while the viewer meddles" {
   var world = World(each(1, 2)), referee = Referee {}, rng = random.new(5)
   for _ in 0..200 {
     for _ in 0..180 { referee.step(edit world) }
-    meddle(edit world, edit rng)
+    referee.touch(edit world, any_touch(edit rng))
     expect world.visitors.all(visitor => visitor.wait > -80)  // Nobody is stuck on an errand.
     expect world.monkeys.all(monkey => monkey.wait > -80)
   }
@@ -26,6 +27,42 @@ test "the rules hold for ten minutes while the viewer meddles" {
   expect referee.record.deals > 80 and world.births > 25
   expect referee.record.breakdowns > 0 and referee.record.hungry_haggles > 0
   expect referee.record.lessons_from_afar > 0
+}
+
+const pose_count = 13
+
+// Numbers all that a monkey can be doing. One that's going home may have fruit or not.
+table pose_of(task: Task, has_fruit: Bool) -> Int {
+  :resting        | _     => 0
+  :eating         | _     => 1
+  :stalking(_)    | _     => 2
+  :pouncing(_)    | _     => 3
+  :fleeing(_)     | _     => 4
+  :waiting(_)     | _     => 5
+  :haggling(_)    | _     => 6
+  :bringing_fruit | true  => 7
+  :bringing_fruit | false => 8
+  :hanging_up(_)  | _     => 9
+  :watching(_)    | _     => 10
+  :scattering     | _     => 11
+  :retiring       | _     => 12
+}
+
+// A random touch seldom catches a monkey in a leap, or with its winnings in its paws.
+test "the rules hold when a monkey is clapped at, whatever it's doing" {
+  set_time_limit(5m)
+  var world = World(3), referee = Referee {}, claps = 0
+  for _ in 0..600 * ticks_per_second {
+    referee.step(edit world)
+    for id in 0..world.monkeys.size {
+      pose = pose_of(world.monkeys[id].task, world.ledger.fruit_in(:monkey(id)) > 0)
+      if pose != claps % pose_count { continue }
+      referee.touch(edit world, :clap(world.monkeys[id].body.at))
+      claps += 1
+    }
+  }
+
+  expect claps > 3 * pose_count
 }
 
 test "left alone, the monkeys find out what things are worth" {

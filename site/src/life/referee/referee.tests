@@ -1,6 +1,8 @@
-// A referee moves a world, and checks the README's rules from outside after each tick.
+// A referee moves a world, and checks the README's rules from outside after each tick and touch.
 import ../world { World }
-import ./snapshot { Sale, Snapshot }
+import ./meddling { Touch }
+import ./purses
+import ./snapshot { Snapshot }
 import ./trades { Record }
 
 pub data Referee { record: Record = Record {} }
@@ -10,28 +12,34 @@ pub fn Referee.step(edit self, edit world: World) {
   world.step()
   sales = before.sales(world)
   check_owners(before, world)
-  check_payments(before, world, sales)
+  check_whereabouts(world)
+  purses.check_tick(before, world, sales)
   @record.check_tick(before, world, sales)
 }
 
-fn check_owners(before: Snapshot, world: World) {
-  for item, belonging in world.ledger.belongings {
-    expect (belonging.owner, belonging.kind)
-      == (before.ledger.belongings[item].owner, before.ledger.belongings[item].kind)
+pub fn Referee.touch(self, edit world: World, touch: Touch) {
+  meddling.make_and_check(edit world, touch)
+  @record.check_memories(world)
+  check_whereabouts(world)
+}
 
-    // The world agrees with the ledger about where it is, so nothing is lost from the picture.
-    expect world.strays.has(item) == (belonging.holder is :tree(_) | :ground)
-    if belonging.holder is :monkey(id) { expect world.monkeys[id].loot() == item }
+fn check_owners(before: Snapshot, world: World) {
+  expect world.ledger.belongings.size == before.ledger.belongings.size
+  for item, thing in world.ledger.belongings {
+    was = before.ledger.belongings[item]
+    expect (thing.owner, thing.kind) == (was.owner, was.kind)
   }
 }
 
-// In the tick that a thing goes back, the last offer goes the other way, and until then none does.
-fn check_payments(before: Snapshot, world: World, sales: [Sale]) {
-  for id, monkey in before.monkeys {
-    :haggling(talks) = monkey.task else continue
-    owner = world.owner_of(talks.item)
-    paid = sales.filter(sale => sale.seller == id).sum(sale => sale.price)
-    expect world.ledger.fruit_in(:monkey(id)) == before.ledger.fruit_in(:monkey(id)) + paid
-    expect world.ledger.fruit_in(:visitor(owner)) == before.ledger.fruit_in(:visitor(owner)) - paid
+// The world agrees with the ledger about where each thing is, so none is lost from the picture or
+// drawn twice.
+fn check_whereabouts(world: World) {
+  for item, thing in world.ledger.belongings {
+    expect world.strays.has(item) == (thing.holder is :tree(_) | :ground)
+    if thing.holder is :monkey(id) { expect world.monkeys[id].loot() == item }
+  }
+
+  for id, monkey in world.monkeys {
+    if monkey.loot() is some(item) { expect world.ledger.belongings[item].holder == :monkey(id) }
   }
 }
