@@ -1,4 +1,4 @@
-import ./staging { after_theft_of, run_until, stand }
+import ./staging { after_theft_of, empty_terrace, run_until, stand }
 
 test "every visitor comes, sees the sights and goes home, and nobody wades in the pond" {
   var world = World(1), admirers = Set<Int>(), leavers = Set<Int>()
@@ -38,4 +38,17 @@ test "a bystander steps back from a thief who's waiting for a ransom" {
   stand(edit world, 1, world.monkeys[0].body.at + vec2(1, 3), :camera)
   world.run(3)
   expect distance(world.visitors[1].body.at, world.monkeys[0].body.at) > 7
+}
+
+test "everyone forgets one point of a worry each half minute, at home or out, and then lets go" {
+  var world = empty_terrace()
+  for id in 0..10 { stand(edit world, id, vec2(F32(id) * 5 + 60, 30), :hat) }
+  for edit visitor in world.visitors { visitor.wariness.learn(:hat, :paid(7)) }
+
+  for worry in [6, 5, 4, 3, 2, 1, 0, 0] {
+    world.run(30)
+    expect world.visitors.all(visitor => visitor.wariness.worry(:hat) == worry)
+    holding = world.visitors.count(visitor => visitor.clutching == :hat)
+    expect holding == if worry >= 3 { 10 } else { 0 }
+  }
 }

@@ -4,8 +4,9 @@ import ./meddling { Touch }
 import ./purses
 import ./snapshot { Snapshot }
 import ./trades { Record }
+import ./worries { Grips }
 
-pub data Referee { record: Record = Record {} }
+pub data Referee { record: Record = Record {}, grips: Grips = Grips {} }
 
 pub fn Referee.step(edit self, edit world: World) {
   before = Snapshot(world)
@@ -15,6 +16,8 @@ pub fn Referee.step(edit self, edit world: World) {
   check_whereabouts(world)
   purses.check_tick(before, world, sales)
   @record.check_tick(before, world, sales)
+  worries.check_lessons(before, world, before.thefts(world), sales)
+  @grips.check(world)
 }
 
 pub fn Referee.touch(self, edit world: World, touch: Touch) {

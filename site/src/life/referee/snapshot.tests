@@ -4,6 +4,7 @@ import ../../rules/kinds { Kind, Price }
 import ../../rules/ledger { Ledger }
 import ../events { Event }
 import ../monkey { Monkey }
+import ../terrace { distance }
 import ../visitor { Visitor }
 import ../world { World }
 
@@ -34,6 +35,23 @@ pub fn Snapshot.sales(self, world: World) -> List<Sale> {
   }
 
   sales.sorted_by(sale => sale.seller)
+}
+
+pub data Theft { kind: Kind, owner: Size }
+
+// Whatever has left its owner. An elder has to have leapt for it, from close by.
+pub fn Snapshot.thefts(self, world: World) -> List<Theft> {
+  var thefts = List<Theft>()
+  for item, thing in @ledger.belongings {
+    holder = world.ledger.belongings[item].holder
+    if thing.holder is not :visitor(_) or holder == thing.holder { continue }
+    :monkey(thief) = holder else panic("a visitor lost something, and not to a monkey")
+    expect @monkeys[thief].task == :pouncing(item) and @monkeys[thief].age >= 220
+    expect distance(world.monkeys[thief].body.at, world.visitors[thing.owner].body.at) < 5
+    thefts.push(Theft { kind: thing.kind, owner: thing.owner })
+  }
+
+  thefts
 }
 
 pub fn Snapshot.news(self, world: World) -> List<Event> {
