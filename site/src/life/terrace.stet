@@ -72,7 +72,10 @@ pub fn way_round(from: Vec2, to: Vec2) -> Vec2 {
   (here, there) =
     ((from - obstacle.center) / obstacle.radii, (to - obstacle.center) / obstacle.radii)
   along_edge = (here.perpendicular() * obstacle.radii).normalize_or_zero()
-  if here.cross(there) < 0 { along_edge * -1 } else { along_edge }
+
+  // When both ways are as short, it takes the viewer's side, since there's none behind the shrine.
+  turn = here.cross(there)
+  if turn < 0 or (turn == 0 and along_edge.y < 0) { along_edge * -1 } else { along_edge }
 }
 
 pub fn distance(a: Vec2, b: Vec2) -> F32 { (a - b).length() }
