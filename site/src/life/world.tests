@@ -67,8 +67,8 @@ test "the rules hold when a monkey is clapped at, whatever it's doing" {
 
 test "left alone, the monkeys find out what things are worth" {
   set_time_limit(5m)
-  var world = World(each(1, 2))
-  world.run(900)
+  var world = World(each(1, 2)), referee = Referee {}
+  for _ in 0..900 * ticks_per_second { referee.step(edit world) }
   for kind in [Kind.hat, :spectacles, :camera] {
     rates = world.monkeys.filter_map(monkey => monkey.memory.going_rate(kind))
     expect (F64(rates.sum()) / F64(rates.size)).is_near(F64(kind.worth), 1.6)

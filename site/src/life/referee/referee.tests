@@ -1,12 +1,17 @@
 // A referee moves a world, and checks the README's rules from outside after each tick and touch.
 import ../world { World }
 import ./meddling { Touch }
+import ./progress { Progress }
 import ./purses
 import ./snapshot { Snapshot }
 import ./trades { Record }
 import ./worries { Grips }
 
-pub data Referee { record: Record = Record {}, grips: Grips = Grips {} }
+pub data Referee {
+  record: Record = Record {},
+  grips: Grips = Grips {},
+  progress: Progress = Progress(),
+}
 
 pub fn Referee.step(edit self, edit world: World) {
   before = Snapshot(world)
@@ -18,6 +23,7 @@ pub fn Referee.step(edit self, edit world: World) {
   @record.check_tick(before, world, sales)
   worries.check_lessons(before, world, before.thefts(world), sales)
   @grips.check(world)
+  @progress.check_tick(before, world)
 }
 
 pub fn Referee.touch(self, edit world: World, touch: Touch) {
