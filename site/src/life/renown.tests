@@ -1,4 +1,4 @@
-import ./staging { after_theft_of, run_until }
+import ./staging { after_theft_of, empty_terrace, run_until, stand, steal }
 import ./world { World }
 
 test "a ransom widens the territory of the gang that won it, until it's forgotten" {
@@ -11,6 +11,18 @@ test "a ransom widens the territory of the gang that won it, until it's forgotte
 
   world.renown[0].pass_time(900, 0)
   expect world.territories()[0].radii.x < 5.1
+}
+
+test "the credit for a ransom goes to the seller's gang, and to no other" {
+  var world = empty_terrace()
+  seller = each(0, 5, 10)
+  gang = world.monkeys[seller].gang
+  steal(edit world, seller, stand(edit world, 0, gang.tree + vec2(19, 5), :hat))
+  world.ledger.deliver(Int(terrace.Place.east_stall), 12)
+  run_until(edit world, 60, now => now.ledger.belongings[0].holder == :visitor(0))
+  won = F32(world.ledger.fruit_in(:monkey(seller)))
+  expect world.renown.map(renown => renown.takings)
+    == Gang.all.map(other => if other == gang { won } else { 0 })
 }
 
 // How many points of the grass are worn bare near the trees, while the gangs' takings are
