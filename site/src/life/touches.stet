@@ -2,8 +2,9 @@
 // ground that they're on.
 import shading { Vec2, vec2 }
 import ../rules/kinds { Kind }
+import ../rules/ledger { Purse, keeps_fruit, keeps_owners, returns_no_loot }
 import ./market
-import ./monkey { leap_seconds }
+import ./monkey { keeps_memories, leap_seconds }
 import ./strays
 import ./terrace { distance }
 import ./world { World }
@@ -15,6 +16,11 @@ const giving_reach: F32 = 24
 
 // Scatters the monkeys in earshot, who drop their loot, and shakes trophies out of the trees.
 pub fn clap(edit world: World, at: Vec2) {
+  claim keeps_owners(old world.ledger, world.ledger)
+    and returns_no_loot(old world.ledger, world.ledger)
+  claim keeps_fruit(old world.ledger, world.ledger)
+  claim keeps_memories(old world.monkeys, world.monkeys)
+
   world.announce(:clapped, at)
   for id in 0..world.monkeys.size {
     if distance(world.monkeys[id].body.at, at) < earshot { startle(edit world, id, at) }
@@ -42,6 +48,14 @@ fn startle(edit world: World, id: Size, noise: Vec2) {
 
 // Brings a crate to the nearest stall. Returns false if that one is full.
 pub fn stock(edit world: World, at: Vec2) -> Bool {
+  claim world.ledger.belongings == old world.ledger.belongings
+  claim every purse: Purse {
+    spec gain = world.ledger.fruit_in(purse) - (old world.ledger).fruit_in(purse)
+    if purse is :stall(_) { gain >= 0 } else { gain == 0 }
+  }
+
+  claim keeps_memories(old world.monkeys, world.monkeys)
+
   stall = terrace.stalls.min_by(stall => distance(stall.counter(), at)) else return false
   count = market.stock(edit world.ledger, stall, crate)
   if count > 0 { world.announce(:stocked(count), stall.counter()) }
@@ -50,6 +64,12 @@ pub fn stock(edit world: World, at: Vec2) -> Bool {
 
 // Gives something to the nearest visitor who doesn't own one. Returns false if none is in reach.
 pub fn give(edit world: World, at: Vec2, kind: Kind) -> Bool {
+  claim world.ledger.belongings.size
+    == old world.ledger.belongings.size + (if result { 1 } else { 0 })
+  claim every item, thing in old world.ledger.belongings { world.ledger.belongings[item] == thing }
+  claim keeps_fruit(old world.ledger, world.ledger)
+  claim keeps_memories(old world.monkeys, world.monkeys)
+
   var nearest: Size? = none, least_gap = giving_reach
   for id, visitor in world.visitors {
     gap = distance(visitor.middle(), at)

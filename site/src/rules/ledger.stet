@@ -33,7 +33,7 @@ pub type Ledger {
 pub fn Ledger.new() -> Ledger { Ledger {} }
 
 // Whatever was in the ledger before is still there, and has the same owner.
-spec fn keeps_owners(before: Ledger, after: Ledger) -> Bool {
+pub spec fn keeps_owners(before: Ledger, after: Ledger) -> Bool {
   before.belongings.size <= after.belongings.size and every item in 0..before.belongings.size {
     after.belongings[item].owner == before.belongings[item].owner
       and after.belongings[item].kind == before.belongings[item].kind
@@ -41,7 +41,7 @@ spec fn keeps_owners(before: Ledger, after: Ledger) -> Bool {
 }
 
 // Nothing went to a visitor from a monkey or from a gang's tree.
-spec fn returns_no_loot(before: Ledger, after: Ledger) -> Bool {
+pub spec fn returns_no_loot(before: Ledger, after: Ledger) -> Bool {
   before.belongings.size <= after.belongings.size and every item in 0..before.belongings.size {
     if before.belongings[item].holder is :monkey(_) | :tree(_) {
       after.belongings[item].holder is not :visitor(_)
@@ -146,6 +146,11 @@ pub fn Ledger.eat(edit self, from: Purse) -> Bool {
   @fruit[from] = @fruit_in(from) - 1
   @eaten += 1
   true
+}
+
+// No fruit was moved, delivered or eaten.
+pub spec fn keeps_fruit(before: Ledger, after: Ledger) -> Bool {
+  every purse: Purse { after.fruit_in(purse) == before.fruit_in(purse) }
 }
 
 // Exactly `count` fruits went from one purse to the other, and no other fruit moved.
