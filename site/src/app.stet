@@ -3,11 +3,17 @@ import widgets/shortcuts { Command }
 import widgets/toasts
 import widgets/tooltips
 import ./controls { Tool }
+import ./life/troop
 import ./panels/board { News, Rates }
 import ./panels/card { Card }
 import ./panels/toolbar { Toolbar }
+import ./rules/ledger { Ledger }
 import ./session
 import ./stage { Stage }
+
+// Whatever is added to the page, fruit is only paid or eaten in a monkey's own turn.
+claim never uses Ledger.exchange except [troop.step]
+claim never uses Ledger.eat except [troop.step]
 
 type Shortcut = choose(Tool) | pause | faster
 

@@ -1,6 +1,7 @@
 // What each visitor does in one tick.
 import shading { Vec2, clamp, saturate, vec2 }
 import ../rules/kinds { Kind }
+import ../rules/ledger { keeps_owners, returns_no_loot }
 import ./market
 import ./ransom
 import ./strays
@@ -21,6 +22,10 @@ const forgetting_ticks = 30 * ticks_per_second
 const last_stretch: F32 = 12
 
 pub fn step(edit world: World, id: Size) {
+  claim keeps_owners(old world.ledger, world.ledger)
+  claim returns_no_loot(old world.ledger, world.ledger)
+  claim identical(world.monkeys, old world.monkeys)
+
   world.visitors[id].wait -= tick
   world.visitors[id].jumpy_for -= tick
   if world.ticker.is_due(forgetting_ticks, offset: id * 31) { world.visitors[id].wariness.fade() }

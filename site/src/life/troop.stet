@@ -2,7 +2,8 @@
 import math { pi }
 import random { Rng }
 import shading { Vec2, direction, mix, vec2 }
-import ../rules/ledger { Purse }
+import ../rules/ledger { Purse, keeps_owners }
+import ./dealings
 import ./monkey { leap_seconds, lifespan }
 import ./ransom
 import ./strays
@@ -21,6 +22,10 @@ const plenty = 30
 pub fn hoard_of(gang: Gang) -> Purse { :hoard(Int(gang)) }
 
 pub fn step(edit world: World, id: Size) {
+  claim keeps_owners(old world.ledger, world.ledger)
+  claim dealings.is_paid_for_what_it_returns(old world, world, id)
+  claim dealings.sees_its_haggle_through(old world, world, id)
+
   world.monkeys[id].pass_time()
   match world.monkeys[id].task {
     :resting | :eating => rest(edit world, id)

@@ -2,7 +2,7 @@
 import random { Rng }
 import shading { Vec2 }
 import ../rules/kinds { Kind }
-import ../rules/ledger { Ledger }
+import ../rules/ledger { Ledger, keeps_owners }
 import ./crowd
 import ./events { Event, Happening }
 import ./lawn { Lawn }
@@ -58,6 +58,8 @@ fn World.settle(edit self, gang: Gang) {
 }
 
 pub fn World.step(edit self) {
+  claim keeps_owners(old @ledger, @ledger)
+
   @ticker.ticks += 1
   for edit happening in @happenings { happening.age += tick }
   @happenings.retain(happening => happening.age < events.lifetime)

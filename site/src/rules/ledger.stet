@@ -50,7 +50,7 @@ pub spec fn returns_no_loot(before: Ledger, after: Ledger) -> Bool {
 }
 
 // Nothing changed hands, except perhaps `item`.
-spec fn moves_only(before: Ledger, after: Ledger, item: Size) -> Bool {
+pub spec fn moves_only(before: Ledger, after: Ledger, item: Size) -> Bool {
   before.belongings.size == after.belongings.size and every other in 0..before.belongings.size {
     other == item or after.belongings[other] == before.belongings[other]
   }
@@ -154,7 +154,7 @@ pub spec fn keeps_fruit(before: Ledger, after: Ledger) -> Bool {
 }
 
 // Exactly `count` fruits went from one purse to the other, and no other fruit moved.
-spec fn pays(before: Ledger, after: Ledger, from: Purse, to: Purse, count: Int) -> Bool {
+pub spec fn pays(before: Ledger, after: Ledger, from: Purse, to: Purse, count: Int) -> Bool {
   after.delivered == before.delivered and every purse: Purse {
     after.fruit_in(purse)
       == before.fruit_in(purse)
