@@ -8,12 +8,14 @@ import ./panels/board { News, Rates }
 import ./panels/card { Card }
 import ./panels/toolbar { Toolbar }
 import ./rules/ledger { Ledger }
+import ./rules/prices { Memory }
 import ./session
 import ./stage { Stage }
 
-// Whatever is added to the page, fruit is only paid or eaten in a monkey's own turn.
+// Whatever is added to the page, only a monkey's own turn pays, eats or learns a price.
 claim never uses Ledger.exchange except [troop.step]
 claim never uses Ledger.eat except [troop.step]
+claim never uses Memory.remember except [troop.step]
 
 type Shortcut = choose(Tool) | pause | faster
 

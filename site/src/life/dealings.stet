@@ -1,7 +1,12 @@
 // What troop.step claims of a monkey's turn. Each rule compares the world before and after it, and
 // none of this is ever run.
-import ../rules/ledger { moves_only, pays, returns_no_loot }
+import ../rules/haggle { Budget, Demand, Haggle }
+import ../rules/kinds { Kind }
+import ../rules/ledger { Trade, moves_only, pays, returns_no_loot }
+import ../rules/prices { Memory, offers_to_refuse }
+import ./monkey { Monkey }
 import ./ransom { Talks }
+import ./terrace { distance }
 import ./world { World }
 
 // The haggle that this turn closed by a sale, if any.
@@ -28,6 +33,19 @@ pub spec fn is_paid_for_what_it_returns(before: World, after: World, id: Size) -
     and pays(before.ledger, after.ledger, :visitor(owner), :monkey(id), last_offer(talks))
 }
 
+// A haggle opens on the monkey's own memory and hunger, and on what the owner has and would pay.
+pub spec fn opens_on_its_own_terms(before: World, after: World, id: Size) -> Bool {
+  if before.monkeys[id].task is :haggling(_) { return true }
+  :haggling(talks) = after.monkeys[id].task else return true
+  thing = before.ledger.belongings[talks.item]
+  (owner, hunger) = (before.visitors[thing.owner], after.monkeys[id].hunger())
+  asking = before.monkeys[id].memory.asking_price(thing.kind, hunger)
+  limit = min(owner.worth_of(thing.kind), before.ledger.fruit_in(:visitor(thing.owner)))
+  talks.demand == Demand { asking, refusals: offers_to_refuse(asking, hunger) }
+    and talks.haggle == Haggle(talks.demand, Budget { limit, patience: owner.patience })
+    and talks.turn == 0
+}
+
 // A haggle is never broken off before its last offer, and a deal is never gone back on.
 pub spec fn sees_its_haggle_through(before: World, after: World, id: Size) -> Bool {
   :haggling(was) = before.monkeys[id].task else return true
@@ -38,4 +56,45 @@ pub spec fn sees_its_haggle_through(before: World, after: World, id: Size) -> Bo
     :bringing_fruit => was.turn == was.haggle.offers.size - 1 and was.haggle.is_deal
     else => was.turn == was.haggle.offers.size - 1 and not was.haggle.is_deal
   }
+}
+
+// A sale is learned by the seller and by each youngster in sight, once. Nothing else changes a
+// memory, except that a baby starts with none.
+pub spec fn teaches_just_who_saw(before: World, after: World, id: Size) -> Bool {
+  after.monkeys.size == before.monkeys.size and every other in 0..before.monkeys.size {
+    spec was = before.monkeys[other]
+    spec now = after.monkeys[other]
+    if sale(before, after, id) is some(talks) and (other == id or sees(was, before.monkeys[id])) {
+      learns(was.memory, now.memory, before.ledger.belongings[talks.item].kind, last_offer(talks))
+    } else if other == id and was.task == :retiring and now.task != :retiring {
+      every kind: Kind { now.memory.recall(kind).is_empty() }
+    } else {
+      identical(now.memory, was.memory)
+    }
+  }
+}
+
+// The part of that which falls to youth.show_trade.
+pub spec fn learns_if_watching(
+  before: [Monkey],
+  after: [Monkey],
+  id: Size,
+  seller: Size,
+  trade: Trade,
+) -> Bool {
+  if id != seller and sees(before[id], before[seller]) {
+    learns(before[id].memory, after[id].memory, trade.kind, trade.price)
+  } else {
+    identical(after[id].memory, before[id].memory)
+  }
+}
+
+spec fn sees(onlooker: Monkey, seller: Monkey) -> Bool {
+  onlooker.age < 220 and not (distance(onlooker.body.at, seller.body.at) > 13)
+}
+
+spec fn learns(before: Memory, after: Memory, kind: Kind, price: Int) -> Bool {
+  seen = before.recall(kind)
+  after.recall(kind) == seen[max(seen.size - 2, 0)..] + [price]
+    and every other: Kind { other == kind or after.recall(other) == before.recall(other) }
 }

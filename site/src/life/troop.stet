@@ -24,7 +24,9 @@ pub fn hoard_of(gang: Gang) -> Purse { :hoard(Int(gang)) }
 pub fn step(edit world: World, id: Size) {
   claim keeps_owners(old world.ledger, world.ledger)
   claim dealings.is_paid_for_what_it_returns(old world, world, id)
+  claim dealings.opens_on_its_own_terms(old world, world, id)
   claim dealings.sees_its_haggle_through(old world, world, id)
+  claim dealings.teaches_just_who_saw(old world, world, id)
 
   world.monkeys[id].pass_time()
   match world.monkeys[id].task {

@@ -2,6 +2,7 @@
 // trades that it sees, so a gang's prices outlive the monkeys who found them.
 import shading { vec2 }
 import ../rules/ledger { Trade }
+import ./dealings
 import ./monkey { Monkey, leap_seconds }
 import ./ransom
 import ./terrace { distance }
@@ -36,12 +37,22 @@ pub fn watch(edit world: World, id: Size, teacher: Size) {
 
 // Any youngster who's close enough learns from a trade, even one of another gang.
 pub fn show_trade(edit world: World, elder: Size, trade: Trade) {
+  spec were = old world.monkeys
+
+  claim world.monkeys.size == were.size and every id in 0..were.size {
+    dealings.learns_if_watching(were, world.monkeys, id, elder, trade)
+  }
+
   scene = world.monkeys[elder].body.at
   for id in 0..world.monkeys.size {
-    if not world.monkeys[id].is_young() or distance(world.monkeys[id].body.at, scene) > sight {
-      continue
+    invariant every done in 0..id {
+      dealings.learns_if_watching(were, world.monkeys, done, elder, trade)
     }
 
+    invariant every later in id..were.size { identical(world.monkeys[later], were[later]) }
+
+    if id == elder or not world.monkeys[id].is_young() { continue }
+    if distance(world.monkeys[id].body.at, scene) > sight { continue }
     world.monkeys[id].memory.remember(trade)
     world.announce(:watched(id, trade.price), world.monkeys[id].body.at)
   }
