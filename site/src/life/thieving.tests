@@ -18,6 +18,30 @@ test "a monkey goes for what has fetched most" {
   expect pick_target(edit world, 0) and world.monkeys[0].task == :stalking(1)
 }
 
+test "it goes by what it remembers, and not by what a thing is really worth" (seed: u16) {
+  var world = empty_terrace()
+  world.rng = random.new(seed)
+  world.monkeys[0].memory.remember(trade_of(:balloon, 9))
+  world.monkeys[0].memory.remember(trade_of(:crown, 3))
+  stand(edit world, 0, vec2(60, 40), :balloon)
+  stand(edit world, 1, vec2(60, 40), :crown)
+  expect pick_target(edit world, 0) and world.monkeys[0].task == :stalking(0)
+}
+
+test "it tries a novelty before a cheap hat, and a near hat before a far one" (seed: u16) {
+  var world = empty_terrace()
+  world.rng = random.new(seed)
+  world.monkeys[0].memory.remember(trade_of(:hat, 3))
+  world.monkeys[0].body.at = vec2(30, 40)
+  stand(edit world, 0, vec2(85, 40), :hat)
+  near = stand(edit world, 1, vec2(32, 40), :hat)
+  expect pick_target(edit world, 0) and world.monkeys[0].task == :stalking(near)
+
+  world.monkeys[0].begin(:resting)
+  novelty = stand(edit world, 2, vec2(32, 40), :balloon)
+  expect pick_target(edit world, 0) and world.monkeys[0].task == :stalking(novelty)
+}
+
 test "it settles for the hat once the camera is held tightly" {
   var world = hat_and_camera()
   world.visitors[1].wariness.learn(:camera, :was_robbed)
