@@ -28,31 +28,78 @@ the wind brings it down. The world starts the same way on each visit, and nothin
 
 ## The rules
 
-These are **proved** of the modules in site/src/rules, for every input.
+### Proved
 
-- **Every belonging keeps its rightful owner.** Nothing that the ledger does removes a belonging or
-  changes its owner, and no visitor ever holds another's.
+These hold for every input. Each is proved of a module in site/src/rules, and then, where it says
+so, of the world's own code in site/src/life. A *turn* is what one visitor or monkey does in a tick,
+and a *touch* is a clap, a crate or a gift.
+
+- **Every belonging keeps its rightful owner.** No tick or touch removes a belonging or changes its
+  owner, and no visitor ever holds another's.
+- **A belonging only goes round one way.** Apart from an exchange, a monkey gets it only from its
+  owner, a tree from a monkey, the ground from a monkey or a tree, and its owner from the ground.
 - **An exchange moves the object and the fruit together.** The belonging goes to its owner and
   exactly the price goes to the monkey, or nothing changes at all. It goes through whenever that
-  monkey has the thing and the owner can pay. Nothing else moves a belonging straight from a monkey
-  to a visitor.
-- **No fruit is made or lost.** All that was delivered is in some purse, or has been eaten.
+  monkey has the thing and the owner can pay. No turn or touch takes loot from a monkey or a tree to
+  a visitor, except the turn that ends a haggle in a deal, and then the last offer is what's paid.
+- **No fruit is made or lost.** All that was delivered is in some purse, or has been eaten, and it's
+  only eaten in a monkey's turn. A clap or a gift moves no fruit, and a crate only adds to the
+  stalls.
 - **A price depends only on remembered trades and hunger.** It's the mean of the last three ransoms
-  for that kind of thing, rounded up, or 1 if there are none. Hunger adds from 2 to -1, and the
-  result is kept from 1 to 12. A hungrier monkey never asks more, or refuses more offers. A memory
-  takes in nothing but Trades, which only an exchange can make.
+  for that kind of thing, rounded up, or 1 if there are none. A monkey that's full, peckish, hungry
+  or starving adds 2, 1, 0 or -1, and the result is kept from 1 to 12. It will refuse half that many
+  offers, rounded down, with one more if it's full or peckish and one fewer if it's starving. So a
+  hungrier monkey never asks more, or refuses more. A monkey's turn opens a haggle on no other
+  terms.
+- **A monkey remembers just the trades that it made or watched.** A sale is learned, once, by the
+  seller and by each youngster of any gang who's within 13 units, or about two visitors' heights. A
+  youngster is under 220 seconds old. No other turn or touch changes a memory, except that a baby
+  starts with none.
 - **A haggle keeps to what both sides decided.** The monkey refuses only offers below its price, no
-  more often than it meant to, and takes less only after that. The visitor never offers more than
-  their limit, or walks away from a price that's within it.
-- **A visitor holds tightly what worries them most,** and being robbed once is enough to start.
+  more often than it meant to, and takes less only after that. The visitor's limit is what the thing
+  is worth to them, or the fruit that they have if that's less. They open at half of it and go up by
+  one, never offer more, never walk away from a price that's within it, and leave only when out of
+  patience. A monkey's turn never changes its terms, skips an offer or goes back on a deal.
+- **Worry decides what's held tightly.** Seeing a theft adds 1 to the worry about that kind of
+  thing, being robbed adds 3, and a ransom adds its price, up to 20. Forgetting takes 1 off each. Of
+  what a visitor carries, the rule picks what worries them most, if that's at least 3.
 
-These are **only tested**.
+The proofs stop in these places.
 
-- That the world uses those rules rightly: the price that's paid is the last offer, and a monkey is
-  given just the trades that it made or watched. A referee in life/world.tests checks both after
-  every tick of twenty minutes' play with random touches.
-- That prices settle near what things are worth, that monkeys pick promising targets, that paths
-  bend around a successful gang, and that nobody gets stuck.
+- They're about calls that return. That the world never panics is only tested. Two things are
+  checked at run time, and would stop the world: that an owner can pay what they offered, and that
+  what they've gone to pick up is still there.
+- Only the rule about owners is proved of a whole tick. That `World.step` gives everyone their turn,
+  and that the rest of it leaves haggles and memories alone, is only tested. So is the page's loop,
+  though the compiler checks that it never calls for an exchange, a meal or a lesson in prices.
+- They take a monkey's hunger, everyone's age and position, and what a thing is worth to its owner
+  as they find them.
+- The rule about worry is proved only in site/src/rules. Who gets which lesson, when they forget,
+  and that they hold what the rule picks, are only tested.
+
+### Only tested
+
+A referee, in life/referee, watches an hour's play in five runs: left alone, with random touches,
+and with claps at monkeys in every pose. It keeps its own records, and after each tick or touch it
+checks the rules about owners, exchanges, prices and memories again from outside, along with these.
+
+- **Fruit goes only from a stall to a pocket, a monkey, its own gang's hoard and a mouth.** Every
+  purse is accounted for. A monkey that's clapped at keeps its winnings, and takes them home.
+- **A touch does only its own job.** A clap scatters the monkeys within 19 units and brings down the
+  loot there. A crate is 12 fruits, for the nearest stall, which holds 36.
+- **Only elders steal,** by a leap from close by.
+- **A theft worries its victim and those within 12 units,** and a ransom worries whoever paid it.
+  They change their grip within half a second.
+- **Nobody gets stuck,** even in a loop of errands. In those runs, each visitor reaches their next
+  stop within four minutes and gets home within 500 seconds, each monkey gets back to its tree
+  within 90 seconds and retires in time, and each belonging is back with its owner within four
+  minutes. Thefts are random, so these are limits for the tests and not promises.
+
+Other tests cover the rest.
+
+- Every visitor forgets a point of each worry every 30 seconds, and so in time lets go.
+- Prices settle near what things are worth. Monkeys pick targets by remembered price, grip and
+  distance, and try novelties. Paths bend around a successful gang.
 - The tools, the panels and the picture. The page's tests run the shaders on a software GPU, and
   look in the picture for visitors, monkeys, loot, tags, fruit, paths, territories and lamplight.
   Poses and animations are only partly checked, by where their shapes are. Nobody has listened to
@@ -63,11 +110,12 @@ These are **only tested**.
 It's all in site/src.
 
 - rules/ has the ledger, prices, haggling and wariness, in whole numbers.
-- life/ moves the world, sixty ticks to the second. Start with world.stet.
+- life/ moves the world, sixty ticks to the second. Start with world.stet. dealings.stet says what's
+  proved of a monkey's turn.
 - picture/ draws it. There are no images: each figure is a few simple shapes, which one shader cuts
   out and another lays on the ground as shadows. Start with scene.stet.
 - panels/ has the toolbar, the news, the rates and the card, and session.stet joins it all together.
 
-The page uses Stet's look, icons, data table, gestures, shortcuts, toasts and tooltips. It leaves out
-extra/zoomable, which scales markup, since the camera has to redraw the canvas sharply at any zoom.
-The card isn't a widgets/dialog, because the terrace has to stay usable while it's open.
+The page uses Stet's look, icons, data table, gestures, shortcuts, toasts and tooltips. It leaves
+out extra/zoomable, which scales markup, since the camera has to redraw the canvas sharply at any
+zoom. The card isn't a widgets/dialog, because the terrace has to stay usable while it's open.
