@@ -66,12 +66,14 @@ and a *touch* is a clap, a crate or a gift.
 
 The proofs stop in these places.
 
-- They're about calls that return. That the world never panics is only tested. Two things are
-  checked at run time, and would stop the world: that an owner can pay what they offered, and that
-  what they've gone to pick up is still there.
+- They're about calls that return. That the world never panics is only tested. Some things are
+  checked at run time, and a failure would stop the world: indexes, that an owner comes to a haggle
+  with some fruit and can pay what they offered, and that what they've gone to pick up is still
+  there.
 - Only the rule about owners is proved of a whole tick. That `World.step` gives everyone their turn,
   and that the rest of it leaves haggles and memories alone, is only tested. So is the page's loop,
-  though the compiler checks that it never calls for an exchange, a meal or a lesson in prices.
+  though the compiler checks that nothing but a monkey's turn calls for an exchange, a meal or a
+  lesson in prices.
 - They take a monkey's hunger, everyone's age and position, and what a thing is worth to its owner
   as they find them.
 - The rule about worry is proved only in site/src/rules. Who gets which lesson, when they forget,
