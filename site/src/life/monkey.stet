@@ -1,6 +1,8 @@
 // One monkey.
 import shading { Vec2, saturate }
-import ../rules/prices { Hunger, Memory }
+import ../rules/haggle { Demand }
+import ../rules/kinds { Kind }
+import ../rules/prices { Hunger, Memory, offers_to_refuse }
 import ./ransom { Talks }
 import ./terrace { Gang }
 import ./ticker { tick }
@@ -98,4 +100,10 @@ pub fn Monkey.hunger(self) -> Hunger {
   } else {
     :starving
   }
+}
+
+// The terms that it would open a haggle with now.
+pub fn Monkey.demand_for(self, kind: Kind) -> Demand {
+  asking = @memory.asking_price(kind, @hunger())
+  Demand { asking, refusals: offers_to_refuse(asking, @hunger()) }
 }

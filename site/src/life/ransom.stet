@@ -3,7 +3,6 @@
 import shading { vec2 }
 import ../rules/haggle { Budget, Demand, Haggle }
 import ../rules/kinds { Price }
-import ../rules/prices
 import ./crowd
 import ./market
 import ./monkey { Monkey }
@@ -22,6 +21,7 @@ const gap: F32 = 5.5
 pub data Talks { item: Size, demand: Demand, haggle: Haggle, turn: Size = 0 }
 
 pub fn Talks.offer(self) -> Price { @haggle.offers[@turn] }
+pub fn Talks.refusals_left(self) -> Int { @demand.refusals_left(@turn, @offer()) }
 
 // ## The owner's side
 
@@ -90,8 +90,7 @@ fn open_talks(edit world: World, id: Size, item: Size) {
   budget = Budget { limit, patience: world.visitors[owner].patience }
 
   edit monkey = world.monkeys[id]
-  asking = monkey.memory.asking_price(kind, monkey.hunger())
-  demand = Demand { asking, refusals: prices.offers_to_refuse(asking, monkey.hunger()) }
+  demand = monkey.demand_for(kind)
   monkey.begin(
     :haggling(Talks { item, demand, haggle: Haggle(demand, budget) }),
     seconds_per_offer * 1.5,

@@ -60,10 +60,7 @@ fn of_monkey(world: World, id: Size) -> Portrait {
     doing: task_text(monkey.task, world),
     facts: known.map(kind => {
       seen = monkey.memory.recall(kind).map(price => "{price}").join(", ")
-      Fact {
-        kind,
-        text: "remembers {seen}, so would ask {monkey.memory.asking_price(kind, monkey.hunger())}",
-      }
+      Fact { kind, text: "remembers {seen}, so would ask {monkey.demand_for(kind).asking}" }
     }),
   }
 }
@@ -75,7 +72,11 @@ fn task_text(task: Task, world: World) -> Text {
     :stalking(item) | :pouncing(item) => "Going after {describe(world, item)}."
     :fleeing(item) => "Running off with {describe(world, item)}."
     :waiting(item) => "Waiting for an offer for {describe(world, item)}."
-    :haggling(talks) => "Asks {talks.demand.asking}, is offered {talks.offer()}, and will refuse {talks.demand.refusals - talks.turn} more."
+    :haggling(talks) => {
+      left = talks.refusals_left()
+      answer = if left == 0 { "take it" } else { "refuse up to {left} more" }
+      "Asks {talks.demand.asking}, is offered {talks.offer()}, and will {answer}."
+    }
     :bringing_fruit => "Going home."
     :hanging_up(item) => "Hanging up {describe(world, item)}."
     :watching(elder) => "Watching {name_of(world, elder)} trade."

@@ -25,16 +25,17 @@ pub fn all(world: World, time: F32) -> List<Sketch> {
 
     anchor = anchor_of(monkey, world.kind_of(item))
     if monkey.task is :haggling(talks) {
-      refusals_left = talks.demand.refusals - talks.turn
-      sketches.push(price_tag(monkey, anchor, talks.demand.asking, talks.offer(), refusals_left))
+      sketches.push(
+        price_tag(monkey, anchor, talks.demand.asking, talks.offer(), talks.refusals_left())
+      )
     } else {
       sketches.push(thread(owner.body.at, monkey.body.at, time))
       sketches.push(exclamation(owner.body.at, time))
     }
 
     if monkey.task is :waiting(_) {
-      asking = monkey.memory.asking_price(world.kind_of(item), monkey.hunger())
-      sketches.push(price_tag(monkey, anchor, asking, 0, 0))
+      demand = monkey.demand_for(world.kind_of(item))
+      sketches.push(price_tag(monkey, anchor, demand.asking, 0, demand.refusals))
     }
   }
 
@@ -54,7 +55,7 @@ pub fn slot_at(index: Int, slots: Int) -> Vec2 {
 }
 
 // It has a banana for each fruit that's asked, and those that are on offer are lit. The dots under
-// them count the offers that the monkey will still refuse.
+// them count the most offers that the monkey will still refuse.
 fn price_tag(
   monkey: Monkey,
   anchor: Vec2,

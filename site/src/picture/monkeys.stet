@@ -73,8 +73,8 @@ fn pose_of(monkey: Monkey, time: F32) -> Pose {
       vec2(1.2, 0.5).mix(vec2(-0.9, 3.4 + sin(time * 16) * 0.2), saturate(sin(time * 0.7) * 9 - 8))
   }
 
-  // It shakes its head at each offer.
-  shake = if monkey.task is :haggling(_) {
+  // It shakes its head at each offer that it refuses.
+  shake = if monkey.task is :haggling(talks) and talks.refusals_left() > 0 {
     sin(time * 18) * saturate(0.6 - monkey.wait) * 0.5
   } else {
     0

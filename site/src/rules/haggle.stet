@@ -5,6 +5,11 @@ import ./kinds { Price }
 // The monkey settles `asking` and `refusals` before it hears any offer.
 pub data Demand { asking: Price, refusals: Size }
 
+// The most offers that it will still refuse, counting the one that it hears at this turn.
+pub fn Demand.refusals_left(self, turn: Size, offer: Price) -> Int {
+  if offer >= @asking { 0 } else { @refusals - turn }
+}
+
 pub type Patience = Int where 0 <= it <= 4
 pub data Budget { limit: Price, patience: Patience }
 
@@ -24,6 +29,10 @@ pub fn Haggle.new(demand: Demand, budget: Budget) -> Haggle {
   claim if result.is_deal {
     offers[refused] >= demand.asking or refused == demand.refusals
   }
+
+  // The count that's shown to the viewer is 0 just for the offer that's taken.
+  claim every turn in 0..refused { demand.refusals_left(turn, offers[turn]) > 0 }
+  claim if result.is_deal { demand.refusals_left(refused, offers[refused]) == 0 }
 
   // Nobody offers more than they can spare, or walks away from a price that they can meet.
   claim every offer in offers { offer <= budget.limit }
