@@ -33,6 +33,16 @@ fn red_dots(world: World) -> Int {
   signs_in(world).count(shape => shape.color.rgb() == bubbles.alarm and shape.half.x < 1)
 }
 
+fn bananas_on_the_tag(world: World) -> Int {
+  shapes = signs_in(world)
+  tag = shapes.first_where(shape => shape.form is :slab(_) and shape.color.rgb() == bubbles.paper)
+    else panic("a thief has a tag")
+  shapes.count(shape => {
+    offset = (shape.center - tag.center).abs()
+    shape.form == :crescent and offset.x < tag.half.x and offset.y < tag.half.y
+  })
+}
+
 fn card_text(world: World) -> Text {
   Subject.monkey(world.monkeys[0].number).portrait(world)?.doing else panic("it hasn't retired")
 }
@@ -74,9 +84,18 @@ test "a waiting thief's tag shows the terms that it opens with" (
   var world = meeting_over(kind, pocket)
   if remembered is some(price) { world.monkeys[0].memory.remember(trade_of(kind, price)) }
   world.monkeys[0].appetite = 0.05 + F32(Int(hunger)) * 0.3
-  (bananas, dots) = (signs_in(world).count(shape => shape.form == :crescent), red_dots(world))
+  (bananas, dots) = (bananas_on_the_tag(world), red_dots(world))
 
   world.step()
   :haggling(talks) = world.monkeys[0].task else panic("its owner was there")
   expect Demand { asking: bananas, refusals: dots } == talks.demand
+}
+
+test "a monkey that asks three for a crown is still seen to ask three when it's offered six" {
+  var world = meeting_over(:crown, 11)
+  (world.monkeys[0].appetite, world.visitors[0].attachment) = (0, 0)
+  expect bananas_on_the_tag(world) == 3
+  world.step()
+  expect world.monkeys[0].task is :haggling(talks) and talks.offer() == 6
+  expect bananas_on_the_tag(world) == 3
 }
