@@ -7,6 +7,7 @@ import ./life/world { World }
 import ./panels/portrait { Subject }
 import ./picture/belongings { Load }
 import ./picture/bubbles
+import ./picture/fruit
 import ./picture/monkeys
 import ./picture/shape { Shape }
 import ./rules/haggle { Budget, Demand, Haggle }
@@ -43,6 +44,10 @@ fn bananas_on_the_tag(world: World) -> Int {
   })
 }
 
+fn yellow_bananas(world: World) -> Int {
+  signs_in(world).count(shape => shape.form == :crescent and shape.color.rgb() == fruit.yellow)
+}
+
 fn card_text(world: World) -> Text {
   Subject.monkey(world.monkeys[0].number).portrait(world)?.doing else panic("it hasn't retired")
 }
@@ -56,7 +61,7 @@ fn shakes_its_head(world: World) -> Bool {
   monkeys.sketch_of(thief, 0, Load { things: [], fruit: 0 }, 0.1) != listening
 }
 
-test "a thief is shown refusing just the offers that it refuses" (
+test "a thief's signs show its price, each offer, and just the refusals that it makes" (
   asking: Price,
   hunger: Hunger,
   budget: Budget,
@@ -69,6 +74,7 @@ test "a thief is shown refusing just the offers that it refuses" (
     is_taken = haggle.is_deal and turn == haggle.offers.size - 1
     left = if is_taken { 0 } else { demand.refusals - turn }
     answer = if is_taken { "take it" } else { "refuse up to {left} more" }
+    expect (bananas_on_the_tag(world), yellow_bananas(world)) == (asking, offer)
     expect red_dots(world) == left
     expect card_text(world) == "Asks {asking}, is offered {offer}, and will {answer}."
     expect shakes_its_head(world) == not is_taken
