@@ -22,9 +22,10 @@ Choose a tool, by its button or the keys 1 to 9, and tap the terrace.
 
 Drag to pan, and scroll or pinch to zoom. P pauses, and F runs four times as fast.
 
-A thief's tag has a banana for each fruit that it asks. The yellow ones are on offer, and the red
-dots are the most offers that it will still refuse. What isn't ransomed is hung in the gang's tree, until
-the wind brings it down. The world starts the same way on each visit, and nothing is saved.
+A thief's tag has a banana for each fruit that it asks. The yellow ones are on offer, with any
+extra on top, and the red dots are the most offers that it will still refuse. What isn't ransomed is
+hung in the gang's tree, until the wind brings it down. The world starts the same way on each visit,
+and nothing is saved.
 
 ## The rules
 

@@ -97,11 +97,11 @@ test "a waiting thief's tag shows the terms that it opens with" (
   expect Demand { asking: bananas, refusals: dots } == talks.demand
 }
 
-test "a monkey that asks three for a crown is still seen to ask three when it's offered six" {
+test "a monkey that asks three for a crown is seen to ask three, and to take the six it's offered" {
   var world = meeting_over(:crown, 11)
   (world.monkeys[0].appetite, world.visitors[0].attachment) = (0, 0)
-  expect bananas_on_the_tag(world) == 3
+  expect (bananas_on_the_tag(world), yellow_bananas(world), red_dots(world)) == (3, 0, 2)
   world.step()
-  expect world.monkeys[0].task is :haggling(talks) and talks.offer() == 6
-  expect bananas_on_the_tag(world) == 3
+  expect (bananas_on_the_tag(world), yellow_bananas(world), red_dots(world)) == (3, 6, 0)
+  expect card_text(world) == "Asks 3, is offered 6, and will take it."
 }

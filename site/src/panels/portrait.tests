@@ -1,5 +1,4 @@
-import ../life/market
-import ../life/staging { after_theft_of, empty_terrace, run_until, stand }
+import ../life/staging { after_theft_of, empty_terrace, stand }
 import ../rules/helpers { trade_of }
 
 test "a tap picks whoever is nearest, and nobody if it's far from them all" {
@@ -31,12 +30,4 @@ test "the portraits of a thief and of its victim" {
   }
 
   expect Subject.monkey(99).portrait(world) is none
-}
-
-test "the card of a thief that's offered enough says that it will take it" {
-  var world = after_theft_of(:crown)
-  (world.monkeys[0].appetite, world.visitors[0].attachment) = (0, 0)
-  market.stock(edit world.ledger, :north_stall, 12)
-  run_until(edit world, 40, now => now.monkeys[0].task is :haggling(_))
-  expect of_monkey(world, 0).doing == "Asks 3, is offered 6, and will take it."
 }

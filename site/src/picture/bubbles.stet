@@ -63,8 +63,7 @@ fn price_tag(
   offered: Int,
   refusals_left: Int,
 ) -> Sketch {
-  slots = max(asking, offered)
-  grid = vec2(F32(min(slots, slots_in_a_row)), F32(slots.ceil_div(slots_in_a_row))) * slot
+  grid = vec2(F32(min(asking, slots_in_a_row)), F32(asking.ceil_div(slots_in_a_row))) * slot
   (center, half) = (vec2(0, 8.7 + grid.y / 2), grid / 2 + vec2(0.8, 0.7))
   color = plants.color_of(monkey.gang)
 
@@ -72,8 +71,14 @@ fn price_tag(
   sketch.slab(vec2(0, 7.2), vec2(0.9, 0.9), color, taper: 6)
   sketch.slab(center, half + 0.25, color)
   sketch.slab(center, half, paper)
-  for index in 0..slots {
-    add_slot(edit sketch, slot_at(index, slots), index < offered)
+  for index in 0..asking {
+    add_slot(edit sketch, slot_at(index, asking), index < offered)
+  }
+
+  // Whatever is offered beyond the price sits on top of the tag.
+  extra = offered - asking
+  for index in 0..extra {
+    add_slot(edit sketch, slot_at(index, extra) + vec2(0, grid.y + 1), true)
   }
 
   sketch.finish = :glowing
