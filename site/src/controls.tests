@@ -1,8 +1,8 @@
 import shading { Vec2, vec2, white }
-import test_tabs { css, open_tab, wait }
+import test_tabs { BrowserTab, css, open_tab, wait }
 import ./helpers {
-  color_at, count_in, is_blue, is_in_plain_view, is_yellow, open_terrace, shows, skip, skip_until,
-  tap_at,
+  color_at, count_in, is_blue, is_in_plain_view, is_yellow, open_terrace, pixel_of, shows, skip,
+  skip_until, tap_at,
 }
 import ./life/market
 import ./life/names
@@ -98,4 +98,23 @@ test "a crown that's handed out lands on a visitor's head" {
   crown = world.visitors[owner].body.at - vec2(0, 7.4) * Looks(owner).height
   expect count_in(tab, crown, 0.8, is_yellow) > 5
   expect tab.texts(css("tbody tr")).has("Crown ? ? ? 0 of 1")
+}
+
+fn crowns_handed_out(tab: BrowserTab) -> Int {
+  wait(35ms)
+  row = tab.texts(css("tbody tr")).last() else panic("the crown has the last row")
+  row.cut_last(' ').1?.to_int() else panic("a row ends with how many there are")
+}
+
+test "a right click doesn't use the tool" {
+  set_time_limit(3m)
+  (tab, at) = (open_tab("/"), vec2(82, 8))
+  tab.resize(1120, 700)
+  tab.click("Crown")
+  tap_at(tab, at)
+  expect crowns_handed_out(tab) == 1
+  (x, y) = pixel_of(at)
+  tab.point_at(css("canvas"), x, y)
+  tab.right_click(css("canvas"))
+  expect crowns_handed_out(tab) == 1
 }

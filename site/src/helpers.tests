@@ -18,7 +18,7 @@ pub fn open_terrace() -> BrowserTab {
 }
 
 // The pixel of the canvas that shows a point of the world.
-fn pixel_of(at: Vec2) -> (F64, F64) {
+pub fn pixel_of(at: Vec2) -> (F64, F64) {
   view = Camera().view_in(window)
   pixel = (at - view.top_left) / view.size * window
   (F64(pixel.x), F64(pixel.y))
