@@ -106,15 +106,47 @@ fn crowns_handed_out(tab: BrowserTab) -> Int {
   row.cut_last(' ').1?.to_int() else panic("a row ends with how many there are")
 }
 
-test "a right click doesn't use the tool" {
+type Gesture = click | touch | right_click | drag | pinch | interrupted_touch | wheel
+
+fn Gesture.make(self, tab: BrowserTab, at: Vec2) {
+  (canvas, (x, y)) = (css("canvas"), pixel_of(at))
+  tab.point_at(canvas, x, y)
+  match self {
+    :click => tap_at(tab, at)
+    :touch => {
+      tab.finger_down(canvas, x, y)
+      tab.finger_up()
+    }
+    :right_click => tab.right_click(canvas)
+    :drag => {
+      tab.pointer_down()
+      for dx in [30.0, 0.0] { tab.point_at(canvas, x + dx, y) }
+      tab.pointer_up()
+    }
+    :pinch => {
+      for finger in 1..=2 {
+        tab.finger_down(canvas, x + F64(finger) * 20.0, y, finger: finger)
+      }
+
+      for finger in 1..=2 { tab.finger_up(finger: finger) }
+    }
+    :interrupted_touch => {
+      tab.finger_down(canvas, x, y)
+      tab.cancel_touch()
+    }
+    :wheel => tab.scroll_by(canvas, 0.0, 100.0)
+  }
+}
+
+test "a click or a touch uses the tool once, and no other gesture uses it" {
   set_time_limit(3m)
-  (tab, at) = (open_tab("/"), vec2(82, 8))
+  tab = open_tab("/")
   tab.resize(1120, 700)
   tab.click("Crown")
-  tap_at(tab, at)
-  expect crowns_handed_out(tab) == 1
-  (x, y) = pixel_of(at)
-  tab.point_at(css("canvas"), x, y)
-  tab.right_click(css("canvas"))
-  expect crowns_handed_out(tab) == 1
+  for gesture in Gesture.all {
+    before = crowns_handed_out(tab)
+    gesture.make(tab, vec2(82, 8))
+    uses = crowns_handed_out(tab) - before
+    expect (gesture, uses) == (gesture, if gesture is :click | :touch { 1 } else { 0 })
+  }
 }
