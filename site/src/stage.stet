@@ -15,7 +15,7 @@ pub view Stage() {
     role="img"
     aria-label="A garden terrace above the sea, where monkeys steal from a crowd and trade for fruit."
     on.mount={await session.play(element)}
-    on.pointerdown={@pointers.press(event)}
+    on.pointerdown={if event.button == 0 { @pointers.press(event) }}
     on.pointermove={
       if @pointers.move(event) is some(motion) { session.move_camera(motion, size_of(event)) }
     }
