@@ -167,6 +167,20 @@ test "a browser without WebGPU is told so" {
   expect open_tab("/").is_visible("This page needs WebGPU.")
 }
 
+test "each shortcut presses its button once, however long it's held" {
+  set_time_limit(3m)
+  tab = open_tab("/")
+  for command in commands {
+    tab.key_down(command.keys)
+    for _ in 0..3 {
+      expect tab.attribute(command.label, "aria-pressed") == "true"
+      tab.key_repeat(command.keys)
+    }
+
+    tab.key_up(command.keys)
+  }
+}
+
 test "on a phone, the panels fit the screen and leave each other alone" {
   set_time_limit(3m)
   tab = open_tab("/")

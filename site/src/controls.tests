@@ -150,12 +150,3 @@ test "a click or a touch uses the tool once, and no other gesture uses it" {
     expect (gesture, uses) == (gesture, if gesture is :click | :touch { 1 } else { 0 })
   }
 }
-
-test "holding P down pauses the world" {
-  set_time_limit(3m)
-  tab = open_tab("/")
-  tab.key_down("p")
-  tab.key_repeat("p")
-  tab.key_up("p")
-  expect tab.attribute("Pause", "aria-pressed") == "true"
-}
