@@ -43,7 +43,9 @@ view Page() {
 
   <main
     class="light"
-    on.keydown={if @listener.press(event, commands) is some(shortcut) { run(shortcut) }}
+    on.keydown={
+      if @listener.press(event, commands) is some(shortcut) and not event.repeat { run(shortcut) }
+    }
   >
     <Stage/>
     if session.has_gpu == false {
