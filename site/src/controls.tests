@@ -150,3 +150,13 @@ test "a click or a touch uses the tool once, and no other gesture uses it" {
     expect (gesture, uses) == (gesture, if gesture is :click | :touch { 1 } else { 0 })
   }
 }
+
+test "a crown can be handed out with the keyboard alone" {
+  set_time_limit(3m)
+  tab = open_tab("/")
+  tab.resize(1120, 700)
+  for key in ["9", "tab"] { tab.press(key) }
+  expect tab.is_focused(css("canvas"))
+  tab.press("enter")
+  expect crowns_handed_out(tab) == 1
+}
