@@ -160,3 +160,62 @@ test "a crown can be handed out with the keyboard alone" {
   tab.press("enter")
   expect crowns_handed_out(tab) == 1
 }
+
+fn paused_tab() -> BrowserTab {
+  tab = open_tab("/")
+  tab.press("p")
+  tab.resize(1120, 700)
+  tab
+}
+
+// The pixel that the keyboard is aiming at.
+fn sight_in(tab: BrowserTab) -> (F64, F64) {
+  wait(35ms)
+  box = tab.bounding_box(css(".sight"))
+  (box.x + box.width / 2.0, box.y + box.height / 2.0)
+}
+
+fn steer_sight(tab: BrowserTab, to: Vec2) {
+  (wanted_x, wanted_y) = pixel_of(to)
+  for _ in 0..60 {
+    (x, y) = sight_in(tab)
+    if (x - wanted_x).abs() > 10.0 {
+      tab.press(if x < wanted_x { "right" } else { "left" })
+    } else if (y - wanted_y).abs() > 10.0 {
+      tab.press(if y < wanted_y { "down" } else { "up" })
+    } else {
+      return
+    }
+  }
+
+  panic("the arrows never got there")
+}
+
+fn results_in(tab: BrowserTab) -> List<Text> { tab.texts(css(".portrait, tbody tr, .toast")) }
+
+test "every tool does the same for the arrows and Enter as for a tap" {
+  set_time_limit(5m)
+  (by_keys, by_mouse) = (paused_tab(), paused_tab())
+  thief = helpers.opening_world().monkeys.first_where(monkey => monkey.task is :waiting(_))
+    else panic("one is waiting")
+  by_keys.press("tab")
+  steer_sight(by_keys, thief.body.at - vec2(0, 2.5))
+  (x, y) = sight_in(by_keys)
+  by_mouse.point_at(css("canvas"), x, y)
+
+  for index in 0..tools.size {
+    before = results_in(by_mouse)
+    for tab in [by_keys, by_mouse] { tab.press("{index + 1}") }
+
+    // A fourth crate is sure to be refused, which shows.
+    for _ in 0..(if tools[index] == :stock { 4 } else { 1 }) {
+      by_keys.press("enter")
+      by_mouse.pointer_down()
+      by_mouse.pointer_up()
+    }
+
+    wait(35ms)
+    expect results_in(by_mouse) != before
+    expect results_in(by_keys) == results_in(by_mouse)
+  }
+}
