@@ -20,7 +20,8 @@ Choose a tool, by its button or the keys 1 to 9, and tap the terrace.
   crown, so you can watch its price being found.
 - **Look** at a monkey or a visitor, to see what they know.
 
-Drag to pan, and scroll or pinch to zoom. P pauses, and F runs four times as fast.
+Drag to pan, and scroll or pinch to zoom. P pauses, and F runs four times as fast. With a keyboard
+alone, Tab to the terrace. The arrows then move a sight, Enter taps there, and + and - zoom.
 
 A thief's tag has a banana for each fruit that it asks. The yellow ones are on offer, with any
 extra on top, and the red dots are the most offers that it will still refuse. What isn't ransomed is

@@ -12,6 +12,13 @@ html, body { margin: 0; height: 100%; overflow: hidden; background: #2c6a44; }
 main { color: var(--ink); font-size: 13px; line-height: 1.35; }
 canvas { position: fixed; inset: 0; width: 100%; height: 100%; touch-action: none; cursor: pointer; }
 
+/* The sight shows that the canvas has the keyboard's focus, so it needs no outline. */
+canvas:focus-visible { outline: none; }
+.sight {
+  position: fixed; z-index: 2; width: 30px; height: 30px; translate: -50% -50%; pointer-events: none;
+  border: 3px solid white; border-radius: 50%; box-shadow: 0 0 0 2px var(--ink), inset 0 0 0 2px var(--ink);
+}
+
 .panel { background: var(--paper); border-radius: 12px; box-shadow: 0 2px 10px rgb(20 30 50 / 0.25); }
 .no-gpu { position: fixed; top: 45%; left: 50%; translate: -50%; padding: 1rem; font-size: 1rem; }
 .toasts { --toasts-inset: auto 1rem 6rem auto; }

@@ -9,6 +9,7 @@ const max_zoom: F32 = 4
 const margin: F32 = 4
 const middle = F32(terrace.width) / 2
 
+// The picture is centered on `center`, as far as its edges allow.
 pub type Camera { center: Vec2 = vec2(middle, 30), zoom: F32 = 1 }
 
 pub fn Camera.new() -> Camera { Camera {} }
@@ -43,4 +44,17 @@ pub fn Camera.follow(edit self, motion: Motion, window: Vec2) {
   held = @point_under(pixel - vec2(F32(motion.dx), F32(motion.dy)), window)
   @zoom = clamp(@zoom * F32(motion.scale), 1, max_zoom)
   @center = held + (vec2(0.5, 0.5) - pixel / window) * widest_view(window) / @zoom
+}
+
+// The pixel that the keyboard aims at. It leaves the middle of the window only at an edge.
+pub fn Camera.sight_in(self, window: Vec2) -> Vec2 {
+  view = @view_in(window)
+  ((@center - view.top_left) / view.size * window).min(window).max(Vec2.zero())
+}
+
+// Moves the sight, or zooms about it. The motion is in the terrace's units, and is finer close up.
+pub fn Camera.steer(edit self, motion: Motion, window: Vec2) {
+  aim = @point_under(@sight_in(window), window)
+  @zoom = clamp(@zoom * F32(motion.scale), 1, max_zoom)
+  @center = aim - vec2(F32(motion.dx), F32(motion.dy)) / @zoom
 }

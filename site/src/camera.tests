@@ -21,3 +21,32 @@ test "a phone can be dragged to either gate, and no farther" {
   camera.follow(Motion { x: 0.0, y: 0.0, dx: -5000.0 }, window)
   expect camera.point_under(window, window).x.is_near(180, 0.01)
 }
+
+type Length = Int where 200 <= it <= 4000
+
+test "the sight can be steered to any spot, in any window, and never leaves the picture" (
+  width: Length,
+  height: Length,
+  x: u8,
+  y: u8,
+  gestures: List<(i8, i8, Bool)>,
+) {
+  (window, goal) = (vec2(F32(width), F32(height)), vec2(F32(x % 177), F32(y % 69)))
+  var camera = Camera()
+  for (dx, dy, is_closer) in gestures {
+    scale = if is_closer { 1.5 } else { 0.8 }
+    camera.follow(Motion { x: 0.0, y: 0.0, dx: F64(dx) * 9.0, dy: F64(dy) * 9.0, scale }, window)
+  }
+
+  for _ in 0..800 {
+    sight = camera.sight_in(window)
+    expect 0 <= sight.x <= window.x and 0 <= sight.y <= window.y
+    miss = camera.point_under(sight, window) - goal
+    if miss.length() < 2.5 { return }
+    step = if miss.x.abs() > miss.y.abs() { vec2(miss.x, 0) } else { vec2(0, miss.y) }
+    arrow = step.normalize_or_zero() * 3
+    camera.steer(Motion { x: 0.0, y: 0.0, dx: F64(arrow.x), dy: F64(arrow.y) }, window)
+  }
+
+  panic("it never got there")
+}

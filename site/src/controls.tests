@@ -191,6 +191,29 @@ fn steer_sight(tab: BrowserTab, to: Vec2) {
   panic("the arrows never got there")
 }
 
+test "the keys zoom about the sight, which shows only while the keyboard is aiming" {
+  set_time_limit(3m)
+  (tab, start) = (paused_tab(), pixel_of(vec2(88, 30)))
+  tab.press("9")
+  tap_at(tab, vec2(82, 8))
+  expect tab.count(css(".sight")) == 0
+  tab.press("space")
+  expect crowns_handed_out(tab) == 1 and sight_in(tab).1.is_near(start.1, 1.0)
+
+  // Close up, the picture has room to center on it.
+  for _ in 0..8 { tab.press("+") }
+  expect sight_in(tab).1.is_near(350.0, 1.0)
+  tab.press("0")
+  expect sight_in(tab).1.is_near(start.1, 1.0)
+
+  tab.key_down("enter")
+  tab.key_repeat("enter")
+  tab.key_up("enter")
+  expect crowns_handed_out(tab) == 2
+  tab.press("tab")
+  expect tab.count(css(".sight")) == 0
+}
+
 fn results_in(tab: BrowserTab) -> List<Text> { tab.texts(css(".portrait, tbody tr, .toast")) }
 
 test "every tool does the same for the arrows and Enter as for a tap" {

@@ -27,6 +27,7 @@ pub var has_gpu: Bool? = none
 pub var rates: List<Rate> = []
 pub var news: List<Headline> = []
 pub var portrait: Portrait? = none
+pub var sight = Vec2.zero()
 var subject: Subject? = none
 var taps: List<Tap> = []
 var lens = Camera()
@@ -34,6 +35,16 @@ var lens = Camera()
 pub fn look_away() { @subject = none }
 
 pub fn move_camera(motion: Motion, size: Vec2) { @lens.follow(motion, size) }
+
+pub fn steer_sight(motion: Motion) { @lens.steer(motion, window_size()) }
+
+pub fn tap_sight() { tap(@lens.sight_in(window_size()), window_size()) }
+
+// A key's event doesn't give the canvas's size, but the canvas fills the window.
+fn window_size() -> Vec2 {
+  (width, height) = Window.size()
+  vec2(F32(max(width, 1)), F32(max(height, 1)))
+}
 
 // The tap takes effect on the next frame, but a sound has to start in the viewer's own event.
 pub fn tap(pixel: Vec2, size: Vec2) {
@@ -114,4 +125,6 @@ fn update_panels(world: World) {
   (rates_now, portrait_now) = (report.rates(world), @subject?.portrait(world))
   if rates_now != @rates { @rates = rates_now }
   if portrait_now != @portrait { @portrait = portrait_now }
+  sight_now = @lens.sight_in(window_size())
+  if sight_now != @sight { @sight = sight_now }
 }

@@ -5,6 +5,9 @@ import ../rules/kinds { Kind }
 
 pub view Toolbar() {
   <footer class="toolbar">
+    if controls.is_aiming {
+      <p class="hint">"The arrows aim, Enter taps, and + and - zoom."</p>
+    }
     <p class="hint">{controls.tool.hint()}</p>
     <div class="panel buttons" role="group" aria-label="Tools">
       for index, tool in controls.tools key index {
