@@ -1,13 +1,14 @@
 import shading { Vec2, direction, vec2 }
-import test_tabs { css, open_tab }
+import test_tabs { BrowserTab, css, open_blank_tab, open_tab, wait }
 import ./helpers {
   color_at, count_in, is_blue, is_furry, is_green, is_inky, is_yellow, is_in_plain_view, is_sandy,
-  is_shaded_grass, open_terrace, shows, skip, skip_until,
+  is_shaded_grass, open_terrace, shows, skip, skip_until, tap_at,
 }
 import ./life/monkey { Monkey }
 import ./life/terrace
 import ./life/troop
 import ./life/world { World }
+import ./panels/report
 import ./picture/bubbles
 import ./picture/effects
 import ./picture/fruit
@@ -190,6 +191,42 @@ test "on a phone, the panels fit the screen and leave each other alone" {
     box => box.x >= 0.0 and box.x + box.width <= 390.0 and box.y + box.height <= 800.0
   )
   expect not boxes[0].overlaps(boxes[1]) and not boxes[1].overlaps(boxes[2])
+}
+
+test "on a phone that's held sideways, the hint doesn't lie over the rates" {
+  set_time_limit(3m)
+  tab = open_blank_tab()
+  tab.resize(667, 375)
+  tab.visit("/")
+  expect not tab.bounding_box(css(".hint")).overlaps(tab.bounding_box(css(".rates")))
+}
+
+// A thief whose fright would make a headline of 50 letters or more. The longest there is has 53.
+fn long_story(world: World) -> Size? {
+  List
+    .filled_by(world.monkeys.size, id => id)
+    .first_where(
+      id => world.monkeys[id].task is :waiting(item)
+        and report.name_of(world, id).size + report.describe(world, item).size >= 24
+    )
+}
+
+fn make_long_news(tab: BrowserTab) {
+  var world = helpers.opening_world()
+  tab.resize(1120, 700)
+  skip_until(tab, edit world, now => long_story(now) is not none)
+  tap_at(tab, world.monkeys[long_story(world) else panic("it was waited for")].body.at)
+  wait(50ms)
+  tab.press("p")
+  expect tab.texts(css(".news li")).any(headline => headline.size >= 50)
+}
+
+test "on a small phone, a long headline is shown whole" {
+  set_time_limit(3m)
+  tab = open_tab("/")
+  make_long_news(tab)
+  tab.resize(320, 568)
+  expect not tab.overflows_horizontally(css(".news li"))
 }
 
 test "the picture comes back after the GPU has been lost" {
