@@ -1,5 +1,5 @@
 import shading { Vec2, direction, vec2 }
-import test_tabs { BrowserTab, css, open_blank_tab, open_tab, wait }
+import test_tabs { BoundingBox, BrowserTab, css, open_blank_tab, open_tab, wait }
 import ./helpers {
   color_at, count_in, is_blue, is_furry, is_green, is_inky, is_yellow, is_in_plain_view, is_sandy,
   is_shaded_grass, open_terrace, shows, skip, skip_until, tap_at,
@@ -182,25 +182,6 @@ test "each shortcut presses its button once, however long it's held" {
   }
 }
 
-test "on a phone, the panels fit the screen and leave each other alone" {
-  set_time_limit(3m)
-  tab = open_tab("/")
-  tab.resize(390, 800)
-  boxes = [".news", ".rates", ".buttons"].map(panel => tab.bounding_box(css(panel)))
-  expect boxes.all(
-    box => box.x >= 0.0 and box.x + box.width <= 390.0 and box.y + box.height <= 800.0
-  )
-  expect not boxes[0].overlaps(boxes[1]) and not boxes[1].overlaps(boxes[2])
-}
-
-test "on a phone that's held sideways, the hint doesn't lie over the rates" {
-  set_time_limit(3m)
-  tab = open_blank_tab()
-  tab.resize(667, 375)
-  tab.visit("/")
-  expect not tab.bounding_box(css(".hint")).overlaps(tab.bounding_box(css(".rates")))
-}
-
 // A thief whose fright would make a headline of 50 letters or more. The longest there is has 53.
 fn long_story(world: World) -> Size? {
   List
@@ -221,12 +202,38 @@ fn make_long_news(tab: BrowserTab) {
   expect tab.texts(css(".news li")).any(headline => headline.size >= 50)
 }
 
-test "on a small phone, a long headline is shown whole" {
+fn panels_in(tab: BrowserTab) -> List<BoundingBox> {
+  tab.bounding_boxes(css(".news, .rates, .hint, .buttons"))
+}
+
+const windows = [
+  (320, 568), (390, 800), (568, 320), (667, 375), (844, 390), (740, 900), (1120, 700),
+]
+
+test "in any window, the panels start out leaving most of it to the terrace" {
+  set_time_limit(3m)
+  (tab, (width, height)) = (open_blank_tab(), each(windows))
+  tab.resize(width, height)
+  tab.visit("/")
+  wait(20ms)
+  expect panels_in(tab).sum(box => box.width * box.height) < F64(width * height) / 2.0
+}
+
+test "in any window, the panels fit, leave each other alone and show all of their text" {
   set_time_limit(3m)
   tab = open_tab("/")
   make_long_news(tab)
-  tab.resize(320, 568)
-  expect not tab.overflows_horizontally(css(".news li"))
+  for (width, height) in windows {
+    tab.resize(width, height)
+    boxes = panels_in(tab)
+    for index, box in boxes {
+      expect box.x >= 0.0 and box.x + box.width <= F64(width)
+      expect box.y >= 0.0 and box.y + box.height <= F64(height)
+      expect not boxes[..index].any(other => other.overlaps(box))
+    }
+
+    expect not tab.overflows_horizontally(css(".news li, .rates div, .buttons button"))
+  }
 }
 
 test "the picture comes back after the GPU has been lost" {
