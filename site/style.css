@@ -44,14 +44,14 @@ canvas:focus-visible { outline: none; }
 .cassia { --gang: #f0bc14; }
 .dot { display: inline-block; width: 8px; height: 8px; margin-right: 6px; border-radius: 50%; background: var(--gang); }
 
-.news { position: fixed; top: 10px; left: 10px; width: 330px; padding: 8px 12px; }
+.news { position: fixed; top: 10px; left: 10px; width: 370px; padding: 8px 12px; }
 .news h1 { margin: 0 0 3px; font-size: 21px; font-weight: 700; }
 .news p { margin: 0 0 5px; font-style: italic; }
 .news ul { margin: 0; padding: 0; list-style: none; }
 .news li { overflow: hidden; white-space: nowrap; text-overflow: ellipsis; animation: arrive 1.2s; }
 @keyframes arrive { from { background: var(--banana); } }
 
-.portrait { position: fixed; top: 10px; left: 10px; width: 330px; padding: 8px 12px; }
+.portrait { position: fixed; top: 10px; left: 10px; width: 370px; padding: 8px 12px; }
 .portrait h2 { margin: 0; font-size: 19px; }
 .portrait small { font: italic 13px var(--font-sans); }
 .portrait button { position: absolute; top: 6px; right: 6px; padding: 4px; cursor: pointer; }
@@ -69,8 +69,23 @@ canvas:focus-visible { outline: none; }
 }
 .rates td svg { display: inline; width: 14px; height: 14px; margin-right: 5px; vertical-align: -2px; }
 
-@media (max-width: 720px) {
+@media (max-width: 760px) {
   .news, .portrait { right: 10px; width: auto; z-index: 1; }
   .news p, .news li:nth-child(n + 3) { display: none; }
   .rates { top: 94px; max-width: calc(100vw - 20px); }
+}
+
+/* A small phone, or any that's held sideways, has room for one headline, which may take two lines. */
+@media (max-width: 380px), (max-height: 500px) {
+  .news h1 { font-size: 16px; }
+  .news p, .news li:nth-child(n + 2) { display: none; }
+  .news li { min-height: 2lh; white-space: normal; }
+  .rates { padding-inline: 2px; }
+  .rates th, .rates td { padding: 0 2px; }
+  .buttons button { width: auto; min-width: 44px; padding-inline: 3px; }
+}
+
+@media (min-width: 560px) and (max-height: 500px) {
+  .news, .portrait { right: auto; width: min(370px, 100vw - 340px); }
+  .rates { top: 10px; }
 }

@@ -16,6 +16,8 @@ pub view News() {
 }
 
 pub view Rates() {
+  // In a small window, the table would hide too much of the terrace.
+  var starts_open = Window.size().1 > 600
   live columns = [
     column("kind", "In bananas", sortable: false),
     column("flame", "Flame", sortable: false, cell_class: "flame"),
@@ -25,7 +27,7 @@ pub view Rates() {
   ]
   live table = data_table.table(session.rates, rate => rate.kind.name, @columns)
 
-  <details class="panel rates" open>
+  <details class="panel rates" open={@starts_open}>
     <summary>"Going rates"</summary>
     <data_table.Table table={@table} label="Going rates" cards={false}>
       view cell(rate, field) {
