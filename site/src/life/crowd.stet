@@ -1,7 +1,7 @@
 // What each visitor does in one tick.
 import shading { Vec2, clamp, saturate, vec2 }
 import ../rules/kinds { Kind }
-import ../rules/ledger { keeps_owners, returns_no_loot }
+import ../rules/ledger { Purse, keeps_owners, returns_no_loot }
 import ./market
 import ./ransom
 import ./strays
@@ -25,6 +25,17 @@ pub fn step(edit world: World, id: Size) {
   claim keeps_owners(old world.ledger, world.ledger)
   claim returns_no_loot(old world.ledger, world.ledger)
   claim identical(world.monkeys, old world.monkeys)
+
+  // They can buy fruit and pick things up, but they never get a ransom back, or lose anything.
+  claim every purse: Purse {
+    spec gain = world.ledger.fruit_in(purse) - (old world.ledger).fruit_in(purse)
+    if purse == :visitor(id) { gain >= 0 } else { gain == 0 or purse is :stall(_) }
+  }
+
+  claim world.ledger.belongings.size == old world.ledger.belongings.size
+  claim every item, thing in old world.ledger.belongings {
+    thing.holder == :ground or world.ledger.belongings[item] == thing
+  }
 
   world.visitors[id].wait -= tick
   world.visitors[id].jumpy_for -= tick

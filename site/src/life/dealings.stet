@@ -1,5 +1,6 @@
 // What troop.step claims of a monkey's turn. Each rule compares the world before and after it, and
 // none of this is ever run.
+import shading { saturate }
 import ../rules/haggle { Budget, Demand, Haggle }
 import ../rules/kinds { Kind }
 import ../rules/ledger { Trade, moves_only, pays, returns_no_loot }
@@ -7,6 +8,7 @@ import ../rules/prices { Memory, offers_to_refuse }
 import ./monkey { Monkey }
 import ./ransom { Talks }
 import ./terrace { distance }
+import ./ticker { tick }
 import ./world { World }
 
 // The haggle that this turn closed by a sale, if any.
@@ -55,6 +57,39 @@ pub spec fn sees_its_haggle_through(before: World, after: World, id: Size) -> Bo
       and was.turn <= talks.turn <= was.turn + 1
     :bringing_fruit => was.turn == was.haggle.offers.size - 1 and was.haggle.is_deal
     else => was.turn == was.haggle.offers.size - 1 and not was.haggle.is_deal
+  }
+}
+
+// Whatever happens in a turn that opens a haggle, it doesn't touch the hunger that sets the price.
+pub spec fn is_as_hungry_as_time_made_it(before: World, after: World, id: Size) -> Bool {
+  if after.monkeys[id].task is not :haggling(_) { return true }
+  identical(after.monkeys[id].appetite, saturate(before.monkeys[id].appetite + tick / 90))
+}
+
+// A thing changes hands only by a snatch, a sale or a climb. So no thief lets go of its loot
+// unless it's clapped at, and an owner can't just wait to pick it up for nothing.
+pub spec fn drops_nothing(before: World, after: World, id: Size) -> Bool {
+  spec (were, are, monkey) = (before.ledger.belongings, after.ledger.belongings, before.monkeys[id])
+  are.size == were.size and every item in 0..were.size {
+    are[item] == were[item] or match are[item].holder {
+      :monkey(thief) =>
+        thief == id and monkey.task == :pouncing(item) and were[item].holder is :visitor(_)
+      :visitor(_) => sale(before, after, id) is some(talks) and talks.item == item
+      :tree(gang) => gang == Int(monkey.gang)
+        and monkey.task == :hanging_up(item)
+        and were[item].holder is :monkey(_)
+      :ground => false
+    }
+  }
+}
+
+// Another monkey may learn a price, but it keeps its fruit, its hunger and its own haggle.
+pub spec fn leaves_the_others_alone(before: World, after: World, id: Size) -> Bool {
+  after.monkeys.size == before.monkeys.size and every other in 0..before.monkeys.size {
+    spec was = before.monkeys[other]
+    other == id
+      or (identical(after.monkeys[other], Monkey { ..was, memory: after.monkeys[other].memory })
+        and after.ledger.fruit_in(:monkey(other)) == before.ledger.fruit_in(:monkey(other)))
   }
 }
 

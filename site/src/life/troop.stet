@@ -26,6 +26,9 @@ pub fn step(edit world: World, id: Size) {
   claim dealings.is_paid_for_what_it_returns(old world, world, id)
   claim dealings.opens_on_its_own_terms(old world, world, id)
   claim dealings.sees_its_haggle_through(old world, world, id)
+  claim dealings.is_as_hungry_as_time_made_it(old world, world, id)
+  claim dealings.drops_nothing(old world, world, id)
+  claim dealings.leaves_the_others_alone(old world, world, id)
   claim dealings.teaches_just_who_saw(old world, world, id)
 
   world.monkeys[id].pass_time()
