@@ -1,9 +1,9 @@
-// What troop.step claims of a monkey's turn. Each rule compares the world before and after it, and
-// none of this is ever run.
+// What troop.step claims of a monkey's turn, and World.step of a whole tick. Each rule compares the
+// world before and after it, and none of this is ever run.
 import shading { saturate }
 import ../rules/haggle { Budget, Demand, Haggle }
 import ../rules/kinds { Kind }
-import ../rules/ledger { Trade, moves_only, pays, returns_no_loot }
+import ../rules/ledger { Belonging, Trade, keeps_owners, moves_only, pays, returns_no_loot }
 import ../rules/prices { Memory, offers_to_refuse }
 import ./monkey { Monkey }
 import ./ransom { Talks }
@@ -11,7 +11,9 @@ import ./terrace { distance }
 import ./ticker { tick }
 import ./world { World }
 
-// The haggle that this turn closed by a sale, if any.
+// ## A monkey's turn
+
+// The haggle that this monkey closed by a sale, if any.
 spec fn sale(before: World, after: World, id: Size) -> Talks? {
   :haggling(talks) = before.monkeys[id].task else return none
   if after.monkeys[id].task == :bringing_fruit { talks } else { none }
@@ -132,4 +134,59 @@ spec fn learns(before: Memory, after: Memory, kind: Kind, price: Int) -> Bool {
   seen = before.recall(kind)
   after.recall(kind) == seen[max(seen.size - 2, 0)..] + [price]
     and every other: Kind { other == kind or after.recall(other) == before.recall(other) }
+}
+
+// ## A whole tick
+
+// Loot goes back only from a monkey that had struck a deal for it, and that one gains the price.
+pub spec fn sells_only_at_the_agreed_price(before: World, after: World) -> Bool {
+  every item, thing in before.ledger.belongings {
+    if thing.holder is :monkey(id) and after.ledger.belongings[item].holder is :visitor(_) {
+      id < before.monkeys.size
+        and sale(before, after, id) is some(talks)
+        and talks.item == item
+        and talks.haggle.is_deal
+        and after.ledger.fruit_in(:monkey(id))
+          == before.ledger.fruit_in(:monkey(id)) + last_offer(talks)
+    }
+  }
+}
+
+// A visitor is poorer only if a deal for something of theirs has closed.
+pub spec fn charges_nobody_for_nothing(before: World, after: World) -> Bool {
+  every id: Size {
+    after.ledger.fruit_in(:visitor(id)) >= before.ledger.fruit_in(:visitor(id))
+      or any seller in 0..before.monkeys.size { sold(before, after, seller)?.owner == id }
+  }
+}
+
+// What a monkey knows of a kind of thing changes only when one is sold, or for a baby.
+pub spec fn teaches_only_by_sales(before: World, after: World) -> Bool {
+  after.monkeys.size == before.monkeys.size and every id in 0..before.monkeys.size {
+    every kind: Kind {
+      spec known = after.monkeys[id].memory.recall(kind)
+      known == before.monkeys[id].memory.recall(kind)
+        or (before.monkeys[id].task == :retiring and known.is_empty())
+        or any seller in 0..before.monkeys.size { sold(before, after, seller)?.kind == kind }
+    }
+  }
+}
+
+spec fn sold(before: World, after: World, seller: Size) -> Belonging? {
+  before.ledger.belongings.get((try sale(before, after, seller)).item)
+}
+
+// Outside of the monkeys' turns, a tick leaves them and all that they hold alone, and no visitor
+// loses a fruit.
+pub spec fn trades_nothing(before: World, after: World) -> Bool {
+  identical(after.monkeys, before.monkeys)
+    and keeps_owners(before.ledger, after.ledger)
+    and after.ledger.belongings.size == before.ledger.belongings.size
+    and every item, thing in before.ledger.belongings {
+      if thing.holder is :monkey(_) { after.ledger.belongings[item] == thing }
+    }
+    and every id: Size {
+      after.ledger.fruit_in(:monkey(id)) == before.ledger.fruit_in(:monkey(id))
+        and after.ledger.fruit_in(:visitor(id)) >= before.ledger.fruit_in(:visitor(id))
+    }
 }

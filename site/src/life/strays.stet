@@ -30,11 +30,13 @@ pub fn step(edit world: World) {
   for item in world.strays.keys() {
     edit stray = world.strays.get(item) else continue
     stray.wait -= tick
-    if world.ledger.belongings[item].holder == :ground {
-      stray.height = max(stray.height - tick * 12, 0)
-    } else if stray.wait <= 0 {
-      (at, height) = (stray.at, stray.height)
-      drop(edit world, item, at, height)
+    match world.ledger.belongings[item].holder {
+      :ground => stray.height = max(stray.height - tick * 12, 0)
+      :tree(_) => if stray.wait <= 0 {
+        (at, height) = (stray.at, stray.height)
+        drop(edit world, item, at, height)
+      }
+      else => panic("nobody has a stray")
     }
   }
 }

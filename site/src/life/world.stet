@@ -4,6 +4,7 @@ import shading { Vec2 }
 import ../rules/kinds { Kind }
 import ../rules/ledger { Ledger, keeps_owners }
 import ./crowd
+import ./dealings
 import ./events { Event, Happening }
 import ./lawn { Lawn }
 import ./market
@@ -59,6 +60,19 @@ fn World.settle(edit self, gang: Gang) {
 
 pub fn World.step(edit self) {
   claim keeps_owners(old @ledger, @ledger)
+  claim dealings.sells_only_at_the_agreed_price(old self, self)
+  claim dealings.charges_nobody_for_nothing(old self, self)
+  claim dealings.teaches_only_by_sales(old self, self)
+
+  @pass_time()
+  @move_crowd()
+  @move_monkeys()
+  if @ticker.is_due(ticks_per_second / 2) { @lawn.regrow(0.5) }
+  if @ticker.is_due(ticks_per_second / 2, offset: 7) { @routes.reconsider(@lawn, @territories()) }
+}
+
+fn World.pass_time(edit self) {
+  claim dealings.trades_nothing(old self, self)
 
   @ticker.ticks += 1
   for edit happening in @happenings { happening.age += tick }
@@ -68,10 +82,41 @@ pub fn World.step(edit self) {
   for edit gang in @renown { gang.pass_time(tick, leaders_takings) }
   strays.step(edit self)
   market.step(edit @ledger, @ticker)
+}
+
+fn World.move_crowd(edit self) {
+  claim dealings.trades_nothing(old self, self)
+
   for id in 0..@visitors.size { crowd.step(edit self, id) }
-  for id in 0..@monkeys.size { troop.step(edit self, id) }
-  if @ticker.is_due(ticks_per_second / 2) { @lawn.regrow(0.5) }
-  if @ticker.is_due(ticks_per_second / 2, offset: 7) { @routes.reconsider(@lawn, @territories()) }
+}
+
+fn World.move_monkeys(edit self) {
+  spec start = old self
+
+  claim keeps_owners(start.ledger, @ledger)
+  claim dealings.sells_only_at_the_agreed_price(start, self)
+  claim dealings.charges_nobody_for_nothing(start, self)
+  claim dealings.teaches_only_by_sales(start, self)
+
+  for id in 0..@monkeys.size {
+    invariant @monkeys.size == start.monkeys.size
+      and @ledger.belongings.size == start.ledger.belongings.size
+    invariant keeps_owners(start.ledger, @ledger)
+    invariant every later in id..@monkeys.size {
+      @monkeys[later].task == start.monkeys[later].task
+        and @ledger.fruit_in(:monkey(later)) == start.ledger.fruit_in(:monkey(later))
+    }
+
+    invariant every item, thing in @ledger.belongings {
+      if thing.holder is :monkey(thief) and thief >= id { start.ledger.belongings[item] == thing }
+    }
+
+    invariant dealings.sells_only_at_the_agreed_price(start, self)
+    invariant dealings.charges_nobody_for_nothing(start, self)
+    invariant dealings.teaches_only_by_sales(start, self)
+
+    troop.step(edit self, id)
+  }
 }
 
 pub fn World.run(edit self, seconds: Int) {
