@@ -11,24 +11,25 @@ const hanging_seconds: F32 = 120
 pub data Stray { at: Vec2, height: F32 = 0, wait: F32 = 0 }
 
 pub fn hang(edit world: World, item: Size, gang: Gang) {
-  if not world.ledger.pass(item, :tree(Int(gang))) { return }
+  if not world.ledger.pass(item, :tree(Int(gang))) { panic("a monkey hangs up only what it has") }
   at = gang.tree + vec2(F32(world.rng.float()) * 20 - 10, 3)
   world.strays[item] = Stray { at, height: 12.5 + random(item) * 6, wait: hanging_seconds }
 }
 
 // Lets go of a belonging that a monkey or a tree has, which falls from where it was.
 pub fn drop(edit world: World, item: Size, at: Vec2, height: F32) {
-  if not world.ledger.pass(item, :ground) { return }
+  if not world.ledger.pass(item, :ground) { panic("only a monkey or a tree lets go of anything") }
   world.strays[item] = Stray { at: terrace.open_ground(at), height }
 }
 
 pub fn pick_up(edit world: World, item: Size, visitor: Size) {
-  if world.ledger.pass(item, :visitor(visitor)) { _ = world.strays.swap_remove(item) }
+  if not world.ledger.pass(item, :visitor(visitor)) { panic("they fetch only their own things") }
+  _ = world.strays.swap_remove(item)
 }
 
 pub fn step(edit world: World) {
   for item in world.strays.keys() {
-    edit stray = world.strays.get(item) else continue
+    edit stray = world.strays.get(item) else panic("the wind removes no stray")
     stray.wait -= tick
     match world.ledger.belongings[item].holder {
       :ground => stray.height = max(stray.height - tick * 12, 0)

@@ -77,7 +77,8 @@ pub fn pounce(edit world: World, id: Size, item: Size) {
   if not is_up_for_grabs(world, item) { return troop.go_home(edit world, id) }
 
   chance = chance_of_taking(world.ledger.belongings[item], world.visitors[owner])
-  if world.rng.chance(chance) and world.ledger.pass(item, :monkey(id)) {
+  if world.rng.chance(chance) {
+    if not world.ledger.pass(item, :monkey(id)) { panic("it was up for grabs") }
     alarm_the_crowd(edit world, item)
     world.announce(:snatched(id, item), world.visitors[owner].body.at)
     world.monkeys[id].spot = troop.quiet_spot(edit world, id, 11, 18)

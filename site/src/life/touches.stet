@@ -27,7 +27,8 @@ pub fn clap(edit world: World, at: Vec2) {
   }
 
   for item, stray in copy world.strays {
-    if distance(stray.at - vec2(0, stray.height), at) < earshot {
+    is_hanging = world.ledger.belongings[item].holder is :tree(_)
+    if is_hanging and distance(stray.at - vec2(0, stray.height), at) < earshot {
       strays.drop(edit world, item, stray.at, stray.height)
     }
   }
@@ -56,7 +57,8 @@ pub fn stock(edit world: World, at: Vec2) -> Bool {
 
   claim keeps_memories(old world.monkeys, world.monkeys)
 
-  stall = terrace.stalls.min_by(stall => distance(stall.counter(), at)) else return false
+  stall =
+    terrace.stalls.min_by(stall => distance(stall.counter(), at)) else panic("there are stalls")
   count = market.stock(edit world.ledger, stall, crate)
   if count > 0 { world.announce(:stocked(count), stall.counter()) }
   count > 0

@@ -88,7 +88,7 @@ pub fn quiet_spot(edit world: World, id: Size, nearest: F32, farthest: F32) -> V
   gang = world.monkeys[id].gang
   spots = List.filled_by(10, _ => spot_under(gang, edit world.rng, nearest, farthest))
   spots.max_by(spot => world.monkeys.map(other => distance(other.spot, spot)).min() else 0)
-    else gang.tree
+    else panic("there are ten spots")
 }
 
 // A spot on the viewer's side of a gang's tree, where the leaves won't hide what goes on.
