@@ -236,12 +236,16 @@ test "in any window, the panels fit, leave each other alone and show all of thei
   }
 }
 
-test "the picture comes back after the GPU has been lost" {
+test "the picture comes back after the GPU has been lost, and the viewer's gifts are still there" {
   set_time_limit(10m)
   tab = open_terrace()
+  tab.click("Crown")
+  tap_at(tab, vec2(82, 8))
+  skip(tab, 100ms)
   tab.lose_gpu(missing_for: 1s)
   skip(tab, 5s)
   expect is_blue(color_at(tab, vec2(40, -8)))
+  expect tab.texts(css("tbody tr"))[5].ends_with(" of 1")
 }
 
 test "night falls, and the lanterns light the ground around them" {

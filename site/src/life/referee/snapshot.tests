@@ -22,7 +22,7 @@ pub fn Snapshot.new(world: World) -> Snapshot {
 pub data Sale { seller: Size, item: Size, kind: Kind, owner: Size, price: Price }
 
 // Whatever has gone from a monkey to a visitor, in the order that the monkeys move. It has to have
-// been a deal, and the price is the last offer, whatever the world says that it was.
+// been a deal, made face to face, and the price is the last offer, whatever the world says.
 pub fn Snapshot.sales(self, world: World) -> List<Sale> {
   var sales = List<Sale>()
   for item, thing in @ledger.belongings {
@@ -30,6 +30,8 @@ pub fn Snapshot.sales(self, world: World) -> List<Sale> {
     if world.ledger.belongings[item].holder is not :visitor(_) { continue }
     :haggling(talks) = @monkeys[seller].task else panic("loot went back without a haggle")
     expect talks.item == item and talks.haggle.is_deal
+    expect @visitors[thing.owner].errand == :pleading(item)
+    expect distance(@visitors[thing.owner].body.at, @monkeys[seller].body.at) < 7
     price = talks.haggle.offers[talks.haggle.offers.size - 1]
     sales.push(Sale { seller, item, kind: thing.kind, owner: thing.owner, price })
   }
