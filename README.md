@@ -10,6 +10,23 @@ that they wear bend around whichever gang is winning most.
     stet test    # runs the tests, some of them in Chromium
     stet prove   # proves the claims
 
+## Questions for the owner
+
+The spec leaves these open. The counts are from an hour of the page's own world, left alone.
+
+1. **Should a visitor ever pay more than the monkey asks?** They open at half of their limit,
+   whatever the tag says, so the first crown can fetch 6 when 3 is asked. That was so of 28 deals in
+   1,018. If offers stopped at the price, a new thing's price would take longer to find.
+2. **Should losing something for minutes teach less than paying a ransom?** Worry fades while a
+   thing hangs in a tree. Of 194 that were picked up from the grass, 146 came back to someone who
+   was no longer worried enough to hold them tightly. Forgetting could wait until a thing is back.
+3. **Should a gift go to a neighbor?** If the visitor who's tapped has one already, it goes to the
+   nearest within 24 units who hasn't. It could be refused instead.
+4. **Should a visitor be spared after a second theft?** One can be robbed three times between two
+   stops, which then take over three minutes.
+5. **Should the world outlast a reload?** Today the viewer's gifts, and all that was learned, are
+   lost.
+
 ## What you can do
 
 Choose a tool, by its button or the keys 1 to 9, and tap the terrace.
@@ -44,6 +61,11 @@ and a *touch* is a clap, a crate or a gift.
   exactly the price goes to the monkey, or nothing changes at all. It goes through whenever that
   monkey has the thing and the owner can pay. No turn or touch takes loot from a monkey or a tree to
   a visitor, except the turn that ends a haggle in a deal, and then the last offer is what's paid.
+  Over a whole tick, a monkey whose loot goes back gains just that offer, and a visitor is poorer
+  only if a deal for something of theirs has closed.
+- **No turn drops a thief's loot.** A monkey's turn moves a belonging only by its own
+  snatch, sale or climb, and leaves the other monkeys' haggles, hunger and fruit alone. A visitor's
+  turn takes nothing from a monkey.
 - **No fruit is made or lost.** All that was delivered is in some purse, or has been eaten, and it's
   only eaten in a monkey's turn. A clap or a gift moves no fruit, and a crate only adds to the
   stalls.
@@ -52,11 +74,11 @@ and a *touch* is a clap, a crate or a gift.
   or starving adds 2, 1, 0 or -1, and the result is kept from 1 to 12. It will refuse half that many
   offers, rounded down, with one more if it's full or peckish and one fewer if it's starving. So a
   hungrier monkey never asks more, or refuses more. A monkey's turn opens a haggle on no other
-  terms.
+  terms, and in that turn only time adds to its hunger.
 - **A monkey remembers just the trades that it made or watched.** A sale is learned, once, by the
   seller and by each youngster of any gang who's within 13 units, or about two visitors' heights. A
   youngster is under 220 seconds old. No other turn or touch changes a memory, except that a baby
-  starts with none.
+  starts with none. Nor does a whole tick, but for a kind of thing that was sold in it.
 - **A haggle keeps to what both sides decided.** The monkey refuses only offers below its price, no
   more often than it meant to, and takes less only after that. The visitor's limit is what the thing
   is worth to them, or the fruit that they have if that's less. They open at half of it and go up by
@@ -70,14 +92,14 @@ The proofs stop in these places.
 
 - They're about calls that return. That the world never panics is only tested. Some things are
   checked at run time, and a failure would stop the world: indexes, that an owner comes to a haggle
-  with some fruit and can pay what they offered, and that what they've gone to pick up is still
-  there.
-- Only the rule about owners is proved of a whole tick. That `World.step` gives everyone their turn,
-  and that the rest of it leaves haggles and memories alone, is only tested. So is the page's loop,
-  though the compiler checks that nothing but a monkey's turn calls for an exchange, a meal or a
-  lesson in prices.
-- They take a monkey's hunger, everyone's age and position, and what a thing is worth to its owner
-  as they find them.
+  with some fruit and can pay what they offered, and that the ledger has each thing where the world
+  expects it.
+- They say what can't happen, so a world that stood still would satisfy those about turns, ticks and
+  touches. That everyone gets one turn in each tick is only tested. So is the page's loop, though the
+  compiler checks that nothing but a monkey's turn calls for an exchange, a meal or a lesson in
+  prices.
+- They take a monkey's hunger at the start of its turn, everyone's age and position, and what a
+  thing is worth to its owner as they find them.
 - The rule about worry is proved only in site/src/rules. Who gets which lesson, when they forget,
   and that they hold what the rule picks, are only tested.
 
@@ -91,7 +113,7 @@ checks the rules about owners, exchanges, prices and memories again from outside
   purse is accounted for. A monkey that's clapped at keeps its winnings, and takes them home.
 - **A touch does only its own job.** A clap scatters the monkeys within 19 units and brings down the
   loot there. A crate is 12 fruits, for the nearest stall, which holds 36.
-- **Only elders steal,** by a leap from close by.
+- **Only elders steal,** by a leap from close by, and a sale is made face to face.
 - **A theft worries its victim and those within 12 units,** and a ransom worries whoever paid it.
   They change their grip within half a second.
 - **Nobody gets stuck,** even in a loop of errands. In those runs, each visitor reaches their next
@@ -104,10 +126,11 @@ Other tests cover the rest.
 - Every visitor forgets a point of each worry every 30 seconds, and so in time lets go.
 - Prices settle near what things are worth. Monkeys pick targets by remembered price, grip and
   distance, and try novelties. Paths bend around a successful gang.
-- The tools, the panels and the picture. The page's tests run the shaders on a software GPU, and
-  look in the picture for visitors, monkeys, loot, tags, fruit, paths, territories and lamplight.
-  Poses and animations are only partly checked, by where their shapes are. Nobody has listened to
-  the clap, or tried the page on a real GPU.
+- A thief's tag and card show its real price, the offer and the refusals that it has left.
+- The tools, by pointer and by keyboard, the panels in seven sizes of window, and the picture. The
+  page's tests run the shaders on a software GPU, and look in the picture for visitors, monkeys,
+  loot, tags, fruit, paths, territories and lamplight. Poses and animations are only partly checked,
+  by where their shapes are. Nobody has listened to the clap, or tried the page on a real GPU.
 
 ## The code
 
@@ -115,7 +138,7 @@ It's all in site/src.
 
 - rules/ has the ledger, prices, haggling and wariness, in whole numbers.
 - life/ moves the world, sixty ticks to the second. Start with world.stet. dealings.stet says what's
-  proved of a monkey's turn.
+  proved of a monkey's turn and of a tick.
 - picture/ draws it. There are no images: each figure is a few simple shapes, which one shader cuts
   out and another lays on the ground as shadows. Start with scene.stet.
 - panels/ has the toolbar, the news, the rates and the card, and session.stet joins it all together.
