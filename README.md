@@ -63,9 +63,9 @@ and a *touch* is a clap, a crate or a gift.
   a visitor, except the turn that ends a haggle in a deal, and then the last offer is what's paid.
   Over a whole tick, a monkey whose loot goes back gains just that offer, and a visitor is poorer
   only if a deal for something of theirs has closed.
-- **No turn drops a thief's loot.** A monkey's turn moves a belonging only by its own
-  snatch, sale or climb, and leaves the other monkeys' haggles, hunger and fruit alone. A visitor's
-  turn takes nothing from a monkey.
+- **No turn drops a thief's loot.** A monkey's turn moves a belonging only by its own snatch, sale
+  or climb, and leaves the other monkeys' haggles, hunger and fruit alone. A visitor's turn takes
+  nothing from a monkey.
 - **No fruit is made or lost.** All that was delivered is in some purse, or has been eaten, and it's
   only eaten in a monkey's turn. A clap or a gift moves no fruit, and a crate only adds to the
   stalls.
@@ -78,7 +78,8 @@ and a *touch* is a clap, a crate or a gift.
 - **A monkey remembers just the trades that it made or watched.** A sale is learned, once, by the
   seller and by each youngster of any gang who's within 13 units, or about two visitors' heights. A
   youngster is under 220 seconds old. No other turn or touch changes a memory, except that a baby
-  starts with none. Nor does a whole tick, but for a kind of thing that was sold in it.
+  starts with none. Babies aside, a whole tick changes only what's known of a kind of thing that was
+  sold in it.
 - **A haggle keeps to what both sides decided.** The monkey refuses only offers below its price, no
   more often than it meant to, and takes less only after that. The visitor's limit is what the thing
   is worth to them, or the fruit that they have if that's less. They open at half of it and go up by
@@ -95,9 +96,9 @@ The proofs stop in these places.
   with some fruit and can pay what they offered, and that the ledger has each thing where the world
   expects it.
 - They say what can't happen, so a world that stood still would satisfy those about turns, ticks and
-  touches. That everyone gets one turn in each tick is only tested. So is the page's loop, though the
-  compiler checks that nothing but a monkey's turn calls for an exchange, a meal or a lesson in
-  prices.
+  touches. That `World.step` gives everyone their turn, and that it leaves haggles and hunger alone
+  between its parts, is only tested. So is the page's loop, though the compiler checks that nothing
+  but a monkey's turn calls for an exchange, a meal or a lesson in prices.
 - They take a monkey's hunger at the start of its turn, everyone's age and position, and what a
   thing is worth to its owner as they find them.
 - The rule about worry is proved only in site/src/rules. Who gets which lesson, when they forget,
