@@ -22,6 +22,23 @@ test "a phone can be dragged to either gate, and no farther" {
   expect camera.point_under(window, window).x.is_near(180, 0.01)
 }
 
+// Presses arrows until the sight is there. Each press has to bring it closer.
+fn steer_to(edit camera: Camera, goal: Vec2, window: Vec2) {
+  var last_gap: F32 = 1e9
+  loop {
+    sight = camera.sight_in(window)
+    expect 0 <= sight.x <= window.x and 0 <= sight.y <= window.y
+    miss = camera.point_under(sight, window) - goal
+    if miss.length() < 2.5 { return }
+    expect miss.length() < last_gap - 0.1
+    last_gap = miss.length()
+
+    step = if miss.x.abs() > miss.y.abs() { vec2(miss.x, 0) } else { vec2(0, miss.y) }
+    arrow = step.normalize_or_zero() * 3
+    camera.steer(Motion { x: 0.0, y: 0.0, dx: F64(arrow.x), dy: F64(arrow.y) }, window)
+  }
+}
+
 type Length = Int where 200 <= it <= 4000
 
 test "the sight can be steered to any spot, in any window, and never leaves the picture" (
@@ -38,15 +55,12 @@ test "the sight can be steered to any spot, in any window, and never leaves the 
     camera.follow(Motion { x: 0.0, y: 0.0, dx: F64(dx) * 9.0, dy: F64(dy) * 9.0, scale }, window)
   }
 
-  for _ in 0..800 {
-    sight = camera.sight_in(window)
-    expect 0 <= sight.x <= window.x and 0 <= sight.y <= window.y
-    miss = camera.point_under(sight, window) - goal
-    if miss.length() < 2.5 { return }
-    step = if miss.x.abs() > miss.y.abs() { vec2(miss.x, 0) } else { vec2(0, miss.y) }
-    arrow = step.normalize_or_zero() * 3
-    camera.steer(Motion { x: 0.0, y: 0.0, dx: F64(arrow.x), dy: F64(arrow.y) }, window)
-  }
+  steer_to(edit camera, goal, window)
+}
 
-  panic("it never got there")
+test "the sight comes back from far out in the thicket of a very wide window" {
+  window = vec2(3214, 200)
+  var camera = Camera()
+  camera.follow(Motion { x: 0.0, y: 0.0, scale: 4.0 }, window)
+  steer_to(edit camera, vec2(0, 36), window)
 }

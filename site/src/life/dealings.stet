@@ -68,8 +68,8 @@ pub spec fn is_as_hungry_as_time_made_it(before: World, after: World, id: Size) 
   identical(after.monkeys[id].appetite, saturate(before.monkeys[id].appetite + tick / 90))
 }
 
-// A thing changes hands only by a snatch, a sale or a climb. So no thief lets go of its loot
-// unless it's clapped at, and an owner can't just wait to pick it up for nothing.
+// A thing changes hands only by a snatch, a sale or a climb, so it takes a clap to make a thief
+// drop its loot.
 pub spec fn drops_nothing(before: World, after: World, id: Size) -> Bool {
   spec (were, are, monkey) = (before.ledger.belongings, after.ledger.belongings, before.monkeys[id])
   are.size == were.size and every item in 0..were.size {
