@@ -10,23 +10,6 @@ that they wear bend around whichever gang is winning most.
     stet test    # runs the tests, some of them in Chromium
     stet prove   # proves the claims
 
-## Questions for the owner
-
-The spec leaves these open. The counts are from an hour of the page's own world, left alone.
-
-1. **Should a visitor ever pay more than the monkey asks?** They open at half of their limit,
-   whatever the tag says, so the first crown can fetch 6 when 3 is asked. That was so of 28 deals in
-   1,018. If offers stopped at the price, a new thing's price would take longer to find.
-2. **Should losing something for minutes teach less than paying a ransom?** Worry fades while a
-   thing hangs in a tree. Of 194 that were picked up from the grass, 146 came back to someone who
-   was no longer worried enough to hold them tightly. Forgetting could wait until a thing is back.
-3. **Should a gift go to a neighbor?** If the visitor who's tapped has one already, it goes to the
-   nearest within 24 units who hasn't. It could be refused instead.
-4. **Should a visitor be spared after a second theft?** One can be robbed three times between two
-   stops, which then take over three minutes.
-5. **Should the world outlast a reload?** Today the viewer's gifts, and all that was learned, are
-   lost.
-
 ## What you can do
 
 Choose a tool, by its button or the keys 1 to 9, and tap the terrace.
@@ -42,10 +25,32 @@ alone, Tab to the terrace. The arrows then move a sight, Enter taps there, and +
 
 A thief's tag has a banana for each fruit that it asks. The yellow ones are on offer, with any
 extra on top, and the red dots are the most offers that it will still refuse. What isn't ransomed is
-hung in the gang's tree, until the wind brings it down. The world starts the same way on each visit,
-and nothing is saved.
+hung in the gang's tree, until the wind brings it down.
 
 ## The rules
+
+### Settled by the owner
+
+The spec leaves these open.
+
+- **A long loss never teaches less than a ransom.** While a visitor's own belonging is with a
+  monkey, in a tree or on the grass, their worry about that kind of thing doesn't fade, and the
+  forgetting that's skipped isn't made up later. Their other worries fade as usual. When it's hung
+  in a tree, that worry rises once by what it's worth to them, up to 20, wherever they are and
+  whether or not there was a haggle. Falling, being dropped and being picked up add nothing.
+- **A visitor may pay more than is asked.** They open at half of their limit, whatever the tag says,
+  so the first crown can fetch 6 when 3 is asked.
+- **A gift may go to a neighbor.** If the visitor who's tapped has one already, it goes to the
+  nearest within 24 units who hasn't.
+- **Anyone may be robbed again,** however often they have been, once 50 seconds have passed.
+- **A reload starts afresh.** The world starts the same way on each visit, and nothing is saved.
+
+These must always hold, along with the spec's own three.
+
+- Nobody grows less worried about a thing while it's out of their hands.
+- Having a thing hung in a tree worries its owner at least as much as any ransom that they could
+  have paid for it.
+- Only time makes a monkey hungrier.
 
 ### Proved
 
