@@ -39,7 +39,10 @@ pub fn step(edit world: World, id: Size) {
 
   world.visitors[id].wait -= tick
   world.visitors[id].jumpy_for -= tick
-  if world.ticker.is_due(forgetting_ticks, offset: id * 31) { world.visitors[id].wariness.fade() }
+  if world.ticker.is_due(forgetting_ticks, offset: id * 31) {
+    world.visitors[id].wariness.fade(world.ledger.missing(id))
+  }
+
   if world.ticker.is_due(ticks_per_second / 2, offset: id) { mind_belongings(edit world, id) }
   match world.visitors[id].errand {
     :at_home => stay_home(edit world, id)

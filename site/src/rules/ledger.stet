@@ -64,6 +64,19 @@ pub fn Ledger.owns(self, owner: Size, kind: Kind) -> Bool {
   @belongings.any(thing => thing.owner == owner and thing.kind == kind)
 }
 
+// The kinds of thing that a visitor owns and hasn't got: with a monkey, in a tree or on the grass.
+pub fn Ledger.missing(self, owner: Size) -> List<Kind> {
+  claim every kind: Kind {
+    result.has(kind) == any thing in @belongings {
+      thing.owner == owner and thing.kind == kind and thing.holder is not :visitor(_)
+    }
+  }
+
+  @belongings
+    .filter(thing => thing.owner == owner and thing.holder != :visitor(owner))
+    .map(thing => thing.kind)
+}
+
 // Gives a visitor a new belonging, unless they already own one of that kind.
 pub fn Ledger.hand_out(edit self, owner: Size, kind: Kind) -> Bool {
   spec gift = Belonging { kind, owner, holder: :visitor(owner) }

@@ -42,10 +42,16 @@ pub fn Wariness.learn(edit self, kind: Kind, lesson: Lesson) {
   @worries[kind] = min(@worry(kind) + lesson.weight(), max_worry)
 }
 
-pub fn Wariness.fade(edit self) {
-  claim every kind: Kind { @worry(kind) == max((old self).worry(kind) - 1, 0) }
+// Nobody forgets about a kind of thing while their own is `missing`.
+pub fn Wariness.fade(edit self, missing: [Kind]) {
+  claim every kind: Kind {
+    spec was = (old self).worry(kind)
+    @worry(kind) == if missing.has(kind) { was } else { max(was - 1, 0) }
+  }
 
-  for _, edit worry in @worries { worry = max(worry - 1, 0) }
+  for kind, edit worry in @worries {
+    if not missing.has(kind) { worry = max(worry - 1, 0) }
+  }
 }
 
 // Of the things that they carry, the one that they worry about most, if that's enough to act on.

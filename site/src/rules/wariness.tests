@@ -14,8 +14,8 @@ test "the dearer ransom gets the free hand, until it's forgotten" {
   var wariness = Wariness()
   wariness.learn(:hat, :paid(3))
   wariness.learn(:camera, :paid(8))
-  for _ in 0..5 { wariness.fade() }
+  for _ in 0..5 { wariness.fade([]) }
   expect wariness.tightest([:hat, :camera]) == :camera
-  wariness.fade()
+  wariness.fade([])
   expect wariness.tightest([:hat, :camera]) is none
 }

@@ -13,7 +13,10 @@ pub fn check_lessons(before: Snapshot, world: World, thefts: [Theft], sales: [Sa
   for id, visitor in world.visitors {
     var wariness = copy before.visitors[id].wariness
     if visitor.wariness == taught(wariness, id, world, thefts, sales) { continue }
-    wariness.fade()
+    lost = before.ledger.belongings.filter(
+      thing => thing.owner == id and thing.holder is :monkey(_) | :tree(_) | :ground
+    )
+    wariness.fade(lost.map(thing => thing.kind))
     expect visitor.wariness == taught(wariness, id, world, thefts, sales)
   }
 }
