@@ -3,9 +3,11 @@ import shading { vec2 }
 import ../rules/helpers { trade_of }
 import ../rules/kinds { Kind }
 import ./market
-import ./staging { after_theft_of, empty_terrace, run_until, stand }
+import ./referee/snapshot { Snapshot }
+import ./staging { after_theft_of, empty_terrace, run_until, stand, steal }
 import ./strays
 import ./world { World }
+import ../rules/ledger { Holder, Purse }
 import ../rules/wariness { Wariness }
 import ./touches
 
@@ -17,6 +19,84 @@ fn stolen_hat() -> World {
   world.visitors[0].attachment = 0
   expect worry(world, 0, :hat) == 3
   world
+}
+
+fn run_until_held_by(edit world: World, seconds: Int, holder: Holder) {
+  run_until(edit world, seconds, now => now.ledger.belongings[0].holder == holder)
+}
+
+// So that nothing else is stolen.
+fn lull_monkeys(edit world: World) {
+  for edit monkey in world.monkeys { monkey.begin(:resting, 9999) }
+}
+
+test "a hat that was hung up is held tightly when it's back, until the fourth forgetting" {
+  var world = stolen_hat()
+  run_until_held_by(edit world, 10, :tree(0))
+  expect worry(world, 0, :hat) == 6
+
+  lull_monkeys(edit world)
+  world.run(119)
+  expect world.ledger.belongings[0].holder == :tree(0)
+  for holder in [Holder.ground, :visitor(0)] {
+    run_until_held_by(edit world, 60, holder)
+    expect worry(world, 0, :hat) == 6
+  }
+
+  for _ in 0..30 { world.step() }
+  expect world.visitors[0].clutching == :hat
+  for left in [5, 4, 3, 2] {
+    run_until(edit world, 30, now => now.ticker.is_due(30 * 60))
+    expect world.visitors[0].clutching == if left > 2 { some(Kind.hat) } else { none }
+    expect worry(world, 0, :hat) == left
+    world.step()
+  }
+}
+
+test "a camera that's hung up after a haggle takes a worry to 20, and moves no fruit or memory" {
+  var world = empty_terrace()
+  camera = stand(edit world, 0, vec2(56, 40), :camera)
+  (world.visitors[0].attachment, world.visitors[0].patience) = (1, 0)
+  for price in [12, 3] { world.visitors[0].wariness.learn(:camera, :paid(price)) }
+  world.monkeys[0].memory.remember(trade_of(:camera, 12))
+  market.stock(edit world.ledger, :north_stall, 12)
+  steal(edit world, 0, camera)
+  expect (Int(world.visitors[0].worth_of(:camera)), worry(world, 0, :camera)) == (9, 18)
+
+  run_until(edit world, 40, now => now.monkeys[0].task is :haggling(_))
+  run_until(edit world, 20, now => now.monkeys[0].task == :hanging_up(camera))
+  expect worry(world, 0, :camera) == 18
+
+  before = Snapshot(world)
+  run_until_held_by(edit world, 10, :tree(0))
+  expect worry(world, 0, :camera) == 20
+  for purse in [Purse.visitor(0), :monkey(0), :hoard(0)] {
+    expect world.ledger.fruit_in(purse) == before.ledger.fruit_in(purse)
+  }
+
+  expect world.monkeys.map(monkey => monkey.memory) == before.monkeys.map(monkey => monkey.memory)
+}
+
+test "a hanging teaches an owner who has gone home just what it's worth to them, and nobody else" {
+  (kind, attachment) = (each(Kind.all), each(-1, 0, 1))
+  var world = after_theft_of(kind)
+  world.visitors[0].attachment = attachment
+  world.visitors[0].begin(:at_home, 9999)
+  stand(edit world, 1, world.monkeys[0].gang.tree + vec2(0, 5), kind)
+  run_until_held_by(edit world, 10, :tree(0))
+  expect [worry(world, 0, kind), worry(world, 1, kind)] == [3 + kind.worth + attachment, 0]
+}
+
+test "a clap adds no worry, whether it comes before the hanging or after it" {
+  is_early = each(true, false)
+  var world = stolen_hat()
+  run_until(edit world, 10, now => now.monkeys[0].task == :hanging_up(0))
+  if not is_early { run_until_held_by(edit world, 10, :tree(0)) }
+  touches.clap(edit world, world.monkeys[0].body.at - vec2(0, 8))
+  expect world.ledger.belongings[0].holder == :ground
+
+  run_until_held_by(edit world, 20, :visitor(0))
+  expect worry(world, 0, :hat) == if is_early { 3 } else { 6 }
 }
 
 test "a worry about a hat in a tree doesn't fade, though other worries and other people's do" {
@@ -42,7 +122,7 @@ test "a hat that's bought back for 2 leaves a worry of 5, though a beat fell whi
   world.monkeys[0].memory.remember(trade_of(:hat, 2))
   world.monkeys[0].appetite = 0.6
   world.ticker.ticks = 30 * 60 - 1  // Visitor 0 forgets on each half minute.
-  run_until(edit world, 29, now => now.ledger.belongings[0].holder == :visitor(0))
+  run_until_held_by(edit world, 29, :visitor(0))
   expect world.ledger.fruit_in(:monkey(0)) == 2
   expect worry(world, 0, :hat) == 5
 }
@@ -51,10 +131,10 @@ test "a worry lasts while a hat lies on the grass, and the forgetting isn't made
   var world = stolen_hat()
   touches.clap(edit world, world.monkeys[0].body.at)
   world.visitors[0].begin(:at_home, 65)
-  run_until(edit world, 120, now => now.ledger.belongings[0].holder == :visitor(0))
+  run_until_held_by(edit world, 120, :visitor(0))
   expect worry(world, 0, :hat) == 3
 
-  for edit monkey in world.monkeys { monkey.begin(:resting, 9999) }
+  lull_monkeys(edit world)
   for left in [2, 1, 0] {
     world.run(30)
     expect worry(world, 0, :hat) == left

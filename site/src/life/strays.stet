@@ -10,10 +10,15 @@ const hanging_seconds: F32 = 120
 // `at` is the ground under it. `wait` counts down the seconds until a trophy falls.
 pub data Stray { at: Vec2, height: F32 = 0, wait: F32 = 0 }
 
+// The owner takes it as hard as the dearest ransom that they'd have paid, wherever they are.
 pub fn hang(edit world: World, item: Size, gang: Gang) {
   if not world.ledger.pass(item, :tree(Int(gang))) { panic("a monkey hangs up only what it has") }
   at = gang.tree + vec2(F32(world.rng.float()) * 20 - 10, 3)
   world.strays[item] = Stray { at, height: 12.5 + random(item) * 6, wait: hanging_seconds }
+
+  kind = world.kind_of(item)
+  edit owner = world.visitors[world.owner_of(item)]
+  owner.wariness.learn(kind, :hung_up(owner.worth_of(kind)))
 }
 
 // Lets go of a belonging that a monkey or a tree has, which falls from where it was.

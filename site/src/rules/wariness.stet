@@ -6,7 +6,7 @@ const worry_to_act = 3
 
 type Worry = Int where 0 <= it <= max_worry
 
-pub type Lesson = saw_theft | was_robbed | paid(Price)
+pub type Lesson = saw_theft | was_robbed | paid(Price) | hung_up(worth: Price)
 
 // A dear ransom is remembered longest, so the crowd comes to guard what the monkeys prize.
 fn Lesson.weight(self) -> Size {
@@ -14,6 +14,7 @@ fn Lesson.weight(self) -> Size {
     :saw_theft => 1
     :was_robbed => worry_to_act
     :paid(price) => price
+    :hung_up(worth) => worth
   }
 }
 
@@ -32,6 +33,7 @@ pub fn Wariness.learn(edit self, kind: Kind, lesson: Lesson) {
     :saw_theft => 1
     :was_robbed => 3
     :paid(price) => price
+    :hung_up(worth) => worth
   }
 
   claim @worry(kind) == min((old self).worry(kind) + added, 20)

@@ -1,7 +1,7 @@
 // What the referee notes before a tick, and what it can tell by comparing that with the world
 // after.
 import ../../rules/kinds { Kind, Price }
-import ../../rules/ledger { Ledger }
+import ../../rules/ledger { Belonging, Ledger }
 import ../events { Event }
 import ../monkey { Monkey }
 import ../terrace { distance }
@@ -54,6 +54,16 @@ pub fn Snapshot.thefts(self, world: World) -> List<Theft> {
   }
 
   thefts
+}
+
+// Whatever has gone up a tree.
+pub fn Snapshot.hangings(self, world: World) -> List<Belonging> {
+  var hangings = List<Belonging>()
+  for item, thing in world.ledger.belongings {
+    if thing.holder is :tree(_) and @ledger.belongings[item] != thing { hangings.push(thing) }
+  }
+
+  hangings
 }
 
 pub fn Snapshot.news(self, world: World) -> List<Event> {

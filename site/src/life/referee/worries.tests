@@ -1,5 +1,6 @@
 // Checks that visitors learn from just what happens to them or near them, and act on it.
 import ../../rules/kinds { Kind }
+import ../../rules/ledger { Belonging }
 import ../../rules/wariness { Wariness }
 import ../terrace { distance }
 import ../world { World }
@@ -10,14 +11,15 @@ pub data Grips { stale_for: Map<Size, Int> = Map() }
 
 // Any tick may be the one in which a visitor forgets a little. crowd.tests checks how often.
 pub fn check_lessons(before: Snapshot, world: World, thefts: [Theft], sales: [Sale]) {
+  hangings = before.hangings(world)
   for id, visitor in world.visitors {
     var wariness = copy before.visitors[id].wariness
-    if visitor.wariness == taught(wariness, id, world, thefts, sales) { continue }
+    if visitor.wariness == taught(wariness, id, world, thefts, sales, hangings) { continue }
     lost = before.ledger.belongings.filter(
       thing => thing.owner == id and thing.holder is :monkey(_) | :tree(_) | :ground
     )
     wariness.fade(lost.map(thing => thing.kind))
-    expect visitor.wariness == taught(wariness, id, world, thefts, sales)
+    expect visitor.wariness == taught(wariness, id, world, thefts, sales, hangings)
   }
 }
 
@@ -27,6 +29,7 @@ fn taught(
   world: World,
   thefts: [Theft],
   sales: [Sale],
+  hangings: [Belonging],
 ) -> Wariness {
   visitor = world.visitors[id]
   for theft in thefts {
@@ -40,6 +43,11 @@ fn taught(
 
   for sale in sales {
     if id == sale.owner { wariness.learn(sale.kind, :paid(sale.price)) }
+  }
+
+  for thing in hangings {
+    if id != thing.owner { continue }
+    wariness.learn(thing.kind, :hung_up(thing.kind.worth + visitor.attachment))
   }
 
   wariness
