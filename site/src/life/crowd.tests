@@ -1,4 +1,4 @@
-import ./staging { after_theft_of, empty_terrace, run_until, stand }
+import ./staging { after_theft_of, empty_terrace, longest_errand, run_until, stand }
 
 test "every visitor comes, sees the sights and goes home, and nobody wades in the pond" {
   var world = World(1), admirers = Set<Int>(), leavers = Set<Int>()
@@ -27,7 +27,7 @@ test "nobody is ever stuck on the way somewhere" {
   var world = World(each(1, 2, 3))
   for _ in 0..420 {
     world.run(1)
-    expect world.visitors.all(visitor => visitor.wait > -80)
+    expect world.visitors.all(visitor => visitor.wait > -longest_errand)
   }
 }
 

@@ -4,6 +4,10 @@ import ../rules/kinds { Kind }
 import ../rules/ledger { Ledger }
 import ./world { World }
 
+// A visitor whose errand takes more seconds than this is stuck. The longest took 93, in 24 hours of
+// play on twelve seeds, half of it with random touches.
+pub const longest_errand: F32 = 120
+
 // Every visitor stays at home and owns nothing, and every monkey dozes, until a test says
 // otherwise.
 pub fn empty_terrace() -> World {

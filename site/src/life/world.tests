@@ -3,6 +3,7 @@ import shading { vec2 }
 import ./monkey { Task }
 import ./referee/meddling { Touch }
 import ./referee/referee { Referee }
+import ./staging { longest_errand }
 
 // Touches any point of the picture, even one in the sky or beyond the gates.
 fn any_touch(edit rng: Rng) -> Touch {
@@ -20,7 +21,7 @@ test "the rules hold for ten minutes while the viewer meddles" {
   for _ in 0..200 {
     for _ in 0..180 { referee.step(edit world) }
     referee.touch(edit world, any_touch(edit rng))
-    expect world.visitors.all(visitor => visitor.wait > -80)  // Nobody is stuck on an errand.
+    expect world.visitors.all(visitor => visitor.wait > -longest_errand)
     expect world.monkeys.all(monkey => monkey.wait > -80)
   }
 
