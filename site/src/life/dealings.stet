@@ -62,10 +62,18 @@ pub spec fn sees_its_haggle_through(before: World, after: World, id: Size) -> Bo
   }
 }
 
-// Whatever happens in a turn that opens a haggle, it doesn't touch the hunger that sets the price.
+// Hunger sets the price, so nothing adds to it but one tick's time, and only a meal takes from it.
 pub spec fn is_as_hungry_as_time_made_it(before: World, after: World, id: Size) -> Bool {
-  if after.monkeys[id].task is not :haggling(_) { return true }
-  identical(after.monkeys[id].appetite, saturate(before.monkeys[id].appetite + tick / 90))
+  (was, now) = (before.monkeys[id], after.monkeys[id])
+  if is_replaced(was, now) { return identical(now.appetite, 0.4) }
+  grown = saturate(was.appetite + tick / 90)
+  identical(now.appetite, grown)
+    or (now.task == :eating and identical(now.appetite, saturate(grown - 0.2)))
+}
+
+// An old monkey has given way to a baby.
+spec fn is_replaced(was: Monkey, now: Monkey) -> Bool {
+  was.task == :retiring and now.task == :resting
 }
 
 // A thing changes hands only by a snatch, a sale or a climb, so it takes a clap to make a thief
@@ -170,6 +178,11 @@ pub spec fn teaches_only_by_sales(before: World, after: World) -> Bool {
         or any seller in 0..before.monkeys.size { sold(before, after, seller)?.kind == kind }
     }
   }
+}
+
+pub spec fn hungers_only_with_time(before: World, after: World) -> Bool {
+  after.monkeys.size == before.monkeys.size
+    and every id in 0..before.monkeys.size { is_as_hungry_as_time_made_it(before, after, id) }
 }
 
 spec fn sold(before: World, after: World, seller: Size) -> Belonging? {

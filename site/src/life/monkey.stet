@@ -59,6 +59,11 @@ pub spec fn keeps_memories(before: [Monkey], after: [Monkey]) -> Bool {
     and every id in 0..before.size { identical(after[id].memory, before[id].memory) }
 }
 
+pub spec fn keeps_appetites(before: [Monkey], after: [Monkey]) -> Bool {
+  after.size == before.size
+    and every id in 0..before.size { identical(after[id].appetite, before[id].appetite) }
+}
+
 pub fn Monkey.begin(edit self, task: Task, seconds: F32 = 0) { (@task, @wait) = (task, seconds) }
 
 pub fn Monkey.pass_time(edit self) {

@@ -4,7 +4,7 @@ import shading { Vec2, vec2 }
 import ../rules/kinds { Kind }
 import ../rules/ledger { Purse, keeps_fruit, keeps_owners, returns_no_loot }
 import ./market
-import ./monkey { keeps_memories, leap_seconds }
+import ./monkey { keeps_appetites, keeps_memories, leap_seconds }
 import ./strays
 import ./terrace { distance }
 import ./world { World }
@@ -20,6 +20,7 @@ pub fn clap(edit world: World, at: Vec2) {
     and returns_no_loot(old world.ledger, world.ledger)
   claim keeps_fruit(old world.ledger, world.ledger)
   claim keeps_memories(old world.monkeys, world.monkeys)
+  claim keeps_appetites(old world.monkeys, world.monkeys)
 
   world.announce(:clapped, at)
   for id in 0..world.monkeys.size {
@@ -56,6 +57,7 @@ pub fn stock(edit world: World, at: Vec2) -> Bool {
   }
 
   claim keeps_memories(old world.monkeys, world.monkeys)
+  claim keeps_appetites(old world.monkeys, world.monkeys)
 
   stall =
     terrace.stalls.min_by(stall => distance(stall.counter(), at)) else panic("there are stalls")
@@ -71,6 +73,7 @@ pub fn give(edit world: World, at: Vec2, kind: Kind) -> Bool {
   claim every item, thing in old world.ledger.belongings { world.ledger.belongings[item] == thing }
   claim keeps_fruit(old world.ledger, world.ledger)
   claim keeps_memories(old world.monkeys, world.monkeys)
+  claim keeps_appetites(old world.monkeys, world.monkeys)
 
   var nearest: Size? = none, least_gap = giving_reach
   for id, visitor in world.visitors {

@@ -63,6 +63,7 @@ pub fn World.step(edit self) {
   claim dealings.sells_only_at_the_agreed_price(old self, self)
   claim dealings.charges_nobody_for_nothing(old self, self)
   claim dealings.teaches_only_by_sales(old self, self)
+  claim dealings.hungers_only_with_time(old self, self)
 
   @pass_time()
   @move_crowd()
@@ -97,6 +98,7 @@ fn World.move_monkeys(edit self) {
   claim dealings.sells_only_at_the_agreed_price(start, self)
   claim dealings.charges_nobody_for_nothing(start, self)
   claim dealings.teaches_only_by_sales(start, self)
+  claim dealings.hungers_only_with_time(start, self)
 
   for id in 0..@monkeys.size {
     invariant @monkeys.size == start.monkeys.size
@@ -104,6 +106,7 @@ fn World.move_monkeys(edit self) {
     invariant keeps_owners(start.ledger, @ledger)
     invariant every later in id..@monkeys.size {
       @monkeys[later].task == start.monkeys[later].task
+        and identical(@monkeys[later].appetite, start.monkeys[later].appetite)
         and @ledger.fruit_in(:monkey(later)) == start.ledger.fruit_in(:monkey(later))
     }
 
@@ -114,6 +117,7 @@ fn World.move_monkeys(edit self) {
     invariant dealings.sells_only_at_the_agreed_price(start, self)
     invariant dealings.charges_nobody_for_nothing(start, self)
     invariant dealings.teaches_only_by_sales(start, self)
+    invariant every done in 0..id { dealings.is_as_hungry_as_time_made_it(start, self, done) }
 
     troop.step(edit self, id)
   }

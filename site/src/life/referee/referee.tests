@@ -1,5 +1,6 @@
 // A referee moves a world, and checks the README's rules from outside after each tick and touch.
 import ../world { World }
+import ./hunger
 import ./meddling { Touch }
 import ./progress { Progress }
 import ./purses
@@ -19,6 +20,7 @@ pub fn Referee.step(edit self, edit world: World) {
   sales = before.sales(world)
   check_owners(before, world)
   check_whereabouts(world)
+  hunger.check_tick(before, world)
   purses.check_tick(before, world, sales)
   @record.check_tick(before, world, sales)
   worries.check_lessons(before, world, before.thefts(world), sales)
