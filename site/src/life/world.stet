@@ -65,6 +65,11 @@ pub fn World.step(edit self) {
   claim dealings.teaches_only_by_sales(old self, self)
   claim dealings.hungers_only_with_time(old self, self)
 
+  // Everyone gets one turn, in the order of their lists.
+  claim crowd.step.calls.size == old @visitors.size and troop.step.calls.size == old @monkeys.size
+  claim before crowd.step(_, id) { id == crowd.step.calls.size }
+  claim before troop.step(_, id) { id == troop.step.calls.size }
+
   @pass_time()
   @move_crowd()
   @move_monkeys()

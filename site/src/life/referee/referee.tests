@@ -6,6 +6,7 @@ import ./progress { Progress }
 import ./purses
 import ./snapshot { Snapshot }
 import ./trades { Record }
+import ./turns
 import ./worries { Grips }
 
 pub data Referee {
@@ -20,6 +21,7 @@ pub fn Referee.step(edit self, edit world: World) {
   sales = before.sales(world)
   check_owners(before, world)
   check_whereabouts(world)
+  turns.check_tick(before, world)
   hunger.check_tick(before, world)
   purses.check_tick(before, world, sales)
   @record.check_tick(before, world, sales)
