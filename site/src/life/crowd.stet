@@ -2,6 +2,7 @@
 import shading { Vec2, clamp, saturate, vec2 }
 import ../rules/kinds { Kind }
 import ../rules/ledger { Purse, keeps_owners, returns_no_loot }
+import ./losses
 import ./market
 import ./ransom
 import ./strays
@@ -25,6 +26,7 @@ pub fn step(edit world: World, id: Size) {
   claim keeps_owners(old world.ledger, world.ledger)
   claim returns_no_loot(old world.ledger, world.ledger)
   claim identical(world.monkeys, old world.monkeys)
+  claim losses.forgets_nothing_that_is_gone(old world, world)
 
   // They can buy fruit and pick things up, but they never get a ransom back, or lose anything.
   claim every purse: Purse {
@@ -34,7 +36,11 @@ pub fn step(edit world: World, id: Size) {
 
   claim world.ledger.belongings.size == old world.ledger.belongings.size
   claim every item, thing in old world.ledger.belongings {
-    thing.holder == :ground or world.ledger.belongings[item] == thing
+    (thing.holder == :ground and thing.owner == id) or world.ledger.belongings[item] == thing
+  }
+
+  claim every other, visitor in old world.visitors {
+    other == id or identical(world.visitors[other], visitor)
   }
 
   world.visitors[id].wait -= tick

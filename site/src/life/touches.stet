@@ -21,6 +21,7 @@ pub fn clap(edit world: World, at: Vec2) {
   claim keeps_fruit(old world.ledger, world.ledger)
   claim keeps_memories(old world.monkeys, world.monkeys)
   claim keeps_appetites(old world.monkeys, world.monkeys)
+  claim identical(world.visitors, old world.visitors)
 
   world.announce(:clapped, at)
   for id in 0..world.monkeys.size {
@@ -58,6 +59,7 @@ pub fn stock(edit world: World, at: Vec2) -> Bool {
 
   claim keeps_memories(old world.monkeys, world.monkeys)
   claim keeps_appetites(old world.monkeys, world.monkeys)
+  claim identical(world.visitors, old world.visitors)
 
   stall =
     terrace.stalls.min_by(stall => distance(stall.counter(), at)) else panic("there are stalls")
@@ -74,6 +76,7 @@ pub fn give(edit world: World, at: Vec2, kind: Kind) -> Bool {
   claim keeps_fruit(old world.ledger, world.ledger)
   claim keeps_memories(old world.monkeys, world.monkeys)
   claim keeps_appetites(old world.monkeys, world.monkeys)
+  claim identical(world.visitors, old world.visitors)
 
   var nearest: Size? = none, least_gap = giving_reach
   for id, visitor in world.visitors {

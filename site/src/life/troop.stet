@@ -4,6 +4,7 @@ import random { Rng }
 import shading { Vec2, direction, mix, vec2 }
 import ../rules/ledger { Purse, keeps_owners }
 import ./dealings
+import ./losses
 import ./monkey { leap_seconds, lifespan }
 import ./ransom
 import ./strays
@@ -30,6 +31,8 @@ pub fn step(edit world: World, id: Size) {
   claim dealings.drops_nothing(old world, world, id)
   claim dealings.leaves_the_others_alone(old world, world, id)
   claim dealings.teaches_just_who_saw(old world, world, id)
+  claim losses.calms_nobody(old world, world)
+  claim losses.takes_hangings_to_heart(old world, world)
 
   world.monkeys[id].pass_time()
   match world.monkeys[id].task {

@@ -7,6 +7,7 @@ import ./crowd
 import ./dealings
 import ./events { Event, Happening }
 import ./lawn { Lawn }
+import ./losses
 import ./market
 import ./monkey { Monkey, lifespan }
 import ./renown { Renown }
@@ -64,6 +65,8 @@ pub fn World.step(edit self) {
   claim dealings.charges_nobody_for_nothing(old self, self)
   claim dealings.teaches_only_by_sales(old self, self)
   claim dealings.hungers_only_with_time(old self, self)
+  claim losses.forgets_nothing_that_is_gone(old self, self)
+  claim losses.takes_hangings_to_heart(old self, self)
 
   // Everyone gets one turn, in the order of their lists.
   claim crowd.step.calls.size == old @visitors.size and troop.step.calls.size == old @monkeys.size
@@ -79,6 +82,10 @@ pub fn World.step(edit self) {
 
 fn World.pass_time(edit self) {
   claim dealings.trades_nothing(old self, self)
+  claim identical(@visitors, old @visitors)
+  claim every item, thing in old @ledger.belongings {
+    @ledger.belongings[item] == thing or @ledger.belongings[item].holder == :ground
+  }
 
   @ticker.ticks += 1
   for edit happening in @happenings { happening.age += tick }
@@ -91,9 +98,20 @@ fn World.pass_time(edit self) {
 }
 
 fn World.move_crowd(edit self) {
-  claim dealings.trades_nothing(old self, self)
+  spec start = old self
 
-  for id in 0..@visitors.size { crowd.step(edit self, id) }
+  claim dealings.trades_nothing(start, self)
+  claim losses.forgets_nothing_that_is_gone(start, self)
+
+  for id in 0..@visitors.size {
+    invariant dealings.trades_nothing(start, self)
+    invariant losses.forgets_nothing_that_is_gone(start, self)
+    invariant every item, thing in start.ledger.belongings {
+      thing.owner < id or @ledger.belongings[item] == thing
+    }
+
+    crowd.step(edit self, id)
+  }
 }
 
 fn World.move_monkeys(edit self) {
@@ -104,6 +122,7 @@ fn World.move_monkeys(edit self) {
   claim dealings.charges_nobody_for_nothing(start, self)
   claim dealings.teaches_only_by_sales(start, self)
   claim dealings.hungers_only_with_time(start, self)
+  claim losses.calms_nobody(start, self) and losses.takes_hangings_to_heart(start, self)
 
   for id in 0..@monkeys.size {
     invariant @monkeys.size == start.monkeys.size
@@ -123,6 +142,7 @@ fn World.move_monkeys(edit self) {
     invariant dealings.charges_nobody_for_nothing(start, self)
     invariant dealings.teaches_only_by_sales(start, self)
     invariant every done in 0..id { dealings.is_as_hungry_as_time_made_it(start, self, done) }
+    invariant losses.calms_nobody(start, self) and losses.takes_hangings_to_heart(start, self)
 
     troop.step(edit self, id)
   }

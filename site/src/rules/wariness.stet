@@ -1,4 +1,5 @@
 // What a visitor has learned to hold tightly. They have one hand free, so they have to choose.
+import ./haggle { Budget, Demand, Haggle }
 import ./kinds { Kind, Price }
 
 const max_worry = 20
@@ -65,4 +66,24 @@ pub fn Wariness.tightest(self, carried: [Kind]) -> Kind? {
 
   dearest = try carried.max_by(kind => @worry(kind))
   if @worry(dearest) >= worry_to_act { dearest } else { none }
+}
+
+// A haggle's limit is what the thing is worth to its owner, or their fruit if that's less.
+pub proof fn a_hanging_teaches_as_much_as_any_ransom(
+  wariness: Wariness,
+  kind: Kind,
+  worth: Price,
+  demand: Demand,
+  budget: Budget,
+) {
+  claim if budget.limit <= worth {
+    every offer in Haggle(demand, budget).offers {
+      worry_after(wariness, kind, :hung_up(worth)) >= worry_after(wariness, kind, :paid(offer))
+    }
+  }
+}
+
+fn worry_after(take wariness: Wariness, kind: Kind, lesson: Lesson) -> Int {
+  wariness.learn(kind, lesson)
+  wariness.worry(kind)
 }

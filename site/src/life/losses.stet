@@ -1,0 +1,42 @@
+// What's claimed of a visitor's worries while something of theirs is gone. Each rule compares the
+// world before and after a turn or a tick, and none of this is ever run.
+import ../rules/kinds { Kind }
+import ./world { World }
+
+spec fn worry(world: World, id: Size, kind: Kind) -> Int { world.visitors[id].wariness.worry(kind) }
+
+// Nobody grows less worried about a thing that's with a monkey, in a tree or on the grass.
+pub spec fn forgets_nothing_that_is_gone(before: World, after: World) -> Bool {
+  keeps_attachments(before, after) and every thing in before.ledger.belongings {
+    if thing.owner < before.visitors.size and thing.holder is not :visitor(_) {
+      worry(after, thing.owner, thing.kind) >= worry(before, thing.owner, thing.kind)
+    }
+  }
+}
+
+// A hanging adds at least what the thing is worth to its owner, which no ransom is more than.
+pub spec fn takes_hangings_to_heart(before: World, after: World) -> Bool {
+  every item, thing in before.ledger.belongings {
+    if thing.holder is :monkey(_) and after.ledger.belongings[item].holder is :tree(_) {
+      thing.owner < before.visitors.size
+        and worry(after, thing.owner, thing.kind) >= min(
+          worry(before, thing.owner, thing.kind)
+            + before.visitors[thing.owner].worth_of(thing.kind),
+          20,
+        )
+    }
+  }
+}
+
+pub spec fn calms_nobody(before: World, after: World) -> Bool {
+  keeps_attachments(before, after) and every id in 0..before.visitors.size {
+    every kind: Kind { worry(after, id, kind) >= worry(before, id, kind) }
+  }
+}
+
+// What a thing is worth to its owner stays the same.
+spec fn keeps_attachments(before: World, after: World) -> Bool {
+  after.visitors.size == before.visitors.size and every id in 0..before.visitors.size {
+    after.visitors[id].attachment == before.visitors[id].attachment
+  }
+}
