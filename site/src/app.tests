@@ -2,7 +2,7 @@ import shading { Vec2, direction, vec2 }
 import test_tabs { BoundingBox, BrowserTab, css, open_blank_tab, open_tab, wait }
 import ./helpers {
   color_at, count_in, is_blue, is_furry, is_green, is_inky, is_yellow, is_in_plain_view, is_sandy,
-  is_shaded_grass, open_terrace, shows, skip, skip_until, tap_at,
+  is_shaded_grass, open_terrace, pixel_of, shows, skip, skip_until, tap_at,
 }
 import ./life/monkey { Monkey }
 import ./life/terrace
@@ -10,10 +10,13 @@ import ./life/troop
 import ./life/world { World }
 import ./panels/report
 import ./picture/bubbles
+import ./picture/daylight { Daylight }
 import ./picture/effects
 import ./picture/fruit
 import ./picture/people { Looks }
 import ./picture/plants
+import ./picture/shape { Shape }
+import ./picture/sketch { Sketch }
 import ./picture/stonework
 
 with test_tabs
@@ -139,6 +142,66 @@ test "a price tag has a banana for each fruit that's asked, and lights those tha
     banana = (bubbles.slot_at(index, talks.demand.asking) + vec2(0.15, -0.1)) * vec2(1, -1)
     color = if index < talks.offer() { fruit.yellow } else { bubbles.not_offered }
     expect shows(tab, bubbles.anchor_of(thief, world.kind_of(talks.item)) + banana, color)
+  }
+}
+
+// The thread of a thief who's waiting while its owner is about 30 units off.
+fn long_thread(world: World) -> Sketch? {
+  bubbles.threads(world).first_where(
+    thread => world.monkeys.any(
+      monkey => monkey.task is :waiting(item)
+        and world.visitors[world.owner_of(item)].body.at == thread.at
+        and 28 < terrace.distance(thread.at, monkey.body.at) < 33
+    )
+  )
+}
+
+// Whether a line of pixels across a piece of thread meets pink, with a dark edge on each side. The
+// line is long enough for a page that's a few ticks ahead.
+fn shows_thread(tab: BrowserTab, piece: Shape) -> Bool {
+  (x, y) = pixel_of(piece.center, size: vec2(1280, 800))
+  colors = List.filled_by(
+    21,
+    step => tab.color_at(
+      css("canvas"),
+      x + F64(piece.up.x) * F64(step - 10),
+      y + F64(piece.up.y) * F64(step - 10),
+    ),
+  )
+  pink =
+    colors.find_where(color => color.r > 235 and color.g < 130 and color.b > 200) else return false
+  [colors[..pink], colors[pink..]].all(side => side.any(color => color.r < 150 and color.g < 110))
+}
+
+fn is_under_a_sign(world: World, at: Vec2) -> Bool {
+  bubbles.all(world, 0).flat_map(sketch => sketch.shapes).any(shape => {
+    offset = (at - shape.center).abs()
+    offset.x < shape.half.x + 0.5 and offset.y < shape.half.y + 0.5
+  })
+}
+
+test "at 1280 by 800, a thread shows all the way from owner to thief, by day and by lamplight" {
+  set_time_limit(10m)
+  tab = open_terrace()
+  tab.resize(1280, 800)
+  var world = helpers.opening_world()
+  for is_night in [false, true] {
+    if is_night {
+      tab.click("Faster")
+      skip(tab, 45s - 20ms)
+      tab.click("Faster")
+      world.run(180)
+    }
+
+    skip_until(tab, edit world, now => long_thread(now) is not none)
+    expect (Daylight(world.ticker.seconds()).lamps > 0.9) == is_night
+    thread = long_thread(world) else panic("it was waited for")
+    pieces = thread.shapes.filter(
+      shape => shape.form is :limb(_)
+        and shape.color.rgb() == bubbles.thread_color
+        and not is_under_a_sign(world, shape.center)
+    )
+    expect pieces.size >= 8 and pieces.all(piece => shows_thread(tab, piece))
   }
 }
 

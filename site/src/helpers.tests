@@ -18,9 +18,9 @@ pub fn open_terrace() -> BrowserTab {
 }
 
 // The pixel of the canvas that shows a point of the world.
-pub fn pixel_of(at: Vec2) -> (F64, F64) {
-  view = Camera().view_in(window)
-  pixel = (at - view.top_left) / view.size * window
+pub fn pixel_of(at: Vec2, size: Vec2 = window) -> (F64, F64) {
+  view = Camera().view_in(size)
+  pixel = (at - view.top_left) / view.size * size
   (F64(pixel.x), F64(pixel.y))
 }
 

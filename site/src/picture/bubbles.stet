@@ -1,5 +1,5 @@
 // The signs that show what's being asked, offered and missed. They're drawn over everything else.
-import shading { Vec2, abs, fract, sin, srgb, vec2, white }
+import shading { Vec2, abs, sin, srgb, vec2, white }
 import ../life/monkey { Monkey }
 import ../life/terrace { distance }
 import ../life/world { World }
@@ -9,12 +9,14 @@ import ./plants
 import ./sketch { Sketch }
 
 pub const paper = srgb(0xfffaf0)
-const slate = srgb(0x30384c)
+pub const slate = srgb(0x30384c)
 pub const not_offered = srgb(0xdccfae)
 pub const alarm = srgb(0xf03c3c)
+pub const thread_color = srgb(0xff6ee0)
 
 const slot = vec2(1.5, 2.2)
 const slots_in_a_row = 6
+const thread_pieces = 12
 
 pub fn all(world: World, time: F32) -> List<Sketch> {
   var sketches = List<Sketch>()
@@ -29,7 +31,6 @@ pub fn all(world: World, time: F32) -> List<Sketch> {
         price_tag(monkey, anchor, talks.demand.asking, talks.offer(), talks.refusals_left())
       )
     } else {
-      sketches.push(thread(owner.body.at, monkey.body.at, time))
       sketches.push(exclamation(owner.body.at, time))
     }
 
@@ -108,18 +109,30 @@ fn add_slot(edit sketch: Sketch, at: Vec2, is_offered: Bool) {
   )
 }
 
-// A line of dots from an owner to what's still theirs.
-fn thread(owner: Vec2, thief: Vec2, time: F32) -> Sketch {
-  var sketch = Sketch { at: owner, finish: :glowing, opacity: 0.75 }
-  length = distance(owner, thief)
-  dots = (length / 1.8).to_int_clamped(0, 100)
-  for index in 0..dots {
-    along = (F32(index) + fract(time * 2)) / F32(dots)
-    sketch.dot(
-      (thief - owner) * vec2(along, -along) + vec2(0, 3.5 + along * (1 - along) * length * 0.3),
-      0.17,
-      white,
-    )
+// A thread runs from each owner to the thief that they're after, until the two begin to haggle.
+pub fn threads(world: World) -> List<Sketch> {
+  world.monkeys.filter_map(monkey => {
+    item = try monkey.loot()
+    owner = world.visitors[world.owner_of(item)]
+    if not owner.is_after(item) or monkey.task is :haggling(_) { return none }
+    thread(owner.body.at, monkey.body.at)
+  })
+}
+
+// It's an unbroken arch with a knot at each end. The dark edge shows by day, and the pink by night.
+fn thread(owner: Vec2, thief: Vec2) -> Sketch {
+  var sketch = Sketch { at: owner, finish: :glowing }
+
+  // It's tied at their waists.
+  (start, end) = (vec2(0, 2.6), (thief - owner) * vec2(1, -1) + vec2(0, 1.2))
+  points = List.filled_by(thread_pieces + 1, index => {
+    along = F32(index) / F32(thread_pieces)
+    start.mix(end, along) + vec2(0, along * (1 - along) * distance(owner, thief) * 0.3)
+  })
+
+  for (radius, color) in [(F32(0.46), slate), (F32(0.22), thread_color)] {
+    for index in 0..thread_pieces { sketch.limb(points[index], points[index + 1], radius, color) }
+    for knot in [start, end] { sketch.dot(knot, radius + 0.35, color) }
   }
 
   sketch

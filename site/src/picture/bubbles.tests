@@ -1,4 +1,5 @@
-import ../life/staging { after_theft_of }
+import ../life/market
+import ../life/staging { after_theft_of, run_until }
 
 test "a victim has an alarm overhead, and a thread that leads to the thief" {
   var world = after_theft_of(:hat)
@@ -9,6 +10,27 @@ test "a victim has an alarm overhead, and a thread that leads to the thief" {
     shape => shape.color.rgb() == alarm and distance(shape.center, owner - vec2(0, 9.6)) < 1
   )
 
-  dots = shapes.filter(shape => shape.color.rgb() == white)
-  expect distance(dots[0].center, owner) < 4 and distance(dots[dots.size - 1].center, thief) < 6
+  // Each piece begins where the last one ended.
+  var reached = owner - vec2(0, 2.6)
+  for piece in threads(world).flat_map(sketch => sketch.shapes) {
+    if piece.form is not :limb(_) or piece.color.rgb() != thread_color { continue }
+    half_length = piece.along * (piece.half.x - piece.half.y)
+    expect distance(piece.center - half_length, reached) < 0.01
+    reached = piece.center + half_length
+  }
+
+  expect distance(reached, thief) < 1.5
+}
+
+test "there's no thread during a haggle, or once the owner has given up" {
+  var world = after_theft_of(:hat)
+  expect threads(world).size == 1
+  if each(true, false) {
+    market.stock(edit world.ledger, :north_stall, 3)
+    run_until(edit world, 40, now => now.monkeys[0].task is :haggling(_))
+  } else {
+    world.visitors[0].begin(:strolling)
+  }
+
+  expect threads(world).is_empty()
 }

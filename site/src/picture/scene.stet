@@ -12,6 +12,7 @@ import ./figures
 import ./ground
 import ./lighting
 import ./plants
+import ./shape { Shape }
 import ./sketch { Sketch }
 import ./sky
 import ./stonework
@@ -26,9 +27,7 @@ pub fn Scene.new() -> Scene { Scene { scenery: plants.all() + stonework.all() } 
 pub fn Scene.draw(self, canvas: HTMLCanvasElement, view: Camera2d, world: World, marked: Vec2?) {
   day = Daylight(world.ticker.seconds())
   sketches = @scenery + moving_scenery(day) + figures.all(world, day.time)
-  var signs = bubbles.all(world, day.time) + effects.all(world, day.time)
-  if marked is some(at) { signs.push(bubbles.marker(at, day.time)) }
-  shapes = gpu.Buffer.of(sketch.far_to_near(sketches) + sketch.far_to_near(signs))
+  shapes = gpu.Buffer.of(sketch.far_to_near(sketches) + signs(world, day.time, marked))
   wear = ground.wear_grid(world.lawn.wear)
   gangs = territories.of(world)
   var frame = Frame.new(canvas)
@@ -55,6 +54,13 @@ pub fn Scene.draw(self, canvas: HTMLCanvasElement, view: Camera2d, world: World,
       },
     )
   })
+}
+
+// What's drawn over the figures. The threads come first, so that none hides a tag.
+fn signs(world: World, time: F32, marked: Vec2?) -> List<Shape> {
+  var sketches = bubbles.all(world, time) + effects.all(world, time)
+  if marked is some(at) { sketches.push(bubbles.marker(at, time)) }
+  sketch.far_to_near(bubbles.threads(world)) + sketch.far_to_near(sketches)
 }
 
 fn moving_scenery(day: Daylight) -> List<Sketch> {
