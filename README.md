@@ -25,7 +25,11 @@ alone, Tab to the terrace. The arrows then move a sight, Enter taps there, and +
 
 A thief's tag has a banana for each fruit that it asks. The yellow ones are on offer, with any
 extra on top, and the red dots are the most offers that it will still refuse. What isn't ransomed is
-hung in the gang's tree, until the wind brings it down.
+hung in the gang's tree, until the wind brings it down. A pink thread joins an owner to the thief
+that they're after, until the two begin to haggle.
+
+**Key**, or K, opens a key to the signs above the tools, which stay usable. Either closes it again,
+as do its cross and Escape.
 
 ## The rules
 
@@ -151,4 +155,6 @@ It's all in site/src.
 
 The page uses Stet's look, icons, data table, gestures, shortcuts, toasts and tooltips. It leaves
 out extra/zoomable, which scales markup, since the camera has to redraw the canvas sharply at any
-zoom. The card isn't a widgets/dialog, because the terrace has to stay usable while it's open.
+zoom. The card isn't a widgets/dialog, because the terrace has to stay usable while it's open. Nor is
+the key, which has to leave the tools in reach. And it isn't the Popover of widgets/menus, which
+closes on a press outside it: on the terrace, that press would also use the chosen tool.

@@ -25,19 +25,33 @@ canvas:focus-visible { outline: none; }
 
 /* The toolbar lies over the hedge. Only its buttons take taps from the terrace. */
 .toolbar {
-  position: fixed; inset: auto 0 6px; display: grid; gap: 3px; justify-items: center;
-  pointer-events: none;
+  position: fixed; inset: 6px 0; z-index: 1; display: flex; flex-direction: column; gap: 3px;
+  justify-content: end; align-items: center; pointer-events: none;
 }
 .hint { margin: 0 8px; padding: 1px 10px; border-radius: 10px; background: rgb(16 44 32 / 0.7); color: white; text-align: center; }
 .buttons { display: flex; flex-wrap: wrap; justify-content: center; padding: 3px; margin: 0 6px; pointer-events: auto; }
 .buttons button {
-  display: grid; justify-items: center; gap: 1px; width: 62px; padding: 4px 0 2px;
+  display: grid; justify-items: center; gap: 1px; width: 58px; padding: 4px 0 2px;
   border-radius: 9px; color: inherit; font-size: 11px; cursor: pointer;
 }
 .buttons button:hover { background: rgb(255 216 58 / 0.35); }
 .buttons button[aria-pressed="true"] { background: var(--banana); }
 .buttons svg { width: 20px; height: 20px; }
 @media (min-width: 760px) { .buttons .apart { margin-left: 16px; } }
+
+/* The key takes the room above the tools. It scrolls only in a window that's too small for it. */
+.legend {
+  position: relative; width: min(820px, 100vw - 12px); padding: 6px 10px 8px; overflow-y: auto;
+  background: rgb(255 250 238); pointer-events: auto;
+}
+.legend h2 { margin: 0 0 4px; font-size: 15px; }
+.legend button { position: absolute; top: 0; right: 0; padding: 7px 10px; cursor: pointer; }
+.legend ul {
+  display: grid; grid-template-columns: repeat(auto-fit, minmax(235px, 1fr)); gap: 4px 12px;
+  margin: 0; padding: 0; list-style: none;
+}
+.legend li { display: flex; gap: 8px; align-items: center; margin: 0; }
+.legend li svg { flex: none; width: 44px; height: 32px; border-radius: 6px; background: #86bb58; }
 
 .flame { --gang: #f2573a; }
 .jacaranda { --gang: #a882f0; }

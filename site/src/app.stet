@@ -17,7 +17,7 @@ claim never uses Ledger.exchange except [troop.step]
 claim never uses Ledger.eat except [troop.step]
 claim never uses Memory.remember except [troop.step]
 
-type Shortcut = choose(Tool) | pause | faster
+type Shortcut = choose(Tool) | pause | faster | key
 
 const tool_commands = List.filled_by(controls.tools.size, index => Command {
   id: Shortcut.choose(controls.tools[index]),
@@ -28,6 +28,7 @@ const tool_commands = List.filled_by(controls.tools.size, index => Command {
 const commands = tool_commands + [
   Command { id: :pause, label: "Pause", keys: "p" },
   Command { id: :faster, label: "Faster", keys: "f" },
+  Command { id: :key, label: "Key", keys: "k" },
 ]
 
 fn run(shortcut: Shortcut) {
@@ -35,6 +36,7 @@ fn run(shortcut: Shortcut) {
     :choose(tool) => controls.choose(tool)
     :pause => controls.toggle_pause()
     :faster => controls.toggle_fast()
+    :key => controls.toggle_key()
   }
 }
 
@@ -45,6 +47,7 @@ view Page() {
     class="light"
     on.keydown={
       if @listener.press(event, commands) is some(shortcut) and not event.repeat { run(shortcut) }
+      if event.key == "Escape" { controls.close_key() }
     }
   >
     <Stage/>

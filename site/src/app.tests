@@ -2,7 +2,7 @@ import shading { Vec2, direction, vec2 }
 import test_tabs { BoundingBox, BrowserTab, css, open_blank_tab, open_tab, wait }
 import ./helpers {
   color_at, count_in, is_blue, is_furry, is_green, is_inky, is_yellow, is_in_plain_view, is_sandy,
-  is_shaded_grass, open_terrace, pixel_of, shows, skip, skip_until, tap_at,
+  is_shaded_grass, open_terrace, pixel_of, shows, skip, skip_until, tap_at, windows,
 }
 import ./life/monkey { Monkey }
 import ./life/terrace
@@ -268,10 +268,6 @@ fn make_long_news(tab: BrowserTab) {
 fn panels_in(tab: BrowserTab) -> List<BoundingBox> {
   tab.bounding_boxes(css(".news, .rates, .hint, .buttons"))
 }
-
-const windows = [
-  (320, 568), (390, 800), (568, 320), (667, 375), (844, 390), (740, 900), (1120, 700),
-]
 
 test "in any window, the panels start out leaving most of it to the terrace" {
   set_time_limit(3m)

@@ -1,4 +1,4 @@
-// What the viewer has chosen in the toolbar, and whether they aim with the keyboard.
+// What the viewer has chosen or opened in the toolbar, and whether they aim with the keyboard.
 import ./rules/kinds { Kind }
 
 pub type Tool = look | clap | stock | give(Kind)
@@ -9,6 +9,7 @@ pub var tool = Tool.clap
 pub var is_paused = false
 pub var is_fast = false
 pub var is_aiming = false
+pub var shows_key = false
 
 // How many seconds pass in the world for each real one.
 pub live speed = if @is_paused { 0 } else if @is_fast { fast_forward } else { 1 }
@@ -16,6 +17,8 @@ pub live speed = if @is_paused { 0 } else if @is_fast { fast_forward } else { 1 
 pub fn choose(chosen: Tool) { @tool = chosen }
 pub fn toggle_pause() { @is_paused = not @is_paused }
 pub fn toggle_fast() { @is_fast = not @is_fast }
+pub fn toggle_key() { @shows_key = not @shows_key }
+pub fn close_key() { @shows_key = false }
 pub fn set_aiming(is_on: Bool) { @is_aiming = is_on }
 
 pub const tools = [Tool.look, :clap, :stock] + Kind.all.map(kind => Tool.give(kind))

@@ -8,6 +8,11 @@ import ./session
 
 const window = vec2(1120, 700)
 
+// The sizes in which the panels are tested.
+pub const windows = [
+  (320, 568), (390, 800), (568, 320), (667, 375), (844, 390), (740, 900), (1120, 700),
+]
+
 pub fn open_terrace() -> BrowserTab {
   tab = open_blank_tab()
   tab.add_gpu()

@@ -1,10 +1,12 @@
-// The row of tools along the bottom of the window.
+// The row of tools along the bottom of the window, and the key that opens above it.
 import icons { Icon }
 import ../controls { Tool }
 import ../rules/kinds { Kind }
+import ./legend { Legend }
 
 pub view Toolbar() {
   <footer class="toolbar">
+    if controls.shows_key { <Legend on.close={close_key()}/> }
     if controls.is_aiming {
       <p class="hint">"The arrows aim, Enter taps, and + and - zoom."</p>
     }
@@ -42,8 +44,25 @@ pub view Toolbar() {
         <Icon name={icons.fast_forward}/>
         <span>"Faster"</span>
       </button>
+      <button
+        id="key-button"
+        class="plain"
+        data-tip="What the signs mean"
+        data-tip-keys="K"
+        aria-pressed={controls.shows_key}
+        on.click={controls.toggle_key()}
+      >
+        <Icon name={icons.info}/>
+        <span>"Key"</span>
+      </button>
     </div>
   </footer>
+}
+
+// The key's own button goes with it, so the focus returns to the one that opens it.
+fn close_key() {
+  controls.close_key()
+  Window.focus("key-button")
 }
 
 view ToolIcon(tool: Tool) {

@@ -1,0 +1,103 @@
+import shading { vec2 }
+import test_tabs { BoundingBox, BrowserTab, css, open_blank_tab, open_tab, wait }
+import ../helpers { opening_world, pixel_of, windows }
+
+with test_tabs
+
+fn is_open(tab: BrowserTab) -> Bool { tab.count(css(".legend")) == 1 }
+
+fn encloses(outer: BoundingBox, inner: BoundingBox) -> Bool {
+  outer.x <= inner.x
+    and inner.x + inner.width <= outer.x + outer.width
+    and outer.y <= inner.y
+    and inner.y + inner.height <= outer.y + outer.height
+}
+
+test "the key starts closed, and then shows and explains each sign" {
+  set_time_limit(3m)
+  tab = open_tab("/")
+  expect not is_open(tab)
+  tab.click("Key")
+  expect tab.count(css(".legend li svg")) == 6
+  expect tab.texts(css(".legend li")) == [
+    "Pale bananas on a tag are asked for, and not yet offered.",
+    "Yellow bananas are on offer. Any extra sit on top of the tag.",
+    "Red dots count the most offers that the thief will still refuse.",
+    "A pink thread joins an owner to the monkey that has their thing.",
+    "A red “!” marks an owner who's after a stolen thing.",
+    "A ring under a tree keeps the crowd off, and grows as its gang wins.",
+  ]
+}
+
+test "in any window, all of the key can be read without scrolling, and the tools stay in reach" {
+  set_time_limit(3m)
+  tab = open_tab("/")
+  tab.click("Key")
+  for (width, height) in windows[..] + [(390, 760), (800, 380), (1280, 800)] {
+    tab.resize(width, height)
+
+    // The crown's hint is one of the longest, and aiming adds another.
+    tab.click("Crown")
+    tab.press_in(css("canvas"), "left")
+    panel = tab.bounding_box(css(".legend"))
+    expect encloses(BoundingBox { x: 0.0, y: 0.0, width: F64(width), height: F64(height) }, panel)
+    expect tab.bounding_boxes(css(".legend :is(h2, li)")).all(line => encloses(panel, line))
+    expect not tab.overflows_horizontally(css(".legend, .legend li"))
+    expect not tab.bounding_boxes(css(".hint, .buttons")).any(box => box.overlaps(panel))
+
+    // Pointing fails at whatever is covered.
+    for row in 1..=6 { tab.point_at(css(".legend li:nth-child({row})"), 60.0, 10.0) }
+    tab.click("Clap")
+    expect is_open(tab)
+  }
+}
+
+// The world is paused, and only a tick brings news.
+fn has_scared_a_thief(tab: BrowserTab) -> Bool {
+  tab.press("p")
+  wait(50ms)
+  tab.press("p")
+  tab.has_text(css(".news"), "took fright")
+}
+
+test "on a phone, the key opens and closes by touch or by keyboard, and never claps" {
+  set_time_limit(3m)
+  (tab, (width, height)) = (open_blank_tab(), each((390, 760), (800, 380)))
+  tab.add_touch_screen()
+  tab.resize(width, height)
+  tab.visit("/")
+  tab.press("p")
+  expect tab.attribute("Clap", "aria-pressed") == "true" and not is_open(tab)
+
+  for closer in ["Key", "Close the key"] {
+    tab.tap("Key")
+    expect is_open(tab)
+    tab.tap(closer)
+    expect not is_open(tab)
+  }
+
+  expect tab.is_focused("Key")
+  for (opener, closer) in [("enter", "enter"), ("space", "escape"), ("k", "k")] {
+    tab.press(opener)
+    expect is_open(tab)
+    tab.press(closer)
+    expect not is_open(tab)
+  }
+
+  // A touch on the key, over a thief, does nothing. The same touch claps once the key has gone.
+  tab.tap("Key")
+  panel = tab.bounding_box(css(".legend"))
+  (x, y) = opening_world().monkeys
+      .filter(monkey => monkey.loot() is not none)
+      .map(thief => pixel_of(thief.body.at, size: vec2(F32(width), F32(height))))
+      .first_where(((x, y)) => encloses(panel, BoundingBox { x, y, width: 1.0, height: 1.0 }))
+    else panic("the key covers a thief")
+  tab.finger_down(css(".legend"), x - panel.x, y - panel.y)
+  tab.finger_up()
+  tab.tap("Close the key")
+  expect not has_scared_a_thief(tab)
+
+  tab.finger_down(css("canvas"), x, y)
+  tab.finger_up()
+  expect has_scared_a_thief(tab)
+}
