@@ -104,8 +104,6 @@ fn World.move_crowd(edit self) {
   claim losses.forgets_nothing_that_is_gone(start, self)
 
   for id in 0..@visitors.size {
-    invariant dealings.trades_nothing(start, self)
-    invariant losses.forgets_nothing_that_is_gone(start, self)
     invariant every item, thing in start.ledger.belongings {
       thing.owner < id or @ledger.belongings[item] == thing
     }
