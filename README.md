@@ -83,7 +83,12 @@ and a *touch* is a clap, a crate or a gift.
   or starving adds 2, 1, 0 or -1, and the result is kept from 1 to 12. It will refuse half that many
   offers, rounded down, with one more if it's full or peckish and one fewer if it's starving. So a
   hungrier monkey never asks more, or refuses more. A monkey's turn opens a haggle on no other
-  terms, and in that turn only time adds to its hunger.
+  terms.
+- **Only time makes a monkey hungrier.** A turn, or a whole tick, adds just one tick's worth to a
+  monkey's hunger, which goes from none to its most in 90 seconds. One that's eating may lose a
+  meal's worth as well, and every baby starts equally peckish. No touch changes anyone's hunger.
+- **Everyone gets one turn in each tick.** `World.step` gives one to each visitor and to each
+  monkey, in the order of their lists.
 - **A monkey remembers just the trades that it made or watched.** A sale is learned, once, by the
   seller and by each youngster of any gang who's within 13 units, or about two visitors' heights. A
   youngster is under 220 seconds old. No other turn or touch changes a memory, except that a baby
@@ -95,8 +100,15 @@ and a *touch* is a clap, a crate or a gift.
   one, never offer more, never walk away from a price that's within it, and leave only when out of
   patience. A monkey's turn never changes its terms, skips an offer or goes back on a deal.
 - **Worry decides what's held tightly.** Seeing a theft adds 1 to the worry about that kind of
-  thing, being robbed adds 3, and a ransom adds its price, up to 20. Forgetting takes 1 off each. Of
-  what a visitor carries, the rule picks what worries them most, if that's at least 3.
+  thing, being robbed adds 3, a ransom adds its price and a hanging adds the thing's worth, up to
+  20. Forgetting takes 1 off each, except for what's missing. Of what a visitor carries, the rule
+  picks what worries them most, if that's at least 3.
+- **Nobody grows less worried about a thing while it's out of their hands.** No turn or tick lowers
+  an owner's worry about something that was with a monkey, in a tree or on the grass when it began.
+  No touch, and no fall from a tree, changes any worry.
+- **A hanging worries an owner at least as much as any ransom could have.** The turn and the tick in
+  which a monkey's loot goes up a tree add at least what it's worth to its owner, up to 20. By the
+  rules of haggling and worry, no offer of theirs would have added more.
 
 The proofs stop in these places.
 
@@ -104,28 +116,33 @@ The proofs stop in these places.
   checked at run time, and a failure would stop the world: indexes, that an owner comes to a haggle
   with some fruit and can pay what they offered, and that the ledger has each thing where the world
   expects it.
-- They say what can't happen, so a world that stood still would satisfy those about turns, ticks and
-  touches. That `World.step` gives everyone their turn, and that it leaves haggles and hunger alone
-  between its parts, is only tested. So is the page's loop, though the compiler checks that nothing
-  but a monkey's turn calls for an exchange, a meal or a lesson in prices.
-- They take a monkey's hunger at the start of its turn, everyone's age and position, and what a
-  thing is worth to its owner as they find them.
-- The rule about worry is proved only in site/src/rules. Who gets which lesson, when they forget,
-  and that they hold what the rule picks, are only tested.
+- They mostly say what can't happen, so turns in which nobody moved would satisfy them. That a turn
+  isn't cut short, and that `World.step` leaves haggles alone between its parts, are only tested. So
+  is the page's loop, though the compiler checks that nothing but a monkey's turn calls for an
+  exchange, a meal or a lesson in prices.
+- They take everyone's age and position, and what a thing is worth to its owner, as they find them.
+- Who learns from a theft or a ransom, that a hanging or a ransom adds no more than it should, that
+  picking a thing up adds nothing, when visitors forget, and that they hold what the rule picks, are
+  only tested.
 
 ### Only tested
 
 A referee, in life/referee, watches an hour's play in five runs: left alone, with random touches,
 and with claps at monkeys in every pose. It keeps its own records, and after each tick or touch it
-checks the rules about owners, exchanges, prices and memories again from outside, along with these.
+checks the rules about owners, exchanges, prices, memories, hunger and turns again from outside,
+along with these.
 
 - **Fruit goes only from a stall to a pocket, a monkey, its own gang's hoard and a mouth.** Every
   purse is accounted for. A monkey that's clapped at keeps its winnings, and takes them home.
+- **Each turn is a whole one.** Everyone's clock moves once in a tick, and so do the legs of whoever
+  keeps to their errand, unless they're at home or a monkey that's haggling. Each meal takes one
+  fruit.
 - **A touch does only its own job.** A clap scatters the monkeys within 19 units and brings down the
   loot there. A crate is 12 fruits, for the nearest stall, which holds 36.
 - **Only elders steal,** by a leap from close by, and a sale is made face to face.
-- **A theft worries its victim and those within 12 units,** and a ransom worries whoever paid it.
-  They change their grip within half a second.
+- **A theft worries its victim and those within 12 units,** a ransom worries whoever paid it, and
+  a hanging worries the owner. Nothing else adds to a worry. They change their grip within half a
+  second.
 - **Nobody gets stuck,** even in a loop of errands. In those runs, each visitor reaches their next
   stop within four minutes and gets home within 500 seconds, each monkey gets back to its tree
   within 90 seconds and retires in time, and each belonging is back with its owner within four
@@ -133,10 +150,13 @@ checks the rules about owners, exchanges, prices and memories again from outside
 
 Other tests cover the rest.
 
-- Every visitor forgets a point of each worry every 30 seconds, and so in time lets go.
+- Every visitor forgets a point of each worry every 30 seconds, unless the thing is gone, and so in
+  time lets go. Skipped forgetting isn't made up.
 - Prices settle near what things are worth. Monkeys pick targets by remembered price, grip and
   distance, and try novelties. Paths bend around a successful gang.
 - A thief's tag and card show its real price, the offer and the refusals that it has left.
+- A thread is unbroken, is drawn under every tag, and shows at 1280 by 800 by day and by lamplight.
+- The key opens and closes by touch or keyboard without clapping, and fits in ten sizes of window.
 - The tools, by pointer and by keyboard, the panels in seven sizes of window, and the picture. The
   page's tests run the shaders on a software GPU, and look in the picture for visitors, monkeys,
   loot, tags, fruit, paths, territories and lamplight. Poses and animations are only partly checked,
@@ -148,10 +168,11 @@ It's all in site/src.
 
 - rules/ has the ledger, prices, haggling and wariness, in whole numbers.
 - life/ moves the world, sixty ticks to the second. Start with world.stet. dealings.stet says what's
-  proved of a monkey's turn and of a tick.
+  proved of a monkey's turn and of a tick, and losses.stet what's proved of worries.
 - picture/ draws it. There are no images: each figure is a few simple shapes, which one shader cuts
   out and another lays on the ground as shadows. Start with scene.stet.
-- panels/ has the toolbar, the news, the rates and the card, and session.stet joins it all together.
+- panels/ has the toolbar, the news, the rates, the card and the key (legend.stet), and session.stet
+  joins it all together.
 
 The page uses Stet's look, icons, data table, gestures, shortcuts, toasts and tooltips. It leaves
 out extra/zoomable, which scales markup, since the camera has to redraw the canvas sharply at any

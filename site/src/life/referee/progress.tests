@@ -8,14 +8,14 @@ import ./snapshot { Snapshot }
 // Each number is that of a visitor, a monkey or a belonging.
 type Goal = next_stop(Size) | home(Size) | rest(Size) | retirement(Size) | owner(Size)
 
-// The comments give the longest that each took in forty hours of play, much of it with a viewer
+// The comments give the longest that each took in 64 hours of play, much of it with a viewer
 // who gave things away, stocked or clapped at every thief. Someone who's robbed three times is
 // slow.
 table seconds_allowed(goal: Goal) -> Int {
-  :next_stop(_)  => 240  // 200
-  :home(_)       => 500  // 475
+  :next_stop(_)  => 240  // 231
+  :home(_)       => 500  // 491
   :rest(_)       => 90   // 59
-  :retirement(_) => 680  // 609
+  :retirement(_) => 680  // 619
   :owner(_)      => 240  // 196
 }
 
