@@ -155,7 +155,8 @@ Other tests cover the rest.
 - Prices settle near what things are worth. Monkeys pick targets by remembered price, grip and
   distance, and try novelties. Paths bend around a successful gang.
 - A thief's tag and card show its real price, the offer and the refusals that it has left.
-- A thread is unbroken, is drawn under every tag, and shows at 1280 by 800 by day and by lamplight.
+- A thread is unbroken, is drawn under every tag, keeps off its thief's paws, and shows at 1280 by
+  800 by day and by lamplight.
 - The key opens and closes by touch or keyboard without clapping, and fits in ten sizes of window.
 - The tools, by pointer and by keyboard, the panels in seven sizes of window, and the picture. The
   page's tests run the shaders on a software GPU, and look in the picture for visitors, monkeys,
@@ -176,6 +177,6 @@ It's all in site/src.
 
 The page uses Stet's look, icons, data table, gestures, shortcuts, toasts and tooltips. It leaves
 out extra/zoomable, which scales markup, since the camera has to redraw the canvas sharply at any
-zoom. The card isn't a widgets/dialog, because the terrace has to stay usable while it's open. Nor is
-the key, which has to leave the tools in reach. And it isn't the Popover of widgets/menus, which
+zoom. The card isn't a widgets/dialog, because the terrace has to stay usable while it's open. Nor
+is the key, which has to leave the tools in reach. And it isn't the Popover of widgets/menus, which
 closes on a press outside it: on the terrace, that press would also use the chosen tool.

@@ -17,6 +17,7 @@ pub const thread_color = srgb(0xff6ee0)
 const slot = vec2(1.5, 2.2)
 const slots_in_a_row = 6
 const thread_pieces = 12
+const thread_clearance: F32 = 4
 
 pub fn all(world: World, time: F32) -> List<Sketch> {
   var sketches = List<Sketch>()
@@ -123,11 +124,12 @@ pub fn threads(world: World) -> List<Sketch> {
 fn thread(owner: Vec2, thief: Vec2) -> Sketch {
   var sketch = Sketch { at: owner, finish: :glowing }
 
-  // It's tied at their waists.
-  (start, end) = (vec2(0, 2.6), (thief - owner) * vec2(1, -1) + vec2(0, 1.2))
+  // It begins at the owner's waist, and ends just short of the thief, so as not to hide the loot.
+  (start, length) = (vec2(0, 2.6), max(distance(owner, thief) - thread_clearance, 0))
+  end = start + (thief - owner).normalize_or_zero() * vec2(length, -length)
   points = List.filled_by(thread_pieces + 1, index => {
     along = F32(index) / F32(thread_pieces)
-    start.mix(end, along) + vec2(0, along * (1 - along) * distance(owner, thief) * 0.3)
+    start.mix(end, along) + vec2(0, along * (1 - along) * length * 0.3)
   })
 
   for (radius, color) in [(F32(0.46), slate), (F32(0.22), thread_color)] {

@@ -1,3 +1,4 @@
+import shading { direction }
 import ../life/market
 import ../life/staging { after_theft_of, run_until }
 
@@ -19,7 +20,19 @@ test "a victim has an alarm overhead, and a thread that leads to the thief" {
     reached = piece.center + half_length
   }
 
-  expect distance(reached, thief) < 1.5
+  expect distance(reached, thief - vec2(0, 2.6)).is_near(4, 0.01)
+}
+
+test "a thread keeps off the thief's paws and face, wherever the owner is" {
+  var world = after_theft_of(:camera)
+  thief = world.monkeys[0].body.at
+  world.visitors[0].body.at = thief + direction(F32(each(0..24)) * 0.262) * F32(each(6, 30, 120))
+  for piece in threads(world).flat_map(sketch => sketch.shapes) {
+    half_length = piece.along * (piece.half.x - piece.half.y)
+    for end in [piece.center - half_length, piece.center + half_length] {
+      expect distance(end, thief - vec2(0, 2.6)) - piece.half.y > 3
+    }
+  }
 }
 
 test "there's no thread during a haggle, or once the owner has given up" {
