@@ -49,12 +49,43 @@ The spec leaves these open.
 - **Anyone may be robbed again,** however often they have been, once 50 seconds have passed.
 - **A reload starts afresh.** The world starts the same way on each visit, and nothing is saved.
 
-These must always hold, along with the spec's own three.
+### Crazes
+
+Every time here is the world's, so it follows Pause and Faster.
+
+- **A craze is for one kind of thing, and lasts 300 seconds.** Each thing of that kind is worth 6
+  more to its owner, up to 12, even a new gift or the thing of someone who's at home.
+- **A stolen thing keeps the worth that it had when it was snatched,** until its owner holds it
+  again. That worth sets the fruit that they fetch, their limit in the haggle, and the worry from a
+  hanging.
+- **Monkeys learn of a craze, and of its end, only from ransoms.**
+- **The viewer can start a craze for any kind, or end the current one,** even while paused. There's
+  only one at a time, so starting another ends the first.
+- **After 360 seconds with no craze, the town starts its own.** Its crazes go hats, spectacles,
+  parasols, and round again. The viewer's don't move that order on.
+- **The news tells of each start and end,** and the page shows the kind and the time left.
+- **A thing sparkles, wherever it is, while a craze counts toward its worth.**
+
+### The chart
+
+- **Each kind has a chart of the last 20 minutes.** Older marks aren't kept.
+- **A ransom is a dot** in the seller's gang's color, at the price paid. **A haggle that the owner
+  walked away from is a cross,** at the price asked. A theft that ends in any other way leaves no
+  mark.
+- **The line is the kind's usual worth,** and steps up by 6, to 12 at most, during its crazes.
+
+### What must always hold
+
+These go with the spec's own three.
 
 - Nobody grows less worried about a thing while it's out of their hands.
 - Having a thing hung in a tree worries its owner at least as much as any ransom that they could
   have paid for it.
 - Only time makes a monkey hungrier.
+- A thing's worth to its owner never changes while it's out of their hands.
+- Starting or ending a craze moves no fruit or belonging, and changes no memory, hunger, worry or
+  haggle.
+- A chart shows every ransom of its kind and period just once, at the price really paid.
 
 ### Proved
 
