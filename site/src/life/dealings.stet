@@ -44,7 +44,7 @@ pub spec fn opens_on_its_own_terms(before: World, after: World, id: Size) -> Boo
   thing = before.ledger.belongings[talks.item]
   (owner, hunger) = (before.visitors[thing.owner], after.monkeys[id].hunger())
   asking = before.monkeys[id].memory.asking_price(thing.kind, hunger)
-  limit = min(owner.worth_of(thing.kind), before.ledger.fruit_in(:visitor(thing.owner)))
+  limit = min(before.worth_of(talks.item), before.ledger.fruit_in(:visitor(thing.owner)))
   talks.demand == Demand { asking, refusals: offers_to_refuse(asking, hunger) }
     and talks.haggle == Haggle(talks.demand, Budget { limit, patience: owner.patience })
     and talks.turn == 0

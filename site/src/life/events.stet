@@ -1,5 +1,6 @@
 // What has just happened, for the picture and the news to tell.
 import shading { Vec2 }
+import ../rules/kinds { Kind }
 
 pub type Event =
   | snatched(monkey: Size, item: Size)
@@ -12,6 +13,8 @@ pub type Event =
   | clapped
   | stocked(count: Int)
   | given(item: Size)
+  | craze_began(Kind)
+  | craze_ended(Kind)
 
 // Each has a higher `id` than the one before. `age` is in seconds.
 pub data Happening { id: Int, event: Event, at: Vec2, age: F32 = 0 }

@@ -19,11 +19,8 @@ pub spec fn takes_hangings_to_heart(before: World, after: World) -> Bool {
   every item, thing in before.ledger.belongings {
     if thing.holder is :monkey(_) and after.ledger.belongings[item].holder is :tree(_) {
       thing.owner < before.visitors.size
-        and worry(after, thing.owner, thing.kind) >= min(
-          worry(before, thing.owner, thing.kind)
-            + before.visitors[thing.owner].worth_of(thing.kind),
-          20,
-        )
+        and worry(after, thing.owner, thing.kind)
+          >= min(worry(before, thing.owner, thing.kind) + before.worth_of(item), 20)
     }
   }
 }

@@ -61,7 +61,7 @@ test "a camera that's hung up after a haggle takes a worry to 20, and moves no f
   world.monkeys[0].memory.remember(trade_of(:camera, 12))
   market.stock(edit world.ledger, :north_stall, 12)
   steal(edit world, 0, camera)
-  expect (Int(world.visitors[0].worth_of(:camera)), worry(world, 0, :camera)) == (9, 18)
+  expect (Int(world.worth_of(camera)), worry(world, 0, :camera)) == (9, 18)
 
   run_until(edit world, 40, now => now.monkeys[0].task is :haggling(_))
   run_until(edit world, 20, now => now.monkeys[0].task == :hanging_up(camera))

@@ -30,7 +30,7 @@ pub fn set_out(edit world: World, id: Size, item: Size) {
   (at, pocket) = (world.visitors[id].body.at, world.ledger.fruit_in(:visitor(id)))
   stocked = terrace.stalls.filter(stall => world.ledger.fruit_in(market.purse_of(stall)) > 0)
   nearest = stocked.min_by(stall => distance(stall.at, at))
-  if pocket < world.visitors[id].worth_of(world.kind_of(item)) and nearest is some(stall) {
+  if pocket < world.worth_of(item) and nearest is some(stall) {
     world.visitors[id].begin(:fetching_fruit(item, stall))
   } else {
     world.visitors[id].begin(if pocket > 0 { :pleading(item) } else { :strolling })
@@ -41,7 +41,7 @@ pub fn fetch_fruit(edit world: World, id: Size, item: Size, stall: Place) {
   if ransomer_of(world, item) is none { return world.visitors[id].begin(:strolling) }
   if not crowd.travel(edit world, id, stall, stall.at, crowd.hurry) { return }
 
-  crowd.buy(edit world, id, stall, world.visitors[id].worth_of(world.kind_of(item)))
+  crowd.buy(edit world, id, stall, world.worth_of(item))
   if world.ledger.fruit_in(:visitor(id)) > 0 {
     world.visitors[id].begin(:pleading(item))
   } else {
@@ -86,7 +86,7 @@ pub fn wait_for_owner(edit world: World, id: Size, item: Size) {
 
 fn open_talks(edit world: World, id: Size, item: Size) {
   (owner, kind) = (world.owner_of(item), world.kind_of(item))
-  limit = min(world.visitors[owner].worth_of(kind), world.ledger.fruit_in(:visitor(owner)))
+  limit = min(world.worth_of(item), world.ledger.fruit_in(:visitor(owner)))
   budget = Budget { limit, patience: world.visitors[owner].patience }
 
   edit monkey = world.monkeys[id]

@@ -16,9 +16,8 @@ pub fn hang(edit world: World, item: Size, gang: Gang) {
   at = gang.tree + vec2(F32(world.rng.float()) * 20 - 10, 3)
   world.strays[item] = Stray { at, height: 12.5 + random(item) * 6, wait: hanging_seconds }
 
-  kind = world.kind_of(item)
-  edit owner = world.visitors[world.owner_of(item)]
-  owner.wariness.learn(kind, :hung_up(owner.worth_of(kind)))
+  (owner, kind, worth) = (world.owner_of(item), world.kind_of(item), world.worth_of(item))
+  world.visitors[owner].wariness.learn(kind, :hung_up(worth))
 }
 
 // Lets go of a belonging that a monkey or a tree has, which falls from where it was.

@@ -79,6 +79,7 @@ pub fn pounce(edit world: World, id: Size, item: Size) {
   chance = chance_of_taking(world.ledger.belongings[item], world.visitors[owner])
   if world.rng.chance(chance) {
     if not world.ledger.pass(item, :monkey(id)) { panic("it was up for grabs") }
+    world.fashion.note_theft(item, world.kind_of(item))
     alarm_the_crowd(edit world, item)
     world.announce(:snatched(id, item), world.visitors[owner].body.at)
     world.monkeys[id].spot = troop.quiet_spot(edit world, id, 11, 18)

@@ -60,8 +60,8 @@ pub fn Visitor.is_after(self, item: Size) -> Bool {
   @errand is :startled(lost) | :fetching_fruit(lost, _) | :pleading(lost) and lost == item
 }
 
-// The most that they'd pay. Some people are more attached to their things than others.
-pub fn Visitor.worth_of(self, kind: Kind) -> Price {
+// The most that they'd pay, but for a craze. Some people are more attached to their things.
+pub fn Visitor.usual_worth_of(self, kind: Kind) -> Price {
   (kind.worth + @attachment).clamp(1, max_price)
 }
 

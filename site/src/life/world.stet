@@ -1,11 +1,13 @@
 // All that there is on the terrace, and the order in which it moves.
 import random { Rng }
 import shading { Vec2 }
-import ../rules/kinds { Kind }
+import ../rules/kinds { Kind, Price }
 import ../rules/ledger { Ledger, keeps_owners }
+import ./crazes
 import ./crowd
 import ./dealings
 import ./events { Event, Happening }
+import ./fashion { Fashion, raised }
 import ./lawn { Lawn }
 import ./losses
 import ./market
@@ -26,6 +28,7 @@ pub data World {
   rng: Rng,
   ticker: Ticker = Ticker {},
   ledger: Ledger = Ledger(),
+  fashion: Fashion = Fashion(),
   lawn: Lawn = Lawn(),
   routes: Routes,
   visitors: List<Visitor> = [],
@@ -93,6 +96,7 @@ fn World.pass_time(edit self) {
 
   leaders_takings = @renown.map(gang => gang.takings).max() else 0
   for edit gang in @renown { gang.pass_time(tick, leaders_takings) }
+  crazes.step(edit self)
   strays.step(edit self)
   market.step(edit @ledger, @ticker)
 }
@@ -157,6 +161,17 @@ pub fn World.announce(edit self, event: Event, at: Vec2) {
 
 pub fn World.owner_of(self, item: Size) -> Size { @ledger.belongings[item].owner }
 pub fn World.kind_of(self, item: Size) -> Kind { @ledger.belongings[item].kind }
+
+// Whether a craze counts toward what a belonging is worth.
+pub fn World.is_prized(self, item: Size) -> Bool {
+  @fashion.counts_for(item, @ledger.belongings[item])
+}
+
+// The most that its owner would pay for a belonging.
+pub fn World.worth_of(self, item: Size) -> Price {
+  usual = @visitors[@owner_of(item)].usual_worth_of(@kind_of(item))
+  if @is_prized(item) { raised(usual) } else { usual }
+}
 
 // The ground that the crowd keeps away from, for each gang in turn.
 pub fn World.territories(self) -> List<Obstacle> {

@@ -30,6 +30,20 @@ test "the rules hold for ten minutes while the viewer meddles" {
   expect referee.record.lessons_from_afar > 0
 }
 
+test "the rules hold while the viewer starts and ends crazes, whoever has what" {
+  set_time_limit(5m)
+  var world = World(4), referee = Referee {}, rng = random.new(6)
+  for _ in 0..100 {
+    for _ in 0..180 { referee.step(edit world) }
+    referee.touch(edit world, any_touch(edit rng))
+    if rng.chance(0.3) {
+      referee.touch(edit world, :craze(Kind.all.get(rng.below(8))))
+    }
+  }
+
+  expect referee.record.deals > 40
+}
+
 const pose_count = 13
 
 // Numbers all that a monkey can be doing. One that's going home may have fruit or not.

@@ -87,12 +87,15 @@ fn task_text(task: Task, world: World) -> Text {
 
 fn of_visitor(world: World, id: Size) -> Portrait {
   visitor = world.visitors[id]
-  owned = world.ledger.belongings.filter(belonging => belonging.owner == id)
+  owned = List
+    .filled_by(world.ledger.belongings.size, item => item)
+    .filter(item => world.owner_of(item) == id)
   Portrait {
     name: names.of_visitor(id),
     about: "Visitor, with {world.ledger.fruit_in(:visitor(id)).with_noun("banana", "bananas")}",
     doing: errand_text(visitor.errand, world),
-    facts: owned.map(belonging => {
+    facts: owned.map(item => {
+      belonging = world.ledger.belongings[item]
       whereabouts = match belonging.holder {
         :visitor(_) => if visitor.clutching == belonging.kind {
           "held tightly"
@@ -104,7 +107,7 @@ fn of_visitor(world: World, id: Size) -> Portrait {
         :ground => "on the grass"
       }
 
-      Fact { kind: belonging.kind, text: "worth {visitor.worth_of(belonging.kind)}, {whereabouts}" }
+      Fact { kind: belonging.kind, text: "worth {world.worth_of(item)}, {whereabouts}" }
     }),
   }
 }

@@ -34,6 +34,7 @@ fn sketch_of(happening: Happening, world: World, time: F32) -> Sketch {
     :clapped => add_clap(edit sketch, age)
     :stocked(count) => add_crateful(edit sketch, count, age)
     :given(item) => add_gift(edit sketch, world, item, age, time)
+    :craze_began(_) | :craze_ended(_) => {}
   }
 
   sketch

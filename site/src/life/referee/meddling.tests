@@ -2,6 +2,7 @@
 import shading { Vec2, vec2 }
 import ../../rules/kinds { Kind }
 import ../../rules/ledger { Belonging }
+import ../crazes
 import ../monkey { Monkey }
 import ../terrace { distance }
 import ../touches
@@ -9,7 +10,8 @@ import ../world { World }
 import ./purses { Purses }
 import ./snapshot { Snapshot }
 
-pub type Touch = clap(Vec2) | stock(Vec2) | give(Vec2, Kind)
+// A craze for nothing ends the one that's on.
+pub type Touch = clap(Vec2) | stock(Vec2) | give(Vec2, Kind) | craze(Kind?)
 
 pub fn make_and_check(edit world: World, touch: Touch) {
   before = Snapshot(world)
@@ -33,6 +35,8 @@ pub fn make_and_check(edit world: World, touch: Touch) {
       owner = world.owner_of(belongings.size)
       belongings.push(Belonging { kind, owner, holder: :visitor(owner) })
     }
+    :craze(some(kind)) => crazes.start(edit world, kind)
+    :craze(none) => crazes.end(edit world)
   }
 
   expect world.ledger.belongings == belongings

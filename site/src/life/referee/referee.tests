@@ -8,30 +8,36 @@ import ./snapshot { Snapshot }
 import ./trades { Record }
 import ./turns
 import ./worries { Grips }
+import ./worths { Worths }
 
 pub data Referee {
   record: Record = Record {},
   grips: Grips = Grips {},
   progress: Progress = Progress(),
+  worths: Worths = Worths {},
 }
 
 pub fn Referee.step(edit self, edit world: World) {
   before = Snapshot(world)
+  @worths.begin_tick(world)
   world.step()
+  @worths.check(world)
   sales = before.sales(world)
   check_owners(before, world)
   check_whereabouts(world)
   turns.check_tick(before, world)
   hunger.check_tick(before, world)
   purses.check_tick(before, world, sales)
-  @record.check_tick(before, world, sales)
-  worries.check_lessons(before, world, before.thefts(world), sales)
+  @record.check_tick(before, world, sales, @worths)
+  worries.check_lessons(before, world, before.thefts(world), sales, before.hangings(world, @worths))
   @grips.check(world)
   @progress.check_tick(before, world)
 }
 
-pub fn Referee.touch(self, edit world: World, touch: Touch) {
+pub fn Referee.touch(edit self, edit world: World, touch: Touch) {
   meddling.make_and_check(edit world, touch)
+  if touch is :craze(kind) { @worths.note_order(kind, world.ticker.ticks) }
+  @worths.check(world)
   @record.check_memories(world)
   check_whereabouts(world)
 }

@@ -1,12 +1,13 @@
 // What the referee notes before a tick, and what it can tell by comparing that with the world
 // after.
 import ../../rules/kinds { Kind, Price }
-import ../../rules/ledger { Belonging, Ledger }
+import ../../rules/ledger { Ledger }
 import ../events { Event }
 import ../monkey { Monkey }
 import ../terrace { distance }
 import ../visitor { Visitor }
 import ../world { World }
+import ./worths { Worths }
 
 pub data Snapshot { ledger: Ledger, monkeys: List<Monkey>, visitors: List<Visitor>, announced: Int }
 
@@ -56,11 +57,15 @@ pub fn Snapshot.thefts(self, world: World) -> List<Theft> {
   thefts
 }
 
+pub data Hanging { kind: Kind, owner: Size, worth: Price }
+
 // Whatever has gone up a tree.
-pub fn Snapshot.hangings(self, world: World) -> List<Belonging> {
-  var hangings = List<Belonging>()
+pub fn Snapshot.hangings(self, world: World, worths: Worths) -> List<Hanging> {
+  var hangings = List<Hanging>()
   for item, thing in world.ledger.belongings {
-    if thing.holder is :tree(_) and @ledger.belongings[item] != thing { hangings.push(thing) }
+    if thing.holder is :tree(_) and @ledger.belongings[item] != thing {
+      hangings.push(Hanging { kind: thing.kind, owner: thing.owner, worth: worths.of(item) })
+    }
   }
 
   hangings

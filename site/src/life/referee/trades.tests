@@ -8,6 +8,7 @@ import ../ransom { Talks }
 import ../terrace { distance }
 import ../world { World }
 import ./snapshot { Sale, Snapshot }
+import ./worths { Worths }
 
 // `ransoms` goes by birth number. The counts let a test make sure that the hard cases came up.
 pub data Record {
@@ -18,7 +19,7 @@ pub data Record {
   lessons_from_afar: Int = 0,
 }
 
-pub fn Record.check_tick(edit self, before: Snapshot, world: World, sales: [Sale]) {
+pub fn Record.check_tick(edit self, before: Snapshot, world: World, sales: [Sale], worths: Worths) {
   var news = List<Event>()
   for sale in sales { news.append(@note(sale, before, world)) }
   expect before.news(world).filter(event => event is :ransomed(_, _, _) | :watched(_, _)) == news
@@ -27,7 +28,7 @@ pub fn Record.check_tick(edit self, before: Snapshot, world: World, sales: [Sale
     if before.monkeys[id].task is :haggling(talks) {
       @check_turn(talks, monkey, sales.any(sale => sale.seller == id))
     } else if monkey.task is :haggling(talks) {
-      @check_opening(talks, monkey, world)
+      @check_opening(talks, monkey, world, worths.of(talks.item))
     }
   }
 
@@ -65,7 +66,7 @@ fn Record.note(edit self, sale: Sale, before: Snapshot, world: World) -> List<Ev
   news
 }
 
-fn Record.check_opening(edit self, talks: Talks, monkey: Monkey, world: World) {
+fn Record.check_opening(edit self, talks: Talks, monkey: Monkey, world: World, worth: Price) {
   (markup, stubbornness) = if monkey.appetite < 0.3 {
     (2, 1)
   } else if monkey.appetite < 0.6 {
@@ -84,10 +85,7 @@ fn Record.check_opening(edit self, talks: Talks, monkey: Monkey, world: World) {
 
   owner = world.visitors[thing.owner]
   pocket = world.ledger.fruit_in(:visitor(thing.owner))
-  budget = Budget {
-    limit: min(thing.kind.worth + owner.attachment, pocket),
-    patience: owner.patience,
-  }
+  budget = Budget { limit: min(worth, pocket), patience: owner.patience }
 
   expect talks == Talks { item: talks.item, demand, haggle: Haggle(demand, budget), turn: 0 }
   if stubbornness < 1 { @hungry_haggles += 1 }

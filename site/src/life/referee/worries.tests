@@ -1,17 +1,21 @@
 // Checks that visitors learn from just what happens to them or near them, and act on it.
 import ../../rules/kinds { Kind }
-import ../../rules/ledger { Belonging }
 import ../../rules/wariness { Wariness }
 import ../terrace { distance }
 import ../world { World }
-import ./snapshot { Sale, Snapshot, Theft }
+import ./snapshot { Hanging, Sale, Snapshot, Theft }
 
 // For each visitor, how many ticks they've been holding the wrong thing.
 pub data Grips { stale_for: Map<Size, Int> = Map() }
 
 // Any tick may be the one in which a visitor forgets a little. crowd.tests checks how often.
-pub fn check_lessons(before: Snapshot, world: World, thefts: [Theft], sales: [Sale]) {
-  hangings = before.hangings(world)
+pub fn check_lessons(
+  before: Snapshot,
+  world: World,
+  thefts: [Theft],
+  sales: [Sale],
+  hangings: [Hanging],
+) {
   for id, visitor in world.visitors {
     var wariness = copy before.visitors[id].wariness
     if visitor.wariness == taught(wariness, id, world, thefts, sales, hangings) { continue }
@@ -29,7 +33,7 @@ fn taught(
   world: World,
   thefts: [Theft],
   sales: [Sale],
-  hangings: [Belonging],
+  hangings: [Hanging],
 ) -> Wariness {
   visitor = world.visitors[id]
   for theft in thefts {
@@ -47,7 +51,7 @@ fn taught(
 
   for thing in hangings {
     if id != thing.owner { continue }
-    wariness.learn(thing.kind, :hung_up(thing.kind.worth + visitor.attachment))
+    wariness.learn(thing.kind, :hung_up(thing.worth))
   }
 
   wariness
