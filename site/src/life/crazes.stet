@@ -12,6 +12,7 @@ pub fn start(edit world: World, kind: Kind) {
 
 pub fn end(edit world: World) {
   ended = world.fashion.end(world.ticker.ticks) else return
+  world.history.add_craze(ended)
   world.announce(:craze_ended(ended.kind), Vec2.zero())
 }
 

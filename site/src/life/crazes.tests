@@ -3,9 +3,12 @@ import shading { vec2 }
 import ../rules/helpers { trade_of }
 import ../rules/kinds { Price }
 import ../rules/ledger { Holder }
+import ../session
+import ./history { Outcome }
 import ./market
 import ./ransom { Talks }
 import ./staging { empty_terrace, run_until, stand, steal }
+import ./terrace
 import ./touches
 
 // Visitor 0 has a hat, item 0, that's usually worth 3 to them. They'll repeat an offer twice.
@@ -37,6 +40,10 @@ fn worry(world: World) -> Int { world.visitors[0].wariness.worry(:hat) }
 fn pocket(world: World) -> Int { world.ledger.fruit_in(:visitor(0)) }
 fn appraisal(world: World) -> (Int, Bool) { (world.worth_of(0), world.is_prized(0)) }
 
+fn marks(world: World) -> List<(Kind, Price, Outcome)> {
+  world.history.marks.map(mark => (mark.kind, mark.price, mark.outcome))
+}
+
 test "in a craze, a monkey asks what it always did, and the owner opens higher" {
   var world = hat_for_monkey_that_remembers(3)
   start(edit world, :hat)
@@ -48,6 +55,7 @@ test "in a craze, a monkey asks what it always did, and the owner opens higher" 
   run_until_held_by(edit world, 5, :visitor(0))
   expect (pocket(world), worry(world)) == (4, 8)
   expect world.monkeys[0].memory.recall(:hat) == [3, 3, 5]
+  expect marks(world) == [(:hat, 5, :ransom(:flame))]
 }
 
 test "after a craze, a full monkey asks too much, hangs the hat up and learns nothing" {
@@ -58,6 +66,7 @@ test "after a craze, a full monkey asks too much, hangs the hat up and learns no
 
   run_until_held_by(edit world, 20, :tree(0))
   expect worry(world) == 6 and world.monkeys[0].memory.recall(:hat) == [9, 9, 9]
+  expect marks(world) == [(:hat, 11, :failure)]
 }
 
 test "after a craze, a starving monkey takes the fourth offer, and begins to unlearn" {
@@ -68,6 +77,7 @@ test "after a craze, a starving monkey takes the fourth offer, and begins to unl
 
   run_until_held_by(edit world, 10, :visitor(0))
   expect world.monkeys[0].memory.recall(:hat) == [9, 9, 3]
+  expect marks(world) == [(:hat, 3, :ransom(:flame))]
 }
 
 fn hat_stolen_as_its_craze_ends() -> World {
@@ -170,4 +180,34 @@ test "the viewer's crazes put off the town's, and don't move its order on" {
   expect changes_until(edit world, 600) == [(560 * 60, :hat)]
   end(edit world)
   expect changes_until(edit world, 1000) == [(960 * 60, :spectacles)]
+}
+
+// Plays until a given second, and returns the mean of the monkeys' going rates for hats.
+fn hats_rate_at(edit world: World, second: Int, has_crates: Bool) -> F64 {
+  while world.ticker.ticks < second * 60 {
+    if has_crates {
+      for stall in terrace.stalls { _ = touches.stock(edit world, stall.counter()) }
+    }
+
+    world.run(5)
+  }
+
+  rates = world.monkeys.filter_map(monkey => monkey.memory.going_rate(:hat))
+  F64(rates.sum()) / F64(rates.size)
+}
+
+fn failed_hats(world: World, from: Int, until: Int) -> Int {
+  world.history.marks.count(
+    mark => mark.kind == :hat and mark.outcome == :failure and from * 60 <= mark.at < until * 60
+  )
+}
+
+test "in the page's world, the monkeys learn a craze and unlearn it, and learn more with crates" {
+  set_time_limit(5m)
+  var world = World(session.seed), unstocked = World(session.seed)
+  expect hats_rate_at(edit world, 360, true) < 4.0
+  peak = hats_rate_at(edit world, 660, true)
+  expect peak > 6.5 and hats_rate_at(edit unstocked, 660, false) < peak
+  expect hats_rate_at(edit world, 1260, true) < 4.5
+  expect failed_hats(world, 660, 960) > failed_hats(world, 60, 360)
 }

@@ -106,6 +106,7 @@ pub fn bargain(edit world: World, id: Size, take talks: Talks) {
   } else if talks.haggle.is_deal {
     settle(edit world, id, talks.item, talks.offer())
   } else {
+    world.history.add_failure(world.ticker.ticks, world.kind_of(talks.item), talks.demand.asking)
     world.announce(:refused(id, talks.item, talks.offer()), world.monkeys[id].body.at)
     world.monkeys[id].begin(:hanging_up(talks.item))
   }
@@ -116,6 +117,7 @@ fn settle(edit world: World, id: Size, item: Size, price: Price) {
   world.monkeys[id].memory.remember(trade)
   world.monkeys[id].begin(:bringing_fruit, 1)
   world.renown[Int(world.monkeys[id].gang)].add(price)
+  world.history.add_ransom(world.ticker.ticks, trade, world.monkeys[id].gang)
   world.announce(:ransomed(id, item, price), world.monkeys[id].body.at)
   youth.show_trade(edit world, id, trade)
 

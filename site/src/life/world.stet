@@ -8,6 +8,7 @@ import ./crowd
 import ./dealings
 import ./events { Event, Happening }
 import ./fashion { Fashion, raised }
+import ./history { History }
 import ./lawn { Lawn }
 import ./losses
 import ./market
@@ -29,6 +30,7 @@ pub data World {
   ticker: Ticker = Ticker {},
   ledger: Ledger = Ledger(),
   fashion: Fashion = Fashion(),
+  history: History = History(),
   lawn: Lawn = Lawn(),
   routes: Routes,
   visitors: List<Visitor> = [],
@@ -97,6 +99,7 @@ fn World.pass_time(edit self) {
   leaders_takings = @renown.map(gang => gang.takings).max() else 0
   for edit gang in @renown { gang.pass_time(tick, leaders_takings) }
   crazes.step(edit self)
+  @history.forget_the_old(@ticker.ticks)
   strays.step(edit self)
   market.step(edit @ledger, @ticker)
 }

@@ -1,6 +1,7 @@
 // A referee moves a world, and checks the README's rules from outside after each tick and touch.
 import ../world { World }
 import ./hunger
+import ./marks { Marks }
 import ./meddling { Touch }
 import ./progress { Progress }
 import ./purses
@@ -15,6 +16,7 @@ pub data Referee {
   grips: Grips = Grips {},
   progress: Progress = Progress(),
   worths: Worths = Worths {},
+  marks: Marks = Marks {},
 }
 
 pub fn Referee.step(edit self, edit world: World) {
@@ -30,6 +32,7 @@ pub fn Referee.step(edit self, edit world: World) {
   purses.check_tick(before, world, sales)
   @record.check_tick(before, world, sales, @worths)
   worries.check_lessons(before, world, before.thefts(world), sales, before.hangings(world, @worths))
+  @marks.check_tick(before, world, sales)
   @grips.check(world)
   @progress.check_tick(before, world)
 }
@@ -39,6 +42,7 @@ pub fn Referee.touch(edit self, edit world: World, touch: Touch) {
   if touch is :craze(kind) { @worths.note_order(kind, world.ticker.ticks) }
   @worths.check(world)
   @record.check_memories(world)
+  @marks.check(world)
   check_whereabouts(world)
 }
 
