@@ -2,6 +2,7 @@
 import colors { Color }
 import icons { Icon }
 import shading { Rgb }
+import ../picture/belongings
 import ../picture/bubbles
 import ../picture/fruit
 import ../picture/plants
@@ -13,6 +14,7 @@ table Sign | title: Str            | meaning: Str {
   thread   | "A pink thread"       | "joins an owner to the monkey that has their thing."
   alarm    | "A red “!”"           | "marks an owner who's after a stolen thing."
   ring     | "A ring under a tree" | "keeps the crowd off, and grows as its gang wins."
+  sparkle  | "A sparkle"           | "marks a thing whose worth a craze is raising."
 }
 
 pub view Legend(on.close) {
@@ -63,6 +65,12 @@ view Sample(sign: Sign) {
         stroke={paint(plants.color_of(:flame))}
         stroke-width="2.5"
         stroke-dasharray="3 4.4"
+      />
+      :sparkle => <path
+        d="M16 3l3 8l8 3l-8 3l-3 8l-3-8l-8-3l8-3zM33 15l2 5l5 2l-5 2l-2 5l-2-5l-5-2l5-2z"
+        fill={paint(belongings.sparkle)}
+        stroke={paint(belongings.sparkle_edge)}
+        stroke-width="1.2"
       />
     }
   </svg>

@@ -18,7 +18,7 @@ test "the key starts closed, and then shows and explains each sign" {
   tab = open_tab("/")
   expect not is_open(tab)
   tab.click("Key")
-  expect tab.count(css(".legend li svg")) == 6
+  expect tab.count(css(".legend li svg")) == 7
   expect tab.texts(css(".legend li")) == [
     "Pale bananas on a tag are asked for, and not yet offered.",
     "Yellow bananas are on offer. Any extra sit on top of the tag.",
@@ -26,6 +26,7 @@ test "the key starts closed, and then shows and explains each sign" {
     "A pink thread joins an owner to the monkey that has their thing.",
     "A red “!” marks an owner who's after a stolen thing.",
     "A ring under a tree keeps the crowd off, and grows as its gang wins.",
+    "A sparkle marks a thing whose worth a craze is raising.",
   ]
 }
 
@@ -46,7 +47,7 @@ test "in any window, all of the key can be read without scrolling, and the tools
     expect not tab.bounding_boxes(css(".hint, .buttons")).any(box => box.overlaps(panel))
 
     // Pointing fails at whatever is covered.
-    for row in 1..=6 { tab.point_at(css(".legend li:nth-child({row})"), 60.0, 10.0) }
+    for row in 1..=7 { tab.point_at(css(".legend li:nth-child({row})"), 60.0, 10.0) }
     tab.click("Clap")
     expect is_open(tab)
   }

@@ -1,5 +1,7 @@
 // The belongings, each of which keeps its own colors whoever is wearing it.
+import math { pi }
 import shading { Rgb, Vec2, sin, srgb, vec2, white }
+import ../life/world { World }
 import ../rules/kinds { Kind }
 import ./sketch { Sketch, pick }
 
@@ -9,9 +11,15 @@ const ink = srgb(0x26222e)
 const lens = srgb(0xc8f0ff)
 pub const silver = srgb(0xc8ccd4)
 const gold = srgb(0xffc820)
+pub const sparkle = srgb(0xffffff)
+pub const sparkle_edge = srgb(0x1c6cf0)
 
-// `item` is its number in the ledger.
-pub data Thing { item: Size, kind: Kind }
+// `item` is its number in the ledger. It's prized while a craze counts toward its worth.
+pub data Thing { item: Size, kind: Kind, is_prized: Bool = false }
+
+pub fn Thing.of(world: World, item: Size) -> Thing {
+  Thing { item, kind: world.kind_of(item), is_prized: world.is_prized(item) }
+}
 
 // All that a visitor or a monkey is carrying.
 pub data Load { things: List<Thing>, fruit: Int }
@@ -49,7 +57,32 @@ pub fn add(edit sketch: Sketch, thing: Thing, at: Vec2, time: F32) {
     :crown => add_crown(edit sketch, silk)
   }
 
+  if thing.is_prized { add_sparkles(edit sketch, thing, time) }
   sketch.origin -= at
+}
+
+// Where a thing's two sparkles go, which is at its edges, so that it can still be made out.
+table sparkle_spots(kind: Kind) -> [Vec2; 2] {
+  :balloon    => [vec2(-2.7, 7.4), vec2(0.2, 5.9)]
+  :hat        => [vec2(-1.5, 1.6), vec2(2.1, 0.8)]
+  :parasol    => [vec2(-3.3, 5.9), vec2(1.1, 6.2)]
+  :spectacles => [vec2(-1.9, -0.2), vec2(1.8, 0.2)]
+  :camera     => [vec2(-1.5, -0.6), vec2(1.5, 0.7)]
+  :crown      => [vec2(-1.9, 1.8), vec2(1.9, 0.9)]
+}
+
+// One swells as the other shrinks, so there's always a large one. The edge shows by day, and the
+// white by night.
+fn add_sparkles(edit sketch: Sketch, thing: Thing, time: F32) {
+  finish = sketch.finish
+  sketch.finish = :glowing
+  for index, spot in sparkle_spots(thing.kind) {
+    radius = 0.85 + sin(time * 3 + F32(thing.item) + F32(index) * pi) * 0.3
+    sketch.add(:star, spot, vec2(1, 1) * (radius + 0.4), sparkle_edge)
+    sketch.add(:star, spot, vec2(1, 1) * radius, sparkle)
+  }
+
+  sketch.finish = finish
 }
 
 fn add_balloon(edit sketch: Sketch, color: Rgb, time: F32) {

@@ -59,12 +59,7 @@ fn add_exchange(edit sketch: Sketch, world: World, item: Size, price: Int, age: 
 
   (flown, paws) = (age / toss_seconds, vec2(0, 2.5))
   sketch.finish = :inked
-  belongings.add(
-    edit sketch,
-    Thing { item, kind: world.kind_of(item) },
-    arc(paws, owner, 6, flown),
-    time,
-  )
+  belongings.add(edit sketch, Thing.of(world, item), arc(paws, owner, 6, flown), time)
   for index in 0..price {
     at = arc(owner - vec2(0, 2), paws, 1 + F32(index) * 0.5, flown)
     fruit.add_banana(edit sketch, at, flown * 6 + F32(index))
@@ -79,7 +74,7 @@ fn add_gift(edit sketch: Sketch, world: World, item: Size, age: F32, time: F32) 
 
   sketch.finish = :inked
   at = arc(Vec2.zero(), owner, 7, age / toss_seconds)
-  belongings.add(edit sketch, Thing { item, kind: world.kind_of(item) }, at, time)
+  belongings.add(edit sketch, Thing.of(world, item), at, time)
 }
 
 fn add_crateful(edit sketch: Sketch, count: Int, age: F32) {

@@ -35,7 +35,7 @@ pub fn all(world: World, time: F32) -> List<Sketch> {
   }
 
   for item, stray in world.strays {
-    sketches.push(stray_sketch(stray, Thing { item, kind: world.kind_of(item) }, time))
+    sketches.push(stray_sketch(stray, Thing.of(world, item), time))
   }
 
   sketches
@@ -59,7 +59,7 @@ fn things_by_holder(world: World) -> Map<Holder, List<Thing>> {
   var held = Map<Holder, List<Thing>>()
   for item, belonging in world.ledger.belongings {
     if in_the_air.has(item) { continue }
-    held.get_or_insert(belonging.holder, []).push(Thing { item, kind: belonging.kind })
+    held.get_or_insert(belonging.holder, []).push(Thing.of(world, item))
   }
 
   held

@@ -56,11 +56,13 @@ pub fn Scene.draw(self, canvas: HTMLCanvasElement, view: Camera2d, world: World,
   })
 }
 
-// What's drawn over the figures. The threads come first, so that none hides a tag.
+// What's drawn over the figures. The threads come first, and then the sparkles of what's being
+// tossed, so that neither hides a tag.
 fn signs(world: World, time: F32, marked: Vec2?) -> List<Shape> {
   var sketches = bubbles.all(world, time) + effects.all(world, time)
   if marked is some(at) { sketches.push(bubbles.marker(at, time)) }
-  sketch.far_to_near(bubbles.threads(world)) + sketch.far_to_near(sketches)
+  sketch.far_to_near(bubbles.threads(world))
+    + sketch.far_to_near(sketches).sorted_by(shape => shape.form != :star)
 }
 
 fn moving_scenery(day: Daylight) -> List<Sketch> {

@@ -1,5 +1,7 @@
 import shading { vec2 }
-import ../life/staging { empty_terrace, stand }
+import ../life/crazes
+import ../life/staging { after_theft_of, empty_terrace, stand }
+import ../life/touches
 
 test "no thread is drawn over any tag, whoever is nearer the viewer" (depths: [u8; 4]) {
   var world = empty_terrace()
@@ -16,4 +18,18 @@ test "no thread is drawn over any tag, whoever is nearer the viewer" (depths: [u
     else panic("there are two threads")
   first_of_tag = shapes.find_where(shape => shape.form is :slab(_)) else panic("there are two tags")
   expect last_of_thread < first_of_tag
+}
+
+test "a gift sparkles in the air, and never over a tag" (depth: u8) {
+  var world = after_theft_of(:hat)
+  world.monkeys[0].begin(:waiting(0), 40)
+  at = vec2(120, F32(depth % 68))
+  stand(edit world, 1, at, :hat)
+  crazes.start(edit world, :balloon)
+  expect touches.give(edit world, at, :balloon)
+
+  shapes = signs(world, 0, none)
+  last_sparkle = shapes.find_last_where(shape => shape.form == :star) else panic("it's in the air")
+  first_of_tag = shapes.find_where(shape => shape.form is :slab(_)) else panic("there's a tag")
+  expect last_sparkle < first_of_tag
 }

@@ -4,11 +4,13 @@ import shading { Quad, Rgb, Rgba, Vec2, abs, mix, saturate, sin, smoothstep, vec
 
 // A limb is a stroke with round ends, and `taper` is the width of its far end over that of its near
 // one. For a slab, that's the top's over the bottom's. A bush is an oval with a scalloped edge.
+// A star has four points, and is as wide as it's tall.
 pub type Form =
   | oval
   | dome
   | crescent
   | bush
+  | star
   | limb(taper: F32)
   | slab(taper: F32)
   | ring(thickness: F32)
@@ -90,6 +92,7 @@ fn Shape.distance(self, point: Vec2) -> F32 {
     :crescent => from_crescent(point, @half)
     :bush =>
       from_oval(point, @half) + (1 - abs(sin(point.y.atan2(point.x + 1e-4) * 5))) * @half.y * 0.14
+    :star => from_star(point, @half.x)
     :limb(taper) => from_limb(point, @half, taper)
     :slab(taper) => from_slab(point, @half, taper)
     :ring(thickness) => abs(from_oval(point, @half) + thickness / 2) - thickness / 2
@@ -107,6 +110,12 @@ fn from_crescent(point: Vec2, half: Vec2) -> F32 {
   bowl = from_oval(point - vec2(0, half.y), half * vec2(1, 2))
   hollow = from_oval(point - vec2(0, half.y * 1.3), half * vec2(0.85, 0.95))
   max(max(bowl, -hollow), point.y - half.y)
+}
+
+// It's two thin diamonds, one across the other.
+fn from_star(point: Vec2, radius: F32) -> F32 {
+  (far, near) = (max(abs(point.x), abs(point.y)), min(abs(point.x), abs(point.y)))
+  (far - radius) * 0.35 + near * 0.94
 }
 
 fn from_limb(point: Vec2, half: Vec2, taper: F32) -> F32 {
