@@ -5,6 +5,7 @@
   --ink: #3a2a20;
   --paper: rgb(255 250 238 / 0.9);
   --banana: #ffd83a;
+  --craze: #1c5cd0;
   --font-heading: Georgia, "Iowan Old Style", serif;
 }
 
@@ -29,6 +30,10 @@ canvas:focus-visible { outline: none; }
   justify-content: end; align-items: center; pointer-events: none;
 }
 .hint { margin: 0 8px; padding: 1px 10px; border-radius: 10px; background: rgb(16 44 32 / 0.7); color: white; text-align: center; }
+.craze {
+  display: flex; gap: 5px; align-items: center; margin: 0; padding: 1px 10px; border-radius: 10px;
+  background: var(--craze); color: white; font-weight: 700; font-variant-numeric: tabular-nums;
+}
 .buttons { display: flex; flex-wrap: wrap; justify-content: center; padding: 3px; margin: 0 6px; pointer-events: auto; }
 .buttons button {
   display: grid; justify-items: center; gap: 1px; width: 58px; padding: 4px 0 2px;
@@ -56,7 +61,7 @@ canvas:focus-visible { outline: none; }
 .flame { --gang: #f2573a; }
 .jacaranda { --gang: #a882f0; }
 .cassia { --gang: #f0bc14; }
-.dot { display: inline-block; width: 8px; height: 8px; margin-right: 6px; border-radius: 50%; background: var(--gang); }
+.dot { display: inline-block; width: 8px; height: 8px; margin-right: 6px; border-radius: 50%; background: var(--gang, var(--craze)); }
 
 .news { position: fixed; top: 10px; left: 10px; width: 370px; padding: 8px 12px; }
 .news h1 { margin: 0 0 3px; font-size: 21px; font-weight: 700; }

@@ -26,6 +26,7 @@ data Tap { tool: Tool, at: Vec2 }
 pub var has_gpu: Bool? = none
 pub var rates: List<Rate> = []
 pub var news: List<Headline> = []
+pub var craze_notice: Text? = none
 pub var portrait: Portrait? = none
 pub var sight = Vec2.zero()
 var subject: Subject? = none
@@ -125,6 +126,8 @@ fn update_panels(world: World) {
   (rates_now, portrait_now) = (report.rates(world), @subject?.portrait(world))
   if rates_now != @rates { @rates = rates_now }
   if portrait_now != @portrait { @portrait = portrait_now }
+  notice_now = report.craze_notice(world)
+  if notice_now != @craze_notice { @craze_notice = notice_now }
   sight_now = @lens.sight_in(window_size())
   if sight_now != @sight { @sight = sight_now }
 }

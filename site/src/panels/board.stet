@@ -9,7 +9,14 @@ pub view News() {
     <p>"The monkeys are learning what things are worth, and the crowd what to hold on to."</p>
     <ul aria-label="News">
       for headline in session.news {
-        <li><span class="dot {headline.gang.name}"></span>{headline.text}</li>
+        <li>
+          if headline.gang is some(gang) {
+            <span class="dot {gang.name}"></span>
+          } else {
+            <span class="dot"></span>
+          }
+          {headline.text}
+        </li>
       }
     </ul>
   </section>

@@ -48,3 +48,17 @@ test "a thief who's clapped at makes the news" {
   expect tab.texts(css(".news li"))
     .has("{report.name_of(world, thief)} took fright and dropped {loot}.")
 }
+
+test "the town's first craze makes the news at six minutes, and its clock follows Faster" {
+  set_time_limit(5m)
+  tab = open_tab("/")
+  tab.set_frame_rate(12)
+  tab.click("Faster")
+  wait(71s)
+  expect tab.count(css(".craze")) == 0
+  wait(400ms)
+  expect tab.texts(css(".news li")).has("A craze for hats has begun!")
+  expect tab.texts(css(".craze")) == ["A craze for hats: 5:00 left"]
+  wait(5s)
+  expect tab.texts(css(".craze")) == ["A craze for hats: 4:40 left"]
+}

@@ -1,3 +1,4 @@
+import ../life/crazes
 import ../life/staging { after_theft_of, empty_terrace, stand }
 import ../rules/helpers { trade_of }
 
@@ -30,4 +31,15 @@ test "the portraits of a thief and of its victim" {
   }
 
   expect Subject.monkey(99).portrait(world) is none
+}
+
+test "a visitor's card gives each thing's worth as it stands" {
+  var world = after_theft_of(:camera)
+  stand(edit world, 0, vec2(56, 40), :hat)
+  world.visitors[0].attachment = 0
+  for (craze, hat) in [(Kind.hat, 9), (Kind.camera, 3)] {
+    crazes.start(edit world, craze)
+    expect of_visitor(world, 0).facts.map(fact => fact.text)
+      == ["worth 8, taken by Pip", "worth {hat}, held loosely"]
+  }
 }

@@ -3,6 +3,7 @@ import fields
 import ../life/events { Event }
 import ../life/names
 import ../life/terrace { Gang }
+import ../life/ticker { ticks_per_second }
 import ../life/world { World }
 import ../rules/kinds { Kind }
 
@@ -36,7 +37,15 @@ fn held_tightly(world: World, kind: Kind) -> Text {
   "{world.visitors.count(visitor => visitor.clutching == kind)} of {owned}"
 }
 
-pub data Headline { key id: Int, gang: Gang, text: Text }
+// None while there's no craze.
+pub fn craze_notice(world: World) -> Text? {
+  craze = try world.fashion.craze
+  left = (craze.until - world.ticker.ticks).ceil_div(ticks_per_second)
+  "A craze for {craze.kind.plural()}: {left / 60}:{(left % 60).zero_pad(2)} left"
+}
+
+// News of a craze is about no gang.
+pub data Headline { key id: Int, gang: Gang?, text: Text }
 
 // The news that has come since the headline whose id is `latest`, oldest first.
 pub fn headlines(world: World, latest: Int) -> List<Headline> {
@@ -44,14 +53,14 @@ pub fn headlines(world: World, latest: Int) -> List<Headline> {
   for happening in world.happenings {
     if happening.id <= latest { continue }
     (monkey, text) = story_of(happening.event, world) else continue
-    news.push(Headline { id: happening.id, gang: world.monkeys[monkey].gang, text })
+    news.push(Headline { id: happening.id, gang: monkey.map(id => world.monkeys[id].gang), text })
   }
 
   news
 }
 
-// The monkey that a story is about, and the story. Thefts are too common to be news.
-fn story_of(event: Event, world: World) -> (Size, Text)? {
+// The monkey that a story is about, if any, and the story. Thefts are too common to be news.
+fn story_of(event: Event, world: World) -> (Size?, Text)? {
   match event {
     :ransomed(id, item, price) => (
       id,
@@ -64,6 +73,8 @@ fn story_of(event: Event, world: World) -> (Size, Text)? {
     :snatched(id, item) if world.kind_of(item) == :crown =>
       (id, "{name_of(world, id)} has {describe(world, item)}!")
     :born(id) => (id, "An elder has retired, and {name_of(world, id)} is born.")
+    :craze_began(kind) => (none, "A craze for {kind.plural()} has begun!")
+    :craze_ended(kind) => (none, "The craze for {kind.plural()} is over.")
     else => none
   }
 }

@@ -1,4 +1,5 @@
 import shading { vec2 }
+import ../life/crazes
 import ../life/market
 import ../life/staging { after_theft_of, empty_terrace, run_until, stand }
 import ../rules/helpers { trade_of }
@@ -23,4 +24,36 @@ test "a ransom makes the news, once" {
   expect news.map(headline => headline.text) == ["Pip got 1 banana for Ada's hat."]
   world.step()
   expect headlines(world, news[0].id) == []
+}
+
+test "each start and end of a craze makes the news, even when one ends another" {
+  var world = empty_terrace()
+  crazes.start(edit world, :spectacles)
+  crazes.start(edit world, :crown)
+  for _ in 0..2 { crazes.end(edit world) }
+  expect headlines(world, 0).map(headline => headline.text) == [
+    "A craze for spectacles has begun!",
+    "The craze for spectacles is over.",
+    "A craze for crowns has begun!",
+    "The craze for crowns is over.",
+  ]
+}
+
+test "a craze's time counts down from 5:00 to 0:01" {
+  var world = empty_terrace()
+  expect craze_notice(world) is none
+  crazes.start(edit world, :hat)
+  for (ticks, left) in [
+    (0, "5:00"),
+    (59, "5:00"),
+    (60, "4:59"),
+    (235 * 60, "1:05"),
+    (300 * 60 - 1, "0:01"),
+  ] {
+    world.ticker.ticks = ticks
+    expect craze_notice(world) == "A craze for hats: {left} left"
+  }
+
+  world.step()
+  expect craze_notice(world) is none
 }

@@ -2,11 +2,15 @@
 import icons { Icon }
 import ../controls { Tool }
 import ../rules/kinds { Kind }
+import ../session
 import ./legend { Legend }
 
 pub view Toolbar() {
   <footer class="toolbar">
     if controls.shows_key { <Legend on.close={close_key()}/> }
+    if session.craze_notice is some(notice) {
+      <p class="craze" role="timer"><Icon name={icons.sparkles}/> {notice}</p>
+    }
     if controls.is_aiming {
       <p class="hint">"The arrows aim, Enter taps, and + and - zoom."</p>
     }

@@ -18,3 +18,7 @@ pub table Kind | label: Str   | worth: Price {
 pub fn Kind.with_article(self) -> Text {
   if self == :spectacles { @name } else { "a {@name}" }
 }
+
+pub fn Kind.plural(self) -> Text {
+  if self == :spectacles { @name } else { "{@name}s" }
+}
