@@ -58,6 +58,29 @@ canvas:focus-visible { outline: none; }
 .legend li { display: flex; gap: 8px; align-items: center; margin: 0; }
 .legend li svg { flex: none; width: 44px; height: 32px; border-radius: 6px; background: #86bb58; }
 
+/* A chart takes the same room, and its drawing shrinks to fit. */
+.chart {
+  display: grid; grid-template-rows: auto minmax(0, 1fr) auto; gap: 2px 10px;
+  width: min(620px, 100vw - 12px); height: 290px; min-height: 0; padding: 4px 10px 6px; outline: none;
+  background: rgb(255 250 238); pointer-events: auto;
+}
+.chart header { grid-column: 1 / -1; display: flex; align-items: center; margin: 0 -10px 0 0; }
+.chart h2 { flex: 1; margin: 0; font-size: 15px; }
+.chart button { padding: 6px 10px; cursor: pointer; }
+.chart .start { padding-block: 4px; border-radius: 9px; background: var(--craze); color: white; font-weight: 700; }
+.drawing { position: relative; margin: 7px 12px 20px 36px; }
+.drawing > svg { position: absolute; width: 100%; height: 100%; }
+.drawing svg { overflow: visible; }
+.drawing text { fill: currentColor; font-size: 11px; text-anchor: middle; }
+.drawing .price { text-anchor: end; }
+.drawing .rule { stroke: rgb(58 42 32 / 0.15); }
+.chart circle { fill: var(--gang); stroke: var(--ink); stroke-width: 0.6; }
+:is(.drawing, .notes) path { fill: none; stroke: var(--ink); stroke-width: 1.6; }
+:is(.drawing, .notes) .worth { stroke: var(--craze); stroke-width: 2; stroke-linecap: square; }
+.notes p { margin: 0; font-size: 12px; font-weight: 600; }
+.notes ul { display: flex; flex-wrap: wrap; gap: 0 10px; margin: 0; padding: 0; list-style: none; font-size: 11px; }
+.notes li { display: flex; gap: 4px; align-items: center; margin: 0; }
+
 .flame { --gang: #f2573a; }
 .jacaranda { --gang: #a882f0; }
 .cassia { --gang: #f0bc14; }
@@ -87,6 +110,15 @@ canvas:focus-visible { outline: none; }
   text-align: center; font-weight: 700; background: color-mix(in srgb, var(--gang) 28%, transparent);
 }
 .rates td svg { display: inline; width: 14px; height: 14px; margin-right: 5px; vertical-align: -2px; }
+.rates td button { display: block; min-height: 0; padding: 0; color: inherit; font: inherit; text-align: left; text-decoration: underline dotted; cursor: pointer; }
+.rates tbody tr:is(:hover, :has([aria-expanded="true"])) { background: rgb(255 216 58 / 0.35); }
+.rates p { display: flex; gap: 5px; align-items: center; margin: 2px 5px 0; font-size: 11px; font-style: italic; }
+@media (pointer: coarse) and (min-height: 360px) { .rates td { height: 24px; } }
+
+/* In a large window, a chart goes in the sky, between the news and the rates. */
+@media (min-width: 1100px) and (min-height: 501px) {
+  .chart { position: fixed; top: 10px; left: 390px; right: 360px; width: auto; max-width: 620px; height: 236px; margin-inline: auto; }
+}
 
 @media (max-width: 760px) {
   .news, .portrait { right: 10px; width: auto; z-index: 1; }
@@ -107,4 +139,7 @@ canvas:focus-visible { outline: none; }
 @media (min-width: 560px) and (max-height: 500px) {
   .news, .portrait { right: auto; width: min(370px, 100vw - 340px); }
   .rates { top: 10px; }
+  .legend ul { gap: 2px 12px; font-size: 12px; }
+  .chart { grid-template: auto minmax(0, 1fr) / 1fr 180px; }
+  .notes { display: grid; gap: 6px; align-content: center; }
 }

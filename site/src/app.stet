@@ -47,7 +47,10 @@ view Page() {
     class="light"
     on.keydown={
       if @listener.press(event, commands) is some(shortcut) and not event.repeat { run(shortcut) }
-      if event.key == "Escape" { controls.close_key() }
+      if event.key == "Escape" {
+        controls.close_key()
+        controls.close_chart()
+      }
     }
   >
     <Stage/>

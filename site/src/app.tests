@@ -266,7 +266,7 @@ fn make_long_news(tab: BrowserTab) {
 }
 
 fn panels_in(tab: BrowserTab) -> List<BoundingBox> {
-  tab.bounding_boxes(css(".news, .rates, .hint, .buttons"))
+  tab.bounding_boxes(css(".news, .rates, .craze, .hint, .buttons"))
 }
 
 test "in any window, the panels start out leaving most of it to the terrace" {
@@ -282,6 +282,11 @@ test "in any window, the panels fit, leave each other alone and show all of thei
   set_time_limit(3m)
   tab = open_tab("/")
   make_long_news(tab)
+  if each(false, true) {
+    helpers.start_a_craze(tab, :spectacles)
+    tab.press("escape")
+  }
+
   for (width, height) in windows {
     tab.resize(width, height)
     boxes = panels_in(tab)

@@ -1,4 +1,4 @@
-// What the viewer has chosen or opened in the toolbar, and whether they aim with the keyboard.
+// What the viewer has chosen or opened, and whether they aim with the keyboard.
 import ./rules/kinds { Kind }
 
 pub type Tool = look | clap | stock | give(Kind)
@@ -10,6 +10,7 @@ pub var is_paused = false
 pub var is_fast = false
 pub var is_aiming = false
 pub var shows_key = false
+pub var chart: Kind? = none
 
 // How many seconds pass in the world for each real one.
 pub live speed = if @is_paused { 0 } else if @is_fast { fast_forward } else { 1 }
@@ -17,9 +18,18 @@ pub live speed = if @is_paused { 0 } else if @is_fast { fast_forward } else { 1 
 pub fn choose(chosen: Tool) { @tool = chosen }
 pub fn toggle_pause() { @is_paused = not @is_paused }
 pub fn toggle_fast() { @is_fast = not @is_fast }
-pub fn toggle_key() { @shows_key = not @shows_key }
-pub fn close_key() { @shows_key = false }
 pub fn set_aiming(is_on: Bool) { @is_aiming = is_on }
+
+// There's room for the key or for a chart, so opening one closes the other.
+pub fn toggle_key() { (@shows_key, @chart) = (not @shows_key, none) }
+pub fn close_key() { @shows_key = false }
+
+pub fn toggle_chart(kind: Kind) {
+  @chart = if @chart == kind { none } else { kind }
+  @shows_key = false
+}
+
+pub fn close_chart() { @chart = none }
 
 pub const tools = [Tool.look, :clap, :stock] + Kind.all.map(kind => Tool.give(kind))
 

@@ -1,9 +1,10 @@
 // Helpers for the tests that open the page.
 import shading { Rgb, Vec2, vec2 }
-import test_tabs { BrowserTab, TestColor, css, open_blank_tab, wait }
+import test_tabs { BoundingBox, BrowserTab, TestColor, css, open_blank_tab, wait }
 import ./camera { Camera }
 import ./life/staging { run_until }
 import ./life/world { World }
+import ./rules/kinds { Kind }
 import ./session
 
 const window = vec2(1120, 700)
@@ -12,6 +13,8 @@ const window = vec2(1120, 700)
 pub const windows = [
   (320, 568), (390, 800), (568, 320), (667, 375), (844, 390), (740, 900), (1120, 700),
 ]
+
+pub const all_windows = windows[..] + [(390, 760), (800, 380), (1280, 800)]
 
 pub fn open_terrace() -> BrowserTab {
   tab = open_blank_tab()
@@ -101,4 +104,32 @@ pub fn opening_world() -> World {
   var world = World(session.seed)
   world.run(session.warm_up_seconds)
   world
+}
+
+pub fn encloses(outer: BoundingBox, inner: BoundingBox) -> Bool {
+  outer.x <= inner.x
+    and inner.x + inner.width <= outer.x + outer.width
+    and outer.y <= inner.y
+    and inner.y + inner.height <= outer.y + outer.height
+}
+
+// The world is paused, and only a tick brings news of a clap.
+pub fn has_scared_a_thief(tab: BrowserTab) -> Bool {
+  tab.press("p")
+  wait(50ms)
+  tab.press("p")
+  tab.has_text(css(".news"), "took fright")
+}
+
+pub fn open_chart(tab: BrowserTab, kind: Kind) {
+  wait(35ms)
+  tab.click("{kind.label} chart")
+  wait(35ms)
+}
+
+// It leaves the chart open.
+pub fn start_a_craze(tab: BrowserTab, kind: Kind) {
+  open_chart(tab, kind)
+  tab.click("Start a craze")
+  wait(35ms)
 }

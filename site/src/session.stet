@@ -7,12 +7,15 @@ import extra/gestures { Motion }
 import widgets/toasts
 import ./camera { Camera }
 import ./controls { Tool }
+import ./life/crazes
 import ./life/ticker { ticks_per_second }
 import ./life/touches
 import ./life/world { World }
+import ./panels/plot as plots { Plot }
 import ./panels/portrait as portraits { Portrait, Subject }
 import ./panels/report { Headline, Rate }
 import ./picture/scene { Scene }
+import ./rules/kinds { Kind }
 import ./sound
 
 // A hidden tab gets no frames, and the world doesn't try to make up for them.
@@ -28,9 +31,11 @@ pub var rates: List<Rate> = []
 pub var news: List<Headline> = []
 pub var craze_notice: Text? = none
 pub var portrait: Portrait? = none
+pub var plot: Plot? = none
 pub var sight = Vec2.zero()
 var subject: Subject? = none
 var taps: List<Tap> = []
+var craze_orders: List<Kind?> = []
 var lens = Camera()
 
 pub fn look_away() { @subject = none }
@@ -52,6 +57,9 @@ pub fn tap(pixel: Vec2, size: Vec2) {
   @taps.push(Tap { tool: controls.tool, at: @lens.point_under(pixel, size) })
   if controls.tool == :clap { sound.clap() }
 }
+
+// Starts a craze on the next frame, or if there's no kind, ends the one that's on.
+pub fn order_craze(kind: Kind?) { @craze_orders.push(kind) }
 
 // The page opens on a morning that's under way, so that there's something to see at once.
 fn opening_world() -> World {
@@ -84,6 +92,7 @@ pub fn play(canvas: HTMLCanvasElement) {
       * F64(ticks_per_second * controls.speed)
     last_frame = now
     for Tap { tool, at } in replace(edit @taps, []) { apply(edit world, tool, at) }
+    for order in replace(edit @craze_orders, []) { set_craze(edit world, order) }
 
     while ticks_owed >= 1.0 {
       step(edit world)
@@ -113,8 +122,18 @@ fn apply(edit world: World, tool: Tool, at: Vec2) {
   }
 }
 
+// The news doesn't wait for a tick, since the world may be paused.
+fn set_craze(edit world: World, order: Kind?) {
+  if order is some(kind) { crazes.start(edit world, kind) } else { crazes.end(edit world) }
+  gather_news(world)
+}
+
 fn step(edit world: World) {
   world.step()
+  gather_news(world)
+}
+
+fn gather_news(world: World) {
   for headline in report.headlines(world, @news.first()?.id else 0) {
     @news.insert(0, headline)
     @news.truncate(headlines_shown)
@@ -128,6 +147,8 @@ fn update_panels(world: World) {
   if portrait_now != @portrait { @portrait = portrait_now }
   notice_now = report.craze_notice(world)
   if notice_now != @craze_notice { @craze_notice = notice_now }
+  plot_now = controls.chart.map(kind => Plot.of(world, kind))
+  if plot_now != @plot { @plot = plot_now }
   sight_now = @lens.sight_in(window_size())
   if sight_now != @sight { @sight = sight_now }
 }

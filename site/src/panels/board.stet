@@ -1,5 +1,7 @@
 // The two panels in the sky: the title with the latest news, and the going rates.
+import icons { Icon }
 import extra/data_table { column }
+import ../controls
 import ../session
 import ./toolbar { KindIcon }
 
@@ -40,12 +42,21 @@ pub view Rates() {
       view cell(rate, field) {
         figure = @table.cell_text(rate, field)
         if field == "kind" {
-          <KindIcon kind={rate.kind}/>
-          {rate.kind.label}
+          <button
+            id="row-{rate.kind.name}"
+            class="plain row-link"
+            aria-label="{rate.kind.label} chart"
+            aria-expanded={controls.chart == rate.kind}
+            on.click={controls.toggle_chart(rate.kind)}
+          >
+            <KindIcon kind={rate.kind}/>
+            {rate.kind.label}
+          </button>
         } else {
           {if figure.is_empty() { "?" } else { figure }}
         }
       }
     </data_table.Table>
+    <p><Icon name={icons.chart_scatter}/> "Tap a row to see its chart, or to start a craze."</p>
   </details>
 }

@@ -1,17 +1,12 @@
 import shading { vec2 }
 import test_tabs { BoundingBox, BrowserTab, css, open_blank_tab, open_tab, wait }
-import ../helpers { opening_world, pixel_of, windows }
+import ../helpers {
+  all_windows, encloses, has_scared_a_thief, opening_world, pixel_of, start_a_craze,
+}
 
 with test_tabs
 
 fn is_open(tab: BrowserTab) -> Bool { tab.count(css(".legend")) == 1 }
-
-fn encloses(outer: BoundingBox, inner: BoundingBox) -> Bool {
-  outer.x <= inner.x
-    and inner.x + inner.width <= outer.x + outer.width
-    and outer.y <= inner.y
-    and inner.y + inner.height <= outer.y + outer.height
-}
 
 test "the key starts closed, and then shows and explains each sign" {
   set_time_limit(3m)
@@ -33,8 +28,9 @@ test "the key starts closed, and then shows and explains each sign" {
 test "in any window, all of the key can be read without scrolling, and the tools stay in reach" {
   set_time_limit(3m)
   tab = open_tab("/")
+  start_a_craze(tab, :spectacles)  // Its clock takes some of the room.
   tab.click("Key")
-  for (width, height) in windows[..] + [(390, 760), (800, 380), (1280, 800)] {
+  for (width, height) in all_windows {
     tab.resize(width, height)
 
     // The crown's hint is one of the longest, and aiming adds another.
@@ -44,21 +40,13 @@ test "in any window, all of the key can be read without scrolling, and the tools
     expect encloses(BoundingBox { x: 0.0, y: 0.0, width: F64(width), height: F64(height) }, panel)
     expect tab.bounding_boxes(css(".legend :is(h2, li)")).all(line => encloses(panel, line))
     expect not tab.overflows_horizontally(css(".legend, .legend li"))
-    expect not tab.bounding_boxes(css(".hint, .buttons")).any(box => box.overlaps(panel))
+    expect not tab.bounding_boxes(css(".craze, .hint, .buttons")).any(box => box.overlaps(panel))
 
     // Pointing fails at whatever is covered.
     for row in 1..=7 { tab.point_at(css(".legend li:nth-child({row})"), 60.0, 10.0) }
     tab.click("Clap")
     expect is_open(tab)
   }
-}
-
-// The world is paused, and only a tick brings news.
-fn has_scared_a_thief(tab: BrowserTab) -> Bool {
-  tab.press("p")
-  wait(50ms)
-  tab.press("p")
-  tab.has_text(css(".news"), "took fright")
 }
 
 test "on a phone, the key opens and closes by touch or by keyboard, and never claps" {

@@ -1,16 +1,18 @@
-// The row of tools along the bottom of the window, and the key that opens above it.
+// The row of tools along the bottom of the window, and the key or the chart that opens above it.
 import icons { Icon }
 import ../controls { Tool }
 import ../rules/kinds { Kind }
 import ../session
+import ./chart { Chart }
 import ./legend { Legend }
 
 pub view Toolbar() {
   <footer class="toolbar">
-    if controls.shows_key { <Legend on.close={close_key()}/> }
     if session.craze_notice is some(notice) {
       <p class="craze" role="timer"><Icon name={icons.sparkles}/> {notice}</p>
     }
+    if controls.shows_key { <Legend on.close={close_key()}/> }
+    if session.plot is some(plot) and controls.chart == plot.kind { <Chart plot={plot}/> }
     if controls.is_aiming {
       <p class="hint">"The arrows aim, Enter taps, and + and - zoom."</p>
     }

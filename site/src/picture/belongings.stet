@@ -77,7 +77,7 @@ fn add_sparkles(edit sketch: Sketch, thing: Thing, time: F32) {
   finish = sketch.finish
   sketch.finish = :glowing
   for index, spot in sparkle_spots(thing.kind) {
-    radius = 0.85 + sin(time * 3 + F32(thing.item) + F32(index) * pi) * 0.3
+    radius = 0.95 + sin(time * 3 + F32(thing.item) + F32(index) * pi) * 0.3
     sketch.add(:star, spot, vec2(1, 1) * (radius + 0.4), sparkle_edge)
     sketch.add(:star, spot, vec2(1, 1) * radius, sparkle)
   }
