@@ -1,17 +1,20 @@
 import shading { Vec2, direction, vec2 }
-import test_tabs { BoundingBox, BrowserTab, css, open_blank_tab, open_tab, wait }
+import test_tabs { BoundingBox, BrowserTab, TestColor, css, open_blank_tab, open_tab, wait }
 import ./helpers {
   color_at, count_in, is_blue, is_furry, is_green, is_inky, is_yellow, is_in_plain_view, is_sandy,
   is_shaded_grass, open_terrace, pixel_of, shows, skip, skip_until, tap_at, windows,
 }
+import ./life/crazes
 import ./life/monkey { Monkey }
 import ./life/terrace
 import ./life/troop
 import ./life/world { World }
 import ./panels/report
+import ./picture/belongings
 import ./picture/bubbles
 import ./picture/daylight { Daylight }
 import ./picture/effects
+import ./picture/figures
 import ./picture/fruit
 import ./picture/people { Looks }
 import ./picture/plants
@@ -202,6 +205,65 @@ test "at 1280 by 800, a thread shows all the way from owner to thief, by day and
         and not is_under_a_sign(world, shape.center)
     )
     expect pieces.size >= 8 and pieces.all(piece => shows_thread(tab, piece))
+  }
+}
+
+// The colors along a line through a point of the picture, at 1280 by 800.
+fn colors_across(tab: BrowserTab, center: Vec2, reach: Vec2) -> List<TestColor> {
+  List.filled_by(9, step => {
+    (x, y) = pixel_of(center + reach * (F32(step - 4) / 4), size: vec2(1280, 800))
+    tab.color_at(css("canvas"), x, y)
+  })
+}
+
+fn is_sparkle_blue(color: TestColor) -> Bool { color.b > 215 and color.r < 150 }
+
+// Whether a line between a sparkle's points meets both its white and its blue edge.
+fn shows_sparkle(tab: BrowserTab, center: Vec2) -> Bool {
+  colors = colors_across(tab, center, vec2(0.5, 0.5))
+  colors.any(color => min(color.r, color.b) > 250) and colors.any(is_sparkle_blue)
+}
+
+// Many hats are behind a tree or another visitor, so this asks for half of them.
+test "at 1280 by 800, hats sparkle in their craze by day and by lamplight, and no tag is covered" {
+  set_time_limit(10m)
+  tab = open_terrace()
+  tab.resize(1280, 800)
+  tab.set_gpu_drawing(false)
+  tab.press("p")
+  helpers.start_a_craze(tab, :hat)
+  for key in ["escape", "f"] { tab.press(key) }
+  var world = helpers.opening_world()
+  crazes.start(edit world, :hat)
+
+  for (seconds, is_night) in [(40, false), (160, true)] {
+    tab.press("p")
+    tab.set_frame_rate(12)
+    wait(Duration.from_ms(seconds * 250))
+    tab.press("p")
+    skip(tab, 20ms)
+    tab.set_gpu_drawing(false)
+    world.run(seconds)
+    day = Daylight(world.ticker.seconds())
+    expect (day.lamps > 0.9) == is_night
+
+    sparkles = figures.all(world, day.time)
+      .flat_map(sketch => sketch.shapes)
+      .filter(
+        shape => shape.form == :star
+          and shape.color.rgb() == belongings.sparkle
+          and shape.half.x > 0.9
+      )
+    expect sparkles.size > 20
+    expect sparkles.count(sparkle => shows_sparkle(tab, sparkle.center)) > sparkles.size / 2
+
+    tags = bubbles.all(world, day.time)
+      .flat_map(sketch => sketch.shapes)
+      .filter(shape => shape.form is :slab(_) and shape.color.rgb() == bubbles.paper)
+    expect tags.size > 0
+    for tag in tags {
+      expect not colors_across(tab, tag.center, tag.half * 0.8).any(is_sparkle_blue)
+    }
   }
 }
 
