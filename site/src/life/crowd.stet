@@ -27,6 +27,8 @@ pub fn step(edit world: World, id: Size) {
   claim returns_no_loot(old world.ledger, world.ledger)
   claim identical(world.monkeys, old world.monkeys)
   claim losses.forgets_nothing_that_is_gone(old world, world)
+  claim losses.keeps_the_worth_of_what_is_gone(old world, world)
+  claim world.history == old world.history and world.ticker == old world.ticker
 
   // They can buy fruit and pick things up, but they never get a ransom back, or lose anything.
   claim every purse: Purse {

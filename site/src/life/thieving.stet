@@ -1,6 +1,7 @@
 // How a monkey picks a target, creeps up on it and takes it.
 import shading { vec2 }
 import ../rules/ledger { Belonging }
+import ./losses
 import ./monkey { Monkey, leap_seconds }
 import ./ransom
 import ./terrace { distance }
@@ -91,6 +92,8 @@ pub fn pounce(edit world: World, id: Size, item: Size) {
 }
 
 fn alarm_the_crowd(edit world: World, item: Size) {
+  claim losses.calms_nobody(old world, world)
+
   (owner, kind) = (world.owner_of(item), world.kind_of(item))
   scene = world.visitors[owner].body.at
   for id, edit visitor in world.visitors {

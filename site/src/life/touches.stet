@@ -3,6 +3,7 @@
 import shading { Vec2, vec2 }
 import ../rules/kinds { Kind }
 import ../rules/ledger { Purse, keeps_fruit, keeps_owners, returns_no_loot }
+import ./losses
 import ./market
 import ./monkey { keeps_appetites, keeps_memories, leap_seconds }
 import ./strays
@@ -22,6 +23,8 @@ pub fn clap(edit world: World, at: Vec2) {
   claim keeps_memories(old world.monkeys, world.monkeys)
   claim keeps_appetites(old world.monkeys, world.monkeys)
   claim identical(world.visitors, old world.visitors)
+  claim losses.keeps_the_worth_of_what_is_gone(old world, world)
+  claim world.history == old world.history
 
   world.announce(:clapped, at)
   for id in 0..world.monkeys.size {
@@ -60,6 +63,8 @@ pub fn stock(edit world: World, at: Vec2) -> Bool {
   claim keeps_memories(old world.monkeys, world.monkeys)
   claim keeps_appetites(old world.monkeys, world.monkeys)
   claim identical(world.visitors, old world.visitors)
+  claim losses.keeps_the_worth_of_what_is_gone(old world, world)
+  claim world.history == old world.history
 
   stall =
     terrace.stalls.min_by(stall => distance(stall.counter(), at)) else panic("there are stalls")
@@ -77,6 +82,8 @@ pub fn give(edit world: World, at: Vec2, kind: Kind) -> Bool {
   claim keeps_memories(old world.monkeys, world.monkeys)
   claim keeps_appetites(old world.monkeys, world.monkeys)
   claim identical(world.visitors, old world.visitors)
+  claim losses.keeps_the_worth_of_what_is_gone(old world, world)
+  claim world.history == old world.history
 
   var nearest: Size? = none, least_gap = giving_reach
   for id, visitor in world.visitors {

@@ -5,6 +5,7 @@ import shading { Vec2, direction, mix, vec2 }
 import ../rules/ledger { Purse, keeps_owners }
 import ./dealings
 import ./losses
+import ./marking
 import ./monkey { leap_seconds, lifespan }
 import ./ransom
 import ./strays
@@ -33,6 +34,9 @@ pub fn step(edit world: World, id: Size) {
   claim dealings.teaches_just_who_saw(old world, world, id)
   claim losses.calms_nobody(old world, world)
   claim losses.takes_hangings_to_heart(old world, world)
+  claim losses.keeps_the_worth_of_what_is_gone(old world, world)
+  claim losses.leaves_its_customer_alone(old world, world)
+  claim marking.marks_just_its_own_haggle(old world, world, id)
 
   world.monkeys[id].pass_time()
   match world.monkeys[id].task {

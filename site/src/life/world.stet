@@ -12,6 +12,7 @@ import ./history { History }
 import ./lawn { Lawn }
 import ./losses
 import ./market
+import ./marking
 import ./monkey { Monkey, lifespan }
 import ./renown { Renown }
 import ./routes { Routes }
@@ -72,6 +73,8 @@ pub fn World.step(edit self) {
   claim dealings.hungers_only_with_time(old self, self)
   claim losses.forgets_nothing_that_is_gone(old self, self)
   claim losses.takes_hangings_to_heart(old self, self)
+  claim losses.keeps_the_worth_of_what_stays_gone(old self, self)
+  claim marking.marks_each_haggle_once(old self, self)
 
   // Everyone gets one turn, in the order of their lists.
   claim crowd.step.calls.size == old @visitors.size and troop.step.calls.size == old @monkeys.size
@@ -80,14 +83,19 @@ pub fn World.step(edit self) {
 
   @pass_time()
   @move_crowd()
+  spec unmoved = self
   @move_monkeys()
+  spec moved = self
   if @ticker.is_due(ticks_per_second / 2) { @lawn.regrow(0.5) }
   if @ticker.is_due(ticks_per_second / 2, offset: 7) { @routes.reconsider(@lawn, @territories()) }
+  proof marking.same_marks_due(unmoved, moved, old self, self, @monkeys.size)
 }
 
 fn World.pass_time(edit self) {
   claim dealings.trades_nothing(old self, self)
   claim identical(@visitors, old @visitors)
+  claim losses.keeps_the_worth_of_what_is_gone(old self, self)
+  claim @history.marks == marking.marks_kept(old self, self)
   claim every item, thing in old @ledger.belongings {
     @ledger.belongings[item] == thing or @ledger.belongings[item].holder == :ground
   }
@@ -109,6 +117,8 @@ fn World.move_crowd(edit self) {
 
   claim dealings.trades_nothing(start, self)
   claim losses.forgets_nothing_that_is_gone(start, self)
+  claim losses.keeps_the_worth_of_what_is_gone(start, self)
+  claim @history == start.history and @ticker == start.ticker
 
   for id in 0..@visitors.size {
     invariant every item, thing in start.ledger.belongings {
@@ -128,6 +138,15 @@ fn World.move_monkeys(edit self) {
   claim dealings.teaches_only_by_sales(start, self)
   claim dealings.hungers_only_with_time(start, self)
   claim losses.calms_nobody(start, self) and losses.takes_hangings_to_heart(start, self)
+  claim every item, thing in start.ledger.belongings {
+    if @ledger.belongings[item].holder is not :visitor(_) {
+      if thing.holder is :visitor(_) { losses.is_leapt_for(start, item) }
+    }
+  }
+
+  claim losses.keeps_the_worth_of_what_is_gone(start, self)
+  claim @history.marks == start.history.marks + marking.marks_due(start, self, start.monkeys.size)
+  claim @ticker == start.ticker
 
   for id in 0..@monkeys.size {
     invariant @monkeys.size == start.monkeys.size
@@ -135,6 +154,7 @@ fn World.move_monkeys(edit self) {
     invariant keeps_owners(start.ledger, @ledger)
     invariant every later in id..@monkeys.size {
       @monkeys[later].task == start.monkeys[later].task
+        and @monkeys[later].gang == start.monkeys[later].gang
         and identical(@monkeys[later].appetite, start.monkeys[later].appetite)
         and @ledger.fruit_in(:monkey(later)) == start.ledger.fruit_in(:monkey(later))
     }
@@ -148,8 +168,21 @@ fn World.move_monkeys(edit self) {
     invariant dealings.teaches_only_by_sales(start, self)
     invariant every done in 0..id { dealings.is_as_hungry_as_time_made_it(start, self, done) }
     invariant losses.calms_nobody(start, self) and losses.takes_hangings_to_heart(start, self)
+    invariant losses.keeps_the_worth_of_what_is_gone(start, self)
+    invariant every item, thing in start.ledger.belongings {
+      if @ledger.belongings[item].holder is :visitor(_) {
+        thing.holder is :visitor(_) or not losses.is_at_leisure(self, thing.owner)
+      } else {
+        thing.holder is not :visitor(_) or losses.is_leapt_for(start, item)
+      }
+    }
 
+    invariant @history.marks == start.history.marks + marking.marks_due(start, self, id)
+
+    spec earlier = self
     troop.step(edit self, id)
+    proof marking.same_marks_due(start, earlier, start, self, id)
+    prove marking.mark_due(earlier, self, id) == marking.mark_due(start, self, id)
   }
 }
 
