@@ -74,18 +74,19 @@ pub spec fn is_leapt_for(world: World, item: Size) -> Bool {
 // Only someone at leisure is robbed, and a monkey's turn puts nobody at leisure, least of all its
 // customer. So nothing is sold and then snatched again in one tick.
 pub spec fn leaves_its_customer_alone(before: World, after: World) -> Bool {
+  puts_nobody_at_leisure(before, after) and every item, thing in before.ledger.belongings {
+    match (is_gone(before, item), is_gone(after, item)) {
+      (false, true) => is_at_leisure(before, thing.owner)
+      (true, false) => not is_at_leisure(after, thing.owner)
+      else => true
+    }
+  }
+}
+
+pub spec fn puts_nobody_at_leisure(before: World, after: World) -> Bool {
   every id in 0..before.visitors.size {
     if is_at_leisure(after, id) { is_at_leisure(before, id) }
   }
-    and every item, thing in before.ledger.belongings {
-      if is_gone(before, item) != is_gone(after, item) {
-        if is_gone(after, item) {
-          is_at_leisure(before, thing.owner)
-        } else {
-          not is_at_leisure(after, thing.owner)
-        }
-      }
-    }
 }
 
 pub spec fn is_at_leisure(world: World, id: Size) -> Bool {

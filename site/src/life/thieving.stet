@@ -93,6 +93,7 @@ pub fn pounce(edit world: World, id: Size, item: Size) {
 
 fn alarm_the_crowd(edit world: World, item: Size) {
   claim losses.calms_nobody(old world, world)
+  claim losses.puts_nobody_at_leisure(old world, world)
 
   (owner, kind) = (world.owner_of(item), world.kind_of(item))
   scene = world.visitors[owner].body.at

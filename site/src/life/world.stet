@@ -138,15 +138,14 @@ fn World.move_monkeys(edit self) {
   claim dealings.teaches_only_by_sales(start, self)
   claim dealings.hungers_only_with_time(start, self)
   claim losses.calms_nobody(start, self) and losses.takes_hangings_to_heart(start, self)
-  claim every item, thing in start.ledger.belongings {
-    if @ledger.belongings[item].holder is not :visitor(_) {
-      if thing.holder is :visitor(_) { losses.is_leapt_for(start, item) }
-    }
-  }
-
   claim losses.keeps_the_worth_of_what_is_gone(start, self)
   claim @history.marks == start.history.marks + marking.marks_due(start, self, start.monkeys.size)
   claim @ticker == start.ticker
+  claim every item, thing in start.ledger.belongings {
+    if thing.holder is :visitor(_) and @ledger.belongings[item].holder is not :visitor(_) {
+      losses.is_leapt_for(start, item)
+    }
+  }
 
   for id in 0..@monkeys.size {
     invariant @monkeys.size == start.monkeys.size
@@ -169,6 +168,8 @@ fn World.move_monkeys(edit self) {
     invariant every done in 0..id { dealings.is_as_hungry_as_time_made_it(start, self, done) }
     invariant losses.calms_nobody(start, self) and losses.takes_hangings_to_heart(start, self)
     invariant losses.keeps_the_worth_of_what_is_gone(start, self)
+
+    // What has been sold can't be snatched again yet, and what has been snatched was leapt for.
     invariant every item, thing in start.ledger.belongings {
       if @ledger.belongings[item].holder is :visitor(_) {
         thing.holder is :visitor(_) or not losses.is_at_leisure(self, thing.owner)
