@@ -4,7 +4,8 @@ On a garden terrace above the sea, three gangs of monkeys snatch hats, spectacle
 strolling crowd, and sell them back for bananas. No monkey is told what anything is worth. Each
 remembers its ransoms, youngsters borrow the prices that they see their elders get, and over a few
 generations the gangs work it out. Meanwhile the visitors learn what to hold tightly, and the paths
-that they wear bend around whichever gang is winning most.
+that they wear bend around whichever gang is winning most. Now and then a craze makes one kind of
+thing dearer, and the monkeys have to discover its new price, and then unlearn it.
 
     stet run     # serves it at http://127.0.0.1:8080, for a browser that has WebGPU
     stet test    # runs the tests, some of them in Chromium
@@ -30,6 +31,11 @@ that they're after, until the two begin to haggle.
 
 **Key**, or K, opens a key to the signs above the tools, which stay usable. Either closes it again,
 as do its cross and Escape.
+
+Each row of the **going rates** opens a chart of what that kind of thing has fetched, with a button
+that starts or ends a craze for it. Its cross, Escape or the same row closes it. In a large window
+it's in the sky, and in a small one it's above the tools. The key and a chart take turns, so opening
+one closes the other.
 
 ## The rules
 
@@ -63,12 +69,14 @@ Every time here is the world's, so it follows Pause and Faster.
   only one at a time, so starting another ends the first.
 - **After 360 seconds with no craze, the town starts its own.** Its crazes go hats, spectacles,
   parasols, and round again. The viewer's don't move that order on.
-- **The news tells of each start and end,** and the page shows the kind and the time left.
-- **A thing sparkles, wherever it is, while a craze counts toward its worth.**
+- **The news tells of each start and end,** and the kind and the time left show above the tools.
+- **A thing sparkles, wherever it is, while a craze counts toward its worth.** That includes a crown
+  that was worth 12 to its owner already.
 
 ### The chart
 
-- **Each kind has a chart of the last 20 minutes.** Older marks aren't kept.
+- **Each kind has a chart of the last 20 minutes.** Older marks aren't kept. The present is at the
+  right-hand edge, so the left is bare until the world is 20 minutes old.
 - **A ransom is a dot** in the seller's gang's color, at the price paid. **A haggle that the owner
   walked away from is a cross,** at the price asked. A theft that ends in any other way leaves no
   mark.
@@ -89,7 +97,7 @@ These go with the spec's own three.
 
 ### Proved
 
-These hold for every input. Each is proved of a module in site/src/rules, and then, where it says
+These hold for every input. Most are proved of a module in site/src/rules, and then, where they say
 so, of the world's own code in site/src/life. A *turn* is what one visitor or monkey does in a tick,
 and a *touch* is a clap, a crate or a gift.
 
@@ -140,6 +148,18 @@ and a *touch* is a clap, a crate or a gift.
 - **A hanging worries an owner at least as much as any ransom could have.** The turn and the tick in
   which a monkey's loot goes up a tree add at least what it's worth to its owner, up to 20. By the
   rules of haggling and worry, no offer of theirs would have added more.
+- **A thing's worth to its owner never changes while it's out of their hands.** After any turn or
+  touch, and after a craze starts or ends, whatever is with a monkey, in a tree or on the grass is
+  worth what it was before, even if it has only just been snatched. Over a whole tick, that holds
+  for whatever is gone at both ends, except a thing that began in a tree or on the grass with a
+  monkey leaping for it, which its owner might have picked up in between.
+- **Starting or ending a craze changes only the craze, its record and the news.** So it moves no
+  fruit or belonging, and changes no memory, hunger, worry, haggle or mark.
+- **A chart has each haggle that was sold or that failed, just once.** A tick drops the marks that
+  are over 20 minutes old, keeps the rest, and adds one for each haggle that ended in it. A ransom's
+  has the seller's gang and the last offer, which is what's paid, and a failure's has the price
+  asked. No touch changes the marks, and a kind's chart is given just those of that kind. Drawing
+  them is only tested.
 
 The proofs stop in these places.
 
@@ -151,18 +171,22 @@ The proofs stop in these places.
   isn't cut short, and that `World.step` leaves haggles alone between its parts, are only tested. So
   is the page's loop, though the compiler checks that nothing but a monkey's turn calls for an
   exchange, a meal or a lesson in prices.
-- They take everyone's age and position, and what a thing is worth to its owner, as they find them.
+- They take everyone's age and position, and what a thing is usually worth to its owner, as they
+  find them.
+- When crazes come and go, which things in their owners' hands a craze raises, and how much fruit an
+  owner fetches are only tested.
 - Who learns from a theft or a ransom, that a hanging or a ransom adds no more than it should, that
   picking a thing up adds nothing, when visitors forget, and that they hold what the rule picks, are
   only tested.
 
 ### Only tested
 
-A referee, in life/referee, watches an hour's play in five runs: left alone, with random touches,
-and with claps at monkeys in every pose. It keeps its own records, and after each tick or touch it
-checks the rules about owners, exchanges, prices, memories, hunger and turns again from outside,
-along with these.
+A referee, in life/referee, watches 65 minutes of play in six runs: left alone, with random touches
+and crazes, and with claps at monkeys in every pose. It keeps its own records, and after each tick
+or touch it checks the rules about owners, exchanges, prices, memories, hunger, turns, worths and
+marks again from outside, along with these.
 
+- **Crazes keep to the calendar,** and add 6, up to 12, to just the things that they should.
 - **Fruit goes only from a stall to a pocket, a monkey, its own gang's hoard and a mouth.** Every
   purse is accounted for. A monkey that's clapped at keeps its winnings, and takes them home.
 - **Each turn is a whole one.** Everyone's clock moves once in a tick, and so do the legs of whoever
@@ -183,8 +207,14 @@ Other tests cover the rest.
 
 - Every visitor forgets a point of each worry every 30 seconds, unless the thing is gone, and so in
   time lets go. Skipped forgetting isn't made up.
-- Prices settle near what things are worth. Monkeys pick targets by remembered price, grip and
-  distance, and try novelties. Paths bend around a successful gang.
+- Away from crazes, prices settle near what things are worth. Monkeys pick targets by remembered
+  price, grip and distance, and try novelties. Paths bend around a successful gang.
+- With the stalls kept full, the going rate for hats is under 4 before their first craze, over 6.5
+  at its end and under 4.5 ten minutes later, and more haggles fail after it than before.
+- A chart's dots, crosses, line and sentence are read back from the page. It opens, starts a craze
+  and closes by touch or keyboard without clapping, and fits in ten sizes of window.
+- A sparkle follows its thing all the way round, is drawn under every tag, and shows at 1280 by 800
+  by day and by lamplight.
 - A thief's tag and card show its real price, the offer and the refusals that it has left.
 - A thread is unbroken, is drawn under every tag, keeps off its thief's paws, and shows at 1280 by
   800 by day and by lamplight.
@@ -200,14 +230,16 @@ It's all in site/src.
 
 - rules/ has the ledger, prices, haggling and wariness, in whole numbers.
 - life/ moves the world, sixty ticks to the second. Start with world.stet. dealings.stet says what's
-  proved of a monkey's turn and of a tick, and losses.stet what's proved of worries.
+  proved of a monkey's turn and of a tick, losses.stet what's proved of worries and worths, and
+  marking.stet what's proved of the charts' marks. fashion.stet has the rules of crazes.
 - picture/ draws it. There are no images: each figure is a few simple shapes, which one shader cuts
   out and another lays on the ground as shadows. Start with scene.stet.
-- panels/ has the toolbar, the news, the rates, the card and the key (legend.stet), and session.stet
-  joins it all together.
+- panels/ has the toolbar, the news, the rates, the card, the key (legend.stet) and the chart, whose
+  figures are in plot.stet. session.stet joins it all together.
 
 The page uses Stet's look, icons, data table, gestures, shortcuts, toasts and tooltips. It leaves
 out extra/zoomable, which scales markup, since the camera has to redraw the canvas sharply at any
 zoom. The card isn't a widgets/dialog, because the terrace has to stay usable while it's open. Nor
-is the key, which has to leave the tools in reach. And it isn't the Popover of widgets/menus, which
-closes on a press outside it: on the terrace, that press would also use the chosen tool.
+are the key and the chart, which have to leave the tools in reach. And they aren't the Popover of
+widgets/menus, which closes on a press outside it: on the terrace, that press would also use the
+chosen tool. Stet has no part for charts here, so the chart is drawn in SVG.
