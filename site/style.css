@@ -109,7 +109,7 @@ canvas:focus-visible { outline: none; }
 .rates :is(th, td):is(.flame, .jacaranda, .cassia) {
   text-align: center; font-weight: 700; background: color-mix(in srgb, var(--gang) 28%, transparent);
 }
-.rates td svg { display: inline; width: 14px; height: 14px; margin-right: 5px; vertical-align: -2px; }
+.rates td svg { display: inline; width: 14px; height: 14px; margin: 0 5px 0 0; vertical-align: -2px; }
 .rates td button { display: block; min-height: 0; padding: 0; color: inherit; font: inherit; text-align: left; text-decoration: underline dotted; cursor: pointer; }
 .rates tbody tr:is(:hover, :has([aria-expanded="true"])) { background: rgb(255 216 58 / 0.35); }
 .rates p { display: flex; gap: 5px; align-items: center; margin: 2px 5px 0; font-size: 11px; font-style: italic; }
