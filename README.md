@@ -18,7 +18,8 @@ Choose a tool, by its button or the keys 1 to 9, and tap the terrace.
 - **Clap** to scatter monkeys, who drop what they've taken. It also shakes trophies out of a tree.
 - **Stock** a stall. Visitors can only offer the fruit that they can fetch.
 - **Hand out** a balloon, a hat, a parasol, spectacles, a camera or a crown. No monkey has seen a
-  crown, so you can watch its price being found.
+  crown, so you can watch its price being found. Any gift puts a visitor at ease, so you can coax
+  one into letting go.
 - **Look** at a monkey or a visitor, to see what they know.
 
 Drag to pan, and scroll or pinch to zoom. P pauses, and F runs four times as fast. With a keyboard
@@ -39,6 +40,13 @@ one closes the other.
 
 ## The rules
 
+### An open question for the owner
+
+**Should a gift ease the worry about something that's been stolen?** The ticket for gifts says that
+each worry drops by 8. But it must always hold that nobody grows less worried about a thing while
+it's out of their hands, and the ticket doesn't name that rule. So the rule is kept, and a gift
+leaves that one worry as it is.
+
 ### Settled by the owner
 
 The spec leaves these open.
@@ -54,6 +62,20 @@ The spec leaves these open.
   nearest within 24 units who hasn't.
 - **Anyone may be robbed again,** however often they have been, once 50 seconds have passed.
 - **A reload starts afresh.** The world starts the same way on each visit, and nothing is saved.
+
+### Gifts
+
+- **A gift takes 8 off each of a visitor's worries, to no lower than 0.** It's the same for all six
+  gifts, in a craze or not. That includes the kind that they've just been given, and kinds that
+  they've only seen stolen from others.
+- **It doesn't ease the worry about a thing of theirs that's with a monkey, in a tree or on the
+  grass,** and that isn't made up when the thing comes back.
+- **It happens once, as the gift is given,** even while the world is paused. Their grip follows
+  within half a second of the world's time.
+- **Only whoever gets the gift is put at ease,** even if that's a neighbor. A tap that gives nothing
+  calms nobody, and the things that visitors start with aren't gifts.
+- **A visitor's card gives their worry about each of their things,** as in "worth 3, worry 10, held
+  tightly". The hint for each gift says that it puts the visitor at ease.
 
 ### Crazes
 
@@ -94,6 +116,8 @@ These go with the spec's own three.
 - Starting or ending a craze moves no fruit or belonging, and changes no memory, hunger, worry or
   haggle.
 - A chart shows every ransom of its kind and period just once, at the price really paid.
+- A gift never raises a worry, and calms nobody but the visitor who gets it.
+- A gift moves no fruit, and changes no monkey's memory, hunger or haggle.
 
 ### Proved
 
