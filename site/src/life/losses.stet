@@ -1,6 +1,7 @@
 // What's claimed of a visitor's worries, and of a thing's worth, while it's gone. Each rule
 // compares the world before and after a turn or a tick, and none of this is ever run.
 import ../rules/kinds { Kind }
+import ./visitor { Visitor }
 import ./world { World }
 
 spec fn worry(world: World, id: Size, kind: Kind) -> Int { world.visitors[id].wariness.worry(kind) }
@@ -29,6 +30,27 @@ pub spec fn calms_nobody(before: World, after: World) -> Bool {
   keeps_attachments(before, after) and every id in 0..before.visitors.size {
     every kind: Kind { worry(after, id, kind) >= worry(before, id, kind) }
   }
+}
+
+// A gift takes 8 off each of its owner's worries, except about what's gone. Nothing else about them
+// changes, and nor does any other visitor.
+pub spec fn eases_only(before: World, after: World, owner: Size) -> Bool {
+  after.visitors.size == before.visitors.size and every id, was in before.visitors {
+    if id == owner {
+      identical(after.visitors[id], Visitor { ..was, wariness: after.visitors[id].wariness })
+        and every kind: Kind { worry(after, id, kind) == eased_worry(before, id, kind) }
+    } else {
+      identical(after.visitors[id], was)
+    }
+  }
+}
+
+spec fn eased_worry(world: World, id: Size, kind: Kind) -> Int {
+  is_missing = any thing in world.ledger.belongings {
+    thing.owner == id and thing.kind == kind and thing.holder is not :visitor(_)
+  }
+
+  if is_missing { worry(world, id, kind) } else { max(worry(world, id, kind) - 8, 0) }
 }
 
 // What a thing is usually worth to its owner stays the same.

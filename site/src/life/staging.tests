@@ -54,3 +54,12 @@ pub fn steal(edit world: World, monkey: Size, item: Size) {
 
   panic("it never got it")
 }
+
+// Adds to a visitor's worry, as that many thefts seen would.
+pub fn add_worry(edit world: World, id: Size, kind: Kind, worry: Int) {
+  for _ in 0..worry { world.visitors[id].wariness.learn(kind, :saw_theft) }
+}
+
+pub fn run_half_a_second(edit world: World) {
+  for _ in 0..30 { world.step() }
+}

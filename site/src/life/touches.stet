@@ -73,7 +73,8 @@ pub fn stock(edit world: World, at: Vec2) -> Bool {
   count > 0
 }
 
-// Gives something to the nearest visitor who doesn't own one. Returns false if none is in reach.
+// Gives something to the nearest visitor who doesn't own one, and puts them at ease. Returns false
+// if none is in reach.
 pub fn give(edit world: World, at: Vec2, kind: Kind) -> Bool {
   claim world.ledger.belongings.size
     == old world.ledger.belongings.size + (if result { 1 } else { 0 })
@@ -81,7 +82,11 @@ pub fn give(edit world: World, at: Vec2, kind: Kind) -> Bool {
   claim keeps_fruit(old world.ledger, world.ledger)
   claim keeps_memories(old world.monkeys, world.monkeys)
   claim keeps_appetites(old world.monkeys, world.monkeys)
-  claim identical(world.visitors, old world.visitors)
+  claim if not result { identical(world, old world) }
+  claim if result {
+    losses.eases_only(old world, world, world.owner_of(old world.ledger.belongings.size))
+  }
+
   claim losses.keeps_the_worth_of_what_is_gone(old world, world)
   claim world.history == old world.history
 
@@ -95,5 +100,6 @@ pub fn give(edit world: World, at: Vec2, kind: Kind) -> Bool {
 
   owner = nearest else return false
   world.announce(:given(world.ledger.belongings.size), at)
+  world.visitors[owner].wariness.ease(world.ledger.missing(owner))
   world.ledger.hand_out(owner, kind)
 }

@@ -4,6 +4,7 @@ import ./kinds { Kind, Price }
 
 const max_worry = 20
 const worry_to_act = 3
+const comfort_of_a_gift = 8
 
 type Worry = Int where 0 <= it <= max_worry
 
@@ -52,8 +53,22 @@ pub fn Wariness.fade(edit self, missing: [Kind]) {
     @worry(kind) == if missing.has(kind) { was } else { max(was - 1, 0) }
   }
 
+  @lower(1, missing)
+}
+
+// A gift puts them at ease, though not about a kind of thing while their own is `missing`.
+pub fn Wariness.ease(edit self, missing: [Kind]) {
+  claim every kind: Kind {
+    spec was = (old self).worry(kind)
+    @worry(kind) == if missing.has(kind) { was } else { max(was - 8, 0) }
+  }
+
+  @lower(comfort_of_a_gift, missing)
+}
+
+fn Wariness.lower(edit self, amount: Size, missing: [Kind]) {
   for kind, edit worry in @worries {
-    if not missing.has(kind) { worry = max(worry - 1, 0) }
+    if not missing.has(kind) { worry = max(worry - amount, 0) }
   }
 }
 

@@ -9,6 +9,7 @@ import ../touches
 import ../world { World }
 import ./purses { Purses }
 import ./snapshot { Snapshot }
+import ./worries
 
 // A craze for nothing ends the one that's on.
 pub type Touch = clap(Vec2) | stock(Vec2) | give(Vec2, Kind) | craze(Kind?)
@@ -16,6 +17,7 @@ pub type Touch = clap(Vec2) | stock(Vec2) | give(Vec2, Kind) | craze(Kind?)
 pub fn make_and_check(edit world: World, touch: Touch) {
   before = Snapshot(world)
   var belongings = copy world.ledger.belongings, purses = Purses(before)
+  var visitors = copy before.visitors
   match touch {
     :clap(at) => {
       for item, edit thing in belongings {
@@ -34,6 +36,8 @@ pub fn make_and_check(edit world: World, touch: Touch) {
     :give(at, kind) => if touches.give(edit world, at, kind) {
       owner = world.owner_of(belongings.size)
       belongings.push(Belonging { kind, owner, holder: :visitor(owner) })
+      worries.check_gift(before, world, owner)
+      visitors[owner].wariness = world.visitors[owner].wariness
     }
     :craze(some(kind)) => crazes.start(edit world, kind)
     :craze(none) => crazes.end(edit world)
@@ -41,7 +45,7 @@ pub fn make_and_check(edit world: World, touch: Touch) {
 
   expect world.ledger.belongings == belongings
   purses.check(world.ledger)
-  expect world.visitors == before.visitors
+  expect world.visitors == visitors
   for id, monkey in world.monkeys {
     was = before.monkeys[id]
     if touch is :clap(at) and distance(was.body.at, at) < 19 {

@@ -57,6 +57,17 @@ fn taught(
   wariness
 }
 
+// A gift takes 8 off each of its owner's worries, except about what's out of their hands.
+pub fn check_gift(before: Snapshot, world: World, owner: Size) {
+  for kind in Kind.all {
+    was = before.visitors[owner].wariness.worry(kind)
+    is_lost = before.ledger.belongings.any(
+      thing => thing.owner == owner and thing.kind == kind and thing.holder != :visitor(owner)
+    )
+    expect world.visitors[owner].wariness.worry(kind) == if is_lost { was } else { max(was - 8, 0) }
+  }
+}
+
 // Nobody clutches what they haven't got, or takes over half a second to choose the right thing.
 pub fn Grips.check(edit self, world: World) {
   var carried = List.filled(world.visitors.size, List<Kind>())
