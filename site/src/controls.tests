@@ -6,10 +6,12 @@ import ./helpers {
 }
 import ./life/market
 import ./life/names
-import ./life/terrace
+import ./life/staging { run_half_a_second, run_until }
+import ./life/terrace { distance }
 import ./life/touches
 import ./life/world { World }
 import ./picture/people { Looks }
+import ./session
 
 with test_tabs
 
@@ -241,4 +243,73 @@ test "every tool does the same for the arrows and Enter as for a tap" {
     expect results_in(by_mouse) != before
     expect results_in(by_keys) == results_in(by_mouse)
   }
+}
+
+// Whether a visitor owns only a hat, with a worth of 3 and a worry of 10, and is easy to aim at.
+fn guards_a_hat(world: World, id: Size) -> Bool {
+  visitor = world.visitors[id]
+  visitor.errand == :admiring
+    and visitor.wait > 3
+    and (visitor.clutching, visitor.wariness.worry(:hat)) == (some(Kind.hat), 10)
+    and world.ledger.belongings.count(thing => thing.owner == id) == 1
+    and visitor.attachment == 0
+    and not world.fashion.favors(:hat)
+    and world.visitors.count(other => distance(other.body.at, visitor.body.at) < 4) == 1
+}
+
+fn hat_guard_in(world: World) -> Size? {
+  List.filled_by(world.visitors.size, id => id).first_where(id => guards_a_hat(world, id))
+}
+
+fn grips_stay_as_they_are(take world: World) -> Bool {
+  grips = world.visitors.map(visitor => visitor.clutching)
+  run_half_a_second(edit world)
+  world.visitors.map(visitor => visitor.clutching) == grips
+}
+
+fn run_for(tab: BrowserTab, time: Duration) {
+  tab.press("p")
+  wait(time)
+  tab.press("p")
+  wait(200ms)
+}
+
+fn hats_held_tightly(tab: BrowserTab) -> Int {
+  row = tab.texts(css("tbody tr"))[1].words().list()
+  row[row.size - 3].to_int() else panic("a row ends with how many are held, of how many")
+}
+
+test "a card shows a gift's effect while paused, and the grip follows, by tap or by keyboard" {
+  set_time_limit(5m)
+  (tab, by_keys) = (paused_tab(), each(false, true))
+  var world = helpers.opening_world()
+  run_until(edit world, 900, now => hat_guard_in(now) is not none)
+  guard = hat_guard_in(world) else panic("it was waited for")
+  world.run(2)
+  expect grips_stay_as_they_are(world)
+
+  at = world.visitors[guard].middle()
+  tab.press("f")
+  tab.set_frame_rate(12)
+  run_for(tab, Duration.from_ms((world.ticker.ticks - session.warm_up_seconds * 60) * 1000 / 240))
+  tab.set_frame_rate(60)
+  tab.press("f")
+  held = hats_held_tightly(tab)
+  if by_keys {
+    tab.press("tab")
+    steer_sight(tab, at)
+  }
+
+  for (tool, worry) in [("1", 10), ("4", 2)] {
+    tab.press(tool)
+    if by_keys { tab.press("enter") } else { tap_at(tab, at) }
+    wait(1s)
+    expect tab.texts(css(".portrait li"))[0] == "Hat: worth 3, worry {worry}, held tightly"
+    expect hats_held_tightly(tab) == held
+  }
+
+  run_for(tab, 500ms)
+  expect tab.texts(css(".portrait li"))
+    == ["Hat: worth 3, worry 2, held loosely", "Balloon: worth 2, worry 0, held loosely"]
+  expect hats_held_tightly(tab) == held - 1
 }

@@ -107,7 +107,8 @@ fn of_visitor(world: World, id: Size) -> Portrait {
         :ground => "on the grass"
       }
 
-      Fact { kind: belonging.kind, text: "worth {world.worth_of(item)}, {whereabouts}" }
+      (worth, worry) = (world.worth_of(item), visitor.wariness.worry(belonging.kind))
+      Fact { kind: belonging.kind, text: "worth {worth}, worry {worry}, {whereabouts}" }
     }),
   }
 }

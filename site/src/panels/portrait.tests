@@ -27,7 +27,7 @@ test "the portraits of a thief and of its victim" {
     name: "Ada",
     about: "Visitor, with 0 bananas",
     doing: "Robbed!",
-    facts: [Fact { kind: :hat, text: "worth 4, taken by Pip" }],
+    facts: [Fact { kind: :hat, text: "worth 4, worry 3, taken by Pip" }],
   }
 
   expect Subject.monkey(99).portrait(world) is none
@@ -40,6 +40,6 @@ test "a visitor's card gives each thing's worth as it stands" {
   for (craze, hat) in [(Kind.hat, 9), (Kind.camera, 3)] {
     crazes.start(edit world, craze)
     expect of_visitor(world, 0).facts.map(fact => fact.text)
-      == ["worth 8, taken by Pip", "worth {hat}, held loosely"]
+      == ["worth 8, worry 3, taken by Pip", "worth {hat}, worry 0, held loosely"]
   }
 }
