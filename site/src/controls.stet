@@ -47,7 +47,8 @@ pub fn Tool.hint(self) -> Text {
     :look => "Tap a monkey or a visitor to see what they know. Scroll or pinch to zoom."
     :clap => "Tap near a thief to make it drop its loot, or shake a tree."
     :stock => "Tap a stall to bring it a crate of bananas."
-    :give(:crown) => "Tap a visitor to crown them, and see what the monkeys make of it."
-    :give(kind) => "Tap a visitor to give them {kind.with_article()}."
+    :give(:crown) =>
+      "Tap a visitor to crown them and put them at ease. See what the monkeys make of it."
+    :give(kind) => "Tap a visitor to give them {kind.with_article()} and put them at ease."
   }
 }
