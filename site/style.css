@@ -139,6 +139,7 @@ canvas:focus-visible { outline: none; }
 @media (min-width: 560px) and (max-height: 500px) {
   .news, .portrait { right: auto; width: min(370px, 100vw - 340px); }
   .rates { top: 10px; }
+  .portrait ul { font-size: 12px; line-height: 1.15; }
   .legend ul { gap: 2px 12px; font-size: 12px; }
   .chart { grid-template: auto minmax(0, 1fr) / 1fr 180px; }
   .notes { display: grid; gap: 6px; align-content: center; }

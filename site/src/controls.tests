@@ -319,3 +319,21 @@ test "a card shows a gift's effect while paused, and the grip follows, by tap or
     == ["Hat: worth 3, worry 2, held loosely", "Balloon: worth 2, worry 0, held loosely"]
   expect hats_held_tightly(tab) == held - 1
 }
+
+test "in any window, the card of a visitor who has everything keeps clear of the hint and tools" {
+  set_time_limit(3m)
+  (tab, at) = (paused_tab(), vec2(82, 8))
+  for key in ["1", "4", "5", "6", "7", "8", "9"] {
+    tab.press(key)
+    tap_at(tab, at)
+  }
+
+  wait(35ms)
+  expect tab.count(css(".portrait li")) == 6
+  for (width, height) in helpers.all_windows {
+    tab.resize(width, height)
+    card = tab.bounding_box(css(".portrait"))
+    expect not tab.bounding_boxes(css(".hint, .buttons")).any(box => box.overlaps(card))
+    expect not tab.overflows_horizontally(css(".portrait li"))
+  }
+}
