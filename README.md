@@ -168,7 +168,12 @@ and a *touch* is a clap, a crate or a gift.
   picks what worries them most, if that's at least 3.
 - **Nobody grows less worried about a thing while it's out of their hands.** No turn or tick lowers
   an owner's worry about something that was with a monkey, in a tree or on the grass when it began.
-  No touch, and no fall from a tree, changes any worry.
+  Nor does a gift. No clap, crate or fall from a tree changes any worry.
+- **A gift never raises a worry, and calms nobody but the visitor who gets it.** It takes 8 off each
+  of their worries, to no lower than 0, except about a thing of theirs that's gone. Nothing else
+  about them changes, and nor does any other visitor. A tap that gives nothing changes nothing in
+  the world. Choosing who gets the gift is only tested.
+- **A gift moves no fruit, and changes nothing about any monkey,** so no memory, hunger or haggle.
 - **A hanging worries an owner at least as much as any ransom could have.** The turn and the tick in
   which a monkey's loot goes up a tree add at least what it's worth to its owner, up to 20. By the
   rules of haggling and worry, no offer of theirs would have added more.
@@ -194,7 +199,7 @@ The proofs stop in these places.
 - They mostly say what can't happen, so turns in which nobody moved would satisfy them. That a turn
   isn't cut short, and that `World.step` leaves haggles alone between its parts, are only tested. So
   is the page's loop, though the compiler checks that nothing but a monkey's turn calls for an
-  exchange, a meal or a lesson in prices.
+  exchange, a meal or a lesson in prices, and that nothing but a gift calls for its easing.
 - They take everyone's age and position, and what a thing is usually worth to its owner, as they
   find them.
 - When crazes come and go, which things in their owners' hands a craze raises, and how much fruit an
@@ -217,7 +222,8 @@ marks again from outside, along with these.
   keeps to their errand, unless they're at home or a monkey that's haggling. Each meal takes one
   fruit.
 - **A touch does only its own job.** A clap scatters the monkeys within 19 units and brings down the
-  loot there. A crate is 12 fruits, for the nearest stall, which holds 36.
+  loot there. A crate is 12 fruits, for the nearest stall, which holds 36. A gift eases just the
+  worries that it should.
 - **Only elders steal,** by a leap from close by, and a sale is made face to face.
 - **A theft worries its victim and those within 12 units,** a ransom worries whoever paid it, and
   a hanging worries the owner. Nothing else adds to a worry. They change their grip within half a
@@ -235,6 +241,9 @@ Other tests cover the rest.
   price, grip and distance, and try novelties. Paths bend around a successful gang.
 - With the stalls kept full, the going rate for hats is under 4 before their first craze, over 6.5
   at its end and under 4.5 ten minutes later, and more haggles fail after it than before.
+- A visitor who's put at ease lets go within half a second, and a monkey then goes for what they
+  were guarding. Their card shows the new worry while paused, by tap or by keyboard. A card with six
+  things keeps clear of the hint and the tools in ten sizes of window.
 - A chart's dots, crosses, line and sentence are read back from the page. It opens, starts a craze
   and closes by touch or keyboard without clapping, and fits in ten sizes of window.
 - A sparkle follows its thing all the way round, is drawn under every tag, and shows at 1280 by 800

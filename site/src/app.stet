@@ -3,12 +3,14 @@ import widgets/shortcuts { Command }
 import widgets/toasts
 import widgets/tooltips
 import ./controls { Tool }
+import ./life/touches
 import ./life/troop
 import ./panels/board { News, Rates }
 import ./panels/card { Card }
 import ./panels/toolbar { Toolbar }
 import ./rules/ledger { Ledger }
 import ./rules/prices { Memory }
+import ./rules/wariness { Wariness }
 import ./session
 import ./stage { Stage }
 
@@ -16,6 +18,9 @@ import ./stage { Stage }
 claim never uses Ledger.exchange except [troop.step]
 claim never uses Ledger.eat except [troop.step]
 claim never uses Memory.remember except [troop.step]
+
+// Only a gift puts anyone at ease, so that never happens in a world that's left alone.
+claim never uses Wariness.ease except [touches.give]
 
 type Shortcut = choose(Tool) | pause | faster | key
 

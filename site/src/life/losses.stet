@@ -32,6 +32,12 @@ pub spec fn calms_nobody(before: World, after: World) -> Bool {
   }
 }
 
+pub spec fn raises_no_worry(before: World, after: World) -> Bool {
+  every id in 0..before.visitors.size {
+    every kind: Kind { worry(after, id, kind) <= worry(before, id, kind) }
+  }
+}
+
 // A gift takes 8 off each of its owner's worries, except about what's gone. Nothing else about them
 // changes, and nor does any other visitor.
 pub spec fn eases_only(before: World, after: World, owner: Size) -> Bool {

@@ -80,8 +80,9 @@ pub fn give(edit world: World, at: Vec2, kind: Kind) -> Bool {
     == old world.ledger.belongings.size + (if result { 1 } else { 0 })
   claim every item, thing in old world.ledger.belongings { world.ledger.belongings[item] == thing }
   claim keeps_fruit(old world.ledger, world.ledger)
-  claim keeps_memories(old world.monkeys, world.monkeys)
-  claim keeps_appetites(old world.monkeys, world.monkeys)
+  claim identical(world.monkeys, old world.monkeys)
+  claim losses.raises_no_worry(old world, world)
+  claim losses.forgets_nothing_that_is_gone(old world, world)
   claim if not result { identical(world, old world) }
   claim if result {
     losses.eases_only(old world, world, world.owner_of(old world.ledger.belongings.size))
