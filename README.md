@@ -121,9 +121,11 @@ These go with the spec's own three.
 
 ### Proved
 
-These hold for every input. Most are proved of a module in site/src/rules, and then, where they say
-so, of the world's own code in site/src/life. A *turn* is what one visitor or monkey does in a tick,
-and a *touch* is a clap, a crate or a gift.
+These hold for every input. The world moves in *ticks*, sixty to the second. A *turn* is what one
+visitor or monkey does in a tick, and a *touch* is the viewer's clap, crate or gift. A thing is
+*gone* while it's with a monkey, in a tree or on the grass.
+
+**Belongings and fruit**
 
 - **Every belonging keeps its rightful owner.** No tick or touch removes a belonging or changes its
   owner, and no visitor ever holds another's.
@@ -131,82 +133,88 @@ and a *touch* is a clap, a crate or a gift.
   owner, a tree from a monkey, the ground from a monkey or a tree, and its owner from the ground.
 - **An exchange moves the object and the fruit together.** The belonging goes to its owner and
   exactly the price goes to the monkey, or nothing changes at all. It goes through whenever that
-  monkey has the thing and the owner can pay. No turn or touch takes loot from a monkey or a tree to
-  a visitor, except the turn that ends a haggle in a deal, and then the last offer is what's paid.
-  Over a whole tick, a monkey whose loot goes back gains just that offer, and a visitor is poorer
-  only if a deal for something of theirs has closed.
-- **No turn drops a thief's loot.** A monkey's turn moves a belonging only by its own snatch, sale
-  or climb, and leaves the other monkeys' haggles, hunger and fruit alone. A visitor's turn takes
-  nothing from a monkey.
-- **No fruit is made or lost.** All that was delivered is in some purse, or has been eaten, and it's
-  only eaten in a monkey's turn. A clap or a gift moves no fruit, and a crate only adds to the
-  stalls.
-- **A price depends only on remembered trades and hunger.** It's the mean of the last three ransoms
-  for that kind of thing, rounded up, or 1 if there are none. A monkey that's full, peckish, hungry
-  or starving adds 2, 1, 0 or -1, and the result is kept from 1 to 12. It will refuse half that many
-  offers, rounded down, with one more if it's full or peckish and one fewer if it's starving. So a
-  hungrier monkey never asks more, or refuses more. A monkey's turn opens a haggle on no other
-  terms.
-- **Only time makes a monkey hungrier.** A turn, or a whole tick, adds just one tick's worth to a
-  monkey's hunger, which goes from none to its most in 90 seconds. One that's eating may lose a
-  meal's worth as well, and every baby starts equally peckish. No touch changes anyone's hunger.
-- **Everyone gets one turn in each tick.** `World.step` gives one to each visitor and to each
-  monkey, in the order of their lists.
+  monkey has the thing and the owner can pay.
+- **A monkey hands loot back only in a deal,** and is then paid the last offer. A visitor loses fruit
+  only when a deal closes for something of theirs.
+- **No turn drops a thief's loot.** A monkey moves a belonging only by its own snatch, sale or climb,
+  and leaves the other monkeys' haggles, hunger and fruit alone. A visitor's turn takes nothing from
+  a monkey.
+- **Every fruit is accounted for.** All that was delivered to the stalls is still somewhere, or was
+  eaten in a monkey's turn. A clap moves no fruit, and a crate only adds to the stalls. How much is
+  delivered, and how it's carried about between sales, are only tested.
+
+**Monkeys**
+
+- **A price depends only on remembered trades and hunger.** It starts from the mean of the last three
+  ransoms that the monkey remembers for that kind of thing, rounded up, or from 1 if there are none.
+  A monkey that's full, peckish, hungry or starving adds 2, 1, 0 or -1, and the result is kept from 1
+  to 12. Which of those four a monkey counts as is only tested.
+- **The price and the hunger also set how many offers a monkey will refuse.** That's half of the
+  price, rounded down, with one more if it's full or peckish and one fewer if it's starving. So with
+  the same memories, a hungrier monkey never asks more, or refuses more. Every haggle opens on that
+  price and that number.
+- **Only time makes a monkey hungrier,** at a steady pace that goes from none to the most in 90
+  seconds. Only eating takes from hunger, no touch changes it, and every baby starts with the same.
 - **A monkey remembers just the trades that it made or watched.** A sale is learned, once, by the
   seller and by each youngster of any gang who's within 13 units, or about two visitors' heights. A
   youngster is under 220 seconds old. No other turn or touch changes a memory, except that a baby
-  starts with none. Babies aside, a whole tick changes only what's known of a kind of thing that was
-  sold in it.
-- **A haggle keeps to what both sides decided.** The monkey refuses only offers below its price, no
-  more often than it meant to, and takes less only after that. The visitor's limit is what the thing
-  is worth to them, or the fruit that they have if that's less. They open at half of it and go up by
-  one, never offer more, never walk away from a price that's within it, and leave only when out of
-  patience. A monkey's turn never changes its terms, skips an offer or goes back on a deal.
-- **Worry decides what's held tightly.** Seeing a theft adds 1 to the worry about that kind of
-  thing, being robbed adds 3, a ransom adds its price and a hanging adds the thing's worth, up to
-  20. Forgetting takes 1 off each, except for what's missing. Of what a visitor carries, the rule
-  picks what worries them most, if that's at least 3.
-- **Nobody grows less worried about a thing while it's out of their hands.** No turn or tick lowers
-  an owner's worry about something that was with a monkey, in a tree or on the grass when it began.
-  Nor does a gift. No clap, crate or fall from a tree changes any worry.
+  starts with none.
+
+**Haggles**
+
+- **The visitor keeps to their limit.** That's what the thing is worth to them, or the fruit that
+  they have if that's less. Their offers start at half of it, rounded up, and rise by one until they
+  reach it. They give up only when they're out of patience, and never if the price is within their
+  limit.
+- **The monkey keeps to its terms.** It refuses only offers below its price, and no more of them than
+  it meant to. It takes less than its price only after those refusals. It never changes its terms,
+  skips an offer or goes back on a deal, though a clap can break off the haggle.
+
+**Worries**
+
+- **Each event has its set worry.** Seeing a theft adds 1 to the worry about that kind of thing,
+  being robbed adds 3, a ransom adds its price and a hanging adds the thing's worth, up to 20.
+  Forgetting takes 1 off each worry, except about what's gone. The thing to hold tightly is whichever
+  of those in hand has the most worry, if that's at least 3. Only this arithmetic is proved. Who
+  grows worried or forgets, and when, and that their grip follows, are only tested.
+- **Nobody grows less worried about a thing while it's gone.** That holds for every turn, tick and
+  touch. A clap, a crate or a fall from a tree changes no worry at all.
+- **A hanging worries an owner at least as much as any ransom could have.** It adds at least what the
+  thing is worth to them, up to 20, and they never offer more than that worth.
+
+**Gifts, crazes and charts**
+
 - **A gift never raises a worry, and calms nobody but the visitor who gets it.** It takes 8 off each
   of their worries, to no lower than 0, except about a thing of theirs that's gone. Nothing else
-  about them changes, and nor does any other visitor. A tap that gives nothing changes nothing in
-  the world. Choosing who gets the gift is only tested.
+  about them changes, and nor does any other visitor. A tap that gives nothing changes nothing.
+  Whether a tap gives anything, what it gives and who gets it are only tested.
 - **A gift moves no fruit, and changes nothing about any monkey,** so no memory, hunger or haggle.
-- **A hanging worries an owner at least as much as any ransom could have.** The turn and the tick in
-  which a monkey's loot goes up a tree add at least what it's worth to its owner, up to 20. By the
-  rules of haggling and worry, no offer of theirs would have added more.
-- **A thing's worth to its owner never changes while it's out of their hands.** After any turn or
-  touch, and after a craze starts or ends, whatever is with a monkey, in a tree or on the grass is
-  worth what it was before, even if it has only just been snatched. Over a whole tick, that holds
-  for whatever is gone at both ends, except a thing that began in a tree or on the grass with a
-  monkey leaping for it, which its owner might have picked up in between.
+- **A thing's worth to its owner never changes while it's gone.** No turn or touch changes it, even
+  the snatch itself, and nor does the start or end of a craze. Nor does a whole tick, though that
+  proof leaves out a thing that a monkey leaps for while it's in a tree or on the grass.
 - **Starting or ending a craze changes only the craze, its record and the news.** So it moves no
-  fruit or belonging, and changes no memory, hunger, worry, haggle or mark.
-- **A chart has each haggle that was sold or that failed, just once.** A tick drops the marks that
-  are over 20 minutes old, keeps the rest, and adds one for each haggle that ended in it. A ransom's
-  has the seller's gang and the last offer, which is what's paid, and a failure's has the price
-  asked. No touch changes the marks, and a kind's chart is given just those of that kind. Drawing
-  them is only tested.
+  fruit or belonging, and changes no memory, hunger, worry, haggle or mark on a chart. When crazes
+  come and go, and which things in their owners' hands they raise, are only tested.
+- **A chart has one mark for each ransom and each failed haggle** of its kind in the last 20 minutes,
+  and no others. A ransom's mark has the price paid and the seller's gang, and a failure's has the
+  price asked. No touch changes the marks.
 
-The proofs stop in these places.
+**Where all of these proofs stop**
 
-- They're about calls that return. That the world never panics is only tested. Some things are
-  checked at run time, and a failure would stop the world: indexes, that an owner comes to a haggle
-  with some fruit and can pay what they offered, and that the ledger has each thing where the world
-  expects it.
-- They mostly say what can't happen, so turns in which nobody moved would satisfy them. That a turn
-  isn't cut short, and that `World.step` leaves haggles alone between its parts, are only tested. So
-  is the page's loop, though the compiler checks that nothing but a monkey's turn calls for an
-  exchange, a meal or a lesson in prices, and that nothing but a gift calls for its easing.
-- They take everyone's age and position, and what a thing is usually worth to its owner, as they
-  find them.
-- When crazes come and go, which things in their owners' hands a craze raises, and how much fruit an
-  owner fetches are only tested.
-- Who learns from a theft or a ransom, that a hanging or a ransom adds no more than it should, that
-  picking a thing up adds nothing, when visitors forget, and that they hold what the rule picks, are
-  only tested.
+- **They mostly say what can't happen,** so a world in which nobody moved would satisfy them. It's
+  proved that everyone gets one turn in each tick. That the clock runs, and that anyone steals,
+  fetches fruit or stays for a haggle, are only tested.
+- **They take some facts as they find them:** everyone's age and position, and what a thing is
+  usually worth to its owner.
+- **Some cover each turn, and not the whole tick.** That haggles are left alone between turns is
+  only tested. A whole tick is proved to change no memory but a baby's, or one about a kind of thing
+  that was sold in that tick.
+- **They don't cover the page.** Its loop, where a tap lands, and all that's drawn or shown, charts
+  included, are only tested. The compiler does check that only a monkey's turn can make an exchange,
+  eat or learn a price, and that only a gift can put anyone at ease.
+- **That the world never crashes is only tested.** Some things are checked as it runs, and a failure
+  would stop it: indexes, that an owner comes to a haggle with some fruit and can pay what they
+  offered, and that each thing is where the world expects it to be.
 
 ### Only tested
 
