@@ -46,3 +46,61 @@ I found one bug, in aiming a gift, and no break of a rule that must always hold.
 - A drag that ends on a panel, repeated taps on a full stall, 150 random steps, and pictures of a
   desktop and of a phone held both ways.
 - I didn't try a real GPU, or listen to the clap.
+
+## 2027-01-09, a second review, at 7c5a3e9
+
+I looked at the page's input and panels, in the built site. I found two bugs. Neither loses anything
+or breaks a rule that must always hold.
+
+### Bug: Look, on a visitor's face, can open someone else's card
+
+- **Input.** Open the page at 1280 by 800, and pause it before the world has moved. Choose Look, and
+  click at (376, 564). That's the face of Zeke, who's in plain view in orange, with spectacles and a
+  camera. Then choose Balloon, and click the same pixel.
+- **The right answer.** Zeke's card opens, and then lists the balloon. The hint says "Tap a monkey or
+  a visitor to see what they know", and the ticket wants the card to show a gift at work.
+- **What it did.** The card was that of Milo, who stands behind Zeke: "Hat: worth 3, worry 3, held
+  tightly". The balloon went to Zeke, so the open card didn't change, and the gift seemed to calm
+  nobody. Look at (376, 590) shows that Zeke has it.
+- **How often.** In the same picture, Priya's face at (734, 533) opens Kofi's card, and Ximena's at
+  (173, 283) opens Quinn's. At twenty moments a minute apart, I aimed `subject_at` at each face with
+  no figure or tree close in front. Of 681, it picked someone else for 146, and a monkey for 5 of
+  those. It also missed 24 of 639 chests, but none of 129 sitting monkeys' faces.
+- **It's not just the first review's bug again.** At 77 of those faces, and at all 24 chests, a gift
+  goes to the right visitor while Look picks the wrong one.
+
+### Bug: after a key is used on the terrace, a click on the key's or a chart's buttons is lost
+
+- **Input.** At 1280 by 800, press Tab, so that the sight shows, and then K. Click the middle of the
+  key's cross, at (1033, 546). Or at 1000 by 700, open the chart for hats, click the terrace, press +
+  to zoom, and click the middle of "Start a craze", at (728, 327).
+- **The right answer.** The key closes, or the craze starts, as README.md says and as they do when
+  the sight isn't showing.
+- **What it did.** The panel jumped 23 pixels down, out from under the pointer. The key stayed open,
+  and no craze began. A second click, at the button's new place, started it. The chart's cross is
+  missed in the same way. A chart that's in the sky, in a large window, isn't affected.
+
+### For the owner to decide
+
+- **A chart's dots can hide one another.** Every ransom has its dot, but at 390 by 800 and twenty
+  minutes in, 14 of the 125 for hats were within a pixel of a later one that's drawn over them. The
+  rule says that a chart "shows every ransom".
+- **On a short phone, a chart covers its own row.** At 390 by 664, it hides the rows for cameras and
+  crowns, so "the same row" can't close those. Its cross is still in view.
+- **A very wide window shows where the scenery ends.** At 2560 by 660, the thicket stops short of
+  both sides, and leaves flat green.
+
+### What I tried
+
+- **The built site,** in a plain Chromium with its own mouse, touch and key events: two buttons at
+  once, a pinch from a single point, a long press, a finger that slips, huge turns of the wheel, Caps
+  Lock, modifiers, the order of Tab, and a press that's held on a row while its figures change.
+- **Three hours of the world** at four times the speed, with a chart open and no GPU. Nothing
+  panicked, the heap stayed under 6 MB, and the count of elements held steady.
+- **The clock,** at 30, 60, 144 and 240 frames a second, where a craze's time was right. At 8 it
+  runs slow, as the code intends.
+- **Pictures** in dark mode, on a tablet, on touch phones held both ways, and after shrinking the
+  window to one pixel and back. A pile of toasts keeps off the tools on three phones, and goes away.
+- **Tags,** each second for an hour. One hid any of another's bananas in only 33 of 14,973 sightings.
+- **The clap's sound** starts by mouse and by touch, and its samples aren't silent. I didn't hear it,
+  or try a real GPU or any other browser.
