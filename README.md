@@ -40,13 +40,6 @@ one closes the other.
 
 ## The rules
 
-### An open question for the owner
-
-**Should a gift ease the worry about something that's been stolen?** The ticket for gifts says that
-each worry drops by 8. But it must always hold that nobody grows less worried about a thing while
-it's out of their hands, and the ticket doesn't name that rule. So the rule is kept, and a gift
-leaves that one worry as it is.
-
 ### Settled by the owner
 
 The spec leaves these open.
@@ -62,6 +55,12 @@ The spec leaves these open.
   nearest within 24 units who hasn't.
 - **Anyone may be robbed again,** however often they have been, once 50 seconds have passed.
 - **A reload starts afresh.** The world starts the same way on each visit, and nothing is saved.
+- **A gift doesn't ease the worry about a thing that's gone.**
+- **Calming can run out.** A visitor who owns all six kinds can be given nothing, so no gift calms
+  them again.
+- **A chart's marks may overlap.** Its sentence gives the true count.
+- **In a small window, a chart may cover rows of the going rates,** since its cross still closes it.
+- **In a very wide window, the thicket may stop short of the sides.**
 
 ### Gifts
 
