@@ -25,6 +25,26 @@ pub fn open_terrace() -> BrowserTab {
   tab
 }
 
+// The opening scene, before the world has moved.
+pub fn open_paused(width: Int, height: Int, has_touch: Bool = false) -> BrowserTab {
+  tab = open_blank_tab()
+  if has_touch { tab.add_touch_screen() }
+  tab.resize(width, height)
+  tab.visit("/")
+  tab.press("p")
+  wait(35ms)
+  tab
+}
+
+// Chooses a tool by its button, and clicks a pixel of the canvas.
+pub fn use_at(tab: BrowserTab, tool: Str, x: F64, y: F64) {
+  tab.click(tool)
+  tab.point_at(css("canvas"), x, y)
+  tab.pointer_down()
+  tab.pointer_up()
+  wait(35ms)
+}
+
 // The pixel of the canvas that shows a point of the world.
 pub fn pixel_of(at: Vec2, size: Vec2 = window) -> (F64, F64) {
   view = Camera().view_in(size)
