@@ -1,6 +1,7 @@
 // What the viewer can do. Each touch is at a point of the picture, where things stand above the
 // ground that they're on.
 import shading { Vec2, vec2 }
+import ../panels/portrait { subject_at }
 import ../rules/kinds { Kind }
 import ../rules/ledger { Purse, keeps_fruit, keeps_owners, returns_no_loot }
 import ./losses
@@ -90,6 +91,11 @@ pub fn give(edit world: World, at: Vec2, kind: Kind) -> Bool {
 
   claim losses.keeps_the_worth_of_what_is_gone(old world, world)
   claim world.history == old world.history
+
+  // It goes to the visitor whose card Look would open there, unless they have one already.
+  claim if subject_at(old world, at) is some(:visitor(id)) and not (old world.ledger).owns(id, kind) {
+    result and world.owner_of(old world.ledger.belongings.size) == id
+  }
 
   var nearest: Size? = none, least_gap = giving_reach
   for id, visitor in world.visitors {
