@@ -51,7 +51,7 @@ The spec leaves these open.
   whether or not there was a haggle. Falling, being dropped and being picked up add nothing.
 - **A visitor may pay more than is asked.** They open at half of their limit, whatever the tag says,
   so the first crown can fetch 6 when 3 is asked.
-- **A gift may go to a neighbor.** If the visitor who's tapped has one already, it goes to the
+- **A gift may go to a neighbor.** If the visitor who's meant has one already, it goes to the
   nearest within 24 units who hasn't.
 - **Anyone may be robbed again,** however often they have been, once 50 seconds have passed.
 - **A reload starts afresh.** The world starts the same way on each visit, and nothing is saved.
@@ -61,6 +61,19 @@ The spec leaves these open.
 - **A chart's marks may overlap.** Its sentence gives the true count.
 - **In a small window, a chart may cover rows of the going rates,** since its cross still closes it.
 - **In a very wide window, the thicket may stop short of the sides.**
+
+### Taps
+
+Look and the gifts go by one rule, for a mouse, a finger or the keyboard, at any zoom.
+
+- **A tap on a figure means that figure,** and where figures overlap, the one that's drawn in front.
+  Look picks monkeys too, and a gift ignores them.
+- **A figure's outline is the very shapes that are drawn,** in its pose at that moment, so it's right
+  to within the blur at their edge, which is under a pixel. It takes in arms, hair, a tail, a hat and
+  whatever else is worn or held, but no parasol, balloon or sparkle. Those don't block a tap, and nor
+  do scenery and signs. A visitor who's fading at a gate counts for as long as they show.
+- **A tap on no figure means the nearest,** within 8 units for Look and 24 for a gift. The nearest
+  visitor is the one whose chest is nearest.
 
 ### Gifts
 
@@ -117,6 +130,8 @@ These go with the spec's own three.
 - A chart shows every ransom of its kind and period just once, at the price really paid.
 - A gift never raises a worry, and calms nobody but the visitor who gets it.
 - A gift moves no fruit, and changes no monkey's memory, hunger or haggle.
+- If Look at a spot opens a visitor's card, a gift at that spot goes to that visitor, unless they
+  have one already.
 
 ### Proved
 
@@ -186,7 +201,8 @@ visitor or monkey does in a tick, and a *touch* is the viewer's clap, crate or g
 - **A gift never raises a worry, and calms nobody but the visitor who gets it.** It takes 8 off each
   of their worries, to no lower than 0, except about a thing of theirs that's gone. Nothing else
   about them changes, and nor does any other visitor. A tap that gives nothing changes nothing.
-  Whether a tap gives anything, what it gives and who gets it are only tested.
+- **A gift goes to the visitor whom Look picks at the same spot,** unless they have one already. Who
+  Look picks, who gets a gift in any other case, and what kind of thing they get are only tested.
 - **A gift moves no fruit, and changes nothing about any monkey,** so no memory, hunger or haggle.
 - **A thing's worth to its owner never changes while it's gone.** No turn or touch changes it, even
   the snatch itself, and nor does the start or end of a craze. Nor does a whole tick, though that
@@ -251,6 +267,8 @@ Other tests cover the rest.
 - A visitor who's put at ease lets go within half a second, and a monkey then goes for what they
   were guarding. Their card shows the new worry while paused, by tap or by keyboard. A card with six
   things keeps clear of the hint and the tools in ten sizes of window.
+- Look and a gift pick the figure that's in front, for thousands of taps on every part of visitors,
+  children and monkeys in a moving crowd, and the nearest for taps on nobody.
 - A chart's dots, crosses, line and sentence are read back from the page. It opens, starts a craze
   and closes by touch or keyboard without clapping, and fits in ten sizes of window.
 - A sparkle follows its thing all the way round, is drawn under every tag, and shows at 1280 by 800
@@ -273,7 +291,8 @@ It's all in site/src.
   proved of a monkey's turn and of a tick, losses.stet what's proved of worries and worths, and
   marking.stet what's proved of the charts' marks. fashion.stet has the rules of crazes.
 - picture/ draws it. There are no images: each figure is a few simple shapes, which one shader cuts
-  out and another lays on the ground as shadows. Start with scene.stet.
+  out and another lays on the ground as shadows. Start with scene.stet. aim.stet says who a
+  tap means, from the same shapes.
 - panels/ has the toolbar, the news, the rates, the card, the key (legend.stet) and the chart, whose
   figures are in plot.stet. session.stet joins it all together.
 

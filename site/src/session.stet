@@ -12,9 +12,11 @@ import ./life/ticker { ticks_per_second }
 import ./life/touches
 import ./life/world { World }
 import ./panels/plot as plots { Plot }
-import ./panels/portrait as portraits { Portrait, Subject }
+import ./panels/portrait as portraits { Portrait }
 import ./panels/report { Headline, Rate }
+import ./picture/aim
 import ./picture/scene { Scene }
+import ./picture/subject as subjects { Subject }
 import ./rules/kinds { Kind }
 import ./sound
 
@@ -111,7 +113,7 @@ pub fn play(canvas: HTMLCanvasElement) {
 
 fn apply(edit world: World, tool: Tool, at: Vec2) {
   match tool {
-    :look => @subject = portraits.subject_at(world, at)
+    :look => @subject = aim.subject_at(world, at)
     :clap => touches.clap(edit world, at)
     :stock => if not touches.stock(edit world, at) {
       toasts.show("That stall is full.", duration: 2s)
@@ -142,8 +144,9 @@ fn gather_news(world: World) {
 
 // A var is only written when it has changed, so that the page isn't laid out on every frame.
 fn update_panels(world: World) {
-  (rates_now, portrait_now) = (report.rates(world), @subject?.portrait(world))
+  rates_now = report.rates(world)
   if rates_now != @rates { @rates = rates_now }
+  portrait_now = if @subject is some(who) { Portrait.of(world, who) } else { none }
   if portrait_now != @portrait { @portrait = portrait_now }
   notice_now = report.craze_notice(world)
   if notice_now != @craze_notice { @craze_notice = notice_now }

@@ -4,7 +4,7 @@ import shading { vec2 }
 import ./life/ransom { Talks }
 import ./life/staging { empty_terrace, stand }
 import ./life/world { World }
-import ./panels/portrait { Subject }
+import ./panels/portrait { Portrait }
 import ./picture/belongings { Load }
 import ./picture/bubbles
 import ./picture/fruit
@@ -49,7 +49,7 @@ fn yellow_bananas(world: World) -> Int {
 }
 
 fn card_text(world: World) -> Text {
-  Subject.monkey(world.monkeys[0].number).portrait(world)?.doing else panic("it hasn't retired")
+  Portrait.of(world, :monkey(world.monkeys[0].number))?.doing else panic("it hasn't retired")
 }
 
 // It looks different at the end of an offer's time from how it did at the start.

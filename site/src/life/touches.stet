@@ -1,7 +1,7 @@
 // What the viewer can do. Each touch is at a point of the picture, where things stand above the
 // ground that they're on.
 import shading { Vec2, vec2 }
-import ../panels/portrait { subject_at }
+import ../picture/aim { subject_at }
 import ../rules/kinds { Kind }
 import ../rules/ledger { Purse, keeps_fruit, keeps_owners, returns_no_loot }
 import ./losses
@@ -14,7 +14,6 @@ import ./world { World }
 pub const earshot: F32 = 19
 const flight: F32 = 16
 const crate = 12
-const giving_reach: F32 = 24
 
 // Scatters the monkeys in earshot, who drop their loot, and shakes trophies out of the trees.
 pub fn clap(edit world: World, at: Vec2) {
@@ -74,8 +73,8 @@ pub fn stock(edit world: World, at: Vec2) -> Bool {
   count > 0
 }
 
-// Gives something to the nearest visitor who doesn't own one, and puts them at ease. Returns false
-// if none is in reach.
+// Gives something to the visitor who's tapped, or if they own one, to the nearest who doesn't, and
+// puts them at ease. Returns false if none is in reach.
 pub fn give(edit world: World, at: Vec2, kind: Kind) -> Bool {
   claim world.ledger.belongings.size
     == old world.ledger.belongings.size + (if result { 1 } else { 0 })
@@ -93,19 +92,18 @@ pub fn give(edit world: World, at: Vec2, kind: Kind) -> Bool {
   claim world.history == old world.history
 
   // It goes to the visitor whose card Look would open there, unless they have one already.
-  claim if subject_at(old world, at) is some(:visitor(id)) and not (old world.ledger).owns(id, kind) {
+  claim if subject_at(old world, at) is some(:visitor(id))
+      and not (old world.ledger).owns(id, kind) {
     result and world.owner_of(old world.ledger.belongings.size) == id
   }
 
-  var nearest: Size? = none, least_gap = giving_reach
-  for id, visitor in world.visitors {
-    gap = distance(visitor.middle(), at)
-    if gap < least_gap and visitor.errand != :at_home and not world.ledger.owns(id, kind) {
-      (nearest, least_gap) = (id, gap)
-    }
+  meant = aim.visitor_at(world, at) else return false
+  owner = if world.ledger.owns(meant, kind) {
+    aim.nearest_visitor(world, at, without: kind) else return false
+  } else {
+    meant
   }
 
-  owner = nearest else return false
   world.announce(:given(world.ledger.belongings.size), at)
   world.visitors[owner].wariness.ease(world.ledger.missing(owner))
   world.ledger.hand_out(owner, kind)

@@ -1,51 +1,19 @@
 // What the Look tool says about one monkey or one visitor.
-import shading { Vec2, vec2 }
 import ../life/monkey { Task }
 import ../life/names
-import ../life/terrace { Gang, distance }
+import ../life/terrace { Gang }
 import ../life/visitor { Errand }
 import ../life/world { World }
+import ../picture/subject { Subject, find_monkey }
 import ../rules/kinds { Kind }
 import ./report { describe, name_of }
-
-const reach: F32 = 8
-
-// A monkey is known by its birth number, so that a baby doesn't inherit the viewer's attention.
-pub type Subject = monkey(birth_number: Int) | visitor(Size)
 
 pub data Fact { key kind: Kind, text: Text }
 pub data Portrait { name: Text, about: Text, doing: Text, facts: List<Fact> }
 
-// Whoever is nearest to a point of the picture, if anyone is near.
-pub fn subject_at(world: World, at: Vec2) -> Subject? {
-  everyone = world.monkeys.map(monkey => Subject.monkey(monkey.number))
-    + List.filled_by(world.visitors.size, id => Subject.visitor(id))
-  gaps = everyone.filter_map(
-    subject => (subject, distance((try subject.feet(world)) - vec2(0, 2.5), at))
-  )
-  (nearest, gap) = try gaps.min_by(((_, gap)) => gap)
-  if gap < reach { nearest } else { none }
-}
-
-// None if they aren't on the terrace.
-pub fn Subject.feet(self, world: World) -> Vec2? {
-  match self {
-    :monkey(number) => world.monkeys[try find_monkey(world, number)].body.at
-    :visitor(id) => if world.visitors[id].errand == :at_home {
-      none
-    } else {
-      world.visitors[id].body.at
-    }
-  }
-}
-
-fn find_monkey(world: World, birth_number: Int) -> Size? {
-  world.monkeys.find_where(monkey => monkey.number == birth_number)
-}
-
 // None for a monkey that has retired.
-pub fn Subject.portrait(self, world: World) -> Portrait? {
-  match self {
+pub fn Portrait.of(world: World, who: Subject) -> Portrait? {
+  match who {
     :monkey(number) => of_monkey(world, try find_monkey(world, number))
     :visitor(id) => of_visitor(world, id)
   }

@@ -1,36 +1,28 @@
+import shading { vec2 }
 import ../life/crazes
-import ../life/staging { after_theft_of, empty_terrace, stand }
+import ../life/staging { after_theft_of, stand }
 import ../rules/helpers { trade_of }
-
-test "a tap picks whoever is nearest, and nobody if it's far from them all" {
-  var world = empty_terrace()
-  stand(edit world, 3, vec2(100, 60), :hat)
-  stand(edit world, 4, vec2(105, 60), :hat)
-  expect subject_at(world, vec2(103, 57)) == :visitor(4)
-  expect subject_at(world, world.monkeys[6].body.at - vec2(0, 2.5)) == :monkey(7)
-  expect subject_at(world, terrace.Place.west_gate.at) is none
-}
 
 test "the portraits of a thief and of its victim" {
   var world = after_theft_of(:hat)
   (world.monkeys[0].appetite, world.visitors[0].attachment) = (0.5, 1)
   for price in [2, 3] { world.monkeys[0].memory.remember(trade_of(:camera, price)) }
 
-  expect Subject.monkey(1).portrait(world) == Portrait {
+  expect Portrait.of(world, :monkey(1)) == Portrait {
     name: "Pip",
     about: "Flame elder, peckish",
     doing: "Running off with Ada's hat.",
     facts: [Fact { kind: :camera, text: "remembers 2, 3, so would ask 4" }],
   }
 
-  expect Subject.visitor(0).portrait(world) == Portrait {
+  expect Portrait.of(world, :visitor(0)) == Portrait {
     name: "Ada",
     about: "Visitor, with 0 bananas",
     doing: "Robbed!",
     facts: [Fact { kind: :hat, text: "worth 4, worry 3, taken by Pip" }],
   }
 
-  expect Subject.monkey(99).portrait(world) is none
+  expect Portrait.of(world, :monkey(99)) is none
 }
 
 test "a visitor's card gives each thing's worth as it stands" {

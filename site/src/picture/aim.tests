@@ -2,9 +2,10 @@
 import random { Rng }
 import shading { Vec2, vec2 }
 import ../life/terrace { distance }
+import ../life/crazes
+import ../life/staging { empty_terrace, stand }
 import ../life/touches
 import ../life/world { World }
-import ../panels/portrait { Subject, subject_at }
 import ../rules/ledger { Holder }
 import ./belongings { Load, Thing }
 import ./daylight { Daylight }
@@ -12,6 +13,48 @@ import ./monkeys
 import ./people { Looks }
 import ./shape { Shape }
 import ./sketch { Sketch }
+
+test "a tap picks whoever is nearest, and nobody if it's far from them all" {
+  var world = empty_terrace()
+  stand(edit world, 3, vec2(100, 60), :hat)
+  stand(edit world, 4, vec2(105, 60), :hat)
+  expect subject_at(world, vec2(103, 57)) == :visitor(4)
+  expect subject_at(world, world.monkeys[6].body.at - vec2(0, 2.5)) == :monkey(7)
+  expect subject_at(world, terrace.Place.west_gate.at) is none
+}
+
+// Visitor 3 stands at (100, 60) with one thing, in a craze for it. Visitor 4 stands further back,
+// with their chest behind a point of 3's sketch.
+fn two_in_line(kind: Kind, over: Vec2) -> World {
+  var world = empty_terrace()
+  stand(edit world, 3, vec2(100, 60), kind)
+  stand(edit world, 4, vec2(100, 63.5) + over * vec2(1, -1) * Looks(3).height, :camera)
+  for id in [3, 4] { world.visitors[id].presence = 1 }
+  crazes.start(edit world, kind)
+  world
+}
+
+test "a hat is part of its wearer, but a parasol, a balloon or a sparkle lets a tap through" {
+  (kind, over, meant) = each(
+    (Kind.hat, vec2(1.9, 6.8), 3),
+    (Kind.hat, vec2(-1.4, 8.25), 4),
+    (Kind.parasol, vec2(0.3, 9), 4),
+    (Kind.balloon, vec2(-2.1, 8.9), 4),
+  )
+  world = two_in_line(kind, over)
+  at = world.visitors[4].middle()
+  expect figures.everyone(world, 0)[0].sketch.shapes.any(shape => shape.covers(at))
+  expect subject_at(world, at) == :visitor(meant) and visitor_at(world, at) == meant
+}
+
+test "a visitor who's fading out at a gate can be tapped for as long as they show" {
+  var world = two_in_line(:hat, vec2(0, 5.9))
+  world.visitors[3].begin(:at_home, 9999)
+  for (presence, meant) in [(F32(0.5), 3), (F32(0), 4)] {
+    world.visitors[3].presence = presence
+    expect visitor_at(world, world.visitors[4].middle()) == meant
+  }
+}
 
 // `flesh` is surely part of the figure, and nothing outside `cover` is.
 data Drawn { who: Subject, depth: F32, flesh: List<Shape>, cover: List<Shape> }
@@ -112,15 +155,15 @@ test "a tap on any part of a figure means that figure, unless another is drawn o
   var world = World(1), rng = random.new(7), in_view = 0, over_another = 0, through_monkeys = 0
   for _ in 0..12 {
     move_on(edit world, edit rng)
-    figures = far_to_near(world)
-    for index, figure in figures {
+    crowd = far_to_near(world)
+    for index, figure in crowd {
       for _ in 0..6 {
         at = point_in(figure.flesh[rng.below(figure.flesh.size)], edit rng)
-        in_front = figures[index + 1..].filter(other => other.may_cover(at))
+        in_front = crowd[index + 1..].filter(other => other.may_cover(at))
         if in_front.is_empty() {
           expect (at, subject_at(world, at)) == (at, some(figure.who))
           in_view += 1
-          if figures[..index].any(other => other.may_cover(at)) { over_another += 1 }
+          if crowd[..index].any(other => other.may_cover(at)) { over_another += 1 }
         }
 
         if figure.who is :visitor(_) and in_front.all(other => other.who is :monkey(_)) {
@@ -144,10 +187,10 @@ test "a tap on no figure means the nearest, within 8 units for Look and 24 for a
   var world = World(2), rng = random.new(8), looks = 0, misses = 0
   for _ in 0..6 {
     move_on(edit world, edit rng)
-    figures = far_to_near(world)
+    crowd = far_to_near(world)
     for _ in 0..300 {
       at = vec2(F32(rng.float()) * 216 - 20, F32(rng.float()) * 100 - 20)
-      if figures.any(figure => figure.may_cover(at)) { continue }
+      if crowd.any(figure => figure.may_cover(at)) { continue }
       var gaps = List<(Subject, F32)>()
       for id, visitor in world.visitors {
         if visitor.errand != :at_home { gaps.push((:visitor(id), distance(visitor.middle(), at))) }

@@ -21,8 +21,9 @@ pub fn Thing.of(world: World, item: Size) -> Thing {
   Thing { item, kind: world.kind_of(item), is_prized: world.is_prized(item) }
 }
 
-// All that a visitor or a monkey is carrying.
-pub data Load { things: List<Thing>, fruit: Int }
+// All that a visitor or a monkey is carrying. A figure's outline, which is what can be tapped, has
+// the same pose, and leaves out parasols, balloons and sparkles.
+pub data Load { things: List<Thing>, fruit: Int, is_outline: Bool = false }
 
 // Where things go on a visitor or a monkey, in its sketch.
 pub data Wearer { head: Vec2, chest: Vec2, hand: Vec2, other_hand: Vec2 }
@@ -38,9 +39,11 @@ pub fn Wearer.place_for(self, kind: Kind) -> Vec2 {
   }
 }
 
-pub fn Wearer.put_on(self, edit sketch: Sketch, things: [Thing], time: F32) {
-  for thing in things.sorted_by(thing => Int(thing.kind)) {
-    add(edit sketch, thing, @place_for(thing.kind), time)
+pub fn Wearer.put_on(self, edit sketch: Sketch, load: Load, time: F32) {
+  for thing in load.things.sorted_by(thing => Int(thing.kind)) {
+    if load.is_outline and thing.kind is :parasol | :balloon { continue }
+    shown = Thing { ..thing, is_prized: thing.is_prized and not load.is_outline }
+    add(edit sketch, shown, @place_for(thing.kind), time)
   }
 }
 

@@ -13,32 +13,49 @@ import ./fruit
 import ./monkeys
 import ./people
 import ./sketch { Sketch }
+import ./subject as subjects { Subject }
+
+pub data Figure { subject: Subject, sketch: Sketch }
 
 pub fn all(world: World, time: F32) -> List<Sketch> {
-  held = things_by_holder(world)
   var sketches = heaps(world)
-  for id, visitor in world.visitors {
-    if visitor.presence == 0 { continue }
-    load = Load {
-      things: held.get(:visitor(id)) else [],
-      fruit: world.ledger.fruit_in(:visitor(id)),
-    }
-
-    sketches.push(people.sketch_of(visitor, id, load, time))
-  }
-
-  for id, monkey in world.monkeys {
-    is_catching = tosses(world).any(event => event is :ransomed(seller, _, _) and seller == id)
-    caught = if is_catching { 0 } else { world.ledger.fruit_in(:monkey(id)) }
-    load = Load { things: held.get(:monkey(id)) else [], fruit: caught }
-    sketches.push(monkeys.sketch_of(monkey, id, load, time))
-  }
-
+  for figure in take everyone(world, time) { sketches.push(take figure.sketch) }
   for item, stray in world.strays {
     sketches.push(stray_sketch(stray, Thing.of(world, item), time))
   }
 
   sketches
+}
+
+// The visitors who can be seen, and then the monkeys.
+pub fn everyone(world: World, time: F32, as_outlines: Bool = false) -> List<Figure> {
+  held = things_by_holder(world)
+  var figures = List<Figure>()
+  for id, visitor in world.visitors {
+    if visitor.presence == 0 { continue }
+    load = Load {
+      things: held.get(:visitor(id)) else [],
+      fruit: world.ledger.fruit_in(:visitor(id)),
+      is_outline: as_outlines,
+    }
+
+    figures.push(Figure {
+      subject: :visitor(id),
+      sketch: people.sketch_of(visitor, id, load, time),
+    })
+  }
+
+  for id, monkey in world.monkeys {
+    is_catching = tosses(world).any(event => event is :ransomed(seller, _, _) and seller == id)
+    caught = if is_catching { 0 } else { world.ledger.fruit_in(:monkey(id)) }
+    load = Load { things: held.get(:monkey(id)) else [], fruit: caught, is_outline: as_outlines }
+    figures.push(Figure {
+      subject: :monkey(monkey.number),
+      sketch: monkeys.sketch_of(monkey, id, load, time),
+    })
+  }
+
+  figures
 }
 
 fn heaps(world: World) -> List<Sketch> {

@@ -65,7 +65,7 @@ pub fn sketch_of(visitor: Visitor, id: Int, load: Load, time: F32) -> Sketch {
   add_torso(edit sketch, looks)
   add_head(edit sketch, looks, id)
   if not visitor.is_at_leisure() { add_mouth(edit sketch, visitor.errand == :relieved) }
-  wearer.put_on(edit sketch, load.things, time)
+  wearer.put_on(edit sketch, load, time)
   if visitor.errand is :pleading(_) { fruit.add_bunch(edit sketch, wearer.hand, load.fruit) }
   add_near_arm(edit sketch, looks, wearer.other_hand)
   sketch

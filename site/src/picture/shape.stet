@@ -84,6 +84,12 @@ pub fn Shape.color_at(self, pixel: Fragment, light: Rgb, pixel_size: F32) -> Rgb
   (color * light * roundness).with_alpha(alpha)
 }
 
+// Whether it's drawn at a point of the picture, in still air.
+pub fn Shape.covers(self, at: Vec2) -> Bool {
+  offset = at - @center
+  @distance(vec2(offset.dot(@along), offset.dot(@up))) <= 0
+}
+
 // About how far a point is outside the shape. It's negative inside.
 fn Shape.distance(self, point: Vec2) -> F32 {
   match @form {
