@@ -1,0 +1,39 @@
+// A button has to stay under the pointer from the press to the release, or its click is lost.
+import test_tabs { BrowserTab, css, wait }
+import ./helpers { has_scared_a_thief, open_chart, open_paused, use_at }
+
+with test_tabs
+
+// Presses the middle of a button, and lets go a tenth of a second later without moving.
+fn click_slowly(tab: BrowserTab, button: Str) {
+  expect tab.count(css(".sight")) == 1
+  box = tab.bounding_box(button)
+  tab.point_at(button, box.width / 2.0, box.height / 2.0)
+  tab.pointer_down()
+  wait(100ms)
+  tab.pointer_up()
+  wait(35ms)
+}
+
+test "one click on its cross closes the key while the sight shows, and doesn't clap" {
+  set_time_limit(3m)
+  tab = open_paused(1280, 800)
+  for key in ["tab", "k"] { tab.press(key) }
+  expect tab.count(css(".legend")) == 1
+  click_slowly(tab, "Close the key")
+  expect tab.count(css(".legend")) == 0 and not has_scared_a_thief(tab)
+}
+
+test "one click starts a craze, or closes the chart, after a zoom by keyboard" {
+  set_time_limit(3m)
+  tab = open_paused(1000, 700)
+  open_chart(tab, :hat)
+  use_at(tab, "Look", 60.0, 400.0)
+  tab.press("+")
+  click_slowly(tab, "Start a craze")
+  expect tab.texts(css(".craze")) == ["A craze for hats: 5:00 left"]
+
+  tab.press_in(css("canvas"), "+")
+  click_slowly(tab, "Close the chart")
+  expect tab.count(css(".chart")) == 0
+}
