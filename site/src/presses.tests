@@ -1,6 +1,6 @@
 // A button has to stay under the pointer from the press to the release, or its click is lost.
 import test_tabs { BrowserTab, css, wait }
-import ./helpers { has_scared_a_thief, open_chart, open_paused, use_at }
+import ./helpers { all_windows, has_scared_a_thief, open_chart, open_paused, use_at }
 
 with test_tabs
 
@@ -36,4 +36,53 @@ test "one click starts a craze, or closes the chart, after a zoom by keyboard" {
   tab.press_in(css("canvas"), "+")
   click_slowly(tab, "Close the chart")
   expect tab.count(css(".chart")) == 0
+}
+
+// Presses each button in turn, after each use of the keyboard. It slides off before letting go, so
+// that nothing is clicked.
+fn check_presses(tab: BrowserTab, buttons: [Text]) {
+  for button in buttons {
+    for key in ["+", "tab"] {
+      tab.press_in(css("canvas"), key)
+      box = tab.bounding_box(button)
+      tab.point_at(button, box.width / 2.0, box.height / 2.0)
+      before = tab.bounding_boxes(css("button, summary"))
+      tab.pointer_down()
+      wait(20ms)
+      expect (button, key, tab.bounding_boxes(css("button, summary"))) == (button, key, before)
+      tab.point_at(css("canvas"), 1.0, 1.0)
+      tab.pointer_up()
+    }
+  }
+}
+
+type Panel = rates | card | key | chart
+
+// Returns the buttons to try.
+fn Panel.open(self, tab: BrowserTab) -> List<Text> {
+  match self {
+    :rates => [css("summary"), "Stock"]
+    :card => {
+      use_at(tab, "Look", 376.0, 564.0)
+      ["Close"]
+    }
+    :key => {
+      tab.click("Key")
+      ["Close the key"]
+    }
+    :chart => {
+      open_chart(tab, :hat)
+      ["Start a craze", "Close the chart"]
+    }
+  }
+}
+
+test "in any window, no press on a button moves any button, whatever the keyboard last did" {
+  set_time_limit(10m)
+  tab = open_paused(1280, 800)
+  buttons = each(Panel.all).open(tab)
+  for (width, height) in all_windows {
+    tab.resize(width, height)
+    check_presses(tab, buttons)
+  }
 }
