@@ -132,6 +132,7 @@ These go with the spec's own three.
 - A gift moves no fruit, and changes no monkey's memory, hunger or haggle.
 - If Look at a spot opens a visitor's card, a gift at that spot goes to that visitor, unless they
   have one already.
+- Pressing on a button never moves it before the click is complete.
 
 ### Proved
 
@@ -277,6 +278,8 @@ Other tests cover the rest.
 - A thread is unbroken, is drawn under every tag, keeps off its thief's paws, and shows at 1280 by
   800 by day and by lamplight.
 - The key opens and closes by touch or keyboard without clapping, and fits in ten sizes of window.
+- A press on a button of each panel moves no button, with the sight showing or not, in ten sizes of
+  window.
 - The tools, by pointer and by keyboard, the panels in seven sizes of window, and the picture. The
   page's tests run the shaders on a software GPU, and look in the picture for visitors, monkeys,
   loot, tags, fruit, paths, territories and lamplight. Poses and animations are only partly checked,

@@ -8,14 +8,15 @@ import ./legend { Legend }
 
 pub view Toolbar() {
   <footer class="toolbar">
+    // A press on any button hides this. So it keeps its room, and nothing moves before the click.
+    <p class="hint" style.visibility={if controls.is_aiming { "visible" } else { "hidden" }}>
+      "The arrows aim, Enter taps, and + and - zoom."
+    </p>
     if session.craze_notice is some(notice) {
       <p class="craze" role="timer"><Icon name={icons.sparkles}/> {notice}</p>
     }
     if controls.shows_key { <Legend on.close={close_key()}/> }
     if session.plot is some(plot) and controls.chart == plot.kind { <Chart plot={plot}/> }
-    if controls.is_aiming {
-      <p class="hint">"The arrows aim, Enter taps, and + and - zoom."</p>
-    }
     <p class="hint">{controls.tool.hint()}</p>
     <div class="panel buttons" role="group" aria-label="Tools">
       for index, tool in controls.tools key index {
