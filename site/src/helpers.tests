@@ -45,6 +45,14 @@ pub fn use_at(tab: BrowserTab, tool: Str, x: F64, y: F64) {
   wait(35ms)
 }
 
+// The same, by finger.
+pub fn touch_with(tab: BrowserTab, tool: Str, x: F64, y: F64) {
+  tab.tap(tool)
+  tab.finger_down(css("canvas"), x, y)
+  tab.finger_up()
+  wait(35ms)
+}
+
 // The pixel of the canvas that shows a point of the world.
 pub fn pixel_of(at: Vec2, size: Vec2 = window) -> (F64, F64) {
   view = Camera().view_in(size)

@@ -2,7 +2,7 @@
 import shading { Vec2, vec2 }
 import test_tabs { BrowserTab, css, wait }
 import ./camera { Camera }
-import ./helpers { open_paused, opening_world, use_at }
+import ./helpers { open_paused, opening_world, touch_with, use_at }
 import ./life/names
 import ./life/touches
 import ./life/world { World }
@@ -59,13 +59,6 @@ test "Look picks a monkey, or someone who's close by, and closes the card far fr
   expect look_at(tab, 479.0, 558.0) == "Clove"
   expect look_at(tab, 350.0, 660.0) == "Mateo"
   expect look_at(tab, 1150.0, 560.0) is none
-}
-
-fn touch_with(tab: BrowserTab, tool: Str, x: F64, y: F64) {
-  tab.tap(tool)
-  tab.finger_down(css("canvas"), x, y)
-  tab.finger_up()
-  wait(35ms)
 }
 
 // Zooms in to twice the size, and leaves the same point under the pixel.

@@ -1,0 +1,35 @@
+import test_tabs { BoundingBox, BrowserTab, css, wait }
+import ../helpers { encloses, open_paused, touch_with }
+
+with test_tabs
+
+// All of the card can be read, no other panel touches it, and the rates' heading is in reach.
+fn check_card(tab: BrowserTab, width: Int, height: Int) {
+  window = BoundingBox { x: 0.0, y: 0.0, width: F64(width), height: F64(height) }
+  card = tab.bounding_box(css(".portrait"))
+  expect (width, height, tab.bounding_box(css(".rates")).overlaps(card)) == (width, height, false)
+  expect not tab.bounding_boxes(css(".hint, .buttons")).any(box => box.overlaps(card))
+  expect encloses(window, card) and encloses(window, tab.bounding_box(css("summary")))
+  expect tab.bounding_boxes(css(".portrait :is(h2, p, li)")).all(line => encloses(card, line))
+  expect not tab.overflows_horizontally(css(".portrait li"))
+
+  // Pointing fails at whatever is covered.
+  tab.point_at(css("summary"), 20.0, 10.0)
+}
+
+test "on a phone, Femi's card keeps clear of the rates as it grows, and they go back afterward" {
+  set_time_limit(3m)
+  tab = open_paused(390, 760, has_touch: true)
+  rates = tab.bounding_box(css(".rates"))
+  touch_with(tab, "Look", 139.0, 337.0)
+  expect tab.has_text(css(".portrait h2"), "Femi") and tab.count(css(".portrait li")) == 2
+  check_card(tab, 390, 760)
+
+  for gift in ["Balloon", "Parasol", "Camera", "Crown"] { touch_with(tab, gift, 139.0, 337.0) }
+  expect tab.count(css(".portrait li")) == 6
+  check_card(tab, 390, 760)
+
+  tab.tap("Close")
+  wait(35ms)
+  expect tab.is_visible("Balloon chart") and tab.bounding_box(css(".rates")) == rates
+}
