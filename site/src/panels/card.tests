@@ -1,5 +1,5 @@
 import test_tabs { BoundingBox, BrowserTab, css, wait }
-import ../helpers { encloses, open_paused, touch_with }
+import ../helpers { all_windows, encloses, open_paused, touch_with, use_at }
 
 with test_tabs
 
@@ -32,4 +32,34 @@ test "on a phone, Femi's card keeps clear of the rates as it grows, and they go 
   tab.tap("Close")
   wait(35ms)
   expect tab.is_visible("Balloon chart") and tab.bounding_box(css(".rates")) == rates
+}
+
+fn toggle_rates(tab: BrowserTab) {
+  was_open = tab.is_visible("Balloon chart")
+  tab.click(css("summary"))
+  wait(35ms)
+  expect tab.is_visible("Balloon chart") != was_open
+}
+
+test "in any window, no card overlaps the rates, whether they're folded or open" {
+  set_time_limit(10m)
+  tab = open_paused(1280, 800, has_touch: each(false, true))
+  for (name, x, y) in [("Clove", 479.0, 558.0), ("Zeke", 376.0, 564.0)] {
+    tab.resize(1280, 800)
+    use_at(tab, "Look", x, y)
+    expect tab.has_text(css(".portrait h2"), name)
+    if name == "Zeke" {
+      for gift in ["Balloon", "Hat", "Parasol", "Crown"] { use_at(tab, gift, x, y) }
+      expect tab.count(css(".portrait li")) == 6
+    }
+
+    for (width, height) in all_windows {
+      tab.resize(width, height)
+      wait(35ms)
+      for _ in 0..2 {
+        check_card(tab, width, height)
+        toggle_rates(tab)
+      }
+    }
+  }
 }
