@@ -38,6 +38,10 @@ that starts or ends a craze for it. Its cross, Escape or the same row closes it.
 it's in the sky, and in a small one it's above the tools. The key and a chart take turns, so opening
 one closes the other.
 
+A **card** never overlaps the going rates. In a window that's too narrow for both, the rates fold
+while a card is open, and their heading sits below it, where a tap unfolds them. When the card
+closes, they go back to how they were before it opened.
+
 ## The rules
 
 ### Settled by the owner
@@ -266,8 +270,9 @@ Other tests cover the rest.
 - With the stalls kept full, the going rate for hats is under 4 before their first craze, over 6.5
   at its end and under 4.5 ten minutes later, and more haggles fail after it than before.
 - A visitor who's put at ease lets go within half a second, and a monkey then goes for what they
-  were guarding. Their card shows the new worry while paused, by tap or by keyboard. A card with six
-  things keeps clear of the hint and the tools in ten sizes of window.
+  were guarding. Their card shows the new worry while paused, by tap or by keyboard.
+- A monkey's card, and a visitor's with six things, keep clear of the rates, the hint and the tools
+  in ten sizes of window. Rates that were folded for a card go back as they were.
 - Look and a gift pick the figure that's in front, for thousands of taps on every part of visitors,
   children and monkeys in a moving crowd, and the nearest for taps on nobody.
 - A chart's dots, crosses, line and sentence are read back from the page. It opens, starts a craze

@@ -126,6 +126,12 @@ canvas:focus-visible { outline: none; }
   .rates { top: 94px; max-width: calc(100vw - 20px); }
 }
 
+/* With no room beside a card, the rates follow it, however tall it is. board.stet folds them. */
+@media (width < 560px), (width <= 760px) and (height > 500px) {
+  .portrait { position: relative; inset: 0; margin: 10px 10px 4px; }
+  .portrait + .rates { position: relative; inset: 0; width: fit-content; margin: 0 10px 0 auto; }
+}
+
 /* A small phone, or any that's held sideways, has room for one headline, which may take two lines. */
 @media (max-width: 380px), (max-height: 500px) {
   .news h1 { font-size: 16px; }

@@ -24,9 +24,15 @@ pub view News() {
   </section>
 }
 
+// The windows that have no room for the rates beside a card. style.css has the same query.
+const narrow = "(width < 560px), (width <= 760px) and (height > 500px)"
+
 pub view Rates() {
-  // In a small window, the table would hide too much of the terrace.
-  var starts_open = Window.size().1 > 600
+  // In a small window, or under a card, the table would hide too much of the terrace.
+  var is_open = Window.size().1 > 600
+  var is_open_under_card = false
+  var is_narrow = Window.matches_media(narrow)
+  live is_under_card = @is_narrow and session.portrait is not none
   live columns = [
     column("kind", "In bananas", sortable: false),
     column("flame", "Flame", sortable: false, cell_class: "flame"),
@@ -36,8 +42,29 @@ pub view Rates() {
   ]
   live table = data_table.table(session.rates, rate => rate.kind.name, @columns)
 
-  <details class="panel rates" open={@starts_open}>
-    <summary>"Going rates"</summary>
+  task follow_window {
+    loop {
+      await Window.wait_for(["resize"])
+      @is_narrow = Window.matches_media(narrow)
+    }
+  }
+
+  task fold_for_next_card {
+    run while not @is_under_card
+
+    @is_open_under_card = false
+  }
+
+  fn toggle() {
+    if @is_under_card {
+      @is_open_under_card = not @is_open_under_card
+    } else {
+      @is_open = not @is_open
+    }
+  }
+
+  <details class="panel rates" open={if @is_under_card { @is_open_under_card } else { @is_open }}>
+    <summary on.click.prevent={toggle()}>"Going rates"</summary>
     <data_table.Table table={@table} label="Going rates" cards={false}>
       view cell(rate, field) {
         figure = @table.cell_text(rate, field)

@@ -63,3 +63,36 @@ test "in any window, no card overlaps the rates, whether they're folded or open"
     }
   }
 }
+
+test "on a phone, each card folds the rates, which go back as they were whatever is done meanwhile" {
+  set_time_limit(3m)
+  tab = open_paused(390, 760)
+  for was_open in [true, false] {
+    rates = tab.bounding_box(css(".rates"))
+    for toggles in [1, 0, 2] {
+      use_at(tab, "Look", 139.0, 337.0)
+      expect not tab.is_visible("Balloon chart")
+      for _ in 0..toggles { toggle_rates(tab) }
+      tab.click("Close")
+      wait(35ms)
+      expect tab.is_visible("Balloon chart") == was_open
+        and tab.bounding_box(css(".rates")) == rates
+    }
+
+    toggle_rates(tab)
+  }
+}
+
+test "the rates stay open beside a card, and fold only while the window is too narrow for both" {
+  set_time_limit(3m)
+  tab = open_paused(1280, 800)
+  use_at(tab, "Look", 376.0, 564.0)
+  for (width, height, is_open) in [
+    (1280, 800, true), (390, 760, false), (667, 375, true), (740, 900, false), (761, 900, true),
+  ] {
+    tab.resize(width, height)
+    wait(35ms)
+    expect (width, tab.is_visible("Balloon chart")) == (width, is_open)
+    check_card(tab, width, height)
+  }
+}
