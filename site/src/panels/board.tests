@@ -1,5 +1,5 @@
 import test_tabs { css, open_tab, wait }
-import ../helpers { opening_world, tap_at }
+import ../helpers { open_paused, opening_world, tap_at, use_at }
 import ./report
 
 with test_tabs
@@ -61,4 +61,22 @@ test "the town's first craze makes the news at six minutes, and its clock follow
   expect tab.texts(css(".craze")) == ["A craze for hats: 5:00 left"]
   wait(5s)
   expect tab.texts(css(".craze")) == ["A craze for hats: 4:40 left"]
+}
+
+test "a clap during a pause makes the news at once, and only once" {
+  set_time_limit(3m)
+  tab = open_paused(1280, 800)
+  use_at(tab, "Clap", 470.0, 565.0)
+  for _ in 0..2 {
+    for story in [
+      "Clove took fright and dropped Una's camera.",
+      "Pip took fright and dropped Theo's balloon.",
+    ] {
+      expect tab.texts(css(".news li")).count(headline => headline == story) == 1
+    }
+
+    tab.press("p")
+    wait(100ms)
+    tab.press("p")
+  }
 }
