@@ -1,6 +1,12 @@
-import test_tabs { css, open_tab, wait }
+import random
+import test_tabs { BrowserTab, css, open_tab, wait }
+import ../controls { Tool }
 import ../helpers { open_paused, opening_world, tap_at, use_at }
-import ./report
+import ../life/crazes
+import ../life/touches
+import ../life/world { World }
+import ../rules/kinds { Kind }
+import ./report { Headline }
 
 with test_tabs
 
@@ -79,4 +85,68 @@ test "a clap during a pause makes the news at once, and only once" {
     wait(100ms)
     tab.press("p")
   }
+}
+
+// Adds what has happened in a copy of the page's world, newest first, unless it's there already.
+fn note_news(edit told: List<Headline>, world: World) {
+  for headline in report.headlines(world, 0) {
+    if not told.has(headline) { told.insert(0, headline) }
+  }
+}
+
+fn run_and_note(edit told: List<Headline>, edit world: World, ticks: Int) {
+  for _ in 0..ticks {
+    world.step()
+    note_news(edit told, world)
+  }
+}
+
+// Uses a tool on a monkey, a thief if there is one, both on the page and in the copy.
+fn use_on_both(tab: BrowserTab, edit world: World, tool: Tool) {
+  target = world.monkeys.first_where(monkey => monkey.loot() is not none) else world.monkeys[0]
+  at = target.body.at
+  tab.click(tool.label())
+  tap_at(tab, at)
+  match tool {
+    :look => {
+      wait(35ms)
+      tab.click("Close")  // The card hides the news.
+    }
+    :clap => touches.clap(edit world, at)
+    :stock => _ = touches.stock(edit world, at)
+    :give(kind) => _ = touches.give(edit world, at, kind)
+  }
+}
+
+test "whatever is done during a pause, the news is always the last four things that happened" {
+  set_time_limit(5m)
+  tab = open_paused(1120, 700)
+  var world = World(session.seed), told = List<Headline>(), rng = random.new(3)
+  run_and_note(edit told, edit world, session.warm_up_seconds * 60)
+  for _ in 0..3 {
+    var deeds = controls.tools.map(tool => some(tool)) + [none]
+    rng.shuffle(edit deeds)
+    for deed in deeds {
+      if deed is some(tool) {
+        use_on_both(tab, edit world, tool)
+      } else {
+        kind = Kind.all.first_where(kind => not world.fashion.favors(kind))
+          else panic("there's one craze")
+        helpers.start_a_craze(tab, kind)
+        tab.press("escape")
+        crazes.start(edit world, kind)
+      }
+
+      wait(35ms)
+      note_news(edit told, world)
+      expect (deed, tab.texts(css(".news li"))) == (deed, told[..4].map(headline => headline.text))
+    }
+
+    tab.press("p")
+    wait(3s)
+    tab.press("p")
+    run_and_note(edit told, edit world, 180)
+  }
+
+  expect told.count(headline => headline.text.contains("took fright")) >= 3
 }
