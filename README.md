@@ -16,6 +16,7 @@ thing dearer, and the monkeys have to discover its new price, and then unlearn i
 Choose a tool, by its button or the keys 1 to 9, and tap the terrace.
 
 - **Clap** to scatter monkeys, who drop what they've taken. It also shakes trophies out of a tree.
+  The news tells of each thief's fright at once, even during a pause.
 - **Stock** a stall. Visitors can only offer the fruit that they can fetch.
 - **Hand out** a balloon, a hat, a parasol, spectacles, a camera or a crown. No monkey has seen a
   crown, so you can watch its price being found. Any gift puts a visitor at ease, so you can coax
@@ -283,6 +284,7 @@ Other tests cover the rest.
 - A thread is unbroken, is drawn under every tag, keeps off its thief's paws, and shows at 1280 by
   800 by day and by lamplight.
 - The key opens and closes by touch or keyboard without clapping, and fits in ten sizes of window.
+- During a pause, the news keeps up with every tool and craze, and tells of nothing twice.
 - A press on a button of each panel moves no button, with the sight showing or not, in ten sizes of
   window.
 - The tools, by pointer and by keyboard, the panels in seven sizes of window, and the picture. The

@@ -141,11 +141,8 @@ pub fn encloses(outer: BoundingBox, inner: BoundingBox) -> Bool {
     and inner.y + inner.height <= outer.y + outer.height
 }
 
-// The world is paused, and only a tick brings news of a clap.
 pub fn has_scared_a_thief(tab: BrowserTab) -> Bool {
-  tab.press("p")
   wait(50ms)
-  tab.press("p")
   tab.has_text(css(".news"), "took fright")
 }
 

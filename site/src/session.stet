@@ -95,6 +95,7 @@ pub fn play(canvas: HTMLCanvasElement) {
     last_frame = now
     for Tap { tool, at } in replace(edit @taps, []) { apply(edit world, tool, at) }
     for order in replace(edit @craze_orders, []) { set_craze(edit world, order) }
+    gather_news(world)  // It doesn't wait for a tick, since the world may be paused.
 
     while ticks_owed >= 1.0 {
       step(edit world)
@@ -124,10 +125,8 @@ fn apply(edit world: World, tool: Tool, at: Vec2) {
   }
 }
 
-// The news doesn't wait for a tick, since the world may be paused.
 fn set_craze(edit world: World, order: Kind?) {
   if order is some(kind) { crazes.start(edit world, kind) } else { crazes.end(edit world) }
-  gather_news(world)
 }
 
 fn step(edit world: World) {
