@@ -138,6 +138,7 @@ These go with the spec's own three.
 - If Look at a spot opens a visitor's card, a gift at that spot goes to that visitor, unless they
   have one already.
 - Pressing on a button never moves it before the click is complete.
+- A world that's left alone plays out exactly as it always has.
 
 ### Proved
 
@@ -264,6 +265,7 @@ marks again from outside, along with these.
 
 Other tests cover the rest.
 
+- Left alone for 15 minutes, the world ends on the figures that were recorded for it.
 - Every visitor forgets a point of each worry every 30 seconds, unless the thing is gone, and so in
   time lets go. Skipped forgetting isn't made up.
 - Away from crazes, prices settle near what things are worth. Monkeys pick targets by remembered

@@ -91,3 +91,13 @@ test "left alone, the monkeys find out what things are worth" {
 
   expect world.visitors.count(visitor => visitor.clutching is not none) > 15
 }
+
+// These figures were recorded, and any change to the course of play is all but sure to alter them.
+test "a world that's left alone plays out just as it always has" {
+  set_time_limit(5m)
+  var world = World(1)
+  world.run(900)
+  expect (world.announced, world.births, world.rng.below(1_000_000)) == (1031, 39, 526_139)
+  expect world.visitors.sum(visitor => visitor.wariness.worry(:hat)) == 321
+  expect world.monkeys.sum(monkey => monkey.memory.recall(:hat).sum()) == 137
+}
