@@ -96,3 +96,14 @@ test "the rates stay open beside a card, and fold only while the window is too n
     check_card(tab, width, height)
   }
 }
+
+test "a chart's cross still closes it when a card has folded its row away" {
+  set_time_limit(3m)
+  tab = open_paused(390, 760)
+  helpers.open_chart(tab, :hat)
+  use_at(tab, "Look", 139.0, 315.0)  // This is between the rates and the chart.
+  expect not tab.is_visible("Hat chart")
+  tab.click("Close the chart")
+  tab.press("k")
+  expect tab.count(css(".chart")) == 0 and tab.count(css(".legend")) == 1
+}
