@@ -73,10 +73,10 @@ Look and the gifts go by one rule, for a mouse, a finger or the keyboard, at any
 
 - **A tap on a figure means that figure,** and where figures overlap, the one that's drawn in front.
   Look picks monkeys too, and a gift ignores them.
-- **A figure's outline is the very shapes that are drawn,** in its pose at that moment, so it's right
-  to within the blur at their edge, which is under a pixel. It takes in arms, hair, a tail, a hat and
-  whatever else is worn or held, but no parasol, balloon or sparkle. Those don't block a tap, and nor
-  do scenery and signs. A visitor who's fading at a gate counts for as long as they show.
+- **A figure's outline is made of the shapes that are drawn,** in its pose at that moment, so it's
+  right to within the blur at their edge, which is under a pixel. It takes in arms, hair, a tail, a
+  hat and whatever else is worn or held, but no parasol, balloon or sparkle. Those don't block a
+  tap, and nor do scenery and signs. A visitor who's fading at a gate counts as long as they show.
 - **A tap on no figure means the nearest,** within 8 units for Look and 24 for a gift. The nearest
   visitor is the one whose chest is nearest.
 
@@ -208,8 +208,9 @@ visitor or monkey does in a tick, and a *touch* is the viewer's clap, crate or g
 - **A gift never raises a worry, and calms nobody but the visitor who gets it.** It takes 8 off each
   of their worries, to no lower than 0, except about a thing of theirs that's gone. Nothing else
   about them changes, and nor does any other visitor. A tap that gives nothing changes nothing.
-- **A gift goes to the visitor whom Look picks at the same spot,** unless they have one already. Who
-  Look picks, who gets a gift in any other case, and what kind of thing they get are only tested.
+- **A gift goes to the visitor whom Look picks at the same spot and moment,** unless they have one
+  already. Whom Look picks, whether a gift is given in any other case and to whom, and what kind of
+  thing it is, are only tested.
 - **A gift moves no fruit, and changes nothing about any monkey,** so no memory, hunger or haggle.
 - **A thing's worth to its owner never changes while it's gone.** No turn or touch changes it, even
   the snatch itself, and nor does the start or end of a craze. Nor does a whole tick, though that
@@ -274,8 +275,9 @@ Other tests cover the rest.
   at its end and under 4.5 ten minutes later, and more haggles fail after it than before.
 - A visitor who's put at ease lets go within half a second, and a monkey then goes for what they
   were guarding. Their card shows the new worry while paused, by tap or by keyboard.
-- A monkey's card, and a visitor's with six things, keep clear of the rates, the hint and the tools
-  in ten sizes of window. Rates that were folded for a card go back as they were.
+- The cards of a monkey in the opening scene, and of a visitor with six things, keep clear of the
+  rates, the hint and the tools in ten sizes of window. Rates that were folded for a card go back
+  as they were.
 - Look and a gift pick the figure that's in front, for thousands of taps on every part of visitors,
   children and monkeys in a moving crowd, and the nearest for taps on nobody.
 - A chart's dots, crosses, line and sentence are read back from the page. It opens, starts a craze

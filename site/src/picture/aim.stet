@@ -23,6 +23,7 @@ pub fn visitor_at(world: World, at: Vec2) -> Size? {
 pub fn subject_at(world: World, at: Vec2) -> Subject? {
   if figures_at(world, at).first() is some(subject) { return subject }
 
+  // Only the visitor whom a gift would reach is compared with the monkeys.
   var rivals = world.monkeys.map(monkey => Subject.monkey(monkey.number))
   if visitor_at(world, at) is some(id) { rivals.push(:visitor(id)) }
   gaps =
