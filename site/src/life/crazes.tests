@@ -2,12 +2,11 @@
 import shading { vec2 }
 import ../rules/helpers { trade_of }
 import ../rules/kinds { Price }
-import ../rules/ledger { Holder }
 import ../session
 import ./history { Outcome }
 import ./market
 import ./ransom { Talks }
-import ./staging { empty_terrace, run_until, stand, steal }
+import ./staging { empty_terrace, lull_monkeys, run_until_held_by, stand, steal, worry_of }
 import ./terrace
 import ./touches
 
@@ -32,11 +31,6 @@ fn open_haggle(edit world: World, appetite: F32) -> Talks {
   panic("the owner never came")
 }
 
-fn run_until_held_by(edit world: World, seconds: Int, holder: Holder) {
-  run_until(edit world, seconds, now => now.ledger.belongings[0].holder == holder)
-}
-
-fn worry(world: World) -> Int { world.visitors[0].wariness.worry(:hat) }
 fn pocket(world: World) -> Int { world.ledger.fruit_in(:visitor(0)) }
 fn appraisal(world: World) -> (Int, Bool) { (world.worth_of(0), world.is_prized(0)) }
 
@@ -53,7 +47,7 @@ test "in a craze, a monkey asks what it always did, and the owner opens higher" 
   expect (Int(talks.demand.asking), pocket(world)) == (5, 9) and talks.haggle.offers == [5]
 
   run_until_held_by(edit world, 5, :visitor(0))
-  expect (pocket(world), worry(world)) == (4, 8)
+  expect (pocket(world), worry_of(world, 0, :hat)) == (4, 8)
   expect world.monkeys[0].memory.recall(:hat) == [3, 3, 5]
   expect marks(world) == [(:hat, 5, :ransom(:flame))]
 }
@@ -65,7 +59,7 @@ test "after a craze, a full monkey asks too much, hangs the hat up and learns no
   expect talks.demand.asking == 11 and talks.haggle.offers == [2, 3, 3, 3]
 
   run_until_held_by(edit world, 20, :tree(0))
-  expect worry(world) == 6 and world.monkeys[0].memory.recall(:hat) == [9, 9, 9]
+  expect worry_of(world, 0, :hat) == 6 and world.monkeys[0].memory.recall(:hat) == [9, 9, 9]
   expect marks(world) == [(:hat, 11, :failure)]
 }
 
@@ -98,11 +92,11 @@ test "a hat that was snatched in a craze is bought back as if the craze were sti
 
 test "it keeps that worth in the tree and on the grass, and not for its next theft" {
   var world = hat_stolen_as_its_craze_ends()
-  expect worry(world) == 3
+  expect worry_of(world, 0, :hat) == 3
   run_until_held_by(edit world, 10, :tree(0))
-  expect worry(world) == 12 and appraisal(world) == (9, true)
+  expect worry_of(world, 0, :hat) == 12 and appraisal(world) == (9, true)
 
-  for edit monkey in world.monkeys { monkey.begin(:resting, 9999) }
+  lull_monkeys(edit world)
   run_until_held_by(edit world, 121, :ground)
   expect appraisal(world) == (9, true)
   run_until_held_by(edit world, 60, :visitor(0))

@@ -6,7 +6,9 @@ import ../rules/ledger { Holder }
 import ./crazes
 import ./market
 import ./referee/meddling
-import ./staging { add_worry, empty_terrace, run_half_a_second, run_until, stand, steal }
+import ./staging {
+  add_worry, empty_terrace, run_half_a_second, run_until, run_until_held_by, stand, steal, worry_of,
+}
 import ./strays
 import ./thieving
 import ./touches
@@ -15,7 +17,7 @@ import ./world { World }
 const spot = vec2(56, 40)
 
 fn worries(world: World, id: Size, kinds: [Kind]) -> List<Int> {
-  kinds.map(kind => world.visitors[id].wariness.worry(kind))
+  kinds.map(kind => worry_of(world, id, kind))
 }
 
 // Visitor 0 has each of these things, is that worried about it, and has chosen their grip.
@@ -98,7 +100,7 @@ test "someone who was put at ease learns from a theft and a ransom as before" {
   steal(edit world, 0, 0)
   expect worries(world, 0, [:hat]) == [5]
 
-  run_until(edit world, 20, now => now.ledger.belongings[0].holder == :visitor(0))
+  run_until_held_by(edit world, 20, :visitor(0))
   expect world.ledger.fruit_in(:monkey(0)) == 3 and worries(world, 0, [:hat]) == [8]
   run_half_a_second(edit world)
   expect world.visitors[0].clutching == :hat
@@ -117,7 +119,7 @@ test "the easing that's skipped isn't made up when a hat is back, but the next g
   expect world.ledger.pass(0, :monkey(0))
   strays.drop(edit world, 0, spot, 0)
   expect tap(edit world, :balloon)
-  run_until(edit world, 5, now => now.ledger.belongings[0].holder == :visitor(0))
+  run_until_held_by(edit world, 5, :visitor(0))
   run_half_a_second(edit world)
   expect worries(world, 0, [:hat]) == [10] and world.visitors[0].clutching == :hat
   expect tap(edit world, :parasol) and worries(world, 0, [:hat]) == [2]

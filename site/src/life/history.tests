@@ -1,5 +1,5 @@
 import ./market
-import ./staging { after_theft_of, run_until }
+import ./staging { after_theft_of, run_until, run_until_held_by }
 import ./touches
 
 test "a ransom is kept for twenty minutes, even when its seller has retired" {
@@ -28,9 +28,9 @@ test "a haggle that's broken up by a clap leaves no mark, and nor does a thing t
     market.stock(edit world.ledger, :north_stall, 3)
     run_until(edit world, 40, now => now.monkeys[0].task is :haggling(_))
     touches.clap(edit world, world.monkeys[0].body.at)
-    run_until(edit world, 20, now => now.ledger.belongings[0].holder == :visitor(0))
+    run_until_held_by(edit world, 20, :visitor(0))
   } else {
-    run_until(edit world, 20, now => now.ledger.belongings[0].holder == :tree(0))
+    run_until_held_by(edit world, 20, :tree(0))
   }
 
   expect world.history.marks == []

@@ -4,51 +4,43 @@ import ../rules/helpers { trade_of }
 import ../rules/kinds { Kind }
 import ./market
 import ./referee/snapshot { Snapshot }
-import ./staging { after_theft_of, empty_terrace, run_until, stand, steal }
+import ./staging {
+  after_theft_of, empty_terrace, lull_monkeys, run_half_a_second, run_until, run_until_held_by,
+  stand, steal, worry_of,
+}
 import ./strays
 import ./world { World }
 import ../rules/ledger { Holder, Purse }
 import ../rules/wariness { Wariness }
 import ./touches
 
-fn worry(world: World, id: Size, kind: Kind) -> Int { world.visitors[id].wariness.worry(kind) }
-
 // Monkey 0 has just taken a hat that's worth 3 to visitor 0, who had no worries.
 fn stolen_hat() -> World {
   var world = after_theft_of(:hat)
   world.visitors[0].attachment = 0
-  expect worry(world, 0, :hat) == 3
+  expect worry_of(world, 0, :hat) == 3
   world
-}
-
-fn run_until_held_by(edit world: World, seconds: Int, holder: Holder) {
-  run_until(edit world, seconds, now => now.ledger.belongings[0].holder == holder)
-}
-
-// So that nothing else is stolen.
-fn lull_monkeys(edit world: World) {
-  for edit monkey in world.monkeys { monkey.begin(:resting, 9999) }
 }
 
 test "a hat that was hung up is held tightly when it's back, until the fourth forgetting" {
   var world = stolen_hat()
   run_until_held_by(edit world, 10, :tree(0))
-  expect worry(world, 0, :hat) == 6
+  expect worry_of(world, 0, :hat) == 6
 
   lull_monkeys(edit world)
   world.run(119)
   expect world.ledger.belongings[0].holder == :tree(0)
   for holder in [Holder.ground, :visitor(0)] {
     run_until_held_by(edit world, 60, holder)
-    expect worry(world, 0, :hat) == 6
+    expect worry_of(world, 0, :hat) == 6
   }
 
-  for _ in 0..30 { world.step() }
+  run_half_a_second(edit world)
   expect world.visitors[0].clutching == :hat
   for left in [5, 4, 3, 2] {
     run_until(edit world, 30, now => now.ticker.is_due(30 * 60))
     expect world.visitors[0].clutching == if left > 2 { some(Kind.hat) } else { none }
-    expect worry(world, 0, :hat) == left
+    expect worry_of(world, 0, :hat) == left
     world.step()
   }
 }
@@ -61,15 +53,15 @@ test "a camera that's hung up after a haggle takes a worry to 20, and moves no f
   world.monkeys[0].memory.remember(trade_of(:camera, 12))
   market.stock(edit world.ledger, :north_stall, 12)
   steal(edit world, 0, camera)
-  expect (Int(world.worth_of(camera)), worry(world, 0, :camera)) == (9, 18)
+  expect (Int(world.worth_of(camera)), worry_of(world, 0, :camera)) == (9, 18)
 
   run_until(edit world, 40, now => now.monkeys[0].task is :haggling(_))
   run_until(edit world, 20, now => now.monkeys[0].task == :hanging_up(camera))
-  expect worry(world, 0, :camera) == 18
+  expect worry_of(world, 0, :camera) == 18
 
   before = Snapshot(world)
   run_until_held_by(edit world, 10, :tree(0))
-  expect worry(world, 0, :camera) == 20
+  expect worry_of(world, 0, :camera) == 20
   for purse in [Purse.visitor(0), :monkey(0), :hoard(0)] {
     expect world.ledger.fruit_in(purse) == before.ledger.fruit_in(purse)
   }
@@ -84,7 +76,7 @@ test "a hanging teaches an owner who has gone home just what it's worth to them,
   world.visitors[0].begin(:at_home, 9999)
   stand(edit world, 1, world.monkeys[0].gang.tree + vec2(0, 5), kind)
   run_until_held_by(edit world, 10, :tree(0))
-  expect [worry(world, 0, kind), worry(world, 1, kind)] == [3 + kind.worth + attachment, 0]
+  expect [worry_of(world, 0, kind), worry_of(world, 1, kind)] == [3 + kind.worth + attachment, 0]
 }
 
 test "a clap adds no worry, whether it comes before the hanging or after it" {
@@ -96,7 +88,7 @@ test "a clap adds no worry, whether it comes before the hanging or after it" {
   expect world.ledger.belongings[0].holder == :ground
 
   run_until_held_by(edit world, 20, :visitor(0))
-  expect worry(world, 0, :hat) == if is_early { 3 } else { 6 }
+  expect worry_of(world, 0, :hat) == if is_early { 3 } else { 6 }
 }
 
 test "a worry about a hat in a tree doesn't fade, though other worries and other people's do" {
@@ -113,7 +105,8 @@ test "a worry about a hat in a tree doesn't fade, though other worries and other
 
   world.run(60)
   expect world.ledger.belongings[hat].holder == :tree(0)
-  expect [worry(world, 0, :hat), worry(world, 0, :spectacles), worry(world, 1, :hat)] == [6, 2, 0]
+  expect [worry_of(world, 0, :hat), worry_of(world, 0, :spectacles), worry_of(world, 1, :hat)]
+    == [6, 2, 0]
 }
 
 test "a hat that's bought back for 2 leaves a worry of 5, though a beat fell while it was gone" {
@@ -124,7 +117,7 @@ test "a hat that's bought back for 2 leaves a worry of 5, though a beat fell whi
   world.ticker.ticks = 30 * 60 - 1  // Visitor 0 forgets on each half minute.
   run_until_held_by(edit world, 29, :visitor(0))
   expect world.ledger.fruit_in(:monkey(0)) == 2
-  expect worry(world, 0, :hat) == 5
+  expect worry_of(world, 0, :hat) == 5
 }
 
 test "a worry lasts while a hat lies on the grass, and the forgetting isn't made up afterward" {
@@ -132,11 +125,11 @@ test "a worry lasts while a hat lies on the grass, and the forgetting isn't made
   touches.clap(edit world, world.monkeys[0].body.at)
   world.visitors[0].begin(:at_home, 65)
   run_until_held_by(edit world, 120, :visitor(0))
-  expect worry(world, 0, :hat) == 3
+  expect worry_of(world, 0, :hat) == 3
 
   lull_monkeys(edit world)
   for left in [2, 1, 0] {
     world.run(30)
-    expect worry(world, 0, :hat) == left
+    expect worry_of(world, 0, :hat) == left
   }
 }

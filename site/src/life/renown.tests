@@ -1,10 +1,10 @@
-import ./staging { after_theft_of, empty_terrace, run_until, stand, steal }
+import ./staging { after_theft_of, empty_terrace, lull_monkeys, run_until_held_by, stand, steal }
 import ./world { World }
 
 test "a ransom widens the territory of the gang that won it, until it's forgotten" {
   var world = after_theft_of(:crown)
   world.ledger.deliver(Int(terrace.Place.north_stall), 12)
-  run_until(edit world, 60, now => now.ledger.belongings[0].holder == :visitor(0))
+  run_until_held_by(edit world, 60, :visitor(0))
   world.run(5)
   radii = world.territories().map(area => area.radii.x)
   expect radii[0] > 6.5 and radii[1] == 5 and radii[2] == 5
@@ -19,7 +19,7 @@ test "the credit for a ransom goes to the seller's gang, and to no other" {
   gang = world.monkeys[seller].gang
   steal(edit world, seller, stand(edit world, 0, gang.tree + vec2(19, 5), :hat))
   world.ledger.deliver(Int(terrace.Place.east_stall), 12)
-  run_until(edit world, 60, now => now.ledger.belongings[0].holder == :visitor(0))
+  run_until_held_by(edit world, 60, :visitor(0))
   won = F32(world.ledger.fruit_in(:monkey(seller)))
   expect world.renown.map(renown => renown.takings)
     == Gang.all.map(other => if other == gang { won } else { 0 })
@@ -29,7 +29,7 @@ test "the credit for a ransom goes to the seller's gang, and to no other" {
 // held at one level. The monkeys doze, so that nothing else differs.
 fn wear_near_trees(takings: F32) -> Int {
   var world = World(3)
-  for edit monkey in world.monkeys { monkey.begin(:resting, 9999) }
+  lull_monkeys(edit world)
   for _ in 0..200 {
     for edit gang in world.renown { gang.takings = takings }
     world.run(1)

@@ -1,7 +1,7 @@
 // Helpers that set a small scene.
 import shading { Vec2, vec2 }
 import ../rules/kinds { Kind }
-import ../rules/ledger { Ledger }
+import ../rules/ledger { Holder, Ledger }
 import ./world { World }
 
 // A visitor whose errand takes more seconds than this is stuck. The longest took 93, in 24 hours of
@@ -14,8 +14,13 @@ pub fn empty_terrace() -> World {
   var world = World(1)
   world.ledger = Ledger()
   for edit visitor in world.visitors { visitor.begin(:at_home, 9999) }
-  for edit monkey in world.monkeys { monkey.begin(:resting, 9999) }
+  lull_monkeys(edit world)
   world
+}
+
+// Every monkey dozes from now on, so that nothing else is stolen.
+pub fn lull_monkeys(edit world: World) {
+  for edit monkey in world.monkeys { monkey.begin(:resting, 9999) }
 }
 
 // Stands a visitor at a spot with a new belonging, and returns its number.
@@ -36,6 +41,11 @@ pub fn run_until(edit world: World, seconds: Int, is_done: fn(World) -> Bool) {
   expect is_done(world)
 }
 
+// Follows item 0, which is the first thing that a scene hands out.
+pub fn run_until_held_by(edit world: World, seconds: Int, holder: Holder) {
+  run_until(edit world, seconds, now => now.ledger.belongings[0].holder == holder)
+}
+
 // Monkey 0 has just taken item 0 from visitor 0.
 pub fn after_theft_of(kind: Kind) -> World {
   var world = empty_terrace()
@@ -53,6 +63,10 @@ pub fn steal(edit world: World, monkey: Size, item: Size) {
   }
 
   panic("it never got it")
+}
+
+pub fn worry_of(world: World, id: Size, kind: Kind) -> Int {
+  world.visitors[id].wariness.worry(kind)
 }
 
 // Adds to a visitor's worry, as that many thefts seen would.

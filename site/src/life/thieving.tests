@@ -1,7 +1,7 @@
 import random
 import shading { vec2 }
 import ../rules/helpers { trade_of }
-import ./staging { after_theft_of, empty_terrace, run_until, stand, steal }
+import ./staging { after_theft_of, empty_terrace, lull_monkeys, run_until_held_by, stand, steal }
 
 // Monkey 0 knows that a camera fetches nine fruits and a hat three, and there's one of each nearby.
 fn hat_and_camera() -> World {
@@ -83,10 +83,10 @@ test "a thing that's held tightly is seldom taken" {
 test "a hat that isn't ransomed hangs in the tree, falls, and is fetched by its owner" {
   var world = after_theft_of(:hat)
   world.visitors[0].begin(:strolling)
-  run_until(edit world, 60, now => now.ledger.belongings[0].holder == :tree(0))
-  for edit monkey in world.monkeys { monkey.begin(:resting, 9999) }
-  run_until(edit world, 121, now => now.ledger.belongings[0].holder == :ground)
-  run_until(edit world, 60, now => now.ledger.belongings[0].holder == :visitor(0))
+  run_until_held_by(edit world, 60, :tree(0))
+  lull_monkeys(edit world)
+  run_until_held_by(edit world, 121, :ground)
+  run_until_held_by(edit world, 60, :visitor(0))
   expect world.strays.size == 0
 }
 

@@ -1,4 +1,4 @@
-import ./staging { after_theft_of, empty_terrace, run_until, stand }
+import ./staging { after_theft_of, empty_terrace, run_until, run_until_held_by, stand }
 import ./troop
 
 test "a clap in mid-haggle gets the camera back for nothing, and the monkey learns no price" {
@@ -11,7 +11,7 @@ test "a clap in mid-haggle gets the camera back for nothing, and the monkey lear
 
   world.run(2)
   expect world.monkeys[0].body.at.x < thief.x - 10
-  run_until(edit world, 5, now => now.ledger.belongings[0].holder == :visitor(0))
+  run_until_held_by(edit world, 5, :visitor(0))
   expect world.ledger.fruit_in(:visitor(0)) == pocket
   expect world.monkeys[0].memory.recall(:camera) == []
 }
@@ -35,7 +35,7 @@ test "a clap that's out of earshot changes nothing" {
 test "a clap among the leaves brings down a trophy" {
   var world = after_theft_of(:hat)
   world.visitors[0].begin(:at_home, 9999)
-  run_until(edit world, 30, now => now.ledger.belongings[0].holder == :tree(0))
+  run_until_held_by(edit world, 30, :tree(0))
   clap(edit world, terrace.Gang.flame.tree - vec2(0, 16))
   expect world.ledger.belongings[0].holder == :ground
 }

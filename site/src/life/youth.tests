@@ -1,6 +1,6 @@
 import ../rules/helpers { trade_of }
 import ./market
-import ./staging { after_theft_of, empty_terrace, run_until }
+import ./staging { after_theft_of, empty_terrace, run_until, run_until_held_by }
 
 test "a youngster goes to watch an elder's trade and borrows the price, but an elder doesn't" {
   var world = after_theft_of(:camera)
@@ -10,7 +10,7 @@ test "a youngster goes to watch an elder's trade and borrows the price, but an e
   world.monkeys[pupil].begin(:resting)
   world.monkeys[onlooker].spot = world.monkeys[0].spot + vec2(0, 3)
   run_until(edit world, 10, now => now.monkeys[pupil].task == :watching(0))
-  run_until(edit world, 60, now => now.ledger.belongings[0].holder == :visitor(0))
+  run_until_held_by(edit world, 60, :visitor(0))
 
   paid = world.ledger.fruit_in(:monkey(0))
   expect world.monkeys[pupil].memory.recall(:camera) == [paid]

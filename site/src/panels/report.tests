@@ -1,7 +1,7 @@
 import shading { vec2 }
 import ../life/crazes
 import ../life/market
-import ../life/staging { after_theft_of, empty_terrace, run_until, stand }
+import ../life/staging { after_theft_of, empty_terrace, run_until_held_by, stand }
 import ../rules/helpers { trade_of }
 
 test "a gang's rate is the mean of those of its monkeys who know one" {
@@ -19,7 +19,7 @@ test "a gang's rate is the mean of those of its monkeys who know one" {
 test "a ransom makes the news, once" {
   var world = after_theft_of(:hat)
   market.stock(edit world.ledger, :north_stall, 1)
-  run_until(edit world, 40, now => now.ledger.belongings[0].holder == :visitor(0))
+  run_until_held_by(edit world, 40, :visitor(0))
   news = headlines(world, 0)
   expect news.map(headline => headline.text) == ["Pip got 1 banana for Ada's hat."]
   world.step()

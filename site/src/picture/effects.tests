@@ -1,11 +1,11 @@
 import ../life/market
-import ../life/staging { after_theft_of, run_until }
+import ../life/staging { after_theft_of, run_until_held_by }
 import ./figures
 
 test "in an exchange, just the bananas that were paid fly from the owner to the monkey" {
   var world = after_theft_of(:camera)
   market.stock(edit world.ledger, :north_stall, 12)
-  run_until(edit world, 40, now => now.ledger.belongings[0].holder == :visitor(0))
+  run_until_held_by(edit world, 40, :visitor(0))
   for _ in 0..20 { world.step() }
 
   shapes = all(world, 0).flat_map(sketch => sketch.shapes)

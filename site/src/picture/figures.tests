@@ -1,6 +1,8 @@
 import shading { Vec2, vec2 }
 import ../life/crazes
-import ../life/staging { after_theft_of, empty_terrace, run_until, stand, steal }
+import ../life/staging {
+  after_theft_of, empty_terrace, lull_monkeys, run_until, run_until_held_by, stand, steal,
+}
 import ../rules/kinds { Kind }
 import ../life/terrace { Gang }
 
@@ -54,10 +56,8 @@ test "a stolen camera sparkles all the way round just if it was snatched in a cr
   if is_in_a_craze { crazes.end(edit world) } else { crazes.start(edit world, :camera) }
 
   for holder in [Holder.monkey(0), :tree(0), :ground, :visitor(0)] {
-    run_until(edit world, 121, now => now.ledger.belongings[0].holder == holder)
-    if holder is :tree(_) {
-      for edit monkey in world.monkeys { monkey.begin(:resting, 9999) }
-    }
+    run_until_held_by(edit world, 121, holder)
+    if holder is :tree(_) { lull_monkeys(edit world) }
 
     is_sparkling = if holder is :visitor(_) { not is_in_a_craze } else { is_in_a_craze }
     expect sparkles(world).size == if is_sparkling { 2 } else { 0 }
