@@ -1,8 +1,9 @@
 import shading { Vec2, direction, vec2 }
-import test_tabs { BoundingBox, BrowserTab, TestColor, css, open_blank_tab, open_tab, wait }
+import test_tabs { BoundingBox, BrowserTab, TestColor, css, wait }
 import ./helpers {
-  color_at, count_in, is_blue, is_furry, is_green, is_inky, is_yellow, is_in_plain_view, is_sandy,
-  is_shaded_grass, open_terrace, pixel_of, shows, skip, skip_until, tap_at, windows,
+  Pixel, click_at, color_at, count_in, desktop, fits_in, is_blue, is_furry, is_green,
+  is_in_plain_view, is_inky, is_sandy, is_shaded_grass, is_yellow, laptop, open_page, opening_world,
+  pixel_of, shows, skip, skip_until, start_a_craze, windows,
 }
 import ./life/crazes
 import ./life/monkey { Monkey }
@@ -26,7 +27,7 @@ with test_tabs
 
 test "the terrace has a lawn, a promenade and a pond, with the sea behind" {
   set_time_limit(10m)
-  tab = open_terrace()
+  tab = open_page(laptop, has_gpu: true)
   expect is_green(color_at(tab, vec2(100, 66)))
   expect is_sandy(color_at(tab, vec2(130, 7)))
   expect is_blue(color_at(tab, terrace.pond.center + vec2(3, 0.5)))
@@ -35,7 +36,7 @@ test "the terrace has a lawn, a promenade and a pond, with the sea behind" {
 
 test "each gang has a tree, which casts a shadow" {
   set_time_limit(10m)
-  tab = open_terrace()
+  tab = open_page(laptop, has_gpu: true)
   for gang in terrace.Gang.all {
     trunk = color_at(tab, gang.tree - vec2(0, 9))
     expect trunk.r > trunk.g > trunk.b
@@ -49,14 +50,14 @@ test "each gang has a tree, which casts a shadow" {
 
 test "the shrine has a golden door" {
   set_time_limit(10m)
-  door = color_at(open_terrace(), terrace.shrine.center - vec2(0, 3.5))
+  door = color_at(open_page(laptop, has_gpu: true), terrace.shrine.center - vec2(0, 3.5))
   expect door.r > 220 and door.g > 160 and door.b < 90
 }
 
 // Some figures are behind others, so these ask for most of them and not for all.
 test "the visitors are drawn where they stand, on paths that they've worn" {
   set_time_limit(10m)
-  (tab, world) = (open_terrace(), helpers.opening_world())
+  (tab, world) = (open_page(laptop, has_gpu: true), opening_world())
   var present = 0, seen = 0
   for id, visitor in world.visitors {
     if visitor.presence < 1 { continue }
@@ -75,7 +76,7 @@ test "the visitors are drawn where they stand, on paths that they've worn" {
 
 test "the monkeys are drawn where they are" {
   set_time_limit(10m)
-  (tab, world) = (open_terrace(), helpers.opening_world())
+  (tab, world) = (open_page(laptop, has_gpu: true), opening_world())
   seen =
     world.monkeys.count(monkey => count_in(tab, monkey.body.at - vec2(0, 1.2), 0.6, is_furry) > 4)
   expect seen > world.monkeys.size * 2 / 3
@@ -83,7 +84,7 @@ test "the monkeys are drawn where they are" {
 
 test "each gang's territory is ringed in its color" {
   set_time_limit(10m)
-  (tab, world) = (open_terrace(), helpers.opening_world())
+  (tab, world) = (open_page(laptop, has_gpu: true), opening_world())
   for gang in terrace.Gang.all {
     area = world.territories()[Int(gang)]
     ring = List.filled_by(20, step => area.center + direction(F32(step) * 0.157) * area.radii)
@@ -100,8 +101,8 @@ fn sits_with_a_camera(monkey: Monkey, world: World) -> Bool {
 
 test "a thief is seen with what it has taken" {
   set_time_limit(10m)
-  tab = open_terrace()
-  var world = helpers.opening_world()
+  tab = open_page(laptop, has_gpu: true)
+  var world = opening_world()
   skip_until(tab, edit world, now => now.monkeys.any(monkey => sits_with_a_camera(monkey, now)))
   thief = world.monkeys.first_where(monkey => sits_with_a_camera(monkey, world))
     else panic("it was waited for")
@@ -122,8 +123,8 @@ fn clear_hoard(world: World) -> Vec2? {
 
 test "a gang's winnings are heaped under its tree" {
   set_time_limit(10m)
-  tab = open_terrace()
-  var world = helpers.opening_world()
+  tab = open_page(laptop, has_gpu: true)
+  var world = opening_world()
   skip_until(tab, edit world, now => clear_hoard(now) is not none)
   expect count_in(tab, clear_hoard(world) else panic("it was waited for"), 0.8, is_yellow) > 5
 }
@@ -136,8 +137,8 @@ fn is_mid_offer(monkey: Monkey) -> Bool {
 
 test "a price tag has a banana for each fruit that's asked, and lights those that are offered" {
   set_time_limit(10m)
-  tab = open_terrace()
-  var world = helpers.opening_world()
+  tab = open_page(laptop, has_gpu: true)
+  var world = opening_world()
   skip_until(tab, edit world, now => now.monkeys.any(is_mid_offer))
   thief = world.monkeys.first_where(is_mid_offer) else panic("it was waited for")
   :haggling(talks) = thief.task else panic("it was waited for")
@@ -162,7 +163,7 @@ fn long_thread(world: World) -> Sketch? {
 // Whether a line of pixels across a piece of thread meets pink, with a dark edge on each side. The
 // line is long enough for a page that's a few ticks ahead.
 fn shows_thread(tab: BrowserTab, piece: Shape) -> Bool {
-  (x, y) = pixel_of(piece.center, size: vec2(1280, 800))
+  Pixel { x, y } = pixel_of(tab, piece.center)
   colors = List.filled_by(
     21,
     step => tab.color_at(
@@ -185,9 +186,8 @@ fn is_under_a_sign(world: World, at: Vec2) -> Bool {
 
 test "at 1280 by 800, a thread shows all the way from owner to thief, by day and by lamplight" {
   set_time_limit(10m)
-  tab = open_terrace()
-  tab.resize(1280, 800)
-  var world = helpers.opening_world()
+  tab = open_page(desktop, has_gpu: true)
+  var world = opening_world()
   for is_night in [false, true] {
     if is_night {
       tab.click("Faster")
@@ -208,12 +208,9 @@ test "at 1280 by 800, a thread shows all the way from owner to thief, by day and
   }
 }
 
-// The colors along a line through a point of the picture, at 1280 by 800.
+// The colors along a line through a point of the picture.
 fn colors_across(tab: BrowserTab, center: Vec2, reach: Vec2) -> List<TestColor> {
-  List.filled_by(9, step => {
-    (x, y) = pixel_of(center + reach * (F32(step - 4) / 4), size: vec2(1280, 800))
-    tab.color_at(css("canvas"), x, y)
-  })
+  List.filled_by(9, step => color_at(tab, center + reach * (F32(step - 4) / 4)))
 }
 
 fn is_sparkle_blue(color: TestColor) -> Bool { color.b > 215 and color.r < 150 }
@@ -227,13 +224,12 @@ fn shows_sparkle(tab: BrowserTab, center: Vec2) -> Bool {
 // Many hats are behind a tree or another visitor, so this asks for half of them.
 test "at 1280 by 800, hats sparkle in their craze by day and by lamplight, and no tag is covered" {
   set_time_limit(10m)
-  tab = open_terrace()
-  tab.resize(1280, 800)
+  tab = open_page(desktop, has_gpu: true)
   tab.set_gpu_drawing(false)
   tab.press("p")
-  helpers.start_a_craze(tab, :hat)
+  start_a_craze(tab, :hat)
   for key in ["escape", "f"] { tab.press(key) }
-  var world = helpers.opening_world()
+  var world = opening_world()
   crazes.start(edit world, :hat)
 
   for (seconds, is_night) in [(40, false), (160, true)] {
@@ -277,8 +273,8 @@ fn pupil_in(world: World) -> Size? {
 
 test "a bulb lights over a youngster who has watched a trade" {
   set_time_limit(10m)
-  tab = open_terrace()
-  var world = helpers.opening_world()
+  tab = open_page(laptop, has_gpu: true)
+  var world = opening_world()
   skip_until(
     tab,
     edit world,
@@ -290,12 +286,12 @@ test "a bulb lights over a youngster who has watched a trade" {
 
 test "a browser without WebGPU is told so" {
   set_time_limit(3m)
-  expect open_tab("/").is_visible("This page needs WebGPU.")
+  expect open_page().is_visible("This page needs WebGPU.")
 }
 
 test "each shortcut presses its button once, however long it's held" {
   set_time_limit(3m)
-  tab = open_tab("/")
+  tab = open_page()
   for command in commands {
     tab.key_down(command.keys)
     for _ in 0..3 {
@@ -318,10 +314,10 @@ fn long_story(world: World) -> Size? {
 }
 
 fn make_long_news(tab: BrowserTab) {
-  var world = helpers.opening_world()
-  tab.resize(1120, 700)
+  var world = opening_world()
   skip_until(tab, edit world, now => long_story(now) is not none)
-  tap_at(tab, world.monkeys[long_story(world) else panic("it was waited for")].body.at)
+  thief = world.monkeys[long_story(world) else panic("it was waited for")]
+  click_at(tab, pixel_of(tab, thief.body.at))
   wait(50ms)
   tab.press("p")
   expect tab.texts(css(".news li")).any(headline => headline.size >= 50)
@@ -333,19 +329,17 @@ fn panels_in(tab: BrowserTab) -> List<BoundingBox> {
 
 test "in any window, the panels start out leaving most of it to the terrace" {
   set_time_limit(3m)
-  (tab, (width, height)) = (open_blank_tab(), each(windows))
-  tab.resize(width, height)
-  tab.visit("/")
-  wait(20ms)
+  (width, height) = each(windows)
+  tab = open_page((width, height))
   expect panels_in(tab).sum(box => box.width * box.height) < F64(width * height) / 2.0
 }
 
 test "in any window, the panels fit, leave each other alone and show all of their text" {
   set_time_limit(3m)
-  tab = open_tab("/")
+  tab = open_page(laptop)
   make_long_news(tab)
   if each(false, true) {
-    helpers.start_a_craze(tab, :spectacles)
+    start_a_craze(tab, :spectacles)
     tab.press("escape")
   }
 
@@ -353,8 +347,7 @@ test "in any window, the panels fit, leave each other alone and show all of thei
     tab.resize(width, height)
     boxes = panels_in(tab)
     for index, box in boxes {
-      expect box.x >= 0.0 and box.x + box.width <= F64(width)
-      expect box.y >= 0.0 and box.y + box.height <= F64(height)
+      expect fits_in((width, height), box)
       expect not boxes[..index].any(other => other.overlaps(box))
     }
 
@@ -364,9 +357,9 @@ test "in any window, the panels fit, leave each other alone and show all of thei
 
 test "the picture comes back after the GPU has been lost, and the viewer's gifts are still there" {
   set_time_limit(10m)
-  tab = open_terrace()
+  tab = open_page(laptop, has_gpu: true)
   tab.click("Crown")
-  tap_at(tab, vec2(82, 8))
+  click_at(tab, pixel_of(tab, vec2(82, 8)))
   skip(tab, 100ms)
   tab.lose_gpu(missing_for: 1s)
   skip(tab, 5s)
@@ -376,7 +369,7 @@ test "the picture comes back after the GPU has been lost, and the viewer's gifts
 
 test "night falls, and the lanterns light the ground around them" {
   set_time_limit(10m)
-  tab = open_terrace()
+  tab = open_page(laptop, has_gpu: true)
   tab.click("Faster")
   skip(tab, 50s)
   expect color_at(tab, vec2(40, -8)).g < 110

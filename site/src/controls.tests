@@ -1,8 +1,8 @@
 import shading { Vec2, vec2, white }
-import test_tabs { BrowserTab, css, open_tab, wait }
+import test_tabs { BrowserTab, css, wait }
 import ./helpers {
-  color_at, count_in, is_blue, is_in_plain_view, is_yellow, open_terrace, pixel_of, shows, skip,
-  skip_until, tap_at,
+  Pixel, click_at, color_at, count_in, is_blue, is_in_plain_view, is_yellow, laptop, open_page,
+  opening_world, pixel_of, shows, skip, skip_until, touch_at, windows,
 }
 import ./life/market
 import ./life/names
@@ -17,7 +17,7 @@ with test_tabs
 
 test "a button or a key chooses a tool, and the hint says what it does" {
   set_time_limit(3m)
-  tab = open_tab("/")
+  tab = open_page()
   tab.click("Hat")
   expect tab.texts(css(".hint")) == ["Tap a visitor to give them a hat and put them at ease."]
   tab.press("3")
@@ -32,8 +32,8 @@ test "the hint for each gift, and for no other tool, says that it puts the visit
 
 test "a clap sends out a ring from where the viewer taps" {
   set_time_limit(10m)
-  (tab, at) = (open_terrace(), vec2(110, 45))
-  tap_at(tab, at)
+  (tab, at) = (open_page(laptop, has_gpu: true), vec2(110, 45))
+  click_at(tab, pixel_of(tab, at))
   skip(tab, 300ms)
   ray = List.filled_by(24, step => at + vec2(0, 13 + F32(step) * 0.25))
   expect ray.any(point => shows(tab, point, white, slack: 3))
@@ -49,15 +49,15 @@ fn bare_counter(world: World) -> Vec2? {
 
 test "crates fill a bare stall until it has no more room" {
   set_time_limit(10m)
-  tab = open_terrace()
-  var world = helpers.opening_world()
+  tab = open_page(laptop, has_gpu: true)
+  var world = opening_world()
   skip_until(tab, edit world, now => bare_counter(now) is not none)
   heap = bare_counter(world) else panic("it was waited for")
   tab.click("Pause")
   expect count_in(tab, heap, 1, is_yellow) == 0
 
   tab.click("Stock")
-  for _ in 0..4 { tap_at(tab, heap) }
+  for _ in 0..4 { click_at(tab, pixel_of(tab, heap)) }
   wait(20ms)
   expect count_in(tab, heap, 1, is_yellow) > 8
   expect tab.is_visible("That stall is full.")
@@ -65,7 +65,7 @@ test "crates fill a bare stall until it has no more room" {
 
 test "the wheel zooms in, which pushes the sea out of the picture" {
   set_time_limit(10m)
-  (tab, sea) = (open_terrace(), vec2(40, -8))
+  (tab, sea) = (open_page(laptop, has_gpu: true), vec2(40, -8))
   expect is_blue(color_at(tab, sea))
   for _ in 0..4 { tab.scroll_by(css("canvas"), 0.0, -500.0) }
   wait(20ms)
@@ -74,12 +74,12 @@ test "the wheel zooms in, which pushes the sea out of the picture" {
 
 test "looking at a monkey rings it and opens its card" {
   set_time_limit(10m)
-  (tab, world) = (open_terrace(), helpers.opening_world())
+  (tab, world) = (open_page(laptop, has_gpu: true), opening_world())
   sitter = world.monkeys.first_where(monkey => monkey.task is :haggling(_) | :waiting(_))
     else panic("a trade is on")
   tab.click("Pause")
   tab.click("Look")
-  tap_at(tab, sitter.body.at - vec2(0, 2.5))
+  click_at(tab, pixel_of(tab, sitter.body.at - vec2(0, 2.5)))
   wait(20ms)
   expect tab.has_text(
     css(".portrait h2"),
@@ -94,10 +94,10 @@ test "looking at a monkey rings it and opens its card" {
 
 test "a crown that's handed out lands on a visitor's head" {
   set_time_limit(10m)
-  (tab, at) = (open_terrace(), vec2(82, 8))
-  var world = helpers.opening_world()
+  (tab, at) = (open_page(laptop, has_gpu: true), vec2(82, 8))
+  var world = opening_world()
   tab.click("Crown")
-  tap_at(tab, at)
+  click_at(tab, pixel_of(tab, at))
   expect touches.give(edit world, at, :crown)
   world.run(2)
   skip(tab, 2s)
@@ -116,15 +116,12 @@ fn crowns_handed_out(tab: BrowserTab) -> Int {
 
 type Gesture = click | touch | right_click | drag | pinch | interrupted_touch | wheel
 
-fn Gesture.make(self, tab: BrowserTab, at: Vec2) {
-  (canvas, (x, y)) = (css("canvas"), pixel_of(at))
+fn Gesture.make(self, tab: BrowserTab, pixel: Pixel) {
+  (canvas, Pixel { x, y }) = (css("canvas"), pixel)
   tab.point_at(canvas, x, y)
   match self {
-    :click => tap_at(tab, at)
-    :touch => {
-      tab.finger_down(canvas, x, y)
-      tab.finger_up()
-    }
+    :click => click_at(tab, pixel)
+    :touch => touch_at(tab, pixel)
     :right_click => tab.right_click(canvas)
     :drag => {
       tab.pointer_down()
@@ -148,12 +145,11 @@ fn Gesture.make(self, tab: BrowserTab, at: Vec2) {
 
 test "a click or a touch uses the tool once, and no other gesture uses it" {
   set_time_limit(3m)
-  tab = open_tab("/")
-  tab.resize(1120, 700)
+  tab = open_page(laptop)
   tab.click("Crown")
   for gesture in Gesture.all {
     before = crowns_handed_out(tab)
-    gesture.make(tab, vec2(82, 8))
+    gesture.make(tab, pixel_of(tab, vec2(82, 8)))
     uses = crowns_handed_out(tab) - before
     expect (gesture, uses) == (gesture, if gesture is :click | :touch { 1 } else { 0 })
   }
@@ -161,36 +157,28 @@ test "a click or a touch uses the tool once, and no other gesture uses it" {
 
 test "a crown can be handed out with the keyboard alone" {
   set_time_limit(3m)
-  tab = open_tab("/")
-  tab.resize(1120, 700)
+  tab = open_page(laptop)
   for key in ["9", "tab"] { tab.press(key) }
   expect tab.is_focused(css("canvas"))
   tab.press("enter")
   expect crowns_handed_out(tab) == 1
 }
 
-fn paused_tab() -> BrowserTab {
-  tab = open_tab("/")
-  tab.press("p")
-  tab.resize(1120, 700)
-  tab
-}
-
 // The pixel that the keyboard is aiming at.
-fn sight_in(tab: BrowserTab) -> (F64, F64) {
+fn sight_in(tab: BrowserTab) -> Pixel {
   wait(35ms)
   box = tab.bounding_box(css(".sight"))
-  (box.x + box.width / 2.0, box.y + box.height / 2.0)
+  Pixel { x: box.x + box.width / 2.0, y: box.y + box.height / 2.0 }
 }
 
 fn steer_sight(tab: BrowserTab, to: Vec2) {
-  (wanted_x, wanted_y) = pixel_of(to)
+  wanted = pixel_of(tab, to)
   for _ in 0..60 {
-    (x, y) = sight_in(tab)
-    if (x - wanted_x).abs() > 10.0 {
-      tab.press(if x < wanted_x { "right" } else { "left" })
-    } else if (y - wanted_y).abs() > 10.0 {
-      tab.press(if y < wanted_y { "down" } else { "up" })
+    Pixel { x, y } = sight_in(tab)
+    if (x - wanted.x).abs() > 10.0 {
+      tab.press(if x < wanted.x { "right" } else { "left" })
+    } else if (y - wanted.y).abs() > 10.0 {
+      tab.press(if y < wanted.y { "down" } else { "up" })
     } else {
       return
     }
@@ -201,18 +189,19 @@ fn steer_sight(tab: BrowserTab, to: Vec2) {
 
 test "the keys zoom about the sight, which shows only while the keyboard is aiming" {
   set_time_limit(3m)
-  (tab, start) = (paused_tab(), pixel_of(vec2(88, 30)))
+  tab = open_page(laptop, is_paused: true)
+  start = pixel_of(tab, vec2(88, 30))
   tab.press("9")
-  tap_at(tab, vec2(82, 8))
+  click_at(tab, pixel_of(tab, vec2(82, 8)))
   expect tab.count(css(".sight")) == 0
   tab.press("space")
-  expect crowns_handed_out(tab) == 1 and sight_in(tab).1.is_near(start.1, 1.0)
+  expect crowns_handed_out(tab) == 1 and sight_in(tab).y.is_near(start.y, 1.0)
 
   // Close up, the picture has room to center on it.
   for _ in 0..8 { tab.press("+") }
-  expect sight_in(tab).1.is_near(350.0, 1.0)
+  expect sight_in(tab).y.is_near(350.0, 1.0)
   tab.press("0")
-  expect sight_in(tab).1.is_near(start.1, 1.0)
+  expect sight_in(tab).y.is_near(start.y, 1.0)
 
   tab.key_down("enter")
   tab.key_repeat("enter")
@@ -226,13 +215,13 @@ fn results_in(tab: BrowserTab) -> List<Text> { tab.texts(css(".portrait, tbody t
 
 test "every tool does the same for the arrows and Enter as for a tap" {
   set_time_limit(5m)
-  (by_keys, by_mouse) = (paused_tab(), paused_tab())
-  thief = helpers.opening_world().monkeys.first_where(monkey => monkey.task is :waiting(_))
+  by_keys = open_page(laptop, is_paused: true)
+  by_mouse = open_page(laptop, is_paused: true)
+  thief = opening_world().monkeys.first_where(monkey => monkey.task is :waiting(_))
     else panic("one is waiting")
   by_keys.press("tab")
   steer_sight(by_keys, thief.body.at - vec2(0, 2.5))
-  (x, y) = sight_in(by_keys)
-  by_mouse.point_at(css("canvas"), x, y)
+  sight = sight_in(by_keys)
 
   for index in 0..tools.size {
     before = results_in(by_mouse)
@@ -241,8 +230,7 @@ test "every tool does the same for the arrows and Enter as for a tap" {
     // A fourth crate is sure to be refused, which shows.
     for _ in 0..(if tools[index] == :stock { 4 } else { 1 }) {
       by_keys.press("enter")
-      by_mouse.pointer_down()
-      by_mouse.pointer_up()
+      click_at(by_mouse, sight)
     }
 
     wait(35ms)
@@ -287,8 +275,8 @@ fn hats_held_tightly(tab: BrowserTab) -> Int {
 
 test "a card shows a gift's effect while paused, and the grip follows, by tap or by keyboard" {
   set_time_limit(5m)
-  (tab, by_keys) = (paused_tab(), each(false, true))
-  var world = helpers.opening_world()
+  (tab, by_keys) = (open_page(laptop, is_paused: true), each(false, true))
+  var world = opening_world()
   run_until(edit world, 900, now => hat_guard_in(now) is not none)
   guard = hat_guard_in(world) else panic("it was waited for")
   world.run(2)
@@ -308,7 +296,7 @@ test "a card shows a gift's effect while paused, and the grip follows, by tap or
 
   for (tool, worry) in [("1", 10), ("4", 2)] {
     tab.press(tool)
-    if by_keys { tab.press("enter") } else { tap_at(tab, at) }
+    if by_keys { tab.press("enter") } else { click_at(tab, pixel_of(tab, at)) }
     wait(1s)
     expect tab.texts(css(".portrait li"))[0] == "Hat: worth 3, worry {worry}, held tightly"
     expect hats_held_tightly(tab) == held
@@ -322,15 +310,15 @@ test "a card shows a gift's effect while paused, and the grip follows, by tap or
 
 test "in any window, the card of a visitor who has everything keeps clear of the hint and tools" {
   set_time_limit(3m)
-  (tab, at) = (paused_tab(), vec2(82, 8))
+  (tab, at) = (open_page(laptop, is_paused: true), vec2(82, 8))
   for key in ["1", "4", "5", "6", "7", "8", "9"] {
     tab.press(key)
-    tap_at(tab, at)
+    click_at(tab, pixel_of(tab, at))
   }
 
   wait(35ms)
   expect tab.count(css(".portrait li")) == 6
-  for (width, height) in helpers.all_windows {
+  for (width, height) in windows {
     tab.resize(width, height)
     card = tab.bounding_box(css(".portrait"))
     expect not tab.bounding_boxes(css(".hint, .buttons")).any(box => box.overlaps(card))

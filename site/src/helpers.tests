@@ -7,69 +7,91 @@ import ./life/world { World }
 import ./rules/kinds { Kind }
 import ./session
 
-const window = vec2(1120, 700)
+// ## Opening the page
+
+// Each window is a width and a height, in pixels.
+pub const desktop = (1280, 800)
+pub const laptop = (1120, 700)
+pub const phone = (390, 760)
+pub const phone_sideways = (800, 380)
 
 // The sizes in which the panels are tested.
 pub const windows = [
-  (320, 568), (390, 800), (568, 320), (667, 375), (844, 390), (740, 900), (1120, 700),
+  (320, 568), phone, (390, 800), (568, 320), (667, 375), phone_sideways, (844, 390), (740, 900),
+  laptop, desktop,
 ]
 
-pub const all_windows = windows[..] + [(390, 760), (800, 380), (1280, 800)]
-
-pub fn open_terrace() -> BrowserTab {
+// Opens the page, and waits for its first frames. If it's paused, the world hasn't moved yet. The
+// GPU is slow, so it's only for tests that look at the picture.
+pub fn open_page(
+  window: (Int, Int) = desktop,
+  is_paused: Bool = false,
+  has_gpu: Bool = false,
+  has_touch: Bool = false,
+) -> BrowserTab {
   tab = open_blank_tab()
-  tab.add_gpu()
-  tab.resize(1120, 700)
-  tab.visit("/")
-  wait(35ms)
-  tab
-}
-
-// The opening scene, before the world has moved.
-pub fn open_paused(width: Int, height: Int, has_touch: Bool = false) -> BrowserTab {
-  tab = open_blank_tab()
+  if has_gpu { tab.add_gpu() }
   if has_touch { tab.add_touch_screen() }
-  tab.resize(width, height)
+  tab.resize(window.0, window.1)
   tab.visit("/")
-  tab.press("p")
+  if is_paused { tab.press("p") }
   wait(35ms)
   tab
 }
 
-// Chooses a tool by its button, and clicks a pixel of the canvas.
-pub fn use_at(tab: BrowserTab, tool: Str, x: F64, y: F64) {
-  tab.click(tool)
-  tab.point_at(css("canvas"), x, y)
+// The page's world is the same on every visit, so a test can work out where everything should be.
+pub fn opening_world() -> World {
+  var world = World(session.seed)
+  world.run(session.warm_up_seconds)
+  world
+}
+
+// ## Tapping the terrace
+
+// A spot in the window. A Vec2 is a point of the world.
+pub data Pixel { x: F64, y: F64 }
+
+pub fn Pixel.new(x: Int, y: Int) -> Pixel { Pixel { x: F64(x), y: F64(y) } }
+
+// Where the tab shows a point of the world, as long as nothing has moved its camera.
+pub fn pixel_of(tab: BrowserTab, at: Vec2) -> Pixel {
+  page = tab.bounding_box(css("html"))
+  size = vec2(F32(page.width), F32(page.height))
+  view = Camera().view_in(size)
+  pixel = (at - view.top_left) / view.size * size
+  Pixel { x: F64(pixel.x), y: F64(pixel.y) }
+}
+
+pub fn click_at(tab: BrowserTab, pixel: Pixel) {
+  tab.point_at(css("canvas"), pixel.x, pixel.y)
   tab.pointer_down()
   tab.pointer_up()
+}
+
+pub fn touch_at(tab: BrowserTab, pixel: Pixel) {
+  tab.finger_down(css("canvas"), pixel.x, pixel.y)
+  tab.finger_up()
+}
+
+// Chooses a tool by its button, clicks with it, and waits for that to take effect.
+pub fn click_with(tab: BrowserTab, tool: Str, pixel: Pixel) {
+  tab.click(tool)
+  click_at(tab, pixel)
   wait(35ms)
 }
 
 // The same, by finger.
-pub fn touch_with(tab: BrowserTab, tool: Str, x: F64, y: F64) {
+pub fn touch_with(tab: BrowserTab, tool: Str, pixel: Pixel) {
   tab.tap(tool)
-  tab.finger_down(css("canvas"), x, y)
-  tab.finger_up()
+  touch_at(tab, pixel)
   wait(35ms)
 }
 
-// The pixel of the canvas that shows a point of the world.
-pub fn pixel_of(at: Vec2, size: Vec2 = window) -> (F64, F64) {
-  view = Camera().view_in(size)
-  pixel = (at - view.top_left) / view.size * size
-  (F64(pixel.x), F64(pixel.y))
-}
+// ## Reading the picture
 
 pub fn color_at(tab: BrowserTab, at: Vec2) -> TestColor {
-  (x, y) = pixel_of(at)
-  tab.color_at(css("canvas"), x, y)
-}
-
-pub fn tap_at(tab: BrowserTab, at: Vec2) {
-  (x, y) = pixel_of(at)
-  tab.point_at(css("canvas"), x, y)
-  tab.pointer_down()
-  tab.pointer_up()
+  pixel = pixel_of(tab, at)
+  tab.color_at(css("canvas"), pixel.x, pixel.y)
 }
 
 pub fn is_green(color: TestColor) -> Bool { color.g > color.r + 20 and color.g > color.b + 30 }
@@ -103,6 +125,15 @@ pub fn count_in(tab: BrowserTab, center: Vec2, radius: F32, matches: fn(TestColo
   count
 }
 
+// Whether no visitor, or anything that one carries, could be covering a point of the picture.
+pub fn is_in_plain_view(world: World, at: Vec2) -> Bool {
+  world.visitors.all(
+    visitor => (visitor.body.at.x - at.x).abs() > 5 or not -1 < visitor.body.at.y - at.y < 13
+  )
+}
+
+// ## Letting time pass
+
 // Runs a copy of the page's world until something is so, and brings the page to the same moment.
 pub fn skip_until(tab: BrowserTab, edit world: World, is_ready: fn(World) -> Bool) {
   start = world.ticker.ticks
@@ -110,6 +141,7 @@ pub fn skip_until(tab: BrowserTab, edit world: World, is_ready: fn(World) -> Boo
   skip(tab, Duration.from_ms((world.ticker.ticks - start) * 1000 / 60))
 }
 
+// Lets time pass without drawing it.
 pub fn skip(tab: BrowserTab, time: Duration) {
   tab.set_gpu_drawing(false)
   tab.set_frame_rate(12)
@@ -120,25 +152,17 @@ pub fn skip(tab: BrowserTab, time: Duration) {
   wait(20ms)
 }
 
-// Whether no visitor, or anything that one carries, could be covering a point of the picture.
-pub fn is_in_plain_view(world: World, at: Vec2) -> Bool {
-  world.visitors.all(
-    visitor => (visitor.body.at.x - at.x).abs() > 5 or not -1 < visitor.body.at.y - at.y < 13
-  )
-}
-
-// The page's world is the same on every visit, so a test can work out where everything should be.
-pub fn opening_world() -> World {
-  var world = World(session.seed)
-  world.run(session.warm_up_seconds)
-  world
-}
+// ## The panels
 
 pub fn encloses(outer: BoundingBox, inner: BoundingBox) -> Bool {
   outer.x <= inner.x
     and inner.x + inner.width <= outer.x + outer.width
     and outer.y <= inner.y
     and inner.y + inner.height <= outer.y + outer.height
+}
+
+pub fn fits_in(window: (Int, Int), box: BoundingBox) -> Bool {
+  encloses(BoundingBox { x: 0.0, y: 0.0, width: F64(window.0), height: F64(window.1) }, box)
 }
 
 pub fn has_scared_a_thief(tab: BrowserTab) -> Bool {

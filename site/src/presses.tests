@@ -1,6 +1,6 @@
 // A button has to stay under the pointer from the press to the release, or its click is lost.
 import test_tabs { BrowserTab, css, wait }
-import ./helpers { all_windows, has_scared_a_thief, open_chart, open_paused, use_at }
+import ./helpers { Pixel, click_with, has_scared_a_thief, open_chart, open_page, windows }
 
 with test_tabs
 
@@ -17,7 +17,7 @@ fn click_slowly(tab: BrowserTab, button: Str) {
 
 test "one click on its cross closes the key while the sight shows, and doesn't clap" {
   set_time_limit(3m)
-  tab = open_paused(1280, 800)
+  tab = open_page(is_paused: true)
   for key in ["tab", "k"] { tab.press(key) }
   expect tab.count(css(".legend")) == 1
   click_slowly(tab, "Close the key")
@@ -26,9 +26,9 @@ test "one click on its cross closes the key while the sight shows, and doesn't c
 
 test "one click starts a craze, or closes the chart, after a zoom by keyboard" {
   set_time_limit(3m)
-  tab = open_paused(1000, 700)
+  tab = open_page((1000, 700), is_paused: true)
   open_chart(tab, :hat)
-  use_at(tab, "Look", 60.0, 400.0)
+  click_with(tab, "Look", Pixel(60, 400))
   tab.press("+")
   click_slowly(tab, "Start a craze")
   expect tab.texts(css(".craze")) == ["A craze for hats: 5:00 left"]
@@ -63,7 +63,7 @@ fn Panel.open(self, tab: BrowserTab) -> List<Text> {
   match self {
     :rates => [css("summary"), "Stock"]
     :card => {
-      use_at(tab, "Look", 376.0, 564.0)
+      click_with(tab, "Look", Pixel(376, 564))
       ["Close"]
     }
     :key => {
@@ -79,9 +79,9 @@ fn Panel.open(self, tab: BrowserTab) -> List<Text> {
 
 test "in any window, no press on a button moves any button, whatever the keyboard last did" {
   set_time_limit(10m)
-  tab = open_paused(1280, 800)
+  tab = open_page(is_paused: true)
   buttons = each(Panel.all).open(tab)
-  for (width, height) in all_windows {
+  for (width, height) in windows {
     tab.resize(width, height)
     check_presses(tab, buttons)
   }

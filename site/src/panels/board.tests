@@ -1,7 +1,9 @@
 import random
-import test_tabs { BrowserTab, css, open_tab, wait }
+import test_tabs { BrowserTab, css, wait }
 import ../controls { Tool }
-import ../helpers { open_paused, opening_world, tap_at, use_at }
+import ../helpers {
+  Pixel, click_at, click_with, laptop, open_page, opening_world, pixel_of, start_a_craze,
+}
 import ../life/crazes
 import ../life/touches
 import ../life/world { World }
@@ -12,8 +14,7 @@ with test_tabs
 
 test "the board shows each gang's rates, and a question mark for what nobody has traded" {
   set_time_limit(3m)
-  tab = open_tab("/")
-  wait(20ms)
+  tab = open_page(is_paused: true)
   rows = report.rates(opening_world()).map(rate => {
     figures = [rate.flame, rate.jacaranda, rate.cassia].map(
       figure => figure.map(price => "{price}") else "?"
@@ -27,7 +28,7 @@ test "the board shows each gang's rates, and a question mark for what nobody has
 
 test "the news goes on coming, unless the world is paused" {
   set_time_limit(2m)
-  tab = open_tab("/")
+  tab = open_page()
   tab.click("Pause")
   wait(20ms)
   opening_news = tab.texts(css(".news li"))
@@ -43,13 +44,12 @@ test "the news goes on coming, unless the world is paused" {
 
 test "a thief who's clapped at makes the news" {
   set_time_limit(3m)
-  (tab, world) = (open_tab("/"), opening_world())
-  tab.resize(1120, 700)
+  (tab, world) = (open_page(laptop), opening_world())
   thief =
     world.monkeys.find_where(monkey => monkey.task is :waiting(_)) else panic("one is waiting")
   loot =
     report.describe(world, world.monkeys[thief].loot() else panic("it's waiting with something"))
-  tap_at(tab, world.monkeys[thief].body.at)
+  click_at(tab, pixel_of(tab, world.monkeys[thief].body.at))
   wait(50ms)
   expect tab.texts(css(".news li"))
     .has("{report.name_of(world, thief)} took fright and dropped {loot}.")
@@ -57,7 +57,7 @@ test "a thief who's clapped at makes the news" {
 
 test "the town's first craze makes the news at six minutes, and its clock follows Faster" {
   set_time_limit(5m)
-  tab = open_tab("/")
+  tab = open_page()
   tab.set_frame_rate(12)
   tab.click("Faster")
   wait(71s)
@@ -71,8 +71,8 @@ test "the town's first craze makes the news at six minutes, and its clock follow
 
 test "a clap during a pause makes the news at once, and only once" {
   set_time_limit(3m)
-  tab = open_paused(1280, 800)
-  use_at(tab, "Clap", 470.0, 565.0)
+  tab = open_page(is_paused: true)
+  click_with(tab, "Clap", Pixel(470, 565))
   for _ in 0..2 {
     for story in [
       "Clove took fright and dropped Una's camera.",
@@ -106,7 +106,7 @@ fn use_on_both(tab: BrowserTab, edit world: World, tool: Tool) {
   target = world.monkeys.first_where(monkey => monkey.loot() is not none) else world.monkeys[0]
   at = target.body.at
   tab.click(tool.label())
-  tap_at(tab, at)
+  click_at(tab, pixel_of(tab, at))
   match tool {
     :look => {
       wait(35ms)
@@ -120,7 +120,7 @@ fn use_on_both(tab: BrowserTab, edit world: World, tool: Tool) {
 
 test "whatever is done during a pause, the news is always the last four things that happened" {
   set_time_limit(5m)
-  tab = open_paused(1120, 700)
+  tab = open_page(laptop, is_paused: true)
   var world = World(session.seed), told = List<Headline>(), rng = random.new(3)
   run_and_note(edit told, edit world, session.warm_up_seconds * 60)
   for _ in 0..3 {
@@ -132,7 +132,7 @@ test "whatever is done during a pause, the news is always the last four things t
       } else {
         kind = Kind.all.first_where(kind => not world.fashion.favors(kind))
           else panic("there's one craze")
-        helpers.start_a_craze(tab, kind)
+        start_a_craze(tab, kind)
         tab.press("escape")
         crazes.start(edit world, kind)
       }

@@ -1,5 +1,8 @@
-import test_tabs { BoundingBox, BrowserTab, css, open_blank_tab, open_tab, wait }
-import ../helpers { all_windows, encloses, has_scared_a_thief, open_chart, start_a_craze }
+import test_tabs { BrowserTab, css, wait }
+import ../helpers {
+  desktop, encloses, fits_in, has_scared_a_thief, open_chart, open_page, phone, phone_sideways,
+  start_a_craze, windows,
+}
 import ../life/crazes
 import ../life/world { World }
 
@@ -66,9 +69,7 @@ fn check_marks(tab: BrowserTab, endings: [Ending], now: F64) {
 
 test "a chart opens with all that was paid before the page opened, and keeps up with a craze" {
   set_time_limit(5m)
-  tab = open_tab("/")
-  tab.press("p")
-  tab.resize(1280, 800)
+  tab = open_page(is_paused: true)
   open_chart(tab, :crown)
   expect tab.is_visible("There have been no ransoms, and 0 failed haggles.")
   expect tab.count(css(".mark")) == 0
@@ -95,7 +96,7 @@ test "a chart opens with all that was paid before the page opened, and keeps up 
 
 test "a chart labels its axes and says what its signs mean, and the rates say that their rows open" {
   set_time_limit(3m)
-  tab = open_tab("/")
+  tab = open_page()
   expect tab.is_visible("Tap a row to see its chart, or to start a craze.")
   open_chart(tab, :spectacles)
   expect tab.texts(css(".chart h2")) == ["What spectacles fetch"]
@@ -107,9 +108,7 @@ test "a chart labels its axes and says what its signs mean, and the rates say th
 
 test "any part of a row opens its chart, which takes turns with the key" {
   set_time_limit(3m)
-  tab = open_tab("/")
-  tab.resize(1280, 800)
-  wait(20ms)
+  tab = open_page()
   tab.click("Key")
   for index, kind in Kind.all {
     tab.point_at(css("tbody tr:nth-child({index + 1})"), 280.0, 9.0)
@@ -125,8 +124,7 @@ test "any part of a row opens its chart, which takes turns with the key" {
 
 test "during a pause, a craze for what nobody owns replaces another, and is ended, all in the news" {
   set_time_limit(3m)
-  tab = open_tab("/")
-  tab.press("p")
+  tab = open_page(is_paused: true)
   for kind in [Kind.hat, :crown] { start_a_craze(tab, kind) }
   expect tab.texts(css(".craze")) == ["A craze for crowns: 5:00 left"]
   tab.click("End the craze")
@@ -163,16 +161,11 @@ fn use(tab: BrowserTab, target: Str, by_touch: Bool) {
 
 test "a craze is started by taps or by keyboard alone, without a clap, and waits out a pause" {
   set_time_limit(5m)
-  ((width, height), by_touch) = (each((1280, 800), (390, 760), (800, 380)), each(true, false))
-  tab = open_blank_tab()
-  if by_touch { tab.add_touch_screen() }
-  tab.resize(width, height)
-  tab.visit("/")
-  tab.press("p")
-  wait(35ms)
+  (window, by_touch) = (each(desktop, phone, phone_sideways), each(true, false))
+  tab = open_page(window, is_paused: true, has_touch: by_touch)
   expect tab.attribute("Clap", "aria-pressed") == "true"
 
-  if height < 600 { use(tab, css("summary"), by_touch) }
+  if window == phone_sideways { use(tab, css("summary"), by_touch) }
   for target in ["Hat chart", "Start a craze", "Close the chart"] { use(tab, target, by_touch) }
   expect tab.count(css(".chart")) == 0 and tab.is_focused("Hat chart")
   if not by_touch { tab_to(tab, css("summary"), key: "shift+tab") }
@@ -189,9 +182,8 @@ test "a craze is started by taps or by keyboard alone, without a clap, and waits
 
 test "Escape closes a chart from anywhere, and a click on a chart doesn't use the tool" {
   set_time_limit(3m)
-  tab = open_tab("/")
-  tab.press("p")
-  tab.resize(800, 380)
+  tab = open_page(is_paused: true)
+  tab.resize(800, 380)  // If it had opened at this size, the rates would be folded.
   open_chart(tab, :hat)
   tab.click("Crown")
   tab.click(css(".drawing"))
@@ -207,15 +199,15 @@ test "Escape closes a chart from anywhere, and a click on a chart doesn't use th
 
 test "in any window, all of a chart shows, beside the craze's clock, and the tools stay in reach" {
   set_time_limit(3m)
-  tab = open_tab("/")
+  tab = open_page()
   start_a_craze(tab, :spectacles)
-  for (width, height) in all_windows {
+  for (width, height) in windows {
     tab.resize(width, height)
     tab.click("Crown")
     tab.press_in(css("canvas"), "left")
-    window = BoundingBox { x: 0.0, y: 0.0, width: F64(width), height: F64(height) }
+    window = (width, height)
     (panel, drawing) = (tab.bounding_box(css(".chart")), tab.bounding_box(css(".drawing")))
-    expect encloses(window, panel) and encloses(window, tab.bounding_box(css(".craze")))
+    expect fits_in(window, panel) and fits_in(window, tab.bounding_box(css(".craze")))
     expect drawing.width > 230.0 and drawing.height > 100.0
     expect not tab.bounding_boxes(css(".craze, .hint, .buttons")).any(box => box.overlaps(panel))
 

@@ -1,7 +1,7 @@
-import shading { vec2 }
-import test_tabs { BoundingBox, BrowserTab, css, open_blank_tab, open_tab, wait }
+import test_tabs { BoundingBox, BrowserTab, css }
 import ../helpers {
-  all_windows, encloses, has_scared_a_thief, opening_world, pixel_of, start_a_craze,
+  encloses, fits_in, has_scared_a_thief, open_page, opening_world, phone, phone_sideways, pixel_of,
+  start_a_craze, touch_at, windows,
 }
 
 with test_tabs
@@ -10,7 +10,7 @@ fn is_open(tab: BrowserTab) -> Bool { tab.count(css(".legend")) == 1 }
 
 test "the key starts closed, and then shows and explains each sign" {
   set_time_limit(3m)
-  tab = open_tab("/")
+  tab = open_page()
   expect not is_open(tab)
   tab.click("Key")
   expect tab.count(css(".legend li svg")) == 7
@@ -27,17 +27,17 @@ test "the key starts closed, and then shows and explains each sign" {
 
 test "in any window, all of the key can be read without scrolling, and the tools stay in reach" {
   set_time_limit(3m)
-  tab = open_tab("/")
+  tab = open_page()
   start_a_craze(tab, :spectacles)  // Its clock takes some of the room.
   tab.click("Key")
-  for (width, height) in all_windows {
+  for (width, height) in windows {
     tab.resize(width, height)
 
     // The crown's hint is one of the longest, and aiming adds another.
     tab.click("Crown")
     tab.press_in(css("canvas"), "left")
     panel = tab.bounding_box(css(".legend"))
-    expect encloses(BoundingBox { x: 0.0, y: 0.0, width: F64(width), height: F64(height) }, panel)
+    expect fits_in((width, height), panel)
     expect tab.bounding_boxes(css(".legend :is(h2, li)")).all(line => encloses(panel, line))
     expect not tab.overflows_horizontally(css(".legend, .legend li"))
     expect not tab.bounding_boxes(css(".craze, .hint, .buttons")).any(box => box.overlaps(panel))
@@ -51,11 +51,7 @@ test "in any window, all of the key can be read without scrolling, and the tools
 
 test "on a phone, the key opens and closes by touch or by keyboard, and never claps" {
   set_time_limit(3m)
-  (tab, (width, height)) = (open_blank_tab(), each((390, 760), (800, 380)))
-  tab.add_touch_screen()
-  tab.resize(width, height)
-  tab.visit("/")
-  tab.press("p")
+  tab = open_page(each(phone, phone_sideways), is_paused: true, has_touch: true)
   expect tab.attribute("Clap", "aria-pressed") == "true" and not is_open(tab)
 
   for closer in ["Key", "Close the key"] {
@@ -76,17 +72,16 @@ test "on a phone, the key opens and closes by touch or by keyboard, and never cl
   // A touch on the key, over a thief, does nothing. The same touch claps once the key has gone.
   tab.tap("Key")
   panel = tab.bounding_box(css(".legend"))
-  (x, y) = opening_world().monkeys
+  pixel = opening_world().monkeys
       .filter(monkey => monkey.loot() is not none)
-      .map(thief => pixel_of(thief.body.at, size: vec2(F32(width), F32(height))))
-      .first_where(((x, y)) => encloses(panel, BoundingBox { x, y, width: 1.0, height: 1.0 }))
+      .map(thief => pixel_of(tab, thief.body.at))
+      .first_where(at => encloses(panel, BoundingBox { x: at.x, y: at.y, width: 1.0, height: 1.0 }))
     else panic("the key covers a thief")
-  tab.finger_down(css(".legend"), x - panel.x, y - panel.y)
+  tab.finger_down(css(".legend"), pixel.x - panel.x, pixel.y - panel.y)
   tab.finger_up()
   tab.tap("Close the key")
   expect not has_scared_a_thief(tab)
 
-  tab.finger_down(css("canvas"), x, y)
-  tab.finger_up()
+  touch_at(tab, pixel)
   expect has_scared_a_thief(tab)
 }
