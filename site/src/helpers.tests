@@ -87,6 +87,30 @@ pub fn touch_with(tab: BrowserTab, tool: Str, pixel: Pixel) {
   wait(35ms)
 }
 
+// The pixel that the keyboard is aiming at.
+pub fn sight_in(tab: BrowserTab) -> Pixel {
+  wait(35ms)
+  box = tab.bounding_box(css(".sight"))
+  Pixel { x: box.x + box.width / 2.0, y: box.y + box.height / 2.0 }
+}
+
+// Presses the arrows until the sight is on a point of the world.
+pub fn steer_sight(tab: BrowserTab, to: Vec2) {
+  wanted = pixel_of(tab, to)
+  for _ in 0..60 {
+    Pixel { x, y } = sight_in(tab)
+    if (x - wanted.x).abs() > 10.0 {
+      tab.press(if x < wanted.x { "right" } else { "left" })
+    } else if (y - wanted.y).abs() > 10.0 {
+      tab.press(if y < wanted.y { "down" } else { "up" })
+    } else {
+      return
+    }
+  }
+
+  panic("the arrows never got there")
+}
+
 // ## Reading the picture
 
 pub fn color_at(tab: BrowserTab, at: Vec2) -> TestColor {
@@ -133,6 +157,14 @@ pub fn is_in_plain_view(world: World, at: Vec2) -> Bool {
 }
 
 // ## Letting time pass
+
+// Lets a paused page run for a while, and pauses it again.
+pub fn run_for(tab: BrowserTab, time: Duration) {
+  tab.press("p")
+  wait(time)
+  tab.press("p")
+  wait(200ms)
+}
 
 // Runs a copy of the page's world until something is so, and brings the page to the same moment.
 pub fn skip_until(tab: BrowserTab, edit world: World, is_ready: fn(World) -> Bool) {
