@@ -87,6 +87,12 @@ pub fn touch_with(tab: BrowserTab, tool: Str, pixel: Pixel) {
   wait(35ms)
 }
 
+// Clicks with Look, and returns the name on the card that it leaves open.
+pub fn look_at(tab: BrowserTab, pixel: Pixel) -> Text? {
+  click_with(tab, "Look", pixel)
+  tab.texts(css(".portrait h2")).first().map(heading => Text(heading.cut(' ').0))
+}
+
 // The pixel that the keyboard is aiming at.
 pub fn sight_in(tab: BrowserTab) -> Pixel {
   wait(35ms)

@@ -2,7 +2,7 @@
 import shading { Vec2, vec2 }
 import test_tabs { BrowserTab, css }
 import ./camera { Camera }
-import ./helpers { Pixel, click_with, open_page, opening_world, touch_with }
+import ./helpers { Pixel, click_with, look_at, open_page, opening_world, touch_with }
 import ./life/names
 import ./life/touches
 import ./life/world { World }
@@ -33,12 +33,6 @@ test "a crown goes to the visitor whose face is tapped, and not to the one behin
 test "a hat that's tapped on Emeka, who has one, goes to the nearest who has none" {
   var world = opening_world()
   expect give_at(edit world, :hat, Pixel(766, 420)) == "Harun"
-}
-
-// The name on the card that Look leaves open.
-fn look_at(tab: BrowserTab, pixel: Pixel) -> Text? {
-  click_with(tab, "Look", pixel)
-  tab.texts(css(".portrait h2")).first().map(heading => Text(heading.cut(' ').0))
 }
 
 test "Look opens the card of the visitor whose face is tapped, and a gift there shows on it" {

@@ -2,8 +2,8 @@
 import shading { Vec2, vec2, white }
 import test_tabs { BrowserTab, css, wait }
 import ./helpers {
-  click_at, count_in, is_in_plain_view, is_yellow, laptop, open_page, opening_world, pixel_of,
-  run_for, shows, skip, skip_until, steer_sight,
+  Pixel, click_at, click_with, count_in, is_in_plain_view, is_yellow, laptop, open_page,
+  opening_world, pixel_of, run_for, shows, skip, skip_until, steer_sight,
 }
 import ./life/market
 import ./life/names
@@ -84,6 +84,16 @@ test "a crown that's handed out lands on a visitor's head" {
   crown = world.visitors[owner].body.at - vec2(0, 7.4) * Looks(owner).height
   expect count_in(tab, crown, 0.8, is_yellow) > 5
   expect tab.texts(css("tbody tr")).has("Crown ? ? ? 0 of 1")
+}
+
+test "a gift that's tapped in the sky goes to nobody, and the page says so" {
+  set_time_limit(3m)
+  tab = open_page(is_paused: true)
+  rates = tab.texts(css("tbody tr"))
+  for gift in ["Hat", "Spectacles"] { click_with(tab, gift, Pixel(640, 30)) }
+  expect tab.is_visible("Nobody near there needs a hat.")
+  expect tab.is_visible("Nobody near there needs spectacles.")
+  expect tab.texts(css("tbody tr")) == rates
 }
 
 // Whether a visitor owns only a hat, with a worth of 3 and a worry of 10, and is easy to aim at.

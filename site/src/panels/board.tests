@@ -2,7 +2,7 @@ import random
 import test_tabs { BrowserTab, css, wait }
 import ../controls { Tool }
 import ../helpers {
-  Pixel, click_at, click_with, laptop, open_page, opening_world, pixel_of, start_a_craze,
+  Pixel, click_at, click_with, laptop, open_page, opening_world, pixel_of, run_for, start_a_craze,
 }
 import ../life/crazes
 import ../life/touches
@@ -85,6 +85,23 @@ test "a clap during a pause makes the news at once, and only once" {
     wait(100ms)
     tab.press("p")
   }
+}
+
+test "three crowns are stolen within ten seconds, and each theft makes the news" {
+  set_time_limit(3m)
+  tab = open_page(is_paused: true)
+  for face in [Pixel(766, 420), Pixel(169, 247), Pixel(224, 300)] { click_with(tab, "Crown", face) }
+
+  var thefts = List<Text>()
+  for _ in 0..10 {
+    run_for(tab, 1s)
+    for headline in tab.texts(css(".news li")).reversed() {
+      if headline.ends_with("!") and not thefts.has(headline) { thefts.push(headline) }
+    }
+  }
+
+  expect thefts
+    == ["Biscuit has Otto's crown!", "Tamarind has Quinn's crown!", "Fig has Emeka's crown!"]
 }
 
 // Adds what has happened in a copy of the page's world, newest first, unless it's there already.

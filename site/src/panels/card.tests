@@ -1,9 +1,76 @@
 import test_tabs { BrowserTab, css, wait }
 import ../helpers {
-  Pixel, click_with, encloses, fits_in, open_chart, open_page, phone, touch_with, windows,
+  Pixel, click_with, encloses, fits_in, look_at, open_chart, open_page, phone, run_for, touch_with,
+  windows,
 }
 
 with test_tabs
+
+// ## What a card says
+
+fn doing(tab: BrowserTab) -> Text { tab.texts(css(".portrait p")).join("") }
+fn facts(tab: BrowserTab) -> List<Text> { tab.texts(css(".portrait li")) }
+
+test "a card says what each monkey or visitor of the opening scene is doing" {
+  set_time_limit(3m)
+  tab = open_page(is_paused: true)
+  for (name, pixel, words) in [
+    ("Juno", Pixel(241, 506), "Eating a banana."),
+    ("Fig", Pixel(669, 557), "Watching Momo trade."),
+    ("Bongo", Pixel(1029, 384), "Going after Bram's parasol."),
+    ("Rosa", Pixel(516, 306), "Running for fruit."),
+    ("Theo", Pixel(429, 446), "Pleading for the balloon."),
+  ] {
+    expect look_at(tab, pixel) == name and doing(tab) == words
+  }
+}
+
+test "after a clap, the thief's card has it running, and the owner's has the loot on the grass" {
+  set_time_limit(3m)
+  tab = open_page(is_paused: true)
+  click_with(tab, "Clap", Pixel(470, 565))
+  expect look_at(tab, Pixel(479, 558)) == "Clove" and doing(tab) == "Running from the noise."
+  expect look_at(tab, Pixel(483, 345)) == "Una"
+  expect facts(tab).has("Camera: worth 8, worry 3, on the grass")
+}
+
+test "a monkey's card closes when it retires, and the baby in its place has seen no trade" {
+  set_time_limit(3m)
+  tab = open_page(is_paused: true)
+  expect look_at(tab, Pixel(632, 635)) == "Ziggy"
+  expect doing(tab) == "Waiting for an offer for Rosa's spectacles."
+  run_for(tab, 20s)
+  expect doing(tab) == "Retiring to the treetop."
+
+  run_for(tab, 2s)
+  expect tab.count(css(".portrait")) == 0
+  expect tab.texts(css(".news li")).has("An elder has retired, and Ginger is born.")
+  expect look_at(tab, Pixel(620, 556)) == "Ginger" and facts(tab) == ["Hasn't seen a trade yet."]
+}
+
+test "a visitor's card stays open while they go home and come back" {
+  set_time_limit(3m)
+  tab = open_page(is_paused: true)
+  expect look_at(tab, Pixel(350, 660)) == "Mateo"
+  for (time, words) in [(21s, "At home, and back soon."), (5s, "Strolling.")] {
+    run_for(tab, time)
+    expect tab.has_text(css(".portrait h2"), "Mateo") and doing(tab) == words
+  }
+}
+
+test "a hat that's kept makes the news, and the cards follow it up the tree" {
+  set_time_limit(3m)
+  tab = open_page(is_paused: true)
+  run_for(tab, 44s)
+  expect tab.texts(css(".news li")).has("Biscuit refused 1 and kept Ines's hat.")
+  expect look_at(tab, Pixel(235, 521)) == "Biscuit" and doing(tab) == "Hanging up Ines's hat."
+
+  run_for(tab, 2s)
+  expect look_at(tab, Pixel(126, 494)) == "Ines"
+  expect facts(tab).has("Hat: worth 2, worry 5, up the Flame tree")
+}
+
+// ## Where a card goes
 
 // All of the card can be read, no other panel touches it, and the rates' heading is in reach.
 fn check_card(tab: BrowserTab, window: (Int, Int)) {

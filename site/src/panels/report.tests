@@ -26,6 +26,12 @@ test "a ransom makes the news, once" {
   expect headlines(world, news[0].id) == []
 }
 
+test "a theft makes the news only if it's of a crown" {
+  kind = each(Kind.all)
+  news = headlines(after_theft_of(kind), 0).map(headline => headline.text)
+  expect news.join("") == if kind == :crown { "Pip has Ada's crown!" } else { "" }
+}
+
 test "each start and end of a craze makes the news, even when one ends another" {
   var world = empty_terrace()
   crazes.start(edit world, :spectacles)
