@@ -3,7 +3,6 @@ import widgets/shortcuts { Command }
 import widgets/toasts
 import widgets/tooltips
 import ./controls { Tool }
-import ./life/touches
 import ./life/troop
 import ./panels/board { News, Rates }
 import ./panels/card { Card }
@@ -13,6 +12,7 @@ import ./rules/prices { Memory }
 import ./rules/wariness { Wariness }
 import ./session
 import ./stage { Stage }
+import ./touches
 
 // Whatever is added to the page, only a monkey's own turn pays, eats or learns a price.
 claim never uses Ledger.exchange except [troop.step]

@@ -9,7 +9,6 @@ import ./camera { Camera }
 import ./controls { Tool }
 import ./life/crazes
 import ./life/ticker { ticks_per_second }
-import ./life/touches
 import ./life/world { World }
 import ./panels/plot as plots { Plot }
 import ./panels/portrait as portraits { Portrait }
@@ -19,6 +18,7 @@ import ./picture/scene { Scene }
 import ./picture/subject as subjects { Subject }
 import ./rules/kinds { Kind }
 import ./sound
+import ./touches
 
 // A hidden tab gets no frames, and the world doesn't try to make up for them.
 const longest_frame_ms = 100.0

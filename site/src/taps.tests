@@ -4,9 +4,9 @@ import test_tabs { BrowserTab, css }
 import ./camera { Camera }
 import ./helpers { Pixel, click_with, look_at, open_page, opening_world, touch_with }
 import ./life/names
-import ./life/touches
 import ./life/world { World }
 import ./rules/kinds { Kind }
+import ./touches
 
 with test_tabs
 

@@ -9,11 +9,11 @@ import ./life/market
 import ./life/names
 import ./life/staging { run_half_a_second, run_until, worry_of }
 import ./life/terrace { distance }
-import ./life/touches
 import ./life/world { World }
 import ./picture/people { Looks }
 import ./rules/kinds { Kind }
 import ./session
+import ./touches
 
 with test_tabs
 

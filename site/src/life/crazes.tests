@@ -3,12 +3,12 @@ import shading { vec2 }
 import ../rules/helpers { trade_of }
 import ../rules/kinds { Price }
 import ../session
+import ../touches
 import ./history { Outcome }
 import ./market
 import ./ransom { Talks }
 import ./staging { empty_terrace, lull_monkeys, run_until_held_by, stand, steal, worry_of }
 import ./terrace
-import ./touches
 
 // Visitor 0 has a hat, item 0, that's usually worth 3 to them. They'll repeat an offer twice.
 fn hat_for_monkey_that_remembers(price: Price) -> World {

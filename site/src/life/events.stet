@@ -20,3 +20,6 @@ pub type Event =
 pub data Happening { id: Int, event: Event, at: Vec2, age: F32 = 0 }
 
 pub const lifetime: F32 = 2.5
+
+// How far a clap carries.
+pub const earshot: F32 = 19

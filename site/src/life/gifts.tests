@@ -3,6 +3,7 @@ import shading { vec2 }
 import ../rules/helpers { trade_of }
 import ../rules/kinds { Kind }
 import ../rules/ledger { Holder }
+import ../touches
 import ./crazes
 import ./market
 import ./referee/meddling
@@ -11,7 +12,6 @@ import ./staging {
 }
 import ./strays
 import ./thieving
-import ./touches
 import ./world { World }
 
 const spot = vec2(56, 40)

@@ -1,6 +1,6 @@
+import ../touches
 import ./market
 import ./staging { after_theft_of, run_until, run_until_held_by }
-import ./touches
 
 test "a ransom is kept for twenty minutes, even when its seller has retired" {
   var world = after_theft_of(:hat)

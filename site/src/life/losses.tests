@@ -2,6 +2,9 @@
 import shading { vec2 }
 import ../rules/helpers { trade_of }
 import ../rules/kinds { Kind }
+import ../rules/ledger { Holder, Purse }
+import ../rules/wariness { Wariness }
+import ../touches
 import ./market
 import ./referee/snapshot { Snapshot }
 import ./staging {
@@ -10,9 +13,6 @@ import ./staging {
 }
 import ./strays
 import ./world { World }
-import ../rules/ledger { Holder, Purse }
-import ../rules/wariness { Wariness }
-import ./touches
 
 // Monkey 0 has just taken a hat that's worth 3 to visitor 0, who had no worries.
 fn stolen_hat() -> World {

@@ -5,9 +5,9 @@ import ../helpers {
   Pixel, click_at, click_with, laptop, open_page, opening_world, pixel_of, run_for, start_a_craze,
 }
 import ../life/crazes
-import ../life/touches
 import ../life/world { World }
 import ../rules/kinds { Kind }
+import ../touches
 import ./report { Headline }
 
 with test_tabs

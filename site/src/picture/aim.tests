@@ -1,12 +1,12 @@
 // Who a tap means, judged by the shapes that are drawn, at many moments of a crowded world.
 import random { Rng }
 import shading { Vec2, vec2 }
-import ../life/terrace { distance }
 import ../life/crazes
 import ../life/staging { empty_terrace, stand }
-import ../life/touches
+import ../life/terrace { distance }
 import ../life/world { World }
 import ../rules/ledger { Holder }
+import ../touches
 import ./belongings { Load, Thing }
 import ./daylight { Daylight }
 import ./monkeys

@@ -2,7 +2,6 @@
 import math { tau }
 import shading { Rgb, Vec2, direction, saturate, smoothstep, srgb, vec2, white }
 import ../life/events { Happening }
-import ../life/touches
 import ../life/world { World }
 import ./belongings { Thing }
 import ./bubbles
@@ -90,7 +89,7 @@ fn add_crateful(edit sketch: Sketch, count: Int, age: F32) {
 fn add_clap(edit sketch: Sketch, age: F32) {
   add_burst(edit sketch, Vec2.zero(), white, age)
   for echo in 0..2 {
-    add_ripple(edit sketch, Vec2.zero(), touches.earshot, white, age - F32(echo) * 0.12)
+    add_ripple(edit sketch, Vec2.zero(), events.earshot, white, age - F32(echo) * 0.12)
   }
 }
 

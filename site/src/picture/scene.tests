@@ -1,7 +1,7 @@
 import shading { vec2 }
 import ../life/crazes
 import ../life/staging { after_theft_of, empty_terrace, stand }
-import ../life/touches
+import ../touches
 
 test "no thread is drawn over any tag, whoever is nearer the viewer" (depths: [u8; 4]) {
   var world = empty_terrace()

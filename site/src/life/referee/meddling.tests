@@ -2,10 +2,10 @@
 import shading { Vec2, vec2 }
 import ../../rules/kinds { Kind }
 import ../../rules/ledger { Belonging }
+import ../../touches
 import ../crazes
 import ../monkey { Monkey }
 import ../terrace { distance }
-import ../touches
 import ../world { World }
 import ./purses { Purses }
 import ./snapshot { Snapshot }

@@ -1,17 +1,18 @@
-// What the viewer can do. Each touch is at a point of the picture, where things stand above the
-// ground that they're on.
+// What the viewer can do to the world. Each touch is at a point of the picture, where things stand
+// above the ground that they're on, and a gift goes to whoever is drawn there. So this file joins
+// life/ to picture/, and the world itself needs no picture.
 import shading { Vec2, vec2 }
-import ../picture/aim { subject_at }
-import ../rules/kinds { Kind }
-import ../rules/ledger { Purse, keeps_fruit, keeps_owners, returns_no_loot }
-import ./losses
-import ./market
-import ./monkey { keeps_appetites, keeps_memories, leap_seconds }
-import ./strays
-import ./terrace { distance }
-import ./world { World }
+import ./life/events { earshot }
+import ./life/losses
+import ./life/market
+import ./life/monkey { keeps_appetites, keeps_memories, leap_seconds }
+import ./life/strays
+import ./life/terrace { distance }
+import ./life/world { World }
+import ./picture/aim { subject_at }
+import ./rules/kinds { Kind }
+import ./rules/ledger { Purse, keeps_fruit, keeps_owners, returns_no_loot }
 
-pub const earshot: F32 = 19
 const flight: F32 = 16
 const crate = 12
 

@@ -1,5 +1,5 @@
-import ./staging { after_theft_of, empty_terrace, run_until, run_until_held_by, stand }
-import ./troop
+import ./life/staging { after_theft_of, empty_terrace, run_until, run_until_held_by, stand }
+import ./life/troop
 
 test "a clap in mid-haggle gets the camera back for nothing, and the monkey learns no price" {
   var world = after_theft_of(:camera)
