@@ -56,9 +56,9 @@ fn card_text(world: World) -> Text {
 fn shakes_its_head(world: World) -> Bool {
   var thief = copy world.monkeys[0]
   thief.wait = 1
-  listening = monkeys.sketch_of(thief, 0, Load { things: [], fruit: 0 }, 0.1)
+  listening = monkeys.sketch_of(thief, 0, Load([], 0), 0.1)
   thief.wait = 0
-  monkeys.sketch_of(thief, 0, Load { things: [], fruit: 0 }, 0.1) != listening
+  monkeys.sketch_of(thief, 0, Load([], 0), 0.1) != listening
 }
 
 test "a thief's signs show its price, each offer, and just the refusals that it makes" (

@@ -43,8 +43,15 @@ test "a hat is part of its wearer, but a parasol, a balloon or a sparkle lets a 
   )
   world = two_in_line(kind, over)
   at = world.visitors[4].middle()
-  expect figures.everyone(world, 0)[0].sketch.shapes.any(shape => shape.covers(at))
+  expect figures.everyone(world)[0].sketch(world, 0).shapes.any(shape => shape.covers(at))
   expect subject_at(world, at) == :visitor(meant) and visitor_at(world, at) == meant
+}
+
+test "an outline has the pose that's drawn, even with an arm raised for a parasol" {
+  world = two_in_line(each(Kind.all), Vec2.zero())
+  figure = figures.everyone(world)[0]
+  shapes = figure.sketch(world, 0).shapes
+  expect outline_of(figure, world, 0).shapes.all(shape => shapes.has(shape))
 }
 
 test "a visitor who's fading out at a gate can be tapped for as long as they show" {
@@ -70,7 +77,7 @@ fn drawn(
     .filled_by(world.ledger.belongings.size, item => Thing.of(world, item))
     .filter(thing => world.ledger.belongings[thing.item].holder == holder)
   worn = things.filter(thing => thing.kind is not :parasol | :balloon)
-  (full, bare) = (draw(Load { things, fruit }), draw(Load { things: [], fruit: 0 }))
+  (full, bare) = (draw(Load(things, fruit)), draw(Load([], 0)))
 
   // A parasol raises an arm.
   arms = if who is :visitor(id) {
@@ -83,7 +90,7 @@ fn drawn(
     who,
     depth: full.at.y,
     flesh: bare.shapes.filter(shape => shape.form != :crescent and full.shapes.has(shape)),
-    cover: draw(Load { things: worn, fruit }).shapes + arms,
+    cover: draw(Load(worn, fruit)).shapes + arms,
   }
 }
 

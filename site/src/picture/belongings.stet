@@ -21,9 +21,13 @@ pub fn Thing.of(world: World, item: Size) -> Thing {
   Thing { item, kind: world.kind_of(item), is_prized: world.is_prized(item) }
 }
 
-// All that a visitor or a monkey is carrying. A figure's outline, which is what can be tapped, has
-// the same pose, and leaves out parasols, balloons and sparkles.
-pub data Load { things: List<Thing>, fruit: Int, is_outline: Bool = false }
+// All that a visitor or a monkey is carrying. A parasol sets the pose, so `has_parasol` is kept
+// apart from the `things` to draw.
+pub data Load { things: List<Thing>, fruit: Int, has_parasol: Bool }
+
+pub fn Load.new(take things: List<Thing>, fruit: Int) -> Load {
+  Load { has_parasol: things.any(thing => thing.kind == :parasol), things, fruit }
+}
 
 // Where things go on a visitor or a monkey, in its sketch.
 pub data Wearer { head: Vec2, chest: Vec2, hand: Vec2, other_hand: Vec2 }
@@ -39,11 +43,9 @@ pub fn Wearer.place_for(self, kind: Kind) -> Vec2 {
   }
 }
 
-pub fn Wearer.put_on(self, edit sketch: Sketch, load: Load, time: F32) {
-  for thing in load.things.sorted_by(thing => Int(thing.kind)) {
-    if load.is_outline and thing.kind is :parasol | :balloon { continue }
-    shown = Thing { ..thing, is_prized: thing.is_prized and not load.is_outline }
-    add(edit sketch, shown, @place_for(thing.kind), time)
+pub fn Wearer.put_on(self, edit sketch: Sketch, things: [Thing], time: F32) {
+  for thing in things.sorted_by(thing => Int(thing.kind)) {
+    add(edit sketch, thing, @place_for(thing.kind), time)
   }
 }
 

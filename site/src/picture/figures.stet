@@ -15,11 +15,12 @@ import ./people
 import ./sketch { Sketch }
 import ./subject as subjects { Subject }
 
-pub data Figure { subject: Subject, sketch: Sketch }
+// A visitor or a monkey, with what they're seen to carry. `id` is their place in the world's list.
+pub data Figure { subject: Subject, id: Size, load: Load }
 
 pub fn all(world: World, time: F32) -> List<Sketch> {
   var sketches = heaps(world)
-  for figure in take everyone(world, time) { sketches.push(take figure.sketch) }
+  for figure in everyone(world) { sketches.push(figure.sketch(world, time)) }
   for item, stray in world.strays {
     sketches.push(stray_sketch(stray, Thing.of(world, item), time))
   }
@@ -28,34 +29,30 @@ pub fn all(world: World, time: F32) -> List<Sketch> {
 }
 
 // The visitors who can be seen, and then the monkeys.
-pub fn everyone(world: World, time: F32, as_outlines: Bool = false) -> List<Figure> {
+pub fn everyone(world: World) -> List<Figure> {
   held = things_by_holder(world)
   var figures = List<Figure>()
   for id, visitor in world.visitors {
     if visitor.presence == 0 { continue }
-    load = Load {
-      things: held.get(:visitor(id)) else [],
-      fruit: world.ledger.fruit_in(:visitor(id)),
-      is_outline: as_outlines,
-    }
-
-    figures.push(Figure {
-      subject: :visitor(id),
-      sketch: people.sketch_of(visitor, id, load, time),
-    })
+    load = Load(held.get(:visitor(id)) else [], world.ledger.fruit_in(:visitor(id)))
+    figures.push(Figure { subject: :visitor(id), id, load })
   }
 
   for id, monkey in world.monkeys {
     is_catching = tosses(world).any(event => event is :ransomed(seller, _, _) and seller == id)
     caught = if is_catching { 0 } else { world.ledger.fruit_in(:monkey(id)) }
-    load = Load { things: held.get(:monkey(id)) else [], fruit: caught, is_outline: as_outlines }
-    figures.push(Figure {
-      subject: :monkey(monkey.number),
-      sketch: monkeys.sketch_of(monkey, id, load, time),
-    })
+    load = Load(held.get(:monkey(id)) else [], caught)
+    figures.push(Figure { subject: :monkey(monkey.number), id, load })
   }
 
   figures
+}
+
+pub fn Figure.sketch(self, world: World, time: F32) -> Sketch {
+  match @subject {
+    :visitor(_) => people.sketch_of(world.visitors[@id], @id, @load, time)
+    :monkey(_) => monkeys.sketch_of(world.monkeys[@id], @id, @load, time)
+  }
 }
 
 fn heaps(world: World) -> List<Sketch> {

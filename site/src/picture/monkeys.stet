@@ -55,7 +55,7 @@ pub fn sketch_of(monkey: Monkey, id: Int, load: Load, time: F32) -> Sketch {
     other_hand: pose.hands[1],
   }
 
-  wearer.put_on(edit sketch, load, time)
+  wearer.put_on(edit sketch, load.things, time)
   fruit.add_bunch(edit sketch, pose.hands[1], load.fruit)
   sketch
 }

@@ -2,7 +2,7 @@
 import shading { Rgb, Vec2, abs, cos, random, saturate, sin, srgb, vec2 }
 import ../life/visitor { Visitor }
 import ../rules/kinds { Kind }
-import ./belongings { Load, Thing, Wearer }
+import ./belongings { Load, Wearer }
 import ./fruit
 import ./sketch { Sketch, pick }
 
@@ -60,18 +60,18 @@ pub fn sketch_of(visitor: Visitor, id: Int, load: Load, time: F32) -> Sketch {
     sketch.origin.y = abs(sin(visitor.wait * 8)) * 0.8
   }
 
-  wearer = pose(visitor, load.things, swing, time)
+  wearer = pose(visitor, load.has_parasol, swing, time)
   add_far_arm(edit sketch, looks, wearer.hand)
   add_torso(edit sketch, looks)
   add_head(edit sketch, looks, id)
   if not visitor.is_at_leisure() { add_mouth(edit sketch, visitor.errand == :relieved) }
-  wearer.put_on(edit sketch, load, time)
+  wearer.put_on(edit sketch, load.things, time)
   if visitor.errand is :pleading(_) { fruit.add_bunch(edit sketch, wearer.hand, load.fruit) }
   add_near_arm(edit sketch, looks, wearer.other_hand)
   sketch
 }
 
-fn pose(visitor: Visitor, things: [Thing], swing: F32, time: F32) -> Wearer {
+fn pose(visitor: Visitor, has_parasol: Bool, swing: F32, time: F32) -> Wearer {
   var wearer = Wearer {
     head,
     chest: vec2(0, 3.5),
@@ -79,7 +79,7 @@ fn pose(visitor: Visitor, things: [Thing], swing: F32, time: F32) -> Wearer {
     other_hand: vec2(swing * 0.9 - 0.9, 2.4),
   }
 
-  if things.any(thing => thing.kind == :parasol) { wearer.hand = vec2(1.5, 3.6) }
+  if has_parasol { wearer.hand = vec2(1.5, 3.6) }
   if visitor.clutching is some(kind) { wearer.other_hand = grip_on(wearer, kind) }
   if visitor.errand is :pleading(_) { wearer.hand = vec2(2.2, 3.7 + sin(time * 5) * 0.2) }
   if visitor.errand is :startled(_) | :relieved {

@@ -61,15 +61,15 @@ fn Sketch.place(edit self, form: Form, center: Vec2, half: Vec2, color: Rgb, alo
   })
 }
 
-// Figures that are nearer the viewer cover those behind them.
+// The sketches' indexes, in the order that they're drawn. Those that are nearer the viewer cover
+// those behind them.
+pub fn drawing_order(sketches: [Sketch]) -> List<Int> {
+  List.filled_by(sketches.size, index => index).sorted_by(index => sketches[index].at.y)
+}
+
 pub fn far_to_near(sketches: [Sketch]) -> List<Shape> {
   var shapes = List<Shape>()
-  for index in List
-      .filled_by(sketches.size, index => index)
-      .sorted_by(index => sketches[index].at.y) {
-    shapes.extend(sketches[index].shapes)
-  }
-
+  for index in drawing_order(sketches) { shapes.extend(sketches[index].shapes) }
   shapes
 }
 
