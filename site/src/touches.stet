@@ -3,9 +3,10 @@
 // life/ to picture/, and the world itself needs no picture.
 import shading { Vec2, vec2 }
 import ./life/events { earshot }
-import ./life/losses
 import ./life/market
 import ./life/monkey { keeps_appetites, keeps_memories, leap_seconds }
+import ./life/promises/worries
+import ./life/promises/worths
 import ./life/strays
 import ./life/terrace { distance }
 import ./life/world { World }
@@ -24,7 +25,7 @@ pub fn clap(edit world: World, at: Vec2) {
   claim keeps_memories(old world.monkeys, world.monkeys)
   claim keeps_appetites(old world.monkeys, world.monkeys)
   claim identical(world.visitors, old world.visitors)
-  claim losses.keeps_the_worth_of_what_is_gone(old world, world)
+  claim worths.keeps_the_worth_of_what_is_gone(old world, world)
   claim world.history == old world.history
 
   world.announce(:clapped, at)
@@ -64,7 +65,7 @@ pub fn stock(edit world: World, at: Vec2) -> Bool {
   claim keeps_memories(old world.monkeys, world.monkeys)
   claim keeps_appetites(old world.monkeys, world.monkeys)
   claim identical(world.visitors, old world.visitors)
-  claim losses.keeps_the_worth_of_what_is_gone(old world, world)
+  claim worths.keeps_the_worth_of_what_is_gone(old world, world)
   claim world.history == old world.history
 
   stall =
@@ -82,14 +83,14 @@ pub fn give(edit world: World, at: Vec2, kind: Kind) -> Bool {
   claim every item, thing in old world.ledger.belongings { world.ledger.belongings[item] == thing }
   claim keeps_fruit(old world.ledger, world.ledger)
   claim identical(world.monkeys, old world.monkeys)
-  claim losses.raises_no_worry(old world, world)
-  claim losses.forgets_nothing_that_is_gone(old world, world)
+  claim worries.raises_no_worry(old world, world)
+  claim worries.forgets_nothing_that_is_gone(old world, world)
   claim if not result { identical(world, old world) }
   claim if result {
-    losses.eases_only(old world, world, world.owner_of(old world.ledger.belongings.size))
+    worries.eases_only(old world, world, world.owner_of(old world.ledger.belongings.size))
   }
 
-  claim losses.keeps_the_worth_of_what_is_gone(old world, world)
+  claim worths.keeps_the_worth_of_what_is_gone(old world, world)
   claim world.history == old world.history
 
   // It goes to the visitor whose card Look would open there, unless they have one already.

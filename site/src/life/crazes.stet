@@ -1,7 +1,7 @@
 // Starting and ending a craze, which the viewer and the town do in the same way.
 import shading { Vec2 }
 import ../rules/kinds { Kind }
-import ./losses
+import ./promises/worths
 import ./world { World }
 
 // Nothing changes but the craze, its record and the news. So no fruit or belonging moves, and every
@@ -19,7 +19,7 @@ spec fn changes_only_the_fashion(before: World, after: World) -> Bool {
 // There's only one at a time, so this ends any other.
 pub fn start(edit world: World, kind: Kind) {
   claim changes_only_the_fashion(old world, world)
-  claim losses.keeps_the_worth_of_what_is_gone(old world, world)
+  claim worths.keeps_the_worth_of_what_is_gone(old world, world)
   claim world.fashion.favors(kind)
 
   end(edit world)
@@ -29,7 +29,7 @@ pub fn start(edit world: World, kind: Kind) {
 
 pub fn end(edit world: World) {
   claim changes_only_the_fashion(old world, world)
-  claim losses.keeps_the_worth_of_what_is_gone(old world, world)
+  claim worths.keeps_the_worth_of_what_is_gone(old world, world)
   claim world.fashion.craze is none
 
   ended = world.fashion.end(world.ticker.ticks) else return
@@ -39,7 +39,7 @@ pub fn end(edit world: World) {
 
 pub fn step(edit world: World) {
   claim changes_only_the_fashion(old world, world)
-  claim losses.keeps_the_worth_of_what_is_gone(old world, world)
+  claim worths.keeps_the_worth_of_what_is_gone(old world, world)
 
   now = world.ticker.ticks
   if world.fashion.craze is some(craze) and now >= craze.until { end(edit world) }

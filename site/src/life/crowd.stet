@@ -2,8 +2,9 @@
 import shading { Vec2, clamp, saturate, vec2 }
 import ../rules/kinds { Kind }
 import ../rules/ledger { Purse, keeps_owners, returns_no_loot }
-import ./losses
 import ./market
+import ./promises/worries
+import ./promises/worths
 import ./ransom
 import ./strays
 import ./terrace { Place, distance }
@@ -26,8 +27,8 @@ pub fn step(edit world: World, id: Size) {
   claim keeps_owners(old world.ledger, world.ledger)
   claim returns_no_loot(old world.ledger, world.ledger)
   claim identical(world.monkeys, old world.monkeys)
-  claim losses.forgets_nothing_that_is_gone(old world, world)
-  claim losses.keeps_the_worth_of_what_is_gone(old world, world)
+  claim worries.forgets_nothing_that_is_gone(old world, world)
+  claim worths.keeps_the_worth_of_what_is_gone(old world, world)
   claim world.history == old world.history and world.ticker == old world.ticker
 
   // They can buy fruit and pick things up, but they never get a ransom back, or lose anything.

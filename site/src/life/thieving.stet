@@ -1,9 +1,10 @@
 // How a monkey picks a target, creeps up on it and takes it.
 import shading { vec2 }
 import ../rules/ledger { Belonging }
-import ./losses
 import ./monkey { Monkey, leap_seconds }
+import ./promises/worries
 import ./ransom
+import ./scaffolding
 import ./terrace { distance }
 import ./troop
 import ./visitor { Visitor }
@@ -92,8 +93,8 @@ pub fn pounce(edit world: World, id: Size, item: Size) {
 }
 
 fn alarm_the_crowd(edit world: World, item: Size) {
-  claim losses.calms_nobody(old world, world)
-  claim losses.puts_nobody_at_leisure(old world, world)
+  claim worries.calms_nobody(old world, world)
+  claim scaffolding.puts_nobody_at_leisure(old world, world)
 
   (owner, kind) = (world.owner_of(item), world.kind_of(item))
   scene = world.visitors[owner].body.at

@@ -3,11 +3,13 @@ import math { pi }
 import random { Rng }
 import shading { Vec2, direction, mix, vec2 }
 import ../rules/ledger { Purse, keeps_owners }
-import ./dealings
-import ./losses
-import ./marking
 import ./monkey { leap_seconds, lifespan }
+import ./promises/dealings
+import ./promises/marking
+import ./promises/worries
+import ./promises/worths
 import ./ransom
+import ./scaffolding
 import ./strays
 import ./terrace { Gang, distance }
 import ./thieving
@@ -32,10 +34,10 @@ pub fn step(edit world: World, id: Size) {
   claim dealings.drops_nothing(old world, world, id)
   claim dealings.leaves_the_others_alone(old world, world, id)
   claim dealings.teaches_just_who_saw(old world, world, id)
-  claim losses.calms_nobody(old world, world)
-  claim losses.takes_hangings_to_heart(old world, world)
-  claim losses.keeps_the_worth_of_what_is_gone(old world, world)
-  claim losses.leaves_its_customer_alone(old world, world)
+  claim worries.calms_nobody(old world, world)
+  claim worries.takes_hangings_to_heart(old world, world)
+  claim worths.keeps_the_worth_of_what_is_gone(old world, world)
+  claim scaffolding.leaves_its_customer_alone(old world, world)
   claim marking.marks_just_its_own_haggle(old world, world, id)
 
   world.monkeys[id].pass_time()

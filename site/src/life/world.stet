@@ -5,17 +5,19 @@ import ../rules/kinds { Kind, Price }
 import ../rules/ledger { Ledger, keeps_owners }
 import ./crazes
 import ./crowd
-import ./dealings
 import ./events { Event, Happening }
 import ./fashion { Fashion, raised }
 import ./history { History }
 import ./lawn { Lawn }
-import ./losses
 import ./market
-import ./marking
 import ./monkey { Monkey, lifespan }
+import ./promises/dealings
+import ./promises/marking
+import ./promises/worries
+import ./promises/worths
 import ./renown { Renown }
 import ./routes { Routes }
+import ./scaffolding
 import ./strays { Stray }
 import ./terrace { Gang, Obstacle }
 import ./ticker { Ticker, tick, ticks_per_second }
@@ -71,9 +73,9 @@ pub fn World.step(edit self) {
   claim dealings.charges_nobody_for_nothing(old self, self)
   claim dealings.teaches_only_by_sales(old self, self)
   claim dealings.hungers_only_with_time(old self, self)
-  claim losses.forgets_nothing_that_is_gone(old self, self)
-  claim losses.takes_hangings_to_heart(old self, self)
-  claim losses.keeps_the_worth_of_what_stays_gone(old self, self)
+  claim worries.forgets_nothing_that_is_gone(old self, self)
+  claim worries.takes_hangings_to_heart(old self, self)
+  claim worths.keeps_the_worth_of_what_stays_gone(old self, self)
   claim marking.marks_each_haggle_once(old self, self)
 
   // Everyone gets one turn, in the order of their lists.
@@ -88,13 +90,13 @@ pub fn World.step(edit self) {
   spec moved = self
   if @ticker.is_due(ticks_per_second / 2) { @lawn.regrow(0.5) }
   if @ticker.is_due(ticks_per_second / 2, offset: 7) { @routes.reconsider(@lawn, @territories()) }
-  proof marking.same_marks_due(unmoved, moved, old self, self, @monkeys.size)
+  proof scaffolding.same_marks_due(unmoved, moved, old self, self, @monkeys.size)
 }
 
 fn World.pass_time(edit self) {
-  claim dealings.trades_nothing(old self, self)
+  claim scaffolding.trades_nothing(old self, self)
   claim identical(@visitors, old @visitors)
-  claim losses.keeps_the_worth_of_what_is_gone(old self, self)
+  claim worths.keeps_the_worth_of_what_is_gone(old self, self)
   claim @history.marks == marking.marks_kept(old self, self)
   claim every item, thing in old @ledger.belongings {
     @ledger.belongings[item] == thing or @ledger.belongings[item].holder == :ground
@@ -115,9 +117,9 @@ fn World.pass_time(edit self) {
 fn World.move_crowd(edit self) {
   spec start = old self
 
-  claim dealings.trades_nothing(start, self)
-  claim losses.forgets_nothing_that_is_gone(start, self)
-  claim losses.keeps_the_worth_of_what_is_gone(start, self)
+  claim scaffolding.trades_nothing(start, self)
+  claim worries.forgets_nothing_that_is_gone(start, self)
+  claim worths.keeps_the_worth_of_what_is_gone(start, self)
   claim @history == start.history and @ticker == start.ticker
 
   for id in 0..@visitors.size {
@@ -137,13 +139,13 @@ fn World.move_monkeys(edit self) {
   claim dealings.charges_nobody_for_nothing(start, self)
   claim dealings.teaches_only_by_sales(start, self)
   claim dealings.hungers_only_with_time(start, self)
-  claim losses.calms_nobody(start, self) and losses.takes_hangings_to_heart(start, self)
-  claim losses.keeps_the_worth_of_what_is_gone(start, self)
+  claim worries.calms_nobody(start, self) and worries.takes_hangings_to_heart(start, self)
+  claim worths.keeps_the_worth_of_what_is_gone(start, self)
   claim @history.marks == start.history.marks + marking.marks_due(start, self, start.monkeys.size)
   claim @ticker == start.ticker
   claim every item, thing in start.ledger.belongings {
     if thing.holder is :visitor(_) and @ledger.belongings[item].holder is not :visitor(_) {
-      losses.is_leapt_for(start, item)
+      worths.is_leapt_for(start, item)
     }
   }
 
@@ -166,15 +168,15 @@ fn World.move_monkeys(edit self) {
     invariant dealings.charges_nobody_for_nothing(start, self)
     invariant dealings.teaches_only_by_sales(start, self)
     invariant every done in 0..id { dealings.is_as_hungry_as_time_made_it(start, self, done) }
-    invariant losses.calms_nobody(start, self) and losses.takes_hangings_to_heart(start, self)
-    invariant losses.keeps_the_worth_of_what_is_gone(start, self)
+    invariant worries.calms_nobody(start, self) and worries.takes_hangings_to_heart(start, self)
+    invariant worths.keeps_the_worth_of_what_is_gone(start, self)
 
     // What has been sold can't be snatched again yet, and what has been snatched was leapt for.
     invariant every item, thing in start.ledger.belongings {
       if @ledger.belongings[item].holder is :visitor(_) {
-        thing.holder is :visitor(_) or not losses.is_at_leisure(self, thing.owner)
+        thing.holder is :visitor(_) or not scaffolding.is_at_leisure(self, thing.owner)
       } else {
-        thing.holder is not :visitor(_) or losses.is_leapt_for(start, item)
+        thing.holder is not :visitor(_) or worths.is_leapt_for(start, item)
       }
     }
 
@@ -182,7 +184,7 @@ fn World.move_monkeys(edit self) {
 
     spec earlier = self
     troop.step(edit self, id)
-    proof marking.same_marks_due(start, earlier, start, self, id)
+    proof scaffolding.same_marks_due(start, earlier, start, self, id)
     prove marking.mark_due(earlier, self, id) == marking.mark_due(start, self, id)
   }
 }

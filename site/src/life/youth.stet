@@ -2,9 +2,9 @@
 // trades that it sees, so a gang's prices outlive the monkeys who found them.
 import shading { vec2 }
 import ../rules/ledger { Trade }
-import ./dealings
 import ./monkey { Monkey, leap_seconds }
 import ./ransom
+import ./scaffolding
 import ./terrace { distance }
 import ./troop
 import ./world { World }
@@ -40,13 +40,13 @@ pub fn show_trade(edit world: World, elder: Size, trade: Trade) {
   spec were = old world.monkeys
 
   claim world.monkeys.size == were.size and every id in 0..were.size {
-    dealings.learns_if_watching(were, world.monkeys, id, elder, trade)
+    scaffolding.learns_if_watching(were, world.monkeys, id, elder, trade)
   }
 
   scene = world.monkeys[elder].body.at
   for id in 0..world.monkeys.size {
     invariant every done in 0..id {
-      dealings.learns_if_watching(were, world.monkeys, done, elder, trade)
+      scaffolding.learns_if_watching(were, world.monkeys, done, elder, trade)
     }
 
     invariant every later in id..were.size { identical(world.monkeys[later], were[later]) }

@@ -1,8 +1,8 @@
-// What's claimed of a visitor's worries, and of a thing's worth, while it's gone. Each rule
-// compares the world before and after a turn or a tick, and none of this is ever run.
-import ../rules/kinds { Kind }
-import ./visitor { Visitor }
-import ./world { World }
+// What's promised of a visitor's worries. Each rule compares the world before and after a turn, a
+// tick or a touch, and none of this is ever run.
+import ../../rules/kinds { Kind }
+import ../visitor { Visitor }
+import ../world { World }
 
 spec fn worry(world: World, id: Size, kind: Kind) -> Int { world.visitors[id].wariness.worry(kind) }
 
@@ -64,59 +64,4 @@ spec fn keeps_attachments(before: World, after: World) -> Bool {
   after.visitors.size == before.visitors.size and every id in 0..before.visitors.size {
     after.visitors[id].attachment == before.visitors[id].attachment
   }
-}
-
-// ## Worth
-
-spec fn is_gone(world: World, item: Size) -> Bool {
-  world.ledger.belongings[item].holder is not :visitor(_)
-}
-
-spec fn is_worth_the_same(before: World, after: World, item: Size) -> Bool {
-  if before.owner_of(item) < before.visitors.size { after.worth_of(item) == before.worth_of(item) }
-}
-
-// Whatever is out of its owner's hands after a turn or a touch is worth what it was before, even if
-// it has only just been snatched.
-pub spec fn keeps_the_worth_of_what_is_gone(before: World, after: World) -> Bool {
-  every item in 0..before.ledger.belongings.size {
-    if is_gone(after, item) { is_worth_the_same(before, after, item) }
-  }
-}
-
-// The same, for what's gone at both ends of a tick. Only a thing that was lying about, with a
-// monkey leaping for it, could have been in its owner's hands in between.
-pub spec fn keeps_the_worth_of_what_stays_gone(before: World, after: World) -> Bool {
-  every item, thing in before.ledger.belongings {
-    if is_gone(before, item) and is_gone(after, item) {
-      is_worth_the_same(before, after, item)
-        or (thing.holder is :tree(_) | :ground and is_leapt_for(before, item))
-    }
-  }
-}
-
-pub spec fn is_leapt_for(world: World, item: Size) -> Bool {
-  any monkey in world.monkeys { monkey.task == :pouncing(item) }
-}
-
-// Only someone at leisure is robbed, and a monkey's turn puts nobody at leisure, least of all its
-// customer. So nothing is sold and then snatched again in one tick.
-pub spec fn leaves_its_customer_alone(before: World, after: World) -> Bool {
-  puts_nobody_at_leisure(before, after) and every item, thing in before.ledger.belongings {
-    match (is_gone(before, item), is_gone(after, item)) {
-      (false, true) => is_at_leisure(before, thing.owner)
-      (true, false) => not is_at_leisure(after, thing.owner)
-      else => true
-    }
-  }
-}
-
-pub spec fn puts_nobody_at_leisure(before: World, after: World) -> Bool {
-  every id in 0..before.visitors.size {
-    if is_at_leisure(after, id) { is_at_leisure(before, id) }
-  }
-}
-
-pub spec fn is_at_leisure(world: World, id: Size) -> Bool {
-  id < world.visitors.size and world.visitors[id].is_at_leisure()
 }

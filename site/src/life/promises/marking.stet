@@ -1,20 +1,20 @@
-// What's claimed of the marks on the charts. Each rule compares the world before and after a turn
+// What's promised of the marks on the charts. Each rule compares the world before and after a turn
 // or a tick, and none of this is ever run.
-import ./history { Mark }
-import ./world { World }
+import ../history { Mark }
+import ../world { World }
+import ./dealings { last_offer }
 
 // A haggle that's sold is marked at its last offer, which dealings.stet shows is what's paid. One
 // that ends in any other way in the monkey's turn has failed, and is marked at the price asked.
 pub spec fn mark_due(before: World, after: World, id: Size) -> Mark? {
   :haggling(talks) = before.monkeys[id].task else return none
   (at, kind) = (after.ticker.ticks, (try before.ledger.belongings.get(talks.item)).kind)
-  last_offer = talks.haggle.offers[talks.haggle.offers.size - 1]
   match after.monkeys[id].task {
     :haggling(_) => none
     :bringing_fruit => Mark {
       at,
       kind,
-      price: last_offer,
+      price: last_offer(talks),
       outcome: :ransom(before.monkeys[id].gang),
     }
     else => Mark { at, kind, price: talks.demand.asking, outcome: :failure }
@@ -41,13 +41,4 @@ pub spec fn marks_kept(before: World, after: World) -> [Mark] {
 
 pub spec fn marks_each_haggle_once(before: World, after: World) -> Bool {
   after.history.marks == marks_kept(before, after) + marks_due(before, after, before.monkeys.size)
-}
-
-// Two pairs of worlds that agree on each monkey's mark agree on the list of them.
-pub proof fn same_marks_due(before: World, after: World, start: World, end: World, count: Size) {
-  require [before, after, start, end].all(world => count <= world.monkeys.size)
-  require every id in 0..count { mark_due(before, after, id) == mark_due(start, end, id) }
-  claim marks_due(before, after, count) == marks_due(start, end, count)
-
-  if count > 0 { same_marks_due(before, after, start, end, count - 1) }
 }

@@ -1,15 +1,15 @@
-// What troop.step claims of a monkey's turn, and World.step of a whole tick. Each rule compares the
+// What's promised of the monkeys' dealings, in one turn and in a whole tick. Each rule compares the
 // world before and after it, and none of this is ever run.
 import shading { saturate }
-import ../rules/haggle { Budget, Demand, Haggle }
-import ../rules/kinds { Kind }
-import ../rules/ledger { Belonging, Trade, keeps_owners, moves_only, pays, returns_no_loot }
-import ../rules/prices { Memory, offers_to_refuse }
-import ./monkey { Monkey }
-import ./ransom { Talks }
-import ./terrace { distance }
-import ./ticker { tick }
-import ./world { World }
+import ../../rules/haggle { Budget, Demand, Haggle }
+import ../../rules/kinds { Kind }
+import ../../rules/ledger { Belonging, moves_only, pays, returns_no_loot }
+import ../../rules/prices { Memory, offers_to_refuse }
+import ../monkey { Monkey }
+import ../ransom { Talks }
+import ../terrace { distance }
+import ../ticker { tick }
+import ../world { World }
 
 // ## A monkey's turn
 
@@ -19,7 +19,7 @@ spec fn sale(before: World, after: World, id: Size) -> Talks? {
   if after.monkeys[id].task == :bringing_fruit { talks } else { none }
 }
 
-spec fn last_offer(talks: Talks) -> Int { talks.haggle.offers[talks.haggle.offers.size - 1] }
+pub spec fn last_offer(talks: Talks) -> Int { talks.haggle.offers[talks.haggle.offers.size - 1] }
 
 // A deal moves the belonging one way and the last offer the other. Without one, no loot goes back
 // and no visitor is any poorer.
@@ -119,26 +119,11 @@ pub spec fn teaches_just_who_saw(before: World, after: World, id: Size) -> Bool 
   }
 }
 
-// The part of that which falls to youth.show_trade.
-pub spec fn learns_if_watching(
-  before: [Monkey],
-  after: [Monkey],
-  id: Size,
-  seller: Size,
-  trade: Trade,
-) -> Bool {
-  if id != seller and sees(before[id], before[seller]) {
-    learns(before[id].memory, after[id].memory, trade.kind, trade.price)
-  } else {
-    identical(after[id].memory, before[id].memory)
-  }
-}
-
-spec fn sees(onlooker: Monkey, seller: Monkey) -> Bool {
+pub spec fn sees(onlooker: Monkey, seller: Monkey) -> Bool {
   onlooker.age < 220 and not (distance(onlooker.body.at, seller.body.at) > 13)
 }
 
-spec fn learns(before: Memory, after: Memory, kind: Kind, price: Int) -> Bool {
+pub spec fn learns(before: Memory, after: Memory, kind: Kind, price: Int) -> Bool {
   seen = before.recall(kind)
   after.recall(kind) == seen[max(seen.size - 2, 0)..] + [price]
     and every other: Kind { other == kind or after.recall(other) == before.recall(other) }
@@ -187,19 +172,4 @@ pub spec fn hungers_only_with_time(before: World, after: World) -> Bool {
 
 spec fn sold(before: World, after: World, seller: Size) -> Belonging? {
   before.ledger.belongings.get((try sale(before, after, seller)).item)
-}
-
-// Outside of the monkeys' turns, a tick leaves them and all that they hold alone, and no visitor
-// loses a fruit.
-pub spec fn trades_nothing(before: World, after: World) -> Bool {
-  identical(after.monkeys, before.monkeys)
-    and keeps_owners(before.ledger, after.ledger)
-    and after.ledger.belongings.size == before.ledger.belongings.size
-    and every item, thing in before.ledger.belongings {
-      if thing.holder is :monkey(_) { after.ledger.belongings[item] == thing }
-    }
-    and every id: Size {
-      after.ledger.fruit_in(:monkey(id)) == before.ledger.fruit_in(:monkey(id))
-        and after.ledger.fruit_in(:visitor(id)) >= before.ledger.fruit_in(:visitor(id))
-    }
 }
