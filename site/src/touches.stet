@@ -107,6 +107,6 @@ pub fn give(edit world: World, at: Vec2, kind: Kind) -> Bool {
   }
 
   world.announce(:given(world.ledger.belongings.size), at)
-  world.visitors[owner].wariness.ease(world.ledger.missing(owner))
+  world.visitors[owner].wariness.ease(world.ledger.kinds_gone(owner))
   world.ledger.hand_out(owner, kind)
 }

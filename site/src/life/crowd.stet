@@ -49,7 +49,7 @@ pub fn step(edit world: World, id: Size) {
   world.visitors[id].wait -= tick
   world.visitors[id].jumpy_for -= tick
   if world.ticker.is_due(forgetting_ticks, offset: id * 31) {
-    world.visitors[id].wariness.fade(world.ledger.missing(id))
+    world.visitors[id].wariness.fade(world.ledger.kinds_gone(id))
   }
 
   if world.ticker.is_due(ticks_per_second / 2, offset: id) { mind_belongings(edit world, id) }

@@ -1,6 +1,6 @@
 // The steps on the way to the promises in promises/. Nobody relies on these but the prover, so they
 // can change with the code. None of this is ever run.
-import ../rules/ledger { Trade, keeps_owners }
+import ../rules/ledger { Trade, is_gone, keeps_owners }
 import ./monkey { Monkey }
 import ./promises/dealings { learns, sees }
 import ./promises/marking { mark_due, marks_due }
@@ -27,10 +27,7 @@ pub spec fn learns_if_watching(
 // customer. So nothing is sold and then snatched again in one tick.
 pub spec fn leaves_its_customer_alone(before: World, after: World) -> Bool {
   puts_nobody_at_leisure(before, after) and every item, thing in before.ledger.belongings {
-    match (
-      thing.holder is not :visitor(_),
-      after.ledger.belongings[item].holder is not :visitor(_),
-    ) {
+    match (is_gone(thing), is_gone(after.ledger.belongings[item])) {
       (false, true) => is_at_leisure(before, thing.owner)
       (true, false) => not is_at_leisure(after, thing.owner)
       else => true

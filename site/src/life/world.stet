@@ -2,7 +2,7 @@
 import random { Rng }
 import shading { Vec2 }
 import ../rules/kinds { Kind, Price }
-import ../rules/ledger { Ledger, keeps_owners }
+import ../rules/ledger { Ledger, is_gone, keeps_owners }
 import ./crazes
 import ./crowd
 import ./events { Event, Happening }
@@ -144,9 +144,7 @@ fn World.move_monkeys(edit self) {
   claim @history.marks == start.history.marks + marking.marks_due(start, self, start.monkeys.size)
   claim @ticker == start.ticker
   claim every item, thing in start.ledger.belongings {
-    if thing.holder is :visitor(_) and @ledger.belongings[item].holder is not :visitor(_) {
-      worths.is_leapt_for(start, item)
-    }
+    if not is_gone(thing) and is_gone(@ledger.belongings[item]) { worths.is_leapt_for(start, item) }
   }
 
   for id in 0..@monkeys.size {
@@ -173,10 +171,10 @@ fn World.move_monkeys(edit self) {
 
     // What has been sold can't be snatched again yet, and what has been snatched was leapt for.
     invariant every item, thing in start.ledger.belongings {
-      if @ledger.belongings[item].holder is :visitor(_) {
-        thing.holder is :visitor(_) or not scaffolding.is_at_leisure(self, thing.owner)
+      if is_gone(@ledger.belongings[item]) {
+        is_gone(thing) or worths.is_leapt_for(start, item)
       } else {
-        thing.holder is not :visitor(_) or worths.is_leapt_for(start, item)
+        not is_gone(thing) or not scaffolding.is_at_leisure(self, thing.owner)
       }
     }
 

@@ -64,13 +64,18 @@ pub fn Ledger.owns(self, owner: Size, kind: Kind) -> Bool {
   @belongings.any(thing => thing.owner == owner and thing.kind == kind)
 }
 
-// The kinds of thing that a visitor owns and hasn't got: with a monkey, in a tree or on the grass.
-pub fn Ledger.missing(self, owner: Size) -> List<Kind> {
-  claim every kind: Kind {
-    result.has(kind) == any thing in @belongings {
-      thing.owner == owner and thing.kind == kind and thing.holder is not :visitor(_)
-    }
+// A thing is gone while it's with a monkey, in a tree or on the grass.
+pub spec fn is_gone(thing: Belonging) -> Bool { thing.holder is not :visitor(_) }
+
+pub spec fn is_kind_gone(books: Ledger, owner: Size, kind: Kind) -> Bool {
+  any thing in books.belongings {
+    thing.owner == owner and thing.kind == kind and is_gone(thing)
   }
+}
+
+// The kinds of thing that a visitor owns and hasn't got.
+pub fn Ledger.kinds_gone(self, owner: Size) -> List<Kind> {
+  claim every kind: Kind { result.has(kind) == is_kind_gone(self, owner, kind) }
 
   @belongings
     .filter(thing => thing.owner == owner and thing.holder != :visitor(owner))

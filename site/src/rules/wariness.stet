@@ -46,29 +46,29 @@ pub fn Wariness.learn(edit self, kind: Kind, lesson: Lesson) {
   @worries[kind] = min(@worry(kind) + lesson.weight(), max_worry)
 }
 
-// Nobody forgets about a kind of thing while their own is `missing`.
-pub fn Wariness.fade(edit self, missing: [Kind]) {
+// Nobody forgets about a kind of thing while their own is `gone`.
+pub fn Wariness.fade(edit self, gone: [Kind]) {
   claim every kind: Kind {
     spec was = (old self).worry(kind)
-    @worry(kind) == if missing.has(kind) { was } else { max(was - 1, 0) }
+    @worry(kind) == if gone.has(kind) { was } else { max(was - 1, 0) }
   }
 
-  @lower(1, missing)
+  @lower(1, gone)
 }
 
-// A gift puts them at ease, though not about a kind of thing while their own is `missing`.
-pub fn Wariness.ease(edit self, missing: [Kind]) {
+// A gift puts them at ease, though not about a kind of thing while their own is `gone`.
+pub fn Wariness.ease(edit self, gone: [Kind]) {
   claim every kind: Kind {
     spec was = (old self).worry(kind)
-    @worry(kind) == if missing.has(kind) { was } else { max(was - 8, 0) }
+    @worry(kind) == if gone.has(kind) { was } else { max(was - 8, 0) }
   }
 
-  @lower(comfort_of_a_gift, missing)
+  @lower(comfort_of_a_gift, gone)
 }
 
-fn Wariness.lower(edit self, amount: Size, missing: [Kind]) {
+fn Wariness.lower(edit self, amount: Size, gone: [Kind]) {
   for kind, edit worry in @worries {
-    if not missing.has(kind) { worry = max(worry - amount, 0) }
+    if not gone.has(kind) { worry = max(worry - amount, 0) }
   }
 }
 

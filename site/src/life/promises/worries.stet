@@ -1,15 +1,16 @@
 // What's promised of a visitor's worries. Each rule compares the world before and after a turn, a
 // tick or a touch, and none of this is ever run.
 import ../../rules/kinds { Kind }
+import ../../rules/ledger { is_gone, is_kind_gone }
 import ../visitor { Visitor }
 import ../world { World }
 
 spec fn worry(world: World, id: Size, kind: Kind) -> Int { world.visitors[id].wariness.worry(kind) }
 
-// Nobody grows less worried about a thing that's with a monkey, in a tree or on the grass.
+// Nobody grows less worried about a thing that's gone.
 pub spec fn forgets_nothing_that_is_gone(before: World, after: World) -> Bool {
   keeps_attachments(before, after) and every thing in before.ledger.belongings {
-    if thing.owner < before.visitors.size and thing.holder is not :visitor(_) {
+    if thing.owner < before.visitors.size and is_gone(thing) {
       worry(after, thing.owner, thing.kind) >= worry(before, thing.owner, thing.kind)
     }
   }
@@ -52,11 +53,8 @@ pub spec fn eases_only(before: World, after: World, owner: Size) -> Bool {
 }
 
 spec fn eased_worry(world: World, id: Size, kind: Kind) -> Int {
-  is_missing = any thing in world.ledger.belongings {
-    thing.owner == id and thing.kind == kind and thing.holder is not :visitor(_)
-  }
-
-  if is_missing { worry(world, id, kind) } else { max(worry(world, id, kind) - 8, 0) }
+  was = worry(world, id, kind)
+  if is_kind_gone(world.ledger, id, kind) { was } else { max(was - 8, 0) }
 }
 
 // What a thing is usually worth to its owner stays the same.
