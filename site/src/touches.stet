@@ -4,29 +4,23 @@
 import shading { Vec2, vec2 }
 import ./life/events { earshot }
 import ./life/market
-import ./life/monkey { keeps_appetites, keeps_memories, leap_seconds }
-import ./life/promises/worries
-import ./life/promises/worths
+import ./life/monkey { leap_seconds }
+import ./life/promises/touching
 import ./life/strays
 import ./life/terrace { distance }
 import ./life/world { World }
 import ./picture/aim { subject_at }
 import ./rules/kinds { Kind }
-import ./rules/ledger { Purse, keeps_fruit, keeps_owners, returns_no_loot }
+import ./rules/ledger { Purse, keeps_fruit }
 
 const flight: F32 = 16
 const crate = 12
 
 // Scatters the monkeys in earshot, who drop their loot, and shakes trophies out of the trees.
 pub fn clap(edit world: World, at: Vec2) {
-  claim keeps_owners(old world.ledger, world.ledger)
-    and returns_no_loot(old world.ledger, world.ledger)
-  claim keeps_fruit(old world.ledger, world.ledger)
-  claim keeps_memories(old world.monkeys, world.monkeys)
-  claim keeps_appetites(old world.monkeys, world.monkeys)
+  claim touching.does_no_harm(old world, world)
   claim identical(world.visitors, old world.visitors)
-  claim worths.keeps_the_worth_of_what_is_gone(old world, world)
-  claim world.history == old world.history
+  claim keeps_fruit(old world.ledger, world.ledger)
 
   world.announce(:clapped, at)
   for id in 0..world.monkeys.size {
@@ -56,17 +50,13 @@ fn startle(edit world: World, id: Size, noise: Vec2) {
 
 // Brings a crate to the nearest stall. Returns false if that one is full.
 pub fn stock(edit world: World, at: Vec2) -> Bool {
+  claim touching.does_no_harm(old world, world)
+  claim identical(world.visitors, old world.visitors)
   claim world.ledger.belongings == old world.ledger.belongings
   claim every purse: Purse {
     spec gain = world.ledger.fruit_in(purse) - (old world.ledger).fruit_in(purse)
     if purse is :stall(_) { gain >= 0 } else { gain == 0 }
   }
-
-  claim keeps_memories(old world.monkeys, world.monkeys)
-  claim keeps_appetites(old world.monkeys, world.monkeys)
-  claim identical(world.visitors, old world.visitors)
-  claim worths.keeps_the_worth_of_what_is_gone(old world, world)
-  claim world.history == old world.history
 
   stall =
     terrace.stalls.min_by(stall => distance(stall.counter(), at)) else panic("there are stalls")
@@ -78,20 +68,8 @@ pub fn stock(edit world: World, at: Vec2) -> Bool {
 // Gives something to the visitor who's tapped, or if they own one, to the nearest who doesn't, and
 // puts them at ease. Returns false if none is in reach.
 pub fn give(edit world: World, at: Vec2, kind: Kind) -> Bool {
-  claim world.ledger.belongings.size
-    == old world.ledger.belongings.size + (if result { 1 } else { 0 })
-  claim every item, thing in old world.ledger.belongings { world.ledger.belongings[item] == thing }
-  claim keeps_fruit(old world.ledger, world.ledger)
-  claim identical(world.monkeys, old world.monkeys)
-  claim worries.raises_no_worry(old world, world)
-  claim worries.forgets_nothing_that_is_gone(old world, world)
-  claim if not result { identical(world, old world) }
-  claim if result {
-    worries.eases_only(old world, world, world.owner_of(old world.ledger.belongings.size))
-  }
-
-  claim worths.keeps_the_worth_of_what_is_gone(old world, world)
-  claim world.history == old world.history
+  claim touching.does_no_harm(old world, world)
+  claim if result { touching.gives_one_gift(old world, world) } else { identical(world, old world) }
 
   // It goes to the visitor whose card Look would open there, unless they have one already.
   claim if subject_at(old world, at) is some(:visitor(id))

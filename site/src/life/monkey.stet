@@ -53,17 +53,6 @@ pub fn Monkey.new(number: Int, gang: Gang, at: Vec2, age: F32) -> Monkey {
   Monkey { number, gang, age, body: Walker { at }, spot: at }
 }
 
-// No monkey has learned or forgotten anything.
-pub spec fn keeps_memories(before: [Monkey], after: [Monkey]) -> Bool {
-  after.size == before.size
-    and every id in 0..before.size { identical(after[id].memory, before[id].memory) }
-}
-
-pub spec fn keeps_appetites(before: [Monkey], after: [Monkey]) -> Bool {
-  after.size == before.size
-    and every id in 0..before.size { identical(after[id].appetite, before[id].appetite) }
-}
-
 pub fn Monkey.begin(edit self, task: Task, seconds: F32 = 0) { (@task, @wait) = (task, seconds) }
 
 pub fn Monkey.pass_time(edit self) {

@@ -1,11 +1,12 @@
 // What's promised of a visitor's worries. Each rule compares the world before and after a turn, a
 // tick or a touch, and none of this is ever run.
 import ../../rules/kinds { Kind }
-import ../../rules/ledger { is_gone, is_kind_gone }
-import ../visitor { Visitor }
+import ../../rules/ledger { is_gone }
 import ../world { World }
 
-spec fn worry(world: World, id: Size, kind: Kind) -> Int { world.visitors[id].wariness.worry(kind) }
+pub spec fn worry(world: World, id: Size, kind: Kind) -> Int {
+  world.visitors[id].wariness.worry(kind)
+}
 
 // Nobody grows less worried about a thing that's gone.
 pub spec fn forgets_nothing_that_is_gone(before: World, after: World) -> Bool {
@@ -37,24 +38,6 @@ pub spec fn raises_no_worry(before: World, after: World) -> Bool {
   every id in 0..before.visitors.size {
     every kind: Kind { worry(after, id, kind) <= worry(before, id, kind) }
   }
-}
-
-// A gift takes 8 off each of its owner's worries, except about what's gone. Nothing else about them
-// changes, and nor does any other visitor.
-pub spec fn eases_only(before: World, after: World, owner: Size) -> Bool {
-  after.visitors.size == before.visitors.size and every id, was in before.visitors {
-    if id == owner {
-      identical(after.visitors[id], Visitor { ..was, wariness: after.visitors[id].wariness })
-        and every kind: Kind { worry(after, id, kind) == eased_worry(before, id, kind) }
-    } else {
-      identical(after.visitors[id], was)
-    }
-  }
-}
-
-spec fn eased_worry(world: World, id: Size, kind: Kind) -> Int {
-  was = worry(world, id, kind)
-  if is_kind_gone(world.ledger, id, kind) { was } else { max(was - 8, 0) }
 }
 
 // What a thing is usually worth to its owner stays the same.
