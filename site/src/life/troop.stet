@@ -37,8 +37,8 @@ pub fn step(edit world: World, id: Size) {
   claim worries.calms_nobody(old world, world)
   claim worries.takes_hangings_to_heart(old world, world)
   claim worths.keeps_the_worth_of_what_is_gone(old world, world)
-  claim scaffolding.leaves_its_customer_alone(old world, world)
   claim marking.marks_just_its_own_haggle(old world, world, id)
+  claim scaffolding.leaves_its_customer_alone(old world, world)
 
   world.monkeys[id].pass_time()
   match world.monkeys[id].task {

@@ -2,7 +2,7 @@
 import random { Rng }
 import shading { Vec2 }
 import ../rules/kinds { Kind, Price }
-import ../rules/ledger { Ledger, is_gone, keeps_owners }
+import ../rules/ledger { Ledger, keeps_owners }
 import ./crazes
 import ./crowd
 import ./events { Event, Happening }
@@ -94,13 +94,9 @@ pub fn World.step(edit self) {
 }
 
 fn World.pass_time(edit self) {
-  claim scaffolding.trades_nothing(old self, self)
+  // No worry changes here, even when a thing falls from a tree.
   claim identical(@visitors, old @visitors)
-  claim worths.keeps_the_worth_of_what_is_gone(old self, self)
-  claim @history.marks == marking.marks_kept(old self, self)
-  claim every item, thing in old @ledger.belongings {
-    @ledger.belongings[item] == thing or @ledger.belongings[item].holder == :ground
-  }
+  claim scaffolding.follows_the_clock(old self, self)
 
   @ticker.ticks += 1
   for edit happening in @happenings { happening.age += tick }
@@ -115,75 +111,24 @@ fn World.pass_time(edit self) {
 }
 
 fn World.move_crowd(edit self) {
-  spec start = old self
-
-  claim scaffolding.trades_nothing(start, self)
-  claim worries.forgets_nothing_that_is_gone(start, self)
-  claim worths.keeps_the_worth_of_what_is_gone(start, self)
-  claim @history == start.history and @ticker == start.ticker
+  claim scaffolding.follows_visitors_turns(old self, self, @visitors.size)
 
   for id in 0..@visitors.size {
-    invariant every item, thing in start.ledger.belongings {
-      thing.owner < id or @ledger.belongings[item] == thing
-    }
+    invariant scaffolding.follows_visitors_turns(old self, self, id)
 
     crowd.step(edit self, id)
   }
 }
 
 fn World.move_monkeys(edit self) {
-  spec start = old self
-
-  claim keeps_owners(start.ledger, @ledger)
-  claim dealings.sells_only_at_the_agreed_price(start, self)
-  claim dealings.charges_nobody_for_nothing(start, self)
-  claim dealings.teaches_only_by_sales(start, self)
-  claim dealings.hungers_only_with_time(start, self)
-  claim worries.calms_nobody(start, self) and worries.takes_hangings_to_heart(start, self)
-  claim worths.keeps_the_worth_of_what_is_gone(start, self)
-  claim @history.marks == start.history.marks + marking.marks_due(start, self, start.monkeys.size)
-  claim @ticker == start.ticker
-  claim every item, thing in start.ledger.belongings {
-    if not is_gone(thing) and is_gone(@ledger.belongings[item]) { worths.is_leapt_for(start, item) }
-  }
+  claim scaffolding.follows_monkeys_turns(old self, self, @monkeys.size)
 
   for id in 0..@monkeys.size {
-    invariant @monkeys.size == start.monkeys.size
-      and @ledger.belongings.size == start.ledger.belongings.size
-    invariant keeps_owners(start.ledger, @ledger)
-    invariant every later in id..@monkeys.size {
-      @monkeys[later].task == start.monkeys[later].task
-        and @monkeys[later].gang == start.monkeys[later].gang
-        and identical(@monkeys[later].appetite, start.monkeys[later].appetite)
-        and @ledger.fruit_in(:monkey(later)) == start.ledger.fruit_in(:monkey(later))
-    }
-
-    invariant every item, thing in @ledger.belongings {
-      if thing.holder is :monkey(thief) and thief >= id { start.ledger.belongings[item] == thing }
-    }
-
-    invariant dealings.sells_only_at_the_agreed_price(start, self)
-    invariant dealings.charges_nobody_for_nothing(start, self)
-    invariant dealings.teaches_only_by_sales(start, self)
-    invariant every done in 0..id { dealings.is_as_hungry_as_time_made_it(start, self, done) }
-    invariant worries.calms_nobody(start, self) and worries.takes_hangings_to_heart(start, self)
-    invariant worths.keeps_the_worth_of_what_is_gone(start, self)
-
-    // What has been sold can't be snatched again yet, and what has been snatched was leapt for.
-    invariant every item, thing in start.ledger.belongings {
-      if is_gone(@ledger.belongings[item]) {
-        is_gone(thing) or worths.is_leapt_for(start, item)
-      } else {
-        not is_gone(thing) or not scaffolding.is_at_leisure(self, thing.owner)
-      }
-    }
-
-    invariant @history.marks == start.history.marks + marking.marks_due(start, self, id)
+    invariant scaffolding.follows_monkeys_turns(old self, self, id)
 
     spec earlier = self
     troop.step(edit self, id)
-    proof scaffolding.same_marks_due(start, earlier, start, self, id)
-    prove marking.mark_due(earlier, self, id) == marking.mark_due(start, self, id)
+    proof scaffolding.one_more_turn(old self, earlier, self, id)
   }
 }
 

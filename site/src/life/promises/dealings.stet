@@ -149,7 +149,7 @@ pub spec fn sells_only_at_the_agreed_price(before: World, after: World) -> Bool 
 pub spec fn charges_nobody_for_nothing(before: World, after: World) -> Bool {
   every id: Size {
     after.ledger.fruit_in(:visitor(id)) >= before.ledger.fruit_in(:visitor(id))
-      or any seller in 0..before.monkeys.size { sold(before, after, seller)?.owner == id }
+      or sells_to(before, after, id)
   }
 }
 
@@ -160,7 +160,7 @@ pub spec fn teaches_only_by_sales(before: World, after: World) -> Bool {
       spec known = after.monkeys[id].memory.recall(kind)
       known == before.monkeys[id].memory.recall(kind)
         or (before.monkeys[id].task == :retiring and known.is_empty())
-        or any seller in 0..before.monkeys.size { sold(before, after, seller)?.kind == kind }
+        or sells_a(before, after, kind)
     }
   }
 }
@@ -170,6 +170,14 @@ pub spec fn hungers_only_with_time(before: World, after: World) -> Bool {
     and every id in 0..before.monkeys.size { is_as_hungry_as_time_made_it(before, after, id) }
 }
 
-spec fn sold(before: World, after: World, seller: Size) -> Belonging? {
+pub spec fn sells_to(before: World, after: World, owner: Size) -> Bool {
+  any seller in 0..before.monkeys.size { sold(before, after, seller)?.owner == owner }
+}
+
+pub spec fn sells_a(before: World, after: World, kind: Kind) -> Bool {
+  any seller in 0..before.monkeys.size { sold(before, after, seller)?.kind == kind }
+}
+
+pub spec fn sold(before: World, after: World, seller: Size) -> Belonging? {
   before.ledger.belongings.get((try sale(before, after, seller)).item)
 }
