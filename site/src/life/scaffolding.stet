@@ -143,12 +143,6 @@ pub proof fn one_more_turn(start: World, earlier: World, now: World, id: Size) {
   claim marks_due(start, now, id) == marks_due(start, earlier, id)
   claim mark_due(start, now, id) == mark_due(earlier, now, id)
 
-  prove every seller in 0..start.monkeys.size {
-    spec thing = sold(start, now, seller)
-    spec either = sold(start, earlier, seller) else sold(earlier, now, seller)
-    thing?.owner == either?.owner and thing?.kind == either?.kind
-  }
-
   prove every owner: Size {
     if sells_to(start, earlier, owner) or sells_to(earlier, now, owner) {
       sells_to(start, now, owner)
