@@ -126,7 +126,7 @@ canvas:focus-visible { outline: none; }
   .rates { top: 94px; max-width: calc(100vw - 20px); }
 }
 
-/* With no room beside a card, the rates follow it, however tall it is. board.stet folds them. */
+/* With no room beside a card, the rates follow it, however tall it is. rates.stet folds them. */
 @media (width < 560px), (width <= 760px) and (height > 500px) {
   .portrait { position: relative; inset: 0; margin: 10px 10px 4px; }
   .portrait + .rates { position: relative; inset: 0; width: fit-content; margin: 0 10px 0 auto; }

@@ -4,8 +4,9 @@ import widgets/toasts
 import widgets/tooltips
 import ./controls { Tool }
 import ./life/troop
-import ./panels/board { News, Rates }
 import ./panels/card { Card }
+import ./panels/news { News }
+import ./panels/rates { Rates }
 import ./panels/toolbar { Toolbar }
 import ./rules/ledger { Ledger }
 import ./rules/prices { Memory }

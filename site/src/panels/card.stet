@@ -1,7 +1,7 @@
 // The card for whoever the viewer is looking at.
 import icons { Icon }
+import ./kind_icon { KindIcon }
 import ./portrait { Portrait }
-import ./toolbar { KindIcon }
 
 pub view Card(shown: Portrait, on.close) {
   <section class="panel portrait" aria-label="Portrait">

@@ -1,28 +1,9 @@
-// The two panels in the sky: the title with the latest news, and the going rates.
+// The table of what each gang thinks things fetch. Each row opens a chart.
 import icons { Icon }
 import extra/data_table { column }
 import ../controls
 import ../session
-import ./toolbar { KindIcon }
-
-pub view News() {
-  <section class="panel news">
-    <h1>"Bananas for Your Hat"</h1>
-    <p>"The monkeys are learning what things are worth, and the crowd what to hold on to."</p>
-    <ul aria-label="News">
-      for headline in session.news {
-        <li>
-          if headline.gang is some(gang) {
-            <span class="dot {gang.name}"></span>
-          } else {
-            <span class="dot"></span>
-          }
-          {headline.text}
-        </li>
-      }
-    </ul>
-  </section>
-}
+import ./kind_icon { KindIcon }
 
 // The windows that have no room for the rates beside a card. style.css has the same query.
 const narrow = "(width < 560px), (width <= 760px) and (height > 500px)"

@@ -12,20 +12,6 @@ import ./report { Headline }
 
 with test_tabs
 
-test "the board shows each gang's rates, and a question mark for what nobody has traded" {
-  set_time_limit(3m)
-  tab = open_page(is_paused: true)
-  rows = report.rates(opening_world()).map(rate => {
-    figures = [rate.flame, rate.jacaranda, rate.cassia].map(
-      figure => figure.map(price => "{price}") else "?"
-    )
-    "{rate.kind.label} {figures.join(" ")} {rate.held}"
-  })
-
-  expect tab.texts(css("tbody tr")) == rows
-  expect rows[5] == "Crown ? ? ? 0 of 0"
-}
-
 test "the news goes on coming, unless the world is paused" {
   set_time_limit(2m)
   tab = open_page()
