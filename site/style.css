@@ -86,14 +86,15 @@ canvas:focus-visible { outline: none; }
 .cassia { --gang: #f0bc14; }
 .dot { display: inline-block; width: 8px; height: 8px; margin-right: 6px; border-radius: 50%; background: var(--gang, var(--craze)); }
 
-.news { position: fixed; top: 10px; left: 10px; width: 370px; padding: 8px 12px; }
+/* The news or a card has the top left corner, and leaves the right one for the rates. */
+.corner { position: fixed; top: 10px; left: 10px; width: min(370px, 100vw - 340px); padding: 8px 12px; }
+
 .news h1 { margin: 0 0 3px; font-size: 21px; font-weight: 700; }
 .news p { margin: 0 0 5px; font-style: italic; }
 .news ul { margin: 0; padding: 0; list-style: none; }
 .news li { overflow: hidden; white-space: nowrap; text-overflow: ellipsis; animation: arrive 1.2s; }
 @keyframes arrive { from { background: var(--banana); } }
 
-.portrait { position: fixed; top: 10px; left: 10px; width: 370px; padding: 8px 12px; }
 .portrait h2 { margin: 0; font-size: 19px; }
 .portrait small { font: italic 13px var(--font-sans); }
 .portrait button { position: absolute; top: 6px; right: 6px; padding: 4px; cursor: pointer; }
@@ -120,17 +121,12 @@ canvas:focus-visible { outline: none; }
   .chart { position: fixed; top: 10px; left: 390px; right: 360px; width: auto; max-width: 620px; height: 236px; margin-inline: auto; }
 }
 
-@media (max-width: 760px) {
-  .news, .portrait { right: 10px; width: auto; z-index: 1; }
-  .news p, .news li:nth-child(n + 3) { display: none; }
-  .rates { top: 94px; max-width: calc(100vw - 20px); }
-}
-
-/* With no room beside a card, the rates follow it, however tall it is. rates.stet folds them. */
-@media (width < 560px), (width <= 760px) and (height > 500px) {
-  .portrait { position: relative; inset: 0; margin: 10px 10px 4px; }
-  .portrait + .rates { position: relative; inset: 0; width: fit-content; margin: 0 10px 0 auto; }
-}
+/* In a window that viewport.stet calls narrow, the rates go below the news, or below a card of any height. */
+.narrow .corner { right: 10px; width: auto; z-index: 1; }
+.narrow .news :is(p, li:nth-child(n + 3)) { display: none; }
+.narrow .rates { top: 94px; max-width: calc(100vw - 20px); }
+.narrow .portrait { position: relative; inset: 0; margin: 10px 10px 4px; }
+.narrow .portrait + .rates { position: relative; inset: 0; width: fit-content; margin: 0 10px 0 auto; }
 
 /* A small phone, or any that's held sideways, has room for one headline, which may take two lines. */
 @media (max-width: 380px), (max-height: 500px) {
@@ -142,9 +138,8 @@ canvas:focus-visible { outline: none; }
   .buttons button { width: auto; min-width: 44px; padding-inline: 3px; }
 }
 
+/* A phone that's held sideways has width to spare, and little height. */
 @media (min-width: 560px) and (max-height: 500px) {
-  .news, .portrait { right: auto; width: min(370px, 100vw - 340px); }
-  .rates { top: 10px; }
   .portrait ul { font-size: 12px; line-height: 1.15; }
   .legend ul { gap: 2px 12px; font-size: 12px; }
   .chart { grid-template: auto minmax(0, 1fr) / 1fr 180px; }

@@ -14,6 +14,7 @@ import ./rules/wariness { Wariness }
 import ./session
 import ./stage { Stage }
 import ./touches
+import ./viewport
 
 // Whatever is added to the page, only a monkey's own turn pays, eats or learns a price.
 claim never uses Ledger.exchange except [troop.step]
@@ -51,6 +52,7 @@ view Page() {
 
   <main
     class="light"
+    class.narrow={viewport.is_narrow}
     on.keydown={
       if @listener.press(event, commands) is some(shortcut) and not event.repeat { run(shortcut) }
       if event.key == "Escape" {

@@ -4,7 +4,7 @@ import ./kind_icon { KindIcon }
 import ./portrait { Portrait }
 
 pub view Card(shown: Portrait, on.close) {
-  <section class="panel portrait" aria-label="Portrait">
+  <section class="panel corner portrait" aria-label="Portrait">
     <h2>{shown.name} " " <small>{shown.about}</small></h2>
     <button class="plain" aria-label="Close" on.click={on.close()}><Icon name={icons.x}/></button>
     <p>{shown.doing}</p>

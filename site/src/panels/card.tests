@@ -151,6 +151,19 @@ test "on a phone, each card folds the rates, which go back as they were whatever
   }
 }
 
+test "on a phone, the rates fold and unfold in the very frame that a card comes and goes" {
+  set_time_limit(3m)
+  tab = open_page(phone, is_paused: true)
+  always(
+    () => tab.is_visible("Balloon chart") == (tab.count(css(".portrait")) == 0),
+    () => {
+      expect look_at(tab, Pixel(139, 337)) == "Femi"
+      tab.click("Close")
+      wait(35ms)
+    },
+  )
+}
+
 test "the rates stay open beside a card, and fold only while the window is too narrow for both" {
   set_time_limit(3m)
   tab = open_page(is_paused: true)

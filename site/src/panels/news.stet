@@ -2,7 +2,7 @@
 import ../session
 
 pub view News() {
-  <section class="panel news">
+  <section class="panel corner news">
     <h1>"Bananas for Your Hat"</h1>
     <p>"The monkeys are learning what things are worth, and the crowd what to hold on to."</p>
     <ul aria-label="News">

@@ -3,17 +3,36 @@ import icons { Icon }
 import extra/data_table { column }
 import ../controls
 import ../session
+import ../viewport
 import ./kind_icon { KindIcon }
 
-// The windows that have no room for the rates beside a card. style.css has the same query.
-const narrow = "(width < 560px), (width <= 760px) and (height > 500px)"
-
 pub view Rates() {
-  // In a small window, or under a card, the table would hide too much of the terrace.
+  <Fold is_under_card={viewport.is_narrow and session.portrait is not none}>
+    <Table/>
+    <p><Icon name={icons.chart_scatter}/> "Tap a row to see its chart, or to start a craze."</p>
+  </Fold>
+}
+
+// In a short window, or under a card, the table would hide too much of the terrace.
+view Fold(is_under_card: Bool, children: view()) {
   var is_open = Window.size().1 > 600
-  var is_open_under_card = false
-  var is_narrow = Window.matches_media(narrow)
-  live is_under_card = @is_narrow and session.portrait is not none
+
+  // When the card goes, so does any unfolding that was done under it.
+  task make_room_for_card {
+    run while is_under_card
+
+    was_open = replace(edit @is_open, false)
+    on_exit(() => { @is_open = was_open })
+    await sleep(forever)
+  }
+
+  <details class="panel rates" open={@is_open}>
+    <summary on.click.prevent={@is_open = not @is_open}>"Going rates"</summary>
+    children()
+  </details>
+}
+
+view Table() {
   live columns = [
     column("kind", "In bananas", sortable: false),
     column("flame", "Flame", sortable: false, cell_class: "flame"),
@@ -23,48 +42,23 @@ pub view Rates() {
   ]
   live table = data_table.table(session.rates, rate => rate.kind.name, @columns)
 
-  task follow_window {
-    loop {
-      await Window.wait_for(["resize"])
-      @is_narrow = Window.matches_media(narrow)
-    }
-  }
-
-  task fold_for_next_card {
-    run while not @is_under_card
-
-    @is_open_under_card = false
-  }
-
-  fn toggle() {
-    if @is_under_card {
-      @is_open_under_card = not @is_open_under_card
-    } else {
-      @is_open = not @is_open
-    }
-  }
-
-  <details class="panel rates" open={if @is_under_card { @is_open_under_card } else { @is_open }}>
-    <summary on.click.prevent={toggle()}>"Going rates"</summary>
-    <data_table.Table table={@table} label="Going rates" cards={false}>
-      view cell(rate, field) {
-        figure = @table.cell_text(rate, field)
-        if field == "kind" {
-          <button
-            id="row-{rate.kind.name}"
-            class="plain row-link"
-            aria-label="{rate.kind.label} chart"
-            aria-expanded={controls.chart == rate.kind}
-            on.click={controls.toggle_chart(rate.kind)}
-          >
-            <KindIcon kind={rate.kind}/>
-            {rate.kind.label}
-          </button>
-        } else {
-          {if figure.is_empty() { "?" } else { figure }}
-        }
+  <data_table.Table table={@table} label="Going rates" cards={false}>
+    view cell(rate, field) {
+      figure = @table.cell_text(rate, field)
+      if field == "kind" {
+        <button
+          id="row-{rate.kind.name}"
+          class="plain row-link"
+          aria-label="{rate.kind.label} chart"
+          aria-expanded={controls.chart == rate.kind}
+          on.click={controls.toggle_chart(rate.kind)}
+        >
+          <KindIcon kind={rate.kind}/>
+          {rate.kind.label}
+        </button>
+      } else {
+        {if figure.is_empty() { "?" } else { figure }}
       }
-    </data_table.Table>
-    <p><Icon name={icons.chart_scatter}/> "Tap a row to see its chart, or to start a craze."</p>
-  </details>
+    }
+  </data_table.Table>
 }
