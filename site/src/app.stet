@@ -43,7 +43,7 @@ fn run(shortcut: Shortcut) {
     :choose(tool) => controls.choose(tool)
     :pause => controls.toggle_pause()
     :faster => controls.toggle_fast()
-    :key => controls.toggle_key()
+    :key => controls.toggle_sheet(:legend)
   }
 }
 
@@ -55,10 +55,7 @@ view Page() {
     class.narrow={viewport.is_narrow}
     on.keydown={
       if @listener.press(event, commands) is some(shortcut) and not event.repeat { run(shortcut) }
-      if event.key == "Escape" {
-        controls.close_key()
-        controls.close_chart()
-      }
+      if event.key == "Escape" { controls.close_sheet() }
     }
   >
     <Stage/>

@@ -3,14 +3,16 @@ import ./rules/kinds { Kind }
 
 pub type Tool = look | clap | stock | give(Kind)
 
+// What can be opened over the terrace. There's room for only one at a time.
+pub type Sheet = legend | chart(Kind)
+
 pub const fast_forward = 4
 
 pub var tool = Tool.clap
 pub var is_paused = false
 pub var is_fast = false
 pub var is_aiming = false
-pub var shows_key = false
-pub var chart: Kind? = none
+pub var sheet: Sheet? = none
 
 // How many seconds pass in the world for each real one.
 pub live speed = if @is_paused { 0 } else if @is_fast { fast_forward } else { 1 }
@@ -20,16 +22,11 @@ pub fn toggle_pause() { @is_paused = not @is_paused }
 pub fn toggle_fast() { @is_fast = not @is_fast }
 pub fn set_aiming(is_on: Bool) { @is_aiming = is_on }
 
-// There's room for the key or for a chart, so opening one closes the other.
-pub fn toggle_key() { (@shows_key, @chart) = (not @shows_key, none) }
-pub fn close_key() { @shows_key = false }
-
-pub fn toggle_chart(kind: Kind) {
-  @chart = if @chart == kind { none } else { kind }
-  @shows_key = false
+pub fn toggle_sheet(chosen: Sheet) {
+  @sheet = if @sheet == chosen { none } else { chosen }
 }
 
-pub fn close_chart() { @chart = none }
+pub fn close_sheet() { @sheet = none }
 
 pub const tools = [Tool.look, :clap, :stock] + Kind.all.map(kind => Tool.give(kind))
 

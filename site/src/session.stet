@@ -149,7 +149,7 @@ fn update_panels(world: World) {
   if portrait_now != @portrait { @portrait = portrait_now }
   notice_now = report.craze_notice(world)
   if notice_now != @craze_notice { @craze_notice = notice_now }
-  plot_now = controls.chart.map(kind => Plot.of(world, kind))
+  plot_now = if controls.sheet is some(:chart(kind)) { Plot.of(world, kind) } else { none }
   if plot_now != @plot { @plot = plot_now }
   sight_now = @lens.sight_in(window_size())
   if sight_now != @sight { @sight = sight_now }

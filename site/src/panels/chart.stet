@@ -36,7 +36,7 @@ pub view Chart(plot: Plot) {
 
 // The focus goes back to the row that opened it.
 fn close(kind: Kind) {
-  controls.close_chart()
+  controls.close_sheet()
   Window.focus("row-{kind.name}")
 }
 

@@ -50,8 +50,8 @@ view Table() {
           id="row-{rate.kind.name}"
           class="plain row-link"
           aria-label="{rate.kind.label} chart"
-          aria-expanded={controls.chart == rate.kind}
-          on.click={controls.toggle_chart(rate.kind)}
+          aria-expanded={controls.sheet == :chart(rate.kind)}
+          on.click={controls.toggle_sheet(:chart(rate.kind))}
         >
           <KindIcon kind={rate.kind}/>
           {rate.kind.label}

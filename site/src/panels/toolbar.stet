@@ -15,8 +15,8 @@ pub view Toolbar() {
     if session.craze_notice is some(notice) {
       <p class="craze" role="timer"><Icon name={icons.sparkles}/> {notice}</p>
     }
-    if controls.shows_key { <Legend on.close={close_key()}/> }
-    if session.plot is some(plot) and controls.chart == plot.kind { <Chart plot={plot}/> }
+    if controls.sheet == :legend { <Legend on.close={close_key()}/> }
+    if session.plot is some(plot) and controls.sheet == :chart(plot.kind) { <Chart plot={plot}/> }
     <p class="hint">{controls.tool.hint()}</p>
     <div class="panel buttons" role="group" aria-label="Tools">
       for index, tool in controls.tools key index {
@@ -56,8 +56,8 @@ pub view Toolbar() {
         class="plain"
         data-tip="What the signs mean"
         data-tip-keys="K"
-        aria-pressed={controls.shows_key}
-        on.click={controls.toggle_key()}
+        aria-pressed={controls.sheet == :legend}
+        on.click={controls.toggle_sheet(:legend)}
       >
         <Icon name={icons.info}/>
         <span>"Key"</span>
@@ -68,7 +68,7 @@ pub view Toolbar() {
 
 // The key's own button goes with it, so the focus returns to the one that opens it.
 fn close_key() {
-  controls.close_key()
+  controls.close_sheet()
   Window.focus("key-button")
 }
 
