@@ -26,7 +26,8 @@ const headlines_shown = 4
 pub const seed = 1
 pub const warm_up_seconds = 75
 
-data Tap { tool: Tool, at: Vec2 }
+// What the viewer has done, which waits for the next frame. A tap is at a point of the world.
+pub type Order = tap(Tool, Vec2) | start_craze(Kind) | end_craze
 
 pub var has_gpu: Bool? = none
 pub var rates: List<Rate> = []
@@ -36,8 +37,7 @@ pub var portrait: Portrait? = none
 pub var plot: Plot? = none
 pub var sight = Vec2.zero()
 var subject: Subject? = none
-var taps: List<Tap> = []
-var craze_orders: List<Kind?> = []
+var orders: List<Order> = []
 var lens = Camera()
 
 pub fn look_away() { @subject = none }
@@ -54,14 +54,13 @@ fn window_size() -> Vec2 {
   vec2(F32(max(width, 1)), F32(max(height, 1)))
 }
 
+pub fn submit(take order: Order) { @orders.push(order) }
+
 // The tap takes effect on the next frame, but a sound has to start in the viewer's own event.
 pub fn tap(pixel: Vec2, size: Vec2) {
-  @taps.push(Tap { tool: controls.tool, at: @lens.point_under(pixel, size) })
+  submit(:tap(controls.tool, @lens.point_under(pixel, size)))
   if controls.tool == :clap { sound.clap() }
 }
-
-// Starts a craze on the next frame, or if there's no kind, ends the one that's on.
-pub fn order_craze(kind: Kind?) { @craze_orders.push(kind) }
 
 // The page opens on a morning that's under way, so that there's something to see at once.
 fn opening_world() -> World {
@@ -93,8 +92,7 @@ pub fn play(canvas: HTMLCanvasElement) {
     ticks_owed += min(now - last_frame, longest_frame_ms) / 1000.0
       * F64(ticks_per_second * controls.speed)
     last_frame = now
-    for Tap { tool, at } in replace(edit @taps, []) { apply(edit world, tool, at) }
-    for order in replace(edit @craze_orders, []) { set_craze(edit world, order) }
+    for order in taps_first(replace(edit @orders, [])) { carry_out(edit world, order) }
     gather_news(world)  // It doesn't wait for a tick, since the world may be paused.
 
     while ticks_owed >= 1.0 {
@@ -112,21 +110,27 @@ pub fn play(canvas: HTMLCanvasElement) {
   }
 }
 
-fn apply(edit world: World, tool: Tool, at: Vec2) {
-  match tool {
-    :look => @subject = aim.subject_at(world, at)
-    :clap => touches.clap(edit world, at)
-    :stock => if not touches.stock(edit world, at) {
-      toasts.show("That stall is full.", duration: 2s)
-    }
-    :give(kind) => if not touches.give(edit world, at, kind) {
-      toasts.show("Nobody near there needs {kind.with_article()}.", duration: 2s)
-    }
-  }
+// Within one frame, a craze comes after any tap, so it's the later news.
+fn taps_first(waiting: [Order]) -> List<Order> {
+  waiting.sorted_by(order => order is not :tap(_, _))
 }
 
-fn set_craze(edit world: World, order: Kind?) {
-  if order is some(kind) { crazes.start(edit world, kind) } else { crazes.end(edit world) }
+expect taps_first([:start_craze(:hat), :end_craze, :tap(:clap, Vec2.zero())])
+  == [:tap(:clap, Vec2.zero()), :start_craze(:hat), :end_craze]
+
+fn carry_out(edit world: World, order: Order) {
+  match order {
+    :tap(:look, at) => @subject = aim.subject_at(world, at)
+    :tap(:clap, at) => touches.clap(edit world, at)
+    :tap(:stock, at) => if not touches.stock(edit world, at) {
+      toasts.show("That stall is full.", duration: 2s)
+    }
+    :tap(:give(kind), at) => if not touches.give(edit world, at, kind) {
+      toasts.show("Nobody near there needs {kind.with_article()}.", duration: 2s)
+    }
+    :start_craze(kind) => crazes.start(edit world, kind)
+    :end_craze => crazes.end(edit world)
+  }
 }
 
 fn step(edit world: World) {

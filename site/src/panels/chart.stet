@@ -16,10 +16,7 @@ pub view Chart(plot: Plot) {
   >
     <header>
       <h2>"What {plot.kind.plural()} fetch"</h2>
-      <button
-        class="plain start"
-        on.click={session.order_craze(if plot.is_in_a_craze { none } else { plot.kind })}
-      >
+      <button class="plain start" on.click={toggle_craze(plot)}>
         if plot.is_in_a_craze { "End the craze" } else { "Start a craze" }
       </button>
       <button class="plain" aria-label="Close the chart" on.click={close(plot.kind)}>
@@ -32,6 +29,10 @@ pub view Chart(plot: Plot) {
       <Meanings/>
     </div>
   </section>
+}
+
+fn toggle_craze(plot: Plot) {
+  session.submit(if plot.is_in_a_craze { :end_craze } else { :start_craze(plot.kind) })
 }
 
 // The focus goes back to the row that opened it.
