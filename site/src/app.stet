@@ -15,6 +15,7 @@ import ./session
 import ./stage { Stage }
 import ./touches
 import ./viewport
+import ./webgpu
 
 // Whatever is added to the page, only a monkey's own turn pays, eats or learns a price.
 claim never uses Ledger.exchange except [troop.step]
@@ -59,7 +60,7 @@ view Page() {
     }
   >
     <Stage/>
-    if session.has_gpu == false {
+    if webgpu.has_gpu == false {
       <p class="panel no-gpu" role="alert">"This page needs WebGPU."</p>
     }
     if session.portrait is some(shown) {

@@ -1,64 +1,52 @@
 // The one world that the page shows, and the loop that moves and draws it.
 import browser
-import gpu
 import graphics
 import shading { Vec2, vec2 }
-import extra/gestures { Motion }
 import widgets/toasts
-import ./camera { Camera }
 import ./controls { Tool }
+import ./lens
 import ./life/crazes
 import ./life/ticker { ticks_per_second }
 import ./life/world { World }
+import ./panels/news
 import ./panels/plot as plots { Plot }
 import ./panels/portrait as portraits { Portrait }
-import ./panels/report { Headline, Rate }
+import ./panels/report { Rate }
 import ./picture/aim
 import ./picture/scene { Scene }
 import ./picture/subject as subjects { Subject }
 import ./rules/kinds { Kind }
 import ./sound
 import ./touches
+import ./webgpu
 
 // A hidden tab gets no frames, and the world doesn't try to make up for them.
 const longest_frame_ms = 100.0
-const headlines_shown = 4
+
+// At 60 frames a second, each one owes about a tick. From a start of 0, the sum would hover at a
+// whole number, and the least jitter would give one frame no tick and the next one two.
+const head_start = 0.25
+
 pub const seed = 1
 pub const warm_up_seconds = 75
 
 // What the viewer has done, which waits for the next frame. A tap is at a point of the world.
 pub type Order = tap(Tool, Vec2) | start_craze(Kind) | end_craze
 
-pub var has_gpu: Bool? = none
 pub var rates: List<Rate> = []
-pub var news: List<Headline> = []
 pub var craze_notice: Text? = none
 pub var portrait: Portrait? = none
 pub var plot: Plot? = none
-pub var sight = Vec2.zero()
 var subject: Subject? = none
 var orders: List<Order> = []
-var lens = Camera()
 
 pub fn look_away() { @subject = none }
-
-pub fn move_camera(motion: Motion, size: Vec2) { @lens.follow(motion, size) }
-
-pub fn steer_sight(motion: Motion) { @lens.steer(motion, window_size()) }
-
-pub fn tap_sight() { tap(@lens.sight_in(window_size()), window_size()) }
-
-// A key's event doesn't give the canvas's size, but the canvas fills the window.
-fn window_size() -> Vec2 {
-  (width, height) = Window.size()
-  vec2(F32(max(width, 1)), F32(max(height, 1)))
-}
 
 pub fn submit(take order: Order) { @orders.push(order) }
 
 // The tap takes effect on the next frame, but a sound has to start in the viewer's own event.
-pub fn tap(pixel: Vec2, size: Vec2) {
-  submit(:tap(controls.tool, @lens.point_under(pixel, size)))
+pub fn tap(at: Vec2) {
+  submit(:tap(controls.tool, at))
   if controls.tool == :clap { sound.clap() }
 }
 
@@ -69,31 +57,18 @@ fn opening_world() -> World {
   world
 }
 
-// A browser may take its GPU away, as after a long sleep, and then have none for a while.
-task find_gpu {
-  loop {
-    @has_gpu = await gpu.start()
-    if @has_gpu == true {
-      await gpu.lost()
-      @has_gpu = none
-    }
-
-    await sleep(2s)
-  }
-}
-
 // Nothing is kept on the GPU between frames, so the world outlasts the loss of one.
 pub fn play(canvas: HTMLCanvasElement) {
   scene = Scene()
   var world = opening_world()
-  var last_frame = await Window.next_frame(), ticks_owed = 0.25
+  var last_frame = await Window.next_frame(), ticks_owed = head_start
   loop {
     now = await Window.next_frame()
     ticks_owed += min(now - last_frame, longest_frame_ms) / 1000.0
       * F64(ticks_per_second * controls.speed)
     last_frame = now
     for order in taps_first(replace(edit @orders, [])) { carry_out(edit world, order) }
-    gather_news(world)  // It doesn't wait for a tick, since the world may be paused.
+    news.gather(world)  // It doesn't wait for a tick, since the world may be paused.
 
     while ticks_owed >= 1.0 {
       step(edit world)
@@ -102,9 +77,9 @@ pub fn play(canvas: HTMLCanvasElement) {
 
     update_panels(world)
 
-    if @has_gpu == true {
+    if webgpu.has_gpu == true {
       graphics.resize_to_display(canvas)
-      view = @lens.view_in(vec2(F32(canvas.width), F32(canvas.height)))
+      view = lens.view_in(vec2(F32(canvas.width), F32(canvas.height)))
       scene.draw(canvas, view, world, @subject?.feet(world))
     }
   }
@@ -135,14 +110,7 @@ fn carry_out(edit world: World, order: Order) {
 
 fn step(edit world: World) {
   world.step()
-  gather_news(world)
-}
-
-fn gather_news(world: World) {
-  for headline in report.headlines(world, @news.first()?.id else 0) {
-    @news.insert(0, headline)
-    @news.truncate(headlines_shown)
-  }
+  news.gather(world)
 }
 
 // A var is only written when it has changed, so that the page isn't laid out on every frame.
@@ -155,6 +123,4 @@ fn update_panels(world: World) {
   if notice_now != @craze_notice { @craze_notice = notice_now }
   plot_now = if controls.sheet is some(:chart(kind)) { Plot.of(world, kind) } else { none }
   if plot_now != @plot { @plot = plot_now }
-  sight_now = @lens.sight_in(window_size())
-  if sight_now != @sight { @sight = sight_now }
 }

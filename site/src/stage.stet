@@ -4,6 +4,7 @@ import browser
 import shading { Vec2, vec2 }
 import extra/gestures
 import ./controls
+import ./lens
 import ./session
 
 // An arrow moves the sight by a tenth of this, which is less than the gap between two visitors.
@@ -15,10 +16,10 @@ fn size_of(event: PointerEvent) -> Vec2 {
 
 fn press_key(event: KeyEvent) {
   if gestures.key(event, key_frame, key_frame) is some(motion) {
-    session.steer_sight(motion)
+    lens.steer_sight(motion)
   } else if event.key is "Enter" | " " {
     // If the sight was hidden, the first press only shows where a tap would fall.
-    if controls.is_aiming and not event.repeat { session.tap_sight() }
+    if controls.is_aiming and not event.repeat { session.tap(lens.point_in_sight()) }
   } else {
     return
   }
@@ -43,20 +44,17 @@ pub view Stage() {
       if event.button == 0 { @pointers.press(event) }
     }
     on.pointermove={
-      if @pointers.move(event) is some(motion) { session.move_camera(motion, size_of(event)) }
+      if @pointers.move(event) is some(motion) { lens.follow(motion, size_of(event)) }
     }
     on.pointerup={
       if @pointers.lift(event) {
-        session.tap(vec2(F32(event.x), F32(event.y)), size_of(event))
+        session.tap(lens.point_under(vec2(F32(event.x), F32(event.y)), size_of(event)))
       }
     }
     on.pointercancel={@pointers.cancel(event)}
-    on.wheel.prevent={session.move_camera(
-      gestures.wheel(event, always_zooms: true),
-      size_of(event),
-    )}
+    on.wheel.prevent={lens.follow(gestures.wheel(event, always_zooms: true), size_of(event))}
   ></canvas>
   if controls.is_aiming {
-    <div class="sight" style.left="{session.sight.x}px" style.top="{session.sight.y}px"></div>
+    <div class="sight" style.left="{lens.sight.x}px" style.top="{lens.sight.y}px"></div>
   }
 }

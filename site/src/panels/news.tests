@@ -7,6 +7,7 @@ import ../helpers {
 import ../life/crazes
 import ../life/world { World }
 import ../rules/kinds { Kind }
+import ../session
 import ../touches
 import ./report { Headline }
 
