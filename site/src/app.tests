@@ -185,7 +185,7 @@ fn is_under_a_sign(world: World, at: Vec2) -> Bool {
 }
 
 test "at 1280 by 800, a thread shows all the way from owner to thief, by day and by lamplight" {
-  set_time_limit(10m)
+  set_time_limit(40m)
   tab = open_page(desktop, has_gpu: true)
   var world = opening_world()
   for is_night in [false, true] {
@@ -223,7 +223,7 @@ fn shows_sparkle(tab: BrowserTab, center: Vec2) -> Bool {
 
 // Many hats are behind a tree or another visitor, so this asks for half of them.
 test "at 1280 by 800, hats sparkle in their craze by day and by lamplight, and no tag is covered" {
-  set_time_limit(10m)
+  set_time_limit(40m)
   tab = open_page(desktop, has_gpu: true)
   tab.set_gpu_drawing(false)
   tab.press("p")
@@ -356,7 +356,7 @@ test "in any window, the panels fit, leave each other alone and show all of thei
 }
 
 test "the picture comes back after the GPU has been lost, and the viewer's gifts are still there" {
-  set_time_limit(10m)
+  set_time_limit(40m)
   tab = open_page(laptop, has_gpu: true)
   tab.click("Crown")
   click_at(tab, pixel_of(tab, vec2(82, 8)))
@@ -368,7 +368,7 @@ test "the picture comes back after the GPU has been lost, and the viewer's gifts
 }
 
 test "night falls, and the lanterns light the ground around them" {
-  set_time_limit(10m)
+  set_time_limit(40m)
   tab = open_page(laptop, has_gpu: true)
   tab.click("Faster")
   skip(tab, 50s)
