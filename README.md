@@ -40,7 +40,8 @@ about seven *units* tall.
 
 ### What must always hold
 
-The first three are from SPEC.md. All but the last are proved.
+The first three are from SPEC.md. All but the last are proved, within the limits that are given
+below.
 
 - **Every belonging keeps its rightful owner.** None is ever removed, and no visitor holds
   another's.
@@ -208,7 +209,7 @@ How they're shown is only tested.
 
 ### The page
 
-All of these are only tested.
+Nothing here is proved, so these rules rest on tests.
 
 - The world starts the same way on each visit, and nothing is saved.
 - A thief's tag has a banana for each fruit that it asks. The yellow ones are on offer, with any
